@@ -1,0 +1,44 @@
+# Notes
+
+## Open questions about the spec
+- **Three clues make only three pairs, so how does a fourth guesser get "a different pair"?** Three guessers all get different pairs. With more, the pairs are shared out as evenly as they can be.
+- **When does the host rule, if the host is guessing too?** A ruling gives the word away, so it waits until all second guesses are locked. Until then nobody is told whether a guess was right, and everyone guesses twice.
+- **What is a near spelling?** The app asks the host about each guess that is a typo or two from the word. It can't know that "nite" is "night", so the host may rule on any other wrong guess too, even their own. Everyone sees each ruling.
+- **How many points?** 3 for a right first guess and 2 for a right second guess, which add up. The setter gets 5 or nothing. "Most" means more than half, so two of four isn't enough.
+
+## Rules that must always hold
+Who may see what:
+- Only a game's players see anything of it. Someone with its invitation code sees its name, its host and how many are playing. The site's staff and admins look after accounts, and see no more of a game than anyone else.
+- Nobody sees a puzzle before it's dealt, except the player who wrote it.
+- No guesser sees their missing clue until all first guesses are locked, even if they're the host. A player who joins during a round sees no clue until then.
+- Nobody sees another's first guess until all first guesses are locked, or another's second guess until all second guesses are.
+- Only the setter sees the word until all second guesses are locked.
+
+Who may do what:
+- Anyone with an account can start a game, and is its host. Anyone with its code can join it.
+- Only the host deals, rules on spellings, skips a guesser, calls off a round, removes a player, hands over hosting or ends the game.
+- Nobody writes a puzzle or makes a guess in someone else's name.
+
+How a round goes:
+- A puzzle is one word and three one-word clues, and no two of those are the same.
+- A round has at least three guessers, and its setter isn't one of them.
+- Every possible pair of clues goes to someone.
+- Once a round is dealt, its word, its clues and who has which pair never change.
+- A guess that's locked never changes, and nobody makes a second guess until all first guesses are locked.
+- The setter scores only if all first guesses miss and more than half of the second guesses are right.
+- The word itself always counts. A ruling holds for everyone who used that spelling, in either guess.
+- Nobody scores while a ruling is owed, or for a round that was called off.
+- Once the next round is dealt or the game is ended, a round's result never changes.
+
+## Other rules that a player would notice
+- A game has up to 12 players, and needs 4 for a round. Someone who joins during a round plays from the next one.
+- A word has up to 20 letters or digits, with hyphens or apostrophes inside it if need be. Capitals, hyphens and apostrophes make no difference to a guess. Accents do, and are left to the host.
+- Each player can have one puzzle waiting, and can edit it or take it back until it's dealt.
+- The next setter is whoever has set the fewest rounds, of those with a puzzle waiting. In a tie, it's whoever joined first.
+- A guesser may pass, which is a miss.
+- The host can skip a guesser who has gone quiet, which is a miss too. Every pair has to be tried, so the last guesser with a pair can't be skipped on the first guess. The host can call the round off instead.
+- A round that's called off shows no more than it did at that moment. Its puzzle is spent, but it doesn't count as the setter's turn.
+- The host can change a ruling until the next round is dealt or the game is ended.
+- A player who leaves or is removed loses their waiting puzzle, and gets their points back if they join again. If they were guessing, the host skips them or calls the round off. Removing a player changes the invitation code.
+- The host has to hand over hosting before leaving.
+- A game goes on until the host ends it, between rounds. Players with equal points share a place. An ended game can be read, and not joined or played.
