@@ -1,0 +1,5 @@
+// The sizes of a game, which the server enforces and the page explains.
+
+// A round needs a setter, and a guesser for each of the three pairs of clues.
+pub const min_players = 4
+pub const max_players = 12

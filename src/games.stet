@@ -1,0 +1,26 @@
+// Starting a game, and listing one's own.
+import server/backend { Tx, User }
+import ./access
+import ./account
+import ./game { Game }
+import ./state { State }
+
+pub type Title = game.Title
+
+pub data ListedGame { key id: Text, title: Text, players: List<Text>, is_over: Bool }
+
+export query mine(user: User, db: State) -> List<ListedGame> {
+  access.own_games(db, user).map(((id, saved)) => ListedGame {
+    id,
+    title: saved.title,
+    players: saved.player_ids.map(player_id => account.name_of(db, player_id)),
+    is_over: saved.is_over,
+  })
+}
+
+// Returns the new game's id.
+export mutation start(edit db: State, edit tx: Tx, title: Title) -> Text {
+  id = tx.new_id()
+  db.games.insert(id, Game { title, host_id: tx.user_id, player_ids: [tx.user_id] })
+  id
+}
