@@ -12,6 +12,10 @@ test "each route keeps users apart" with scenarios {
   access_test.run(play, set_up_users, [
     :shared("/_calls/account/join"),
     :shared("/_calls/reset/*"),
+
+    // A code works for whoever has it.
+    :shared("/_calls/players/invitation"),
+    :shared("/_calls/players/join"),
   ])
 }
 

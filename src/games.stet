@@ -3,6 +3,7 @@ import server/backend { Tx, User }
 import ./access
 import ./account
 import ./game { Game }
+import ./invite_code
 import ./state { State }
 
 pub type Title = game.Title
@@ -21,6 +22,12 @@ export query mine(user: User, db: State) -> List<ListedGame> {
 // Returns the new game's id.
 export mutation start(edit db: State, edit tx: Tx, title: Title) -> Text {
   id = tx.new_id()
-  db.games.insert(id, Game { title, host_id: tx.user_id, player_ids: [tx.user_id] })
+  db.games.insert(id, Game {
+    title,
+    code: invite_code.random(),
+    host_id: tx.user_id,
+    player_ids: [tx.user_id],
+  })
+
   id
 }

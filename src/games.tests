@@ -12,6 +12,7 @@ test "a newcomer starts games, and sees only their own, newest first" with scena
     for title in ["Friday", "Sunday"] {
       tab.type("Name of the game", title)
       tab.click("Start a game")
+      tab.click("Only All Three")
     }
 
     expect tab.texts(css(".game-cards li")) == ["Sunday ann", "Friday ann"]

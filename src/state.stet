@@ -4,17 +4,19 @@ import server/members
 import server/saved_state
 import server/store
 import ./game { Game }
+import ./invite_code
 import ./roles { Role }
 
 // A form shows the message that follows each `where`.
 pub type UserName = Text
   where not it.is_blank() and it.char_count() <= 100, "Enter a name of up to 100 characters."
 
-pub data GameIndexes { player: store.Index<Text> }
+pub data GameIndexes { player: store.Index<Text>, code: store.Index<Text> }
 
 pub GameIndexes is store.Indexes<Text, Game> {
   fn add_keys(edit self, _id: Text, game: Game) {
     for player_id in game.player_ids { @player.add(player_id) }
+    if not game.is_over { @code.add_unique(invite_code.key(game.code)) }
   }
 }
 

@@ -5,7 +5,7 @@
 // started a game.
 fn is_allowed(user_id: Str, role: Int = 0, make_edit: fn(edit State)) -> Bool {
   var before = State {}
-  before.games.insert("g", Game { title: "Friday", host_id: "ann", player_ids: ["ann"] })
+  before.games.insert("g", Game { title: "Friday", code: "A", host_id: "ann", player_ids: ["ann"] })
   var after = copy before, tx = saved_state.fake_tx(user_id, Moment.epoch(), role)
   make_edit(edit after)
   saved_state.run_rules(before, after, edit tx)
@@ -19,7 +19,7 @@ test "only staff can set someone else's name" {
 }
 
 test "whoever starts a game is its host and its only player" {
-  alone = Game { title: "New", host_id: "bo", player_ids: ["bo"] }
+  alone = Game { title: "New", code: "B", host_id: "bo", player_ids: ["bo"] }
   expect is_allowed("bo", current => current.games.put("h", alone))
   expect not is_allowed("ann", current => current.games.put("h", alone))
 

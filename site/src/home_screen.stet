@@ -1,5 +1,7 @@
-// A player's games, and the form that starts another.
+// A player's games, and the forms that start or join another.
+import router
 import ../../src/games { ListedGame }
+import ./join_screen { join_game }
 import ./layout { Field, Shell }
 
 view HomeScreen() at "/" in Shell {
@@ -15,13 +17,13 @@ view HomeScreen() at "/" in Shell {
     <ul class="game-cards">
       for listed in @my_games { <GameCard listed={listed}/> }
     </ul>
-    <StartForm/>
+    <div class="columns"><StartForm/><JoinForm/></div>
   </main>
 }
 
 view GameCard(listed: ListedGame) {
   <li class="card">
-    <h2>{listed.title}</h2>
+    <h2><a href="/games/{listed.id}">{listed.title}</a></h2>
     <p class="muted">{listed.players.join(", ")}</p>
   </li>
 }
@@ -30,8 +32,8 @@ view StartForm() {
   <form
     class="card"
     on.submit={
-      _ = await Server.games.start(form)
-      form.reset()
+      game_id = await Server.games.start(form)
+      router.push("/games/{game_id}")
     }
   >
     <h2>"Host a game"</h2>
@@ -43,5 +45,20 @@ view StartForm() {
       autocomplete="off"
     />
     <button class="primary">"Start a game"</button>
+  </form>
+}
+
+view JoinForm() {
+  <form class="card" on.submit={await join_game(form)}>
+    <h2>"Got a code?"</h2>
+    <Field
+      label="Invitation code"
+      name="code"
+      placeholder="K7QM-2X9D"
+      required
+      autocomplete="off"
+      autocapitalize="characters"
+    />
+    <button>"Join a game"</button>
   </form>
 }

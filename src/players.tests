@@ -1,0 +1,70 @@
+import tasks
+import test_tabs { css, open_tab }
+import server/scenarios { becomes_true }
+import ./account { join_by_form, joined, signed_in }
+import ./main { play }
+import ./overview
+import ./party { gathered, seated }
+
+with scenarios
+
+test "a friend follows the host's link, makes an account and joins" with test_tabs {
+  play(() => {
+    host = joined("Ann").open_tab("/")
+    host.type("Name of the game", "Friday night")
+    host.click("Start a game")
+    host.click("Copy the link")
+    code = host.texts(css(".invite-code"))[0]
+    expect host.copied() is some(link) and link.ends_with("/join/{code}")
+
+    friend = open_tab("/join/{code}", browser: "phone")
+    join_by_form(friend, "Bo")
+    expect friend.is_visible("Ann invites you to") and friend.is_visible("1 player so far")
+    friend.click("Join the game")
+    expect friend.texts(css(".player-name")) == ["Ann", "Bo (you)"]
+    expect becomes_true(2s, () => host.texts(css(".player-name")) == ["Ann (you)", "Bo"])
+    expect host.is_visible("A round needs 4 players. Invite 2 more.")
+  })
+}
+
+test "a code can be typed carelessly, and a wrong one is explained" with test_tabs {
+  play(() => {
+    party = gathered()
+    tab = joined("Ed").open_tab("/")
+    tab.type("Invitation code", "AAAA-AAAA")
+    tab.click("Join a game")
+    expect tab.has_text(css("form"), "No game is open with that code.")
+    tab.type("Invitation code", party.overview().code.lower_ascii().replace("-", " "))
+    tab.click("Join a game")
+    expect tab.address() == "/games/{party.id}"
+  })
+}
+
+test "joining twice takes one seat" {
+  play(() => {
+    party = gathered()
+    expect party.bo.send(Server.players.join(party.overview().code)) == party.id
+    expect party.overview().players.map(it => it.name) == ["Ann", "Bo", "Cy", "Di"]
+  })
+}
+
+test "three people race for the last seat, and one gets it" {
+  play(() => {
+    party = gathered()
+    for number in 5..=11 { _ = seated("player{number}", party.ann, party.id) }
+    (code, rivals) = (party.overview().code, ["Ed", "Flo", "Gus"].map(name => joined(name)))
+    replies = tasks.map_index(3, i => rivals[i].post_call(Server.players.join(code)))
+    expect replies.count(reply => reply.status() == 200) == 1
+    expect replies.count(reply => reply.contains("This game is full.")) == 2
+    expect party.overview().players.size == 12
+  })
+}
+
+test "neither a stranger nor the site's admin can open a game" {
+  play(() => {
+    party = gathered()
+    for outsider in [joined("Mal"), signed_in("admin")] {
+      expect outsider.send(Server.overview.of_game(party.id)) fails e and e.kind is :not_found
+    }
+  })
+}
