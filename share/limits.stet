@@ -3,3 +3,6 @@
 // A round needs a setter, and a guesser for each of the three pairs of clues.
 pub const min_players = 4
 pub const max_players = 12
+
+// The longest word, clue or guess, in characters. It has to fit in a ring.
+pub const max_letters = 20

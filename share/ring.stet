@@ -1,0 +1,12 @@
+// Each of a puzzle's three clues is drawn in a ring. A pair of clues is known by the ring that it
+// leaves out.
+pub type Ring = red | gold | blue
+
+pub table Ring.label(self) -> Str {
+  :red  => "Red"
+  :gold => "Gold"
+  :blue => "Blue"
+}
+
+// The pair that leaves this ring out.
+pub fn Ring.others(self) -> List<Ring> { Ring.all.filter(other => other != self) }

@@ -1,0 +1,18 @@
+pub const piano = PuzzleText { word: "piano", red: "keys", gold: "pedals", blue: "strings" }
+
+test "each clue goes in its own ring, without the spaces around it" {
+  puzzle = read(PuzzleText { ..piano, gold: " pedals " })
+  expect Ring.all.map(ring => Text(puzzle.clue(ring))) == ["keys", "pedals", "strings"]
+  expect puzzle.text() == piano
+}
+
+test "a clue can't be the word, however it's written" {
+  expect read(PuzzleText { ..piano, red: "PIANO" }) fails e and e.field == "red"
+  expect read(PuzzleText { ..piano, gold: "pi-ano" }) fails e and e.field == "gold"
+  expect read(PuzzleText { ..piano, blue: "Piano " }) fails e and e.field == "blue"
+}
+
+test "no clue is given twice" {
+  expect read(PuzzleText { ..piano, gold: "Keys" }) fails e and e.field == "gold"
+  expect read(PuzzleText { ..piano, blue: each("Keys", "Pedals") }) fails e and e.field == "blue"
+}

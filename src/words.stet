@@ -1,0 +1,72 @@
+// What counts as one word, and when two spellings are the same or nearly so.
+import calls
+import unicode
+import ../share/limits { max_letters }
+
+pub type Word = Text where is_one_word(it)
+
+// Phones type a curly apostrophe.
+fn is_joiner(c: Char) -> Bool { c is '-' | '\'' | '’' }
+
+fn is_one_word(text: Str) -> Bool {
+  var is_after_letter = false
+  for c in text.chars {
+    if unicode.is_word_char(c) and not unicode.is_default_ignorable(c) {
+      is_after_letter = true
+    } else if is_joiner(c) and is_after_letter {
+      is_after_letter = false
+    } else {
+      return false
+    }
+  }
+
+  is_after_letter and text.char_count() <= max_letters
+}
+
+// Reads what was typed in a form's field, or refuses it there.
+pub fn read(typed: Str, field: Str) -> Word {
+  Word.of(unicode.nfc(unicode.trim(typed)))
+    else fail calls.invalid("Use one word, of up to {max_letters} letters.", field: field)
+}
+
+// Returns what's compared, so that capitals, hyphens and apostrophes make no difference.
+pub fn key(word: Str) -> Text {
+  var letters = ""
+  for c in unicode.name_key(word).chars {
+    if not is_joiner(c) { letters.push_char(c) }
+  }
+
+  letters
+}
+
+pub fn is_same(a: Str, b: Str) -> Bool { key(a) == key(b) }
+
+// Whether the host should be asked about a guess. A longer word leaves room for more typos.
+pub fn is_near(guess: Str, word: Str) -> Bool {
+  (typed, meant) = (letters_of(guess), letters_of(word))
+  allowed = max(1, max(typed.size, meant.size) / 3)
+  typed != meant and typos_between(typed, meant) <= allowed
+}
+
+fn letters_of(word: Str) -> List<Char> {
+  var letters = List<Char>()
+  for c in key(word).chars { letters.push(c) }
+  letters
+}
+
+// A typo is a letter that's added, dropped, changed or swapped with its neighbor.
+fn typos_between(a: [Char], b: [Char]) -> Int {
+  // `typos[i][j]` is the answer for the first i letters of a and the first j of b.
+  var typos = List.filled_by(a.size + 1, i => List.filled_by(b.size + 1, j => i + j))
+  for i in 1..=a.size {
+    for j in 1..=b.size {
+      changed = typos[i - 1][j - 1] + (if a[i - 1] == b[j - 1] { 0 } else { 1 })
+      var fewest = min(changed, min(typos[i - 1][j], typos[i][j - 1]) + 1)
+      is_swap = i > 1 and j > 1 and a[i - 1] == b[j - 2] and a[i - 2] == b[j - 1]
+      if is_swap { fewest = min(fewest, typos[i - 2][j - 2] + 1) }
+      typos[i][j] = fewest
+    }
+  }
+
+  typos[a.size][b.size]
+}
