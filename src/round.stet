@@ -1,0 +1,96 @@
+// One puzzle, from the deal to the last guess. A Round's secrets are private fields, so other
+// modules can move it on but can't look inside it.
+import calls
+import ../share/ring { Ring }
+import ./puzzle { Puzzle }
+import ./words { Word }
+
+pub type Attempt = first | second
+
+// A guesser can pass, and the host can skip one who has gone quiet.
+pub type Answer = word(Word) | passed | skipped
+
+// An answer is none until it's locked.
+data Guesser { id: Text, missing: Ring, first: Answer? = none, second: Answer? = none }
+
+fn Guesser.answer(self, attempt: Attempt) -> Answer? {
+  if attempt is :first { @first } else { @second }
+}
+
+pub type Round { pub readonly setter_id: Text, puzzle: Puzzle, guessers: List<Guesser> }
+  where has_every_pair(guessers) and guessers.all(guesser => guesser.id != setter_id)
+
+fn has_every_pair(guessers: [Guesser]) -> Bool {
+  guessers.any(it => it.missing is :red)
+    and guessers.any(it => it.missing is :gold)
+    and guessers.any(it => it.missing is :blue)
+}
+
+// Hands the pairs out in turn, beginning with the one that leaves out `first_missing`. The caller
+// shuffles the guessers, and picks that ring at random.
+pub fn deal(setter_id: Text, puzzle: Puzzle, guesser_ids: [Text], first_missing: Ring) -> Round {
+  require guesser_ids.size >= 3 and not guesser_ids.has(setter_id)
+  claim result.guessers.size == guesser_ids.size
+  claim every i, guesser in result.guessers { guesser.id == guesser_ids[i] }
+
+  // Any three guessers in a row have three different pairs.
+  claim every i in 0..guesser_ids.size {
+    every j in i + 1..min(i + 3, guesser_ids.size) {
+      result.guessers[i].missing != result.guessers[j].missing
+    }
+  }
+
+  guessers = List.filled_by(guesser_ids.size, i => Guesser {
+    id: guesser_ids[i],
+    missing: ring_at((Int(first_missing) + i) % 3),
+  })
+
+  Round { setter_id, puzzle, guessers }
+}
+
+table ring_at(position: Int) -> Ring {
+  0    => :red
+  1    => :gold
+  else => :blue
+}
+
+fn Round.are_locked(self, attempt: Attempt) -> Bool {
+  // The claims about secrets and scores lean on this, so it has one of its own.
+  claim result == every guesser in @guessers {
+    guesser.first is not none and (attempt is :first or guesser.second is not none)
+  }
+
+  @guessers.all(it => it.first is not none and it.answer(attempt) is not none)
+}
+
+// The guess that's being made now, or none if the guessing is over.
+pub fn Round.open_attempt(self) -> Attempt? {
+  if not @are_locked(:first) { return :first }
+  if not @are_locked(:second) { return :second }
+  none
+}
+
+// Whether this player has a guess to make now.
+pub fn Round.awaits(self, player_id: Str) -> Bool {
+  attempt = @open_attempt() else return false
+  @guessers.any(it => it.id == player_id and it.answer(attempt) is none)
+}
+
+// Locks a guesser's answer. The caller says which guess it is, so that a first guess that arrives
+// late isn't taken for the second.
+pub fn Round.lock(edit self, guesser_id: Str, attempt: Attempt, answer: Answer) {
+  at = @guessers.find_where(it => it.id == guesser_id)
+    else fail calls.forbidden("Only this round's guessers have a guess.")
+  if @guessers[at].answer(attempt) is not none {
+    fail calls.invalid("That guess is already locked, so it can't be changed.")
+  }
+
+  if attempt is :second and not @are_locked(:first) {
+    fail calls.invalid("Second guesses begin when all the first ones are locked.")
+  }
+
+  match attempt {
+    :first => @guessers[at].first = answer
+    :second => @guessers[at].second = answer
+  }
+}
