@@ -1,6 +1,9 @@
 // One puzzle, from the deal to the last guess. A Round's secrets are private fields, so other
 // modules can move it on but can't look inside it.
+part scoring
+
 import calls
+import ../share/points
 import ../share/ring { Ring }
 import ./puzzle { Puzzle }
 import ./words { Word }
@@ -17,8 +20,12 @@ fn Guesser.answer(self, attempt: Attempt) -> Answer? {
   if attempt is :first { @first } else { @second }
 }
 
-pub type Round { pub readonly setter_id: Text, puzzle: Puzzle, guessers: List<Guesser> }
-  where has_every_pair(guessers) and guessers.all(guesser => guesser.id != setter_id)
+pub type Round {
+  pub readonly setter_id: Text,
+  puzzle: Puzzle,
+  guessers: List<Guesser>,
+  rulings: Map<Text, Verdict> = Map(),  // by the spelling's `words.key`
+} where has_every_pair(guessers) and guessers.all(guesser => guesser.id != setter_id)
 
 fn has_every_pair(guessers: [Guesser]) -> Bool {
   guessers.any(it => it.missing is :red)
@@ -63,11 +70,24 @@ fn Round.are_locked(self, attempt: Attempt) -> Bool {
   @guessers.all(it => it.first is not none and it.answer(attempt) is not none)
 }
 
+pub type Stage = first_guesses | second_guesses | rulings | scored
+
+pub fn Round.stage(self) -> Stage {
+  claim (result is :scored)
+    == (@are_locked(:second) and every _, verdict in @rulings { verdict is not :owed })
+
+  if not @are_locked(:first) { return :first_guesses }
+  if not @are_locked(:second) { return :second_guesses }
+  if @rulings.any((_, verdict) => verdict is :owed) { :rulings } else { :scored }
+}
+
 // The guess that's being made now, or none if the guessing is over.
 pub fn Round.open_attempt(self) -> Attempt? {
-  if not @are_locked(:first) { return :first }
-  if not @are_locked(:second) { return :second }
-  none
+  match @stage() {
+    :first_guesses => :first
+    :second_guesses => :second
+    else => none
+  }
 }
 
 // Whether this player has a guess to make now.
@@ -93,4 +113,6 @@ pub fn Round.lock(edit self, guesser_id: Str, attempt: Attempt, answer: Answer) 
     :first => @guessers[at].first = answer
     :second => @guessers[at].second = answer
   }
+
+  if @are_locked(:second) { @rulings = @rulings_to_ask_for() }
 }

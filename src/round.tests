@@ -46,3 +46,71 @@ test "neither the setter nor an onlooker has a guess" {
   var round = dealt()
   expect round.lock(each("sam", "ed"), :first, said("piano")) fails e and e.kind is :forbidden
 }
+
+// ## Scoring
+
+pub fn played(first: [Str], second: [Str]) -> Round {
+  var round = dealt(List.filled_by(first.size, i => ["ann", "bo", "cy", "di", "ed"][i]))
+  lock_all(edit round, :first, first)
+  lock_all(edit round, :second, second)
+  round
+}
+
+// The setter's points, and then each guesser's.
+fn scores(round: Round) -> List<Int> {
+  [round.setter_points()] + round.guessers.map(it => round.guesser_points(it))
+}
+
+test "the setter scores when every pair misleads and most solve the trio" {
+  expect scores(played(["harp", "", "car"], ["Piano", "organ", "PIANO"])) == [5, 2, 0, 2]
+}
+
+test "one right first guess costs the setter the round" {
+  expect scores(played(["piano", "kite", "car"], ["piano", "piano", "piano"])) == [0, 5, 2, 2]
+  expect scores(played(["harp", "kite", "piano"], ["piano", "piano", "organ"])) == [0, 2, 2, 3]
+}
+
+test "half isn't most, and a pass counts against the setter" {
+  misses: [Str] = ["harp", "kite", "car", "bike"]
+  expect scores(played(misses, ["piano", "piano", "organ", ""])) == [0, 2, 2, 0, 0]
+  expect scores(played(misses, ["piano", "piano", "piano", ""])) == [5, 2, 2, 2, 0]
+  expect scores(played(misses[..3], ["piano", "", ""])) == [0, 2, 0, 0]
+}
+
+test "nobody scores until the host has ruled on each near spelling" {
+  var round = played(["harp", "kite", "car"], ["piano", "paino", "pianos"])
+  expect round.stage() is :rulings and scores(round) == [0, 0, 0, 0]
+  round.rule_on("paino", true)
+  expect round.stage() is :rulings and scores(round) == [0, 0, 0, 0]
+  round.rule_on("pianos", false)
+  expect round.stage() is :scored and scores(round) == [5, 2, 2, 0]
+}
+
+test "a ruling holds for everyone who used that spelling, in either guess, and can be changed" {
+  var round = played(["Paino", "kite", "car"], ["piano", "paino", "piano"])
+  round.rule_on("PAINO", true)
+  expect scores(round) == [0, 5, 2, 2]
+  round.rule_on("paino", false)
+  expect scores(round) == [5, 2, 0, 2]
+}
+
+test "the host may count a spelling that wasn't noticed as near" {
+  var round = played(["harp", "kite", "car"], ["piano", "pianoforte", "organ"])
+  expect scores(round) == [0, 2, 0, 0]
+  round.rule_on("pianoforte", true)
+  expect scores(round) == [5, 2, 2, 0]
+}
+
+test "the host can't rule against the word, or on what nobody guessed" {
+  var round = played(["harp", "kite", "car"], ["piano", "piano", "organ"])
+  expect round.rule_on(each("Piano", "tuba"), false) fails e
+    and e.message.contains("nothing to rule on")
+}
+
+test "an early ruling is refused in the same words, whatever it's about" {
+  var round = dealt()
+  lock_all(edit round, :first, ["harp", "kite", "car"])
+  lock_all(edit round, :second, ["organ"])
+  expect round.rule_on(each("piano", "organ", "tuba"), true) fails e
+    and e.message.contains("have to wait")
+}

@@ -1,0 +1,81 @@
+// Which guesses are right, the host's rulings on them, and what everyone scores.
+part of round
+
+// The host owes a ruling on each near spelling, and then it counts or it misses.
+pub type Verdict = owed | counts | misses
+
+fn Round.is_right(self, answer: Answer?) -> Bool {
+  claim result
+    == (answer is some(:word(guess))
+      and (words.key(guess) == words.key(@puzzle.word)
+        or @rulings.get(words.key(guess)) == :counts))
+
+  some(:word(guess)) = answer else return false
+  words.is_same(guess, @puzzle.word) or @rulings.get(words.key(guess)) == :counts
+}
+
+fn Round.right_count(self, attempt: Attempt) -> Int {
+  @guessers.count(it => @is_right(it.answer(attempt)))
+}
+
+fn Round.setter_points(self) -> Int {
+  spec all_first_miss = every guesser in @guessers { not @is_right(guesser.first) }
+  spec right = @guessers.count(it => @is_right(it.second))
+  spec wrong = @guessers.size - right
+  claim result == if @stage() is :scored and all_first_miss and right > wrong { 5 } else { 0 }
+
+  has_worked = not @guessers.any(it => @is_right(it.first))
+    and @guessers.count(it => @is_right(it.second)) * 2 > @guessers.size
+  if @stage() is :scored and has_worked { points.for_setter } else { 0 }
+}
+
+fn Round.guesser_points(self, guesser: Guesser) -> Int {
+  claim (result > 0)
+    == (@stage() is :scored and (@is_right(guesser.first) or @is_right(guesser.second)))
+
+  if @stage() is not :scored { return 0 }
+  first = if @is_right(guesser.first) { points.for_first_guess } else { 0 }
+  second = if @is_right(guesser.second) { points.for_second_guess } else { 0 }
+  first + second
+}
+
+// Whatever they say next, someone who solves it from a pair beats someone who needs all three.
+pub proof fn solving_early_pays(round: Round, early: Guesser, late: Guesser) {
+  require round.stage() is :scored
+    and round.is_right(early.first)
+    and not round.is_right(late.first)
+  claim round.guesser_points(early) > round.guesser_points(late)
+}
+
+// The spellings that were guessed and aren't the word, each once, in the order they first come.
+fn Round.other_spellings(self) -> List<Text> {
+  var seen = Set.of([words.key(@puzzle.word)]), spellings = List<Text>()
+  for attempt in Attempt.all {
+    for guesser in @guessers {
+      if guesser.answer(attempt) is some(:word(guess)) and seen.add(words.key(guess)) {
+        spellings.push(guess)
+      }
+    }
+  }
+
+  spellings
+}
+
+fn Round.rulings_to_ask_for(self) -> Map<Text, Verdict> {
+  near = @other_spellings().filter(spelling => words.is_near(spelling, @puzzle.word))
+  Map.of(near, spelling => (words.key(spelling), Verdict.owed))
+}
+
+// Decides whether a spelling counts, for everyone who used it.
+pub fn Round.rule_on(edit self, spelling: Str, does_count: Bool) {
+  // This comes first, since the next refusal would tell a host who is guessing what was said.
+  if not @are_locked(:second) {
+    fail calls.invalid("Rulings have to wait until all the second guesses are locked.")
+  }
+
+  if not @other_spellings().any(guess => words.is_same(guess, spelling)) {
+    fail calls.invalid("There's nothing to rule on. That's the word itself, or nobody guessed it.")
+  }
+
+  @rulings[words.key(spelling)] = if does_count { :counts } else { :misses }
+}
