@@ -1,6 +1,8 @@
 // One puzzle, from the deal to the last guess. A Round's secrets are private fields, so other
-// modules can move it on but can't look inside it.
+// modules can move it on, but can only read it as one player sees it.
 part scoring
+part secrecy
+part sight
 
 import calls
 import ../share/points

@@ -114,3 +114,48 @@ test "an early ruling is refused in the same words, whatever it's about" {
   expect round.rule_on(each("piano", "organ", "tuba"), true) fails e
     and e.message.contains("have to wait")
 }
+
+// ## What each player sees
+
+const all_clues = Clues { red: "keys", gold: "pedals", blue: "strings" }
+
+test "each guesser sees their own pair, the setter sees all, and an onlooker sees nothing" {
+  round = dealt()
+  expect round.seen_by("ann").clues == Clues { ..all_clues, red: none }
+  expect round.seen_by("bo").clues == Clues { ..all_clues, gold: none }
+  expect round.seen_by("cy").clues == Clues { ..all_clues, blue: none }
+  expect round.seen_by("sam").clues == all_clues and round.seen_by("sam").word == "piano"
+  expect round.seen_by("ed").clues == Clues { red: none, gold: none, blue: none }
+  expect round.seen_by(each("ann", "ed")).word is none
+}
+
+test "a guess shows only to its guesser, until all are locked" {
+  var round = dealt()
+  lock_all(edit round, :first, ["piano", "kite"])
+  firsts = round.seen_by("ann").guessers.map(it => it.first)
+  expect firsts.map(it => it.is_locked) == [true, true, false]
+  expect firsts.map(it => it.answer) == [some(said("piano")), none, none]
+
+  round.lock("cy", :first, :passed)
+  lock_all(edit round, :second, ["piano"])
+  sight = round.seen_by("bo")
+  expect sight.guessers[0].first == SeenGuess { is_locked: true, answer: said("piano"), mark: none }
+  expect sight.guessers[0].second == SeenGuess { is_locked: true, answer: none, mark: none }
+  expect sight.clues == all_clues and sight.word is none and sight.outcome is none
+}
+
+test "after the last guess, everyone sees the word and how each guess did" {
+  sight = played(["harp", "", "Harp"], ["Piano", "paino", "organ"]).seen_by("ed")
+  expect sight.word == "piano"
+  expect sight.guessers.map(it => it.second.mark) == [some(:right), some(:near), some(:wrong)]
+  expect sight.outcome == Outcome {
+    first_right: 0,
+    second_right: 1,
+    setter_points: 0,
+    spellings: [
+      Spelling { text: "harp", verdict: none },
+      Spelling { text: "paino", verdict: :owed },
+      Spelling { text: "organ", verdict: none },
+    ],
+  }
+}

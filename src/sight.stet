@@ -1,0 +1,81 @@
+// What one player may see of a round. This is the only way to read a Round's secrets.
+part of round
+
+// In all of these types, a secret is none until the viewer may see it.
+pub data Sight {
+  stage: Stage,
+  word: Text?,
+  clues: Clues,
+  guessers: List<SeenGuesser>,
+  outcome: Outcome?,
+}
+
+pub data Clues { red: Text?, gold: Text?, blue: Text? }
+pub data SeenGuesser { id: Text, missing: Ring, first: SeenGuess, second: SeenGuess, points: Int }
+pub data SeenGuess { is_locked: Bool, answer: Answer?, mark: Mark? }
+
+// A guess is `near` while the host owes a ruling on it.
+pub type Mark = right | wrong | near
+
+pub data Outcome {
+  first_right: Int,
+  second_right: Int,
+  setter_points: Int,
+  spellings: List<Spelling>,
+}
+
+// A guess that isn't the word. It has no verdict if it wasn't near and the host has let it be.
+pub data Spelling { key text: Text, verdict: Verdict? }
+
+pub fn Round.seen_by(self, viewer_id: Str) -> Sight {
+  is_revealed = @are_locked(:second)
+  Sight {
+    stage: @stage(),
+    word: if is_revealed or viewer_id == @setter_id { @puzzle.word } else { none },
+    clues: Clues {
+      red: @clue_for(viewer_id, :red),
+      gold: @clue_for(viewer_id, :gold),
+      blue: @clue_for(viewer_id, :blue),
+    },
+    guessers: @guessers.map(guesser => SeenGuesser {
+      id: guesser.id,
+      missing: guesser.missing,
+      first: @guess_for(viewer_id, guesser, :first),
+      second: @guess_for(viewer_id, guesser, :second),
+      points: @guesser_points(guesser),
+    }),
+    outcome: if is_revealed { @outcome() } else { none },
+  }
+}
+
+fn Round.clue_for(self, viewer_id: Str, ring: Ring) -> Text? {
+  is_in_their_pair = @guessers.any(it => it.id == viewer_id)
+    and not @guessers.any(it => it.id == viewer_id and it.missing == ring)
+  may_see = is_in_their_pair or viewer_id == @setter_id or @are_locked(:first)
+  if may_see { @puzzle.clue(ring) } else { none }
+}
+
+fn Round.guess_for(self, viewer_id: Str, guesser: Guesser, attempt: Attempt) -> SeenGuess {
+  answer = guesser.answer(attempt)
+  SeenGuess {
+    is_locked: answer is not none,
+    answer: if viewer_id == guesser.id or @are_locked(attempt) { answer } else { none },
+    mark: if @are_locked(:second) { @mark(answer) } else { none },
+  }
+}
+
+fn Round.mark(self, answer: Answer?) -> Mark {
+  if @is_right(answer) { return :right }
+  is_near = answer is some(:word(guess)) and @rulings.get(words.key(guess)) == :owed
+  if is_near { :near } else { :wrong }
+}
+
+fn Round.outcome(self) -> Outcome {
+  Outcome {
+    first_right: @right_count(:first),
+    second_right: @right_count(:second),
+    setter_points: @setter_points(),
+    spellings: @other_spellings()
+      .map(text => Spelling { text, verdict: @rulings.get(words.key(text)) }),
+  }
+}
