@@ -2,8 +2,10 @@
 // test the user themselves.
 import calls
 import server/backend { User }
+import server/private_rows
 import ./game { Game }
 import ./invite_code
+import ./puzzle { Puzzle }
 import ./state { State }
 
 // The games that the user is playing in, with their ids, newest first.
@@ -28,4 +30,20 @@ pub fn seat(db: State, user: User, game_id: Str) -> Seat {
   fail calls.not_found("There's no such game, or you aren't one of its players.")
 }
 
+// The same, for a move. A game that has ended can only be read.
+pub fn open_seat(db: State, user: User, game_id: Str) -> Seat {
+  found = seat(db, user, game_id)
+  if found.game.is_over { fail calls.invalid("This game has ended.") }
+  found
+}
+
 pub fn Seat.is_host(self) -> Bool { @player_id == @game.host_id }
+
+pub fn own_puzzle(db: State, seat: Seat) -> Puzzle? {
+  claim if result is not none {
+    db.puzzles.row((seat.game_id, seat.player_id))?.owner == seat.player_id
+  }
+
+  stored = try db.puzzles.get((seat.game_id, seat.player_id))
+  stored.read(private_rows.read_as(seat.player_id))
+}

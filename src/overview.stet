@@ -4,7 +4,7 @@ import ./access
 import ./account
 import ./state { State }
 
-pub data Player { key id: Text, name: Text, is_me: Bool, is_host: Bool }
+pub data Player { key id: Text, name: Text, is_me: Bool, is_host: Bool, has_puzzle: Bool }
 
 pub data Overview {
   id: Text,
@@ -30,6 +30,7 @@ export query of_game(user: User, db: State, game_id: Text) -> Overview {
       name: account.name_of(db, id),
       is_me: id == user.id,
       is_host: id == seat.game.host_id,
+      has_puzzle: db.puzzles.has((game_id, id)),
     }),
   }
 }

@@ -7,6 +7,7 @@ import ./games
 import ./overview
 import ./people
 import ./players
+import ./puzzles
 import ./reset
 import ./state { database }
 
@@ -24,6 +25,7 @@ pub fn add(edit router: backend.Router) {
   overview.add_routes(edit router)
   people.add_routes(edit router)
   players.add_routes(edit router)
+  puzzles.add_routes(edit router)
   reset.add_routes(edit router)
   backend.add_sign_out(edit router, database)
   router.background(() => account_mail.send_codes(database))

@@ -1,10 +1,12 @@
 // What the server saves, and the rules that it follows. Rows are held in memory, and each change is
 // synced to a log on disk before the reply is sent.
 import server/members
+import server/private_rows { Private }
 import server/saved_state
 import server/store
 import ./game { Game }
 import ./invite_code
+import ./puzzle { Puzzle }
 import ./roles { Role }
 
 // A form shows the message that follows each `where`.
@@ -24,6 +26,9 @@ pub type State {
   // By user id. Show these to others, and not email addresses.
   pub names: store.Table<Text, UserName> = store.Table(),
   pub games: store.Table<Text, Game, store.InMemory, GameIndexes> = store.Table(),  // by id
+
+  // The puzzles that haven't been dealt, by game and writer. Each belongs to its writer.
+  pub puzzles: store.Table<(Text, Text), Private<Puzzle>> = store.Table(),
 }
 
 pub State is store.Tables
@@ -49,7 +54,7 @@ pub State is saved_state.Stored {
   // This runs after every change, whichever mutation, job or sign-up made it. If a rule is broken,
   // nothing is saved. state.tests breaks each one on purpose.
   fn rules(before: State, after: State, edit tx: saved_state.Tx) {
-    State { names, games } = after
+    State { names, games, puzzles } = after
 
     only_own_name = names.all_changes(before.names, (member_id, _, _) => member_id == tx.user_id)
     tx.guard_rule(
@@ -62,5 +67,11 @@ pub State is saved_state.Stored {
     })
 
     tx.guard_rule("whoever starts a game is its host and its only player", starts_alone)
+
+    only_own_puzzle = puzzles.all_changes(before.puzzles, ((_, writer_id), _, new_puzzle) => {
+      new_puzzle is none or (writer_id == tx.user_id and new_puzzle?.owner == writer_id)
+    })
+
+    tx.guard_rule("nobody writes a puzzle in someone else's name", only_own_puzzle)
   }
 }

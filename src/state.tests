@@ -1,5 +1,6 @@
 // These tests break each rule in `State.rules` on purpose. The mutations never do, so nothing else
 // would notice if a rule were weakened or removed.
+import ./puzzle { piano }
 
 // Returns whether the rules let `user_id` make this edit, starting from a State in which Ann has
 // started a game.
@@ -25,4 +26,10 @@ test "whoever starts a game is its host and its only player" {
 
   with_ann = Game { ..alone, player_ids: ["bo", "ann"] }
   expect not is_allowed("bo", current => current.games.put("h", with_ann))
+}
+
+test "nobody writes a puzzle in someone else's name" {
+  anns = Private("ann", puzzle.read(piano))
+  expect is_allowed("ann", current => current.puzzles.put(("g", "ann"), anns))
+  expect not is_allowed("bo", current => current.puzzles.put(("g", each("ann", "bo")), anns))
 }

@@ -1,0 +1,48 @@
+import server/scenarios { anonymous }
+import server/two_worlds
+import ./account { joined, signed_in }
+import ./main { play }
+import ./party { Party, gathered }
+import ./puzzle { piano }
+
+with scenarios
+
+test "a player has one puzzle waiting, which they can edit and take back" {
+  play(() => {
+    Party { id, bo, .. } = gathered()
+    bo.send(Server.puzzles.write(id, piano))
+    expect bo.send(Server.puzzles.write(id, piano)) fails e and e.message.contains("already have")
+
+    organ = PuzzleText { ..piano, word: "organ", blue: "pipes" }
+    _ = bo.send(Server.puzzles.revise(id, Edit.of(piano, organ)))
+    expect bo.send(Server.puzzles.mine(id)) == organ
+    expect bo.send(Server.puzzles.take_back(id, Seen.of(piano))) fails e
+      and e.code == "changed_elsewhere"
+    bo.send(Server.puzzles.take_back(id, Seen.of(organ)))
+    expect bo.send(Server.puzzles.mine(id)) is none
+    expect bo.send(Server.puzzles.revise(id, Edit.of(organ, piano))) fails e
+      and e.message.contains("isn't waiting")
+  })
+}
+
+test "a stranger can't put a puzzle in a game" {
+  play(() => {
+    party = gathered()
+    expect joined("Mal").send(Server.puzzles.write(party.id, piano)) fails e
+      and e.kind is :not_found
+  })
+}
+
+test "nobody else can tell what's in a waiting puzzle, even the host or the site's admin" {
+  set_time_limit(5m)
+  two_worlds.run(play, worlds => {
+    Party { id, ann, bo, cy, .. } = gathered()
+    shark = PuzzleText { word: "shark", red: "loan", gold: "tank", blue: "fin" }
+    _ = worlds.secretly_either(
+      owner: bo,
+      outsiders: [ann, cy, signed_in("admin"), anonymous()],
+      () => bo.post_call(Server.puzzles.write(id, piano)),
+      () => bo.post_call(Server.puzzles.write(id, shark)),
+    )
+  })
+}
