@@ -1,8 +1,25 @@
 @import "stet/look";
 
-/* The build works out the page's colors from this one. `stet doc PAGE-PARTS.look` has the other settings, and the classes. */
+/* The build works out the page's colors from this one. */
 @palette { color: #5b3fc4 }
 
+:root {
+  --radius: 0.75rem;
+  --font-heading: ui-serif, "Iowan Old Style", Georgia, "Liberation Serif", serif;
+
+  /* Each ring has a color for its band, a tint to go behind text, and a shade for that text. */
+  --red: #ee5a52;
+  --red-tint: light-dark(#fde5e2, #4a2222);
+  --red-text: light-dark(#ab251f, #ffa8a0);
+  --gold: #eeae1f;
+  --gold-tint: light-dark(#fdf0cc, #43350f);
+  --gold-text: light-dark(#7a5200, #f9d271);
+  --blue: #2f9bdb;
+  --blue-tint: light-dark(#dceffc, #15354d);
+  --blue-text: light-dark(#0f5c8e, #93d0f7);
+}
+
+/* Signing in */
 .sign-in { width: 100%; max-width: 24rem; margin-inline: auto }
 .signed-out { visibility: hidden }
 .sign-in-again { width: 26rem; border: 0; background: none; box-shadow: none }
@@ -10,3 +27,46 @@
 .sign-in-again > .row { order: -1 }
 .sign-in-again::backdrop { background: var(--background) }
 fieldset[name=code] { display: contents }
+
+/* What several screens use */
+body { background: light-dark(#f8f6fc, #121018) }
+h1, h2 { overflow-wrap: anywhere }
+h1 { font-size: 2rem }
+h2 { font-family: var(--font-heading); font-size: 1.45rem }
+h3 { font-family: var(--font-sans); font-size: 0.95rem }
+.brand { font-family: var(--font-heading); font-size: 1.25rem; white-space: nowrap }
+.account-link { display: flex; gap: 0.5rem; align-items: center; color: inherit; text-decoration: none }
+.eyebrow { color: var(--muted-foreground); font-size: 0.8rem; font-weight: 600; letter-spacing: 0.06em; text-transform: uppercase }
+.halves { display: grid; grid-template-columns: repeat(auto-fit, minmax(min(17rem, 100%), 1fr)); gap: 1.25rem 2rem; align-items: center }
+.pair-cards { display: grid; grid-template-columns: repeat(auto-fit, minmax(12rem, 1fr)); gap: 0.75rem; margin: 0; padding: 0; list-style: none }
+.pair-cards > li { margin: 0; padding: 0.75rem; border: 1px solid var(--border); border-radius: var(--radius) }
+
+/* The list of games, and an invitation */
+.game-cards { display: grid; grid-template-columns: repeat(auto-fill, minmax(17rem, 1fr)); gap: 1rem; padding: 0; list-style: none }
+.game-cards:empty { display: none }
+.game-cards > li { position: relative; display: grid; gap: 0.4rem; align-content: start; justify-items: start; margin: 0 }
+.game-cards > li:hover { border-color: var(--primary) }
+.game-cards a { color: inherit; text-decoration: none }
+.game-cards a::after { content: ""; position: absolute; inset: 0 }
+.invitation { justify-items: center; align-items: center; padding-block: 2.5rem; text-align: center }
+
+/* A game */
+.game-nav { display: flex; gap: 0.15rem; padding: 0.2rem; border-radius: var(--radius); background: light-dark(#ebe7f5, #26222f) }
+.game-nav a { display: flex; gap: 0.4rem; align-items: center; padding: 0.4rem 0.8rem; border-radius: calc(var(--radius) - 0.2rem); color: var(--muted-foreground); font-weight: 600; text-decoration: none; white-space: nowrap }
+.game-nav a[aria-current] { background: var(--card); color: var(--foreground); box-shadow: 0 1px 3px rgb(0 0 0 / 0.15) }
+.game-columns { display: grid; grid-template-columns: minmax(0, 1fr) 18rem; gap: 1.25rem; align-items: start }
+@media (max-width: 56rem) { .game-columns { grid-template-columns: minmax(0, 1fr) } }
+.game-columns aside h2 { font-size: 1.2rem }
+.game-screen form { max-width: none }
+.players { display: grid; gap: 0.7rem; margin: 0; padding: 0; list-style: none }
+.players > li { display: flex; gap: 0.6rem; align-items: center; margin: 0 }
+.players > li > div:not(.floating-panel) { display: grid; flex: 1; min-width: 0; line-height: 1.25 }
+.player-name { overflow: hidden; font-weight: 600; text-overflow: ellipsis; white-space: nowrap }
+.player-name .muted { font-weight: 400 }
+.invite-code { padding: 0.5rem; border-radius: var(--radius); background: var(--muted); font-family: ui-monospace, monospace; font-size: 1.4rem; font-weight: 700; letter-spacing: 0.1em; text-align: center; user-select: all }
+
+/* Writing a puzzle */
+.idea { align-self: start; justify-self: start; margin-top: -0.5rem }
+.red-clue { border-inline-start: 0.4rem solid var(--red) }
+.gold-clue { border-inline-start: 0.4rem solid var(--gold) }
+.blue-clue { border-inline-start: 0.4rem solid var(--blue) }

@@ -1,3 +1,4 @@
+import test_tabs { css }
 import server/scenarios { anonymous }
 import server/two_worlds
 import ./account { joined, signed_in }
@@ -44,5 +45,47 @@ test "nobody else can tell what's in a waiting puzzle, even the host or the site
       () => bo.post_call(Server.puzzles.write(id, piano)),
       () => bo.post_call(Server.puzzles.write(id, shark)),
     )
+  })
+}
+
+// ## Through the page
+
+test "a player writes a puzzle, sees each pair as they type, and mends a mistake" with test_tabs {
+  play(() => {
+    Party { id, bo, .. } = gathered()
+    tab = bo.open_tab("/games/{id}")
+    tab.click("My puzzle")
+    tab.click("Give me a word")
+    expect tab.value("Secret word") != ""
+    tab.type("Secret word", "piano")
+    tab.type("Red clue", "keys")
+    tab.type("Blue clue", "strings")
+    expect tab.texts(css(".ring-label")) == ["keys", "?", "strings", "piano"]
+    expect tab.texts(css(".pair")) == ["keys + Gold", "keys + strings", "Gold + strings"]
+
+    tab.type("Gold clue", "foot pedals")
+    tab.click("It's ready")
+    expect tab.is_visible("Use one word, of up to 20 letters.") and tab.is_focused("Gold clue")
+    tab.type("Gold clue", "pedals")
+    tab.click("It's ready")
+    expect tab.address() == "/games/{id}" and bo.send(Server.puzzles.mine(id)) == piano
+    expect tab.texts(css(".players small"))
+      == ["Host · No puzzle yet", "Puzzle ready", "No puzzle yet", "No puzzle yet"]
+  })
+}
+
+test "a player edits their puzzle, and then takes it back" with test_tabs {
+  play(() => {
+    Party { id, bo, .. } = gathered()
+    bo.send(Server.puzzles.write(id, piano))
+    tab = bo.open_tab("/games/{id}/puzzle")
+    tab.type("Blue clue", "hammers")
+    tab.click("Save changes")
+    expect bo.send(Server.puzzles.mine(id)) == PuzzleText { ..piano, blue: "hammers" }
+
+    tab.click("My puzzle")
+    tab.click("Take it back")
+    tab.click("Erase it")
+    expect bo.send(Server.puzzles.mine(id)) is none and tab.value("Secret word") == ""
   })
 }

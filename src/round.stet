@@ -6,7 +6,7 @@ part sight
 
 import calls
 import ../share/points
-import ../share/ring { Ring }
+import ../share/ring { Clues, Ring }
 import ./puzzle { Puzzle }
 import ./words { Word }
 

@@ -10,23 +10,15 @@ spec fn Round.awaits_a_second_guess(self) -> Bool {
   any guesser in @guessers { guesser.second is none }
 }
 
-spec fn Clues.has(self, ring: Ring) -> Bool {
-  match ring {
-    :red => @red is not none
-    :gold => @gold is not none
-    :blue => @blue is not none
-  }
-}
-
 pub proof fn missing_clue_stays_hidden(round: Round, guesser: Guesser) {
   require round.awaits_a_first_guess() and round.guessers.has(guesser)
-  claim not round.seen_by(guesser.id).clues.has(guesser.missing)
+  claim round.seen_by(guesser.id).clues.get(guesser.missing) is none
 }
 
-pub proof fn onlooker_sees_no_clue(round: Round, viewer_id: Text, ring: Ring) {
+pub proof fn onlooker_sees_no_clue(round: Round, viewer_id: Text) {
   require round.awaits_a_first_guess() and viewer_id != round.setter_id
   require every guesser in round.guessers { guesser.id != viewer_id }
-  claim not round.seen_by(viewer_id).clues.has(ring)
+  claim round.seen_by(viewer_id).clues == Clues { red: none, gold: none, blue: none }
 }
 
 pub proof fn answers_stay_hidden(round: Round, viewer_id: Text) {

@@ -10,7 +10,6 @@ pub data Sight {
   outcome: Outcome?,
 }
 
-pub data Clues { red: Text?, gold: Text?, blue: Text? }
 pub data SeenGuesser { id: Text, missing: Ring, first: SeenGuess, second: SeenGuess, points: Int }
 pub data SeenGuess { is_locked: Bool, answer: Answer?, mark: Mark? }
 

@@ -8,6 +8,7 @@ import ./home_screen
 import ./join_screen
 import ./people_screen
 import ./play_screen
+import ./puzzle_screen
 import ./reset_screens
 import ./sign_in { SignInForm }
 

@@ -1,4 +1,6 @@
 // What goes around each of a game's screens: its name, and a column with its players.
+import icons { Icon }
+import router
 import ../../src/overview
 import ./invite_card { InviteCard }
 import ./layout { Shell }
@@ -6,11 +8,22 @@ import ./player_list { PlayerList }
 
 pub view GameLayout(game_id: Text, children: view()) at "/games/{game_id}" in Shell {
   live game = await Server.overview.of_game(game_id)
+  live section = router.segments().get(2)
 
   <title>{@game.title}</title>
   <main class="flow game">
     <header>
       <h1>{@game.title}</h1>
+      <nav class="game-nav" aria-label="This game">
+        <a href="/games/{game_id}" aria-current={if @section is none { "page" }}>
+          <Icon name={icons.play}/>"Play"
+        </a>
+        if not @game.is_over {
+          <a href="/games/{game_id}/puzzle" aria-current={if @section == "puzzle" { "page" }}>
+            <Icon name={icons.pencil}/>"My puzzle"
+          </a>
+        }
+      </nav>
     </header>
     <div class="game-columns">
       <div class="stack game-screen">children()</div>

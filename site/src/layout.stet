@@ -3,6 +3,7 @@ import avatar { Avatar }
 import widgets/dialog
 import widgets/toasts
 import ../../src/account
+import ./rings { RingsIcon }
 import ./sign_in { SignInAgain }
 
 // Goes around every screen.
@@ -48,7 +49,7 @@ pub view VisitorShell(children: view()) in Layout {
   </div>
 }
 
-view Brand() { <a class="brand" href="/">"Only All Three"</a> }
+view Brand() { <a class="brand" href="/"><RingsIcon/>"Only All Three"</a> }
 
 // An input and its label. If what's typed is refused, Stet puts the reason after the label, inside
 // the div.

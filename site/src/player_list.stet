@@ -19,7 +19,10 @@ view PlayerRow(player: Player) {
         {player.name}
         if player.is_me { <span class="muted">" (you)"</span> }
       </span>
-      if player.is_host { <small>"Host"</small> }
+      <small class="muted">
+        if player.is_host { "Host · " }
+        if player.has_puzzle { "Puzzle ready" } else { "No puzzle yet" }
+      </small>
     </div>
   </li>
 }
