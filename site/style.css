@@ -6,17 +6,32 @@
 :root {
   --radius: 0.75rem;
   --font-heading: ui-serif, "Iowan Old Style", Georgia, "Liberation Serif", serif;
+  --page: #f8f6fc;
+  --well: #ebe7f5;
 
   /* Each ring has a color for its band, a tint to go behind text, and a shade for that text. */
   --red: #ee5a52;
-  --red-tint: light-dark(#fde5e2, #4a2222);
-  --red-text: light-dark(#ab251f, #ffa8a0);
+  --red-tint: #fde5e2;
+  --red-text: #ab251f;
   --gold: #eeae1f;
-  --gold-tint: light-dark(#fdf0cc, #43350f);
-  --gold-text: light-dark(#7a5200, #f9d271);
+  --gold-tint: #fdf0cc;
+  --gold-text: #7a5200;
   --blue: #2f9bdb;
-  --blue-tint: light-dark(#dceffc, #15354d);
-  --blue-text: light-dark(#0f5c8e, #93d0f7);
+  --blue-tint: #dceffc;
+  --blue-text: #0f5c8e;
+}
+
+@media screen and (prefers-color-scheme: dark) {
+  :root {
+    --page: #121018;
+    --well: #26222f;
+    --red-tint: #4a2222;
+    --red-text: #ffa8a0;
+    --gold-tint: #43350f;
+    --gold-text: #f9d271;
+    --blue-tint: #15354d;
+    --blue-text: #93d0f7;
+  }
 }
 
 /* Signing in */
@@ -29,7 +44,7 @@
 fieldset[name=code] { display: contents }
 
 /* What several screens use */
-body { background: light-dark(#f8f6fc, #121018) }
+body { background: var(--page) }
 h1, h2 { overflow-wrap: anywhere }
 h1 { font-size: 2rem }
 h2 { font-family: var(--font-heading); font-size: 1.45rem }
@@ -51,7 +66,7 @@ h3 { font-family: var(--font-sans); font-size: 0.95rem }
 .invitation { justify-items: center; align-items: center; padding-block: 2.5rem; text-align: center }
 
 /* A game */
-.game-nav { display: flex; gap: 0.15rem; padding: 0.2rem; border-radius: var(--radius); background: light-dark(#ebe7f5, #26222f) }
+.game-nav { display: flex; gap: 0.15rem; padding: 0.2rem; border-radius: var(--radius); background: var(--well) }
 .game-nav a { display: flex; gap: 0.4rem; align-items: center; padding: 0.4rem 0.8rem; border-radius: calc(var(--radius) - 0.2rem); color: var(--muted-foreground); font-weight: 600; text-decoration: none; white-space: nowrap }
 .game-nav a[aria-current] { background: var(--card); color: var(--foreground); box-shadow: 0 1px 3px rgb(0 0 0 / 0.15) }
 .game-columns { display: grid; grid-template-columns: minmax(0, 1fr) 18rem; gap: 1.25rem; align-items: start }

@@ -3,10 +3,14 @@
 import calls
 import server/backend { User }
 import server/private_rows
+import ../share/ring { Ring }
 import ./game { Game }
 import ./invite_code
 import ./puzzle { Puzzle }
+import ./round { Round, Sight }
 import ./state { State }
+
+// ## Games
 
 // The games that the user is playing in, with their ids, newest first.
 pub fn own_games(db: State, user: User) -> List<(Text, Game)> {
@@ -37,7 +41,16 @@ pub fn open_seat(db: State, user: User, game_id: Str) -> Seat {
   found
 }
 
+// The same, for a move that only the host may make.
+pub fn host_seat(db: State, user: User, game_id: Str) -> Seat {
+  found = open_seat(db, user, game_id)
+  if not found.is_host() { fail calls.forbidden("Only the host can do that.") }
+  found
+}
+
 pub fn Seat.is_host(self) -> Bool { @player_id == @game.host_id }
+
+// ## Puzzles
 
 pub fn own_puzzle(db: State, seat: Seat) -> Puzzle? {
   claim if result is not none {
@@ -47,3 +60,45 @@ pub fn own_puzzle(db: State, seat: Seat) -> Puzzle? {
   stored = try db.puzzles.get((seat.game_id, seat.player_id))
   stored.read(private_rows.read_as(seat.player_id))
 }
+
+// This is the only way to someone else's puzzle, and it comes sealed in a Round.
+pub fn deal_puzzle(
+  db: State,
+  host: Seat,
+  setter_id: Text,
+  guesser_ids: [Text],
+  first_missing: Ring,
+) -> Round {
+  require host.is_host()
+  claim result.setter_id == setter_id
+
+  stored = db.puzzles.get((host.game_id, setter_id)) else panic("a setter has a puzzle waiting")
+  puzzle = stored.read(private_rows.read_as(setter_id)) else panic("a puzzle is its writer's")
+  round.deal(setter_id, puzzle, guesser_ids, first_missing)
+}
+
+// ## Rounds
+
+pub fn saved_round(db: State, seat: Seat, number: Int) -> Round {
+  claim if succeeds { db.rounds.row((seat.game_id, number))?.owner == seat.game_id }
+
+  stored = db.rounds.get((seat.game_id, number)) else fail calls.not_found("There's no such round.")
+  stored.read(private_rows.read_as(seat.game_id)) else panic("a round is its game's")
+}
+
+// The game's rounds, from the first.
+pub fn rounds(db: State, seat: Seat) -> List<Round> {
+  List.filled_by(db.round_count(seat.game_id), i => saved_round(db, seat, i + 1))
+}
+
+pub fn latest_round(db: State, seat: Seat) -> Round? {
+  number = db.round_count(seat.game_id)
+  if number == 0 { none } else { saved_round(db, seat, number) }
+}
+
+pub fn is_mid_round(db: State, seat: Seat) -> Bool {
+  latest_round(db, seat) is some(latest) and not latest.is_finished()
+}
+
+// A player sees a round through their own eyes, and nobody else's.
+pub fn sight(seat: Seat, saved: Round) -> Sight { saved.seen_by(seat.player_id) }

@@ -1,9 +1,14 @@
 import server/access_test { Customer }
-import server/scenarios { anonymous }
+import server/scenarios { TestClient, anonymous }
 import server/two_worlds
 import ./account { joined, signed_in }
 import ./main { play }
+import ./party { seated }
 import ./people { invited }
+import ./puzzle { PuzzleText }
+import ./games
+import ./puzzles
+import ./dealing
 
 // This fails if a user can see or change what's another's, or use what's only for staff. It finds
 // each export by itself, and what's meant to be shared is listed here.
@@ -48,6 +53,7 @@ fn set_up_users(name: Str) -> Customer {
   expect signed_out.post("/_calls/sign_out", "").status() == 204
   ((clerk, _), (leaver, leaver_id)) =
     (invited("clerk-{name}", :staff), invited("left-{name}", :staff))
+  host_a_game(user, name)
   Customer {
     people: [user],
     staff: [copy admin, copy clerk],  // They may see every user's data.
@@ -55,4 +61,19 @@ fn set_up_users(name: Str) -> Customer {
     refused: [(signed_out, "/_calls/account/my_name"), (clerk, only_for_admins)],
     leavers: [(leaver, admin.new_call(Server.people.set_disabled(leaver_id, true)))],
   }
+}
+
+// The test can't find its own way to a round, which takes four players.
+fn host_a_game(host: TestClient, name: Str) {
+  id = host.send(Server.games.start("{name}'s game"))
+  friends = ["a", "b", "c"].map(letter => seated("{letter}-{name}", host, id))
+  typed = PuzzleText {
+    word: "word-{name}",
+    red: "red-{name}",
+    gold: "gold-{name}",
+    blue: "blue-{name}",
+  }
+
+  friends[0].send(Server.puzzles.write(id, typed))
+  host.send(Server.dealing.deal(id, 1))
 }

@@ -14,11 +14,19 @@ import server/private_rows
 import server/saved_state
 import ./access
 import ./people
+import ./round
 import ./routes
 import ./state { database }
 
 // Only these can look inside a private row.
-claim never uses private_rows.read_as except [access.own_puzzle]
+claim never uses private_rows.read_as except [
+  access.own_puzzle,
+  access.deal_puzzle,
+  access.saved_round,
+]
+
+// No export can look at a round as another player would.
+claim never uses round.Round.seen_by except [access.sight]
 
 fn main() {
   system.private_file_modes()  // so that this machine's other users can't read what it saves

@@ -5,6 +5,7 @@ part secrecy
 part sight
 
 import calls
+import server/store
 import ../share/points
 import ../share/ring { Clues, Ring }
 import ./puzzle { Puzzle }
@@ -28,6 +29,8 @@ pub type Round {
   guessers: List<Guesser>,
   rulings: Map<Text, Verdict> = Map(),  // by the spelling's `words.key`
 } where has_every_pair(guessers) and guessers.all(guesser => guesser.id != setter_id)
+
+pub Round is store.Row
 
 fn has_every_pair(guessers: [Guesser]) -> Bool {
   guessers.any(it => it.missing is :red)
@@ -82,6 +85,8 @@ pub fn Round.stage(self) -> Stage {
   if not @are_locked(:second) { return :second_guesses }
   if @rulings.any((_, verdict) => verdict is :owed) { :rulings } else { :scored }
 }
+
+pub fn Round.is_finished(self) -> Bool { @stage() is :scored }
 
 // The guess that's being made now, or none if the guessing is over.
 pub fn Round.open_attempt(self) -> Attempt? {

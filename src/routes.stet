@@ -3,12 +3,14 @@ import server/backend
 import server/http
 import ./account
 import ./account_mail
+import ./dealing
 import ./games
 import ./overview
 import ./people
 import ./players
 import ./puzzles
 import ./reset
+import ./rounds
 import ./state { database }
 
 // To keep one user from filling the server, add `calls_per_tenant` (`stet doc OVERLOAD`).
@@ -21,12 +23,14 @@ pub fn config() -> http.Config {
 // A file's add_routes serves its queries and mutations.
 pub fn add(edit router: backend.Router) {
   account.add_routes(edit router)
+  dealing.add_routes(edit router)
   games.add_routes(edit router)
   overview.add_routes(edit router)
   people.add_routes(edit router)
   players.add_routes(edit router)
   puzzles.add_routes(edit router)
   reset.add_routes(edit router)
+  rounds.add_routes(edit router)
   backend.add_sign_out(edit router, database)
   router.background(() => account_mail.send_codes(database))
   router.background(() => account_mail.send_links(database))

@@ -8,6 +8,7 @@ import ./game { Game }
 import ./invite_code
 import ./puzzle { Puzzle }
 import ./roles { Role }
+import ./round { Round }
 
 // A form shows the message that follows each `where`.
 pub type UserName = Text
@@ -29,9 +30,14 @@ pub type State {
 
   // The puzzles that haven't been dealt, by game and writer. Each belongs to its writer.
   pub puzzles: store.Table<(Text, Text), Private<Puzzle>> = store.Table(),
+
+  // By game and number, counting from 1. Each belongs to its game.
+  pub rounds: store.Table<(Text, Int), Private<Round>> = store.Table(),
 }
 
 pub State is store.Tables
+
+pub fn State.round_count(self, game_id: Str) -> Int { @rounds.count_under(game_id) }
 
 pub const database = saved_state.Database<State>.new()
 
@@ -54,7 +60,7 @@ pub State is saved_state.Stored {
   // This runs after every change, whichever mutation, job or sign-up made it. If a rule is broken,
   // nothing is saved. state.tests breaks each one on purpose.
   fn rules(before: State, after: State, edit tx: saved_state.Tx) {
-    State { names, games, puzzles } = after
+    State { names, games, puzzles, rounds } = after
 
     only_own_name = names.all_changes(before.names, (member_id, _, _) => member_id == tx.user_id)
     tx.guard_rule(
@@ -73,5 +79,11 @@ pub State is saved_state.Stored {
     })
 
     tx.guard_rule("nobody writes a puzzle in someone else's name", only_own_puzzle)
+
+    only_host_deals = rounds.all_changes(before.rounds, ((game_id, _), old_round, _) => {
+      old_round is not none or before.games.get(game_id)?.host_id == tx.user_id
+    })
+
+    tx.guard_rule("only the host deals", only_host_deals)
   }
 }

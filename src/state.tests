@@ -1,6 +1,7 @@
 // These tests break each rule in `State.rules` on purpose. The mutations never do, so nothing else
 // would notice if a rule were weakened or removed.
 import ./puzzle { piano }
+import ./round { dealt }
 
 // Returns whether the rules let `user_id` make this edit, starting from a State in which Ann has
 // started a game.
@@ -32,4 +33,9 @@ test "nobody writes a puzzle in someone else's name" {
   anns = Private("ann", puzzle.read(piano))
   expect is_allowed("ann", current => current.puzzles.put(("g", "ann"), anns))
   expect not is_allowed("bo", current => current.puzzles.put(("g", each("ann", "bo")), anns))
+}
+
+test "only the host deals" {
+  expect is_allowed("ann", current => current.rounds.put(("g", 1), Private("g", dealt())))
+  expect not is_allowed("bo", current => current.rounds.put(("g", 1), Private("g", dealt())))
 }

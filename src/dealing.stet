@@ -1,0 +1,40 @@
+// Starting a round.
+import calls
+import random
+import server/backend { User }
+import server/private_rows { Private }
+import ../share/limits { min_players }
+import ../share/ring { Ring }
+import ./access { Seat }
+import ./state { State }
+import ./turns
+
+pub fn next_setter_id(db: State, seat: Seat) -> Text? {
+  ready_ids = seat.game.player_ids.filter(id => db.puzzles.has((seat.game_id, id)))
+  turns.next_setter(ready_ids, access.rounds(db, seat).map(past => past.setter_id))
+}
+
+// The page says which round it means, so that two presses don't deal two puzzles.
+export mutation deal(user: User, edit db: State, game_id: Text, number: Int) {
+  host = access.host_seat(db, user, game_id)
+  if number != db.round_count(game_id) + 1 {
+    fail calls.invalid("That round has already been dealt.")
+  }
+
+  if access.is_mid_round(db, host) {
+    fail calls.invalid("Finish this round before dealing another.")
+  }
+
+  if host.game.player_ids.size < min_players {
+    fail calls.invalid("A round needs {min_players} players: a setter and three guessers.")
+  }
+
+  setter_id = next_setter_id(db, host) else fail calls.invalid("Nobody has a puzzle ready yet.")
+  var guesser_ids = host.game.player_ids.filter(id => id != setter_id)
+  var rng = random.new(Random.bytes(8).load_le64(0))
+  rng.shuffle(edit guesser_ids)
+
+  dealt = access.deal_puzzle(db, host, setter_id, guesser_ids, Ring.all[rng.below(3)])
+  db.rounds.insert((game_id, number), Private(game_id, dealt))
+  db.puzzles.remove((game_id, setter_id))
+}

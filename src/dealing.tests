@@ -1,0 +1,65 @@
+import tasks
+import server/scenarios
+import ./account { joined }
+import ./main { play }
+import ./party { Party, gathered, seated }
+import ./puzzle { piano }
+import ./puzzles
+import ./games
+import ./rounds
+
+with scenarios
+
+test "the deal gives three guessers three different pairs, and uses the puzzle up" {
+  play(() => {
+    party = gathered()
+    party.deal_piano()
+    seen = [copy party.ann, copy party.bo, copy party.cy].map(it => party.round_for(it))
+    expect seen.all(round => round.word is none and round.setter == "Di")
+    expect seen.map(round => Ring.all.filter_map(ring => round.clues.get(ring)).join("+")).sorted()
+      == ["keys+pedals", "keys+strings", "pedals+strings"]
+    expect party.round_for(party.di).word == "piano"
+    expect party.di.send(Server.puzzles.mine(party.id)) is none
+  })
+}
+
+test "a round needs the host, four players and a puzzle" {
+  play(() => {
+    ann = joined("Ann")
+    id = ann.send(Server.games.start("Friday"))
+    (bo, _, deal) = (seated("Bo", ann, id), seated("Cy", ann, id), Server.dealing.deal(id, 1))
+    expect ann.send(deal) fails e and e.message.contains("needs 4 players")
+    _ = seated("Di", ann, id)
+    expect ann.send(deal) fails e and e.message == "Nobody has a puzzle ready yet."
+    bo.send(Server.puzzles.write(id, piano))
+    expect bo.send(deal) fails e and e.message == "Only the host can do that."
+    expect joined("Mal").send(deal) fails e and e.kind is :not_found
+    expect bo.send(Server.rounds.latest(id)) is none
+    ann.send(deal)
+  })
+}
+
+test "two presses at once deal one round, and the next has to wait for it" {
+  play(() => {
+    Party { id, ann, bo, cy, .. } = gathered()
+    for setter in [bo, copy cy] { setter.send(Server.puzzles.write(id, piano)) }
+    replies = tasks.map_index(2, _ => ann.post_call(Server.dealing.deal(id, 1)))
+    expect replies.count(reply => reply.contains("already been dealt")) == 1
+    expect ann.send(Server.dealing.deal(id, 2)) fails e and e.message.contains("Finish this round")
+    expect cy.send(Server.puzzles.mine(id)) == piano
+  })
+}
+
+test "an edit that arrives after the deal changes nothing" {
+  play(() => {
+    party = gathered()
+    party.deal_piano()
+    late = Server.puzzles.revise(party.id, calls.Edit.of(piano, puzzle.PuzzleText {
+      ..piano,
+      word: "harp",
+    }))
+
+    expect party.di.send(late) fails e and e.message.contains("It has been dealt")
+    expect party.round_for(party.di).word == "piano"
+  })
+}

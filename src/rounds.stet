@@ -1,0 +1,51 @@
+// A round as one player sees it.
+import server/backend { User }
+import ../share/ring { Clues }
+import ./access { Seat }
+import ./account
+import ./round { Attempt, Outcome, SeenGuesser, Stage }
+import ./state { State }
+
+pub data NamedGuesser { name: Text, is_me: Bool, seen: SeenGuesser }
+
+pub data ShownRound {
+  game_id: Text,
+  number: Int,
+  setter: Text,
+  is_setter: Bool,
+  stage: Stage,
+  open_attempt: Attempt?,
+  word: Text?,
+  clues: Clues,
+  guessers: List<NamedGuesser>,
+  outcome: Outcome?,
+}
+
+export query latest(user: User, db: State, game_id: Text) -> ShownRound? {
+  seat = access.seat(db, user, game_id)
+  number = db.round_count(game_id)
+  if number == 0 { none } else { shown(db, seat, number) }
+}
+
+fn shown(db: State, seat: Seat, number: Int) -> ShownRound {
+  saved = access.saved_round(db, seat, number)
+  sight = access.sight(seat, saved)
+  ShownRound {
+    game_id: seat.game_id,
+    number,
+    setter: account.name_of(db, saved.setter_id),
+    is_setter: saved.setter_id == seat.player_id,
+    stage: sight.stage,
+    open_attempt: saved.open_attempt(),
+    word: sight.word,
+    clues: sight.clues,
+    guessers: sight.guessers
+      .map(seen => NamedGuesser {
+        name: account.name_of(db, seen.id),
+        is_me: seen.id == seat.player_id,
+        seen,
+      })
+      .sorted_by(it => it.name),
+    outcome: sight.outcome,
+  }
+}
