@@ -9,6 +9,7 @@ import ./puzzle { PuzzleText }
 import ./games
 import ./puzzles
 import ./dealing
+import ./moves
 
 // This fails if a user can see or change what's another's, or use what's only for staff. It finds
 // each export by itself, and what's meant to be shared is listed here.
@@ -76,4 +77,11 @@ fn host_a_game(host: TestClient, name: Str) {
 
   friends[0].send(Server.puzzles.write(id, typed))
   host.send(Server.dealing.deal(id, 1))
+  host.send(Server.moves.pass(id, 1, :first))
+  for friend in friends[1..] { friend.send(Server.moves.pass(id, 1, :first)) }
+  for guesser in [copy host] + friends[1..] {
+    guesser.send(Server.moves.guess(id, 1, :second, "guess-{name}"))
+  }
+
+  host.send(Server.moves.rule_on(id, 1, "guess-{name}", true))
 }

@@ -3,10 +3,12 @@ import server/scenarios { TestClient }
 import ./account { joined }
 import ./dealing
 import ./games
+import ./moves
 import ./overview { Overview }
 import ./players
 import ./puzzle { piano }
 import ./puzzles
+import ./round { Attempt }
 import ./rounds { ShownRound }
 
 // Ann is the host, and the others joined in this order.
@@ -36,4 +38,18 @@ pub fn Party.deal_piano(self) {
 
 pub fn Party.round_for(self, player: TestClient) -> ShownRound {
   player.send(Server.rounds.latest(@id)) else panic("no round has been dealt")
+}
+
+pub fn Party.guessers(self) -> List<TestClient> { [copy @ann, copy @bo, copy @cy] }
+
+// Ann, Bo and Cy answer in turn, in the first round. An empty text is a pass.
+pub fn Party.all_guess(self, attempt: Attempt, answers: [Str]) {
+  guessers = @guessers()
+  for i, word in answers {
+    if word.is_empty() {
+      guessers[i].send(Server.moves.pass(@id, 1, attempt))
+    } else {
+      guessers[i].send(Server.moves.guess(@id, 1, attempt, word))
+    }
+  }
 }

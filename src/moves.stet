@@ -1,0 +1,53 @@
+// What players and their host do to the round that's being played. Each call names the round, and
+// the guess, that was on the screen, so that one that arrives late can't land on the next.
+import calls
+import server/backend { User }
+import server/private_rows { Private }
+import ./access { Seat }
+import ./round { Attempt, Round }
+import ./state { State }
+import ./words
+
+export mutation guess(
+  user: User,
+  edit db: State,
+  game_id: Text,
+  number: Int,
+  attempt: Attempt,
+  word: Text,
+) {
+  seat = access.open_seat(db, user, game_id)
+  var current = round_in_play(db, seat, number)
+  current.lock(user.id, attempt, :word(words.read(word, "word")))
+  db.rounds.put((game_id, number), Private(game_id, current))
+}
+
+export mutation pass(user: User, edit db: State, game_id: Text, number: Int, attempt: Attempt) {
+  seat = access.open_seat(db, user, game_id)
+  var current = round_in_play(db, seat, number)
+  current.lock(user.id, attempt, :passed)
+  db.rounds.put((game_id, number), Private(game_id, current))
+}
+
+export mutation rule_on(
+  user: User,
+  edit db: State,
+  game_id: Text,
+  number: Int,
+  spelling: Text,
+  does_count: Bool,
+) {
+  host = access.host_seat(db, user, game_id)
+  var current = round_in_play(db, host, number)
+  current.rule_on(spelling, does_count)
+  db.rounds.put((game_id, number), Private(game_id, current))
+}
+
+fn round_in_play(db: State, seat: Seat, number: Int) -> Round {
+  saved = access.saved_round(db, seat, number)
+  if number != db.round_count(seat.game_id) {
+    fail calls.invalid("That round is over, and another has been dealt.")
+  }
+
+  saved
+}

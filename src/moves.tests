@@ -1,0 +1,165 @@
+import tasks
+import server/scenarios { anonymous, kill, start }
+import server/two_worlds
+import ./account { joined, signed_in }
+import ./dealing
+import ./main { play }
+import ./party { Party, gathered, seated }
+import ./puzzle { PuzzleText, piano }
+import ./puzzles
+import ./round { said }
+import ./rounds
+
+with scenarios
+
+test "three first guesses at once are all kept, and bring out the third clue" {
+  play(() => {
+    party = gathered()
+    party.deal_piano()
+    (guessers, answers) = (party.guessers(), ["harp", "kite", "car"])
+    _ = tasks.map_index(
+      3,
+      i => guessers[i].post_call(Server.moves.guess(party.id, 1, :first, answers[i])),
+    )
+    shown = party.round_for(party.ann)
+    expect shown.guessers.map(it => it.seen.first.answer) == answers.map(it => some(said(it)))
+    expect shown.clues.red == "keys"
+      and shown.clues.gold == "pedals"
+      and shown.clues.blue == "strings"
+    expect shown.stage is :second_guesses and shown.word is none
+  })
+}
+
+test "of two guesses from one player's two devices, one is locked" {
+  play(() => {
+    party = gathered()
+    party.deal_piano()
+    replies = tasks.map(
+      ["harp", "kite"],
+      word => party.bo.post_call(Server.moves.guess(party.id, 1, :first, word)),
+    )
+    expect replies.count(reply => reply.status() == 200) == 1
+    expect replies.count(reply => reply.contains("already locked")) == 1
+  })
+}
+
+test "the setter, a latecomer and a stranger can't guess or pass" {
+  play(() => {
+    party = gathered()
+    party.deal_piano()
+    (latecomer, stranger) = (seated("Ed", party.ann, party.id), joined("Mal"))
+    for move in [
+      Server.moves.guess(party.id, 1, :first, "piano"),
+      Server.moves.pass(party.id, 1, :first),
+    ] {
+      expect party.di.send(move) fails e and e.kind is :forbidden
+      expect latecomer.send(move) fails e and e.kind is :forbidden
+      expect stranger.send(move) fails e and e.kind is :not_found
+      expect anonymous().send(move) fails e and e.kind is :signed_out
+    }
+  })
+}
+
+test "only the host rules, and only until the next deal" {
+  play(() => {
+    party = gathered()
+    party.deal_piano()
+    party.all_guess(:first, ["harp", "kite", "car"])
+    party.all_guess(:second, ["piano", "paino", "organ"])
+    party.bo.send(Server.puzzles.write(party.id, piano))
+    (count_it, deal) =
+      (Server.moves.rule_on(party.id, 1, "paino", true), Server.dealing.deal(party.id, 2))
+    expect party.ann.send(deal) fails e and e.message.contains("Finish this round")
+    expect party.bo.send(count_it) fails e and e.kind is :forbidden
+    expect party.di.send(count_it) fails e and e.kind is :forbidden
+
+    party.ann.send(count_it)
+    party.ann.send(deal)
+    expect party.ann.send(Server.moves.rule_on(party.id, 1, "paino", false)) fails e
+      and e.message.contains("That round is over")
+    expect party.cy.send(Server.moves.guess(party.id, 1, :first, "piano")) fails e
+      and e.message.contains("That round is over")
+  })
+}
+
+test "a guess is locked once, even if the server crashes or its disk fails" {
+  play(() => {
+    party = gathered()
+    party.deal_piano()
+    (same_call, guess) = (
+      party.bo.with_header("idempotency-key", "k1"),
+      Server.moves.guess(party.id, 1, :first, "harp"),
+    )
+    _ = simulate(() => same_call.post_call(guess))
+    same_call.send(guess)
+    expect party.round_for(party.bo).guessers.map(it => it.seen.first.answer)
+      == [none, some(said("harp")), none]
+  })
+}
+
+test "a restart keeps the pairs, the guesses and the rulings that are owed" {
+  play(() => {
+    party = gathered()
+    party.deal_piano()
+    party.all_guess(:first, ["harp", "", "car"])
+    party.all_guess(:second, ["piano", "paino", "organ"])
+    before = party.round_for(party.bo)
+    kill()
+    start([])
+    expect before.stage is :rulings and party.round_for(party.bo) == before
+  })
+}
+
+// ## Secrets
+// Each of these plays a scene twice with one thing changed, and then has the outsiders call every
+// export. It fails if any reply differs.
+
+test "nobody can tell what another's guess was until all are locked, even the host" {
+  set_time_limit(5m)
+  attempt = each(Attempt.all)
+  two_worlds.run(play, worlds => {
+    party = gathered()
+    party.deal_piano()
+    if attempt is :second { party.all_guess(:first, ["harp", "kite", "car"]) }
+    _ = worlds.secretly_either(
+      owner: party.bo,
+      outsiders: [copy party.ann, copy party.di, signed_in("admin")],
+      () => party.bo.post_call(Server.moves.guess(party.id, 1, attempt, "piano")),
+      () => party.bo.post_call(Server.moves.guess(party.id, 1, attempt, "paino")),
+    )
+
+    expect party.ann.send(Server.moves.rule_on(party.id, 1, "paino", true)) fails _
+  })
+}
+
+test "a host who is guessing can't tell what the word is, or whether they've got it" {
+  set_time_limit(5m)
+  two_worlds.run(play, worlds => {
+    party = gathered()
+    _ = worlds.secretly_either(
+      owner: party.di,
+      outsiders: [copy party.ann, copy party.bo],
+      () => party.di.post_call(Server.puzzles.write(party.id, piano)),
+      () => party.di.post_call(Server.puzzles.write(party.id, PuzzleText {
+        ..piano,
+        word: "harpsichord",
+      })),
+    )
+
+    party.ann.send(Server.dealing.deal(party.id, 1))
+    party.all_guess(:first, ["piano", "paino", "car"])
+    party.ann.send(Server.moves.guess(party.id, 1, :second, "piano"))
+  })
+}
+
+test "no reply to a guesser has their missing clue, even with their own guess locked" {
+  play(() => {
+    party = gathered()
+    party.deal_piano()
+    party.all_guess(:first, ["harp", "kite"])
+    for guesser in party.guessers() {
+      reply = guesser.post_call(Server.rounds.latest(party.id))
+      expect ["keys", "pedals", "strings"].count(clue => reply.contains(clue)) == 2
+    }
+  })
+}
