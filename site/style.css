@@ -85,3 +85,14 @@ h3 { font-family: var(--font-sans); font-size: 0.95rem }
 .red-clue { border-inline-start: 0.4rem solid var(--red) }
 .gold-clue { border-inline-start: 0.4rem solid var(--gold) }
 .blue-clue { border-inline-start: 0.4rem solid var(--blue) }
+
+/* A round */
+.next-round { display: flex; flex-wrap: wrap; gap: 0.75rem; align-items: center }
+.next-round > div { flex: 1 1 14rem }
+.next-round [role=status] { font-size: 1.05rem; font-weight: 600 }
+.steps { display: flex; gap: 0.25rem; margin-block: 0; padding: 0; list-style: none; font-size: 0.8rem }
+.steps li { margin: 0; padding: 0.2rem 0.65rem; border-radius: 1rem; background: var(--muted); color: var(--muted-foreground) }
+.steps li[aria-current] { background: var(--primary); color: var(--primary-foreground); font-weight: 600 }
+.panel, .panel .stack { --gap: 0.75rem }
+.panel h2 { font-size: 1.8rem }
+.guess-field { height: 3rem; font-family: var(--font-heading); font-size: 1.4rem }

@@ -2,6 +2,7 @@
 import server/backend { User }
 import ./access
 import ./account
+import ./dealing
 import ./state { State }
 
 pub data Player { key id: Text, name: Text, is_me: Bool, is_host: Bool, has_puzzle: Bool }
@@ -14,6 +15,9 @@ pub data Overview {
   is_host: Bool,
   is_over: Bool,
   players: List<Player>,
+  rounds_dealt: Int,
+  is_mid_round: Bool,
+  next_setter: Text?,
 }
 
 export query of_game(user: User, db: State, game_id: Text) -> Overview {
@@ -32,5 +36,8 @@ export query of_game(user: User, db: State, game_id: Text) -> Overview {
       is_host: id == seat.game.host_id,
       has_puzzle: db.puzzles.has((game_id, id)),
     }),
+    rounds_dealt: db.round_count(game_id),
+    is_mid_round: access.is_mid_round(db, seat),
+    next_setter: dealing.next_setter_id(db, seat).map(id => account.name_of(db, id)),
   }
 }

@@ -9,12 +9,12 @@ import server/store
 import ../share/points
 import ../share/ring { Clues, Ring }
 import ./puzzle { Puzzle }
-import ./words { Word }
+import ./words
 
 pub type Attempt = first | second
 
 // A guesser can pass, and the host can skip one who has gone quiet.
-pub type Answer = word(Word) | passed | skipped
+pub type Answer = word(Text) | passed | skipped
 
 // An answer is none until it's locked.
 data Guesser { id: Text, missing: Ring, first: Answer? = none, second: Answer? = none }

@@ -1,13 +1,14 @@
-// A game's main screen.
-import ../../share/limits { min_players }
+// A game's main screen, which has its latest round and what comes next.
 import ../../src/overview
+import ../../src/rounds
 import ./game_layout { GameLayout }
+import ./next_round { NextRound }
+import ./round_card { RoundCard }
 
 view PlayScreen(game_id: Text) at "/games/{game_id}" in GameLayout {
   live game = await Server.overview.of_game(game_id)
-  live needed = min_players - @game.players.size
+  live latest = await Server.rounds.latest(game_id)
 
-  if @needed > 0 {
-    <p class="empty">"A round needs {min_players} players. Invite {@needed} more."</p>
-  }
+  if not @game.is_mid_round { <NextRound game={@game}/> }
+  if @latest is some(round) { <RoundCard round={round} key={round.number}/> }
 }

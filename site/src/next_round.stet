@@ -1,0 +1,38 @@
+// What the game is waiting for between rounds, and the host's button that deals the next.
+import icons { Icon }
+import ../../share/limits { min_players }
+import ../../src/dealing
+import ../../src/overview { Overview }
+
+pub view NextRound(game: Overview) {
+  live number = game.rounds_dealt + 1
+  live needed = min_players - game.players.size
+  live can_deal = game.is_host and @needed <= 0 and game.next_setter is not none
+
+  <section class="card next-round" aria-label="Next round">
+    <div>
+      <p class="eyebrow">"Next: round {@number}"</p>
+      <p role="status">
+        if @needed > 0 {
+          "A round needs {min_players} players. Invite {@needed} more."
+        } else if game.next_setter is some(setter) {
+          "{setter}'s puzzle is up."
+          if not game.is_host { " Waiting for {game.host} to deal." }
+        } else {
+          "Waiting for someone to write a puzzle."
+        }
+      </p>
+    </div>
+    if not game.players.any(it => it.is_me and it.has_puzzle) {
+      <a class="button" class.primary={not @can_deal} href="/games/{game.id}/puzzle">
+        <Icon name={icons.pencil}/>
+        "Write your puzzle"
+      </a>
+    }
+    if @can_deal {
+      <button class="primary" on.click={await Server.dealing.deal(game.id, @number)}>
+        "Deal round {@number}"
+      </button>
+    }
+  </section>
+}

@@ -1,0 +1,120 @@
+// Rounds, played through the page.
+import test_tabs { BrowserTab, css }
+import server/scenarios { TestClient, becomes_true, wait }
+import ../share/ring { Ring }
+import ./main { play }
+import ./party { Party, gathered, seated }
+import ./puzzle { piano }
+import ./puzzles
+
+with scenarios, test_tabs
+
+pub fn tab_of(player: TestClient, party: Party) -> BrowserTab {
+  player.open_tab("/games/{party.id}")
+}
+
+// Waits for other people's moves to show, and then for the page to take clicks again.
+pub fn settle() { wait(2s) }
+
+// What's in the red, gold and blue rings, and then in the middle.
+pub fn rings(tab: BrowserTab) -> List<Text> { tab.texts(css(".round .ring-label")) }
+
+// Each guesser's name and guesses, by name, since the pairs are dealt at random.
+pub fn guesses(tab: BrowserTab) -> List<Text> { tab.texts(css(".guesser")).sorted() }
+
+fn lock_in(tab: BrowserTab, attempt: Attempt, word: Str) {
+  tab.type("Your {attempt.name} guess", word)
+  tab.click("Lock it in")
+  settle()
+}
+
+test "the host can deal once a puzzle is ready, and nobody else can" {
+  play(() => {
+    party = gathered()
+    (host, bo) = (tab_of(party.ann, party), tab_of(party.bo, party))
+    expect host.is_visible("Waiting for someone to write a puzzle.")
+      and not host.is_visible("Deal round 1")
+    party.di.send(Server.puzzles.write(party.id, piano))
+    settle()
+    expect bo.is_visible("Di's puzzle is up. Waiting for Ann to deal.")
+      and not bo.is_visible("Deal round 1")
+    host.click("Deal round 1")
+    settle()
+    expect bo.is_visible("Round 1 · Di's puzzle") and not host.is_visible("Deal round 2")
+  })
+}
+
+test "each guesser's rings show the pair that they're listed under" {
+  play(() => {
+    party = gathered()
+    party.deal_piano()
+    tabs = party.guessers().map(guesser => tab_of(guesser, party))
+    expect tabs.map(tab => rings(tab).join(" ")).sorted()
+      == ["? pedals strings", "keys ? strings", "keys pedals ?"]
+    for tab in tabs {
+      missing = Ring.all[rings(tab).find("?") else never]
+      expect tab.has_text(css(".without-{missing.name}"), "(you)")
+      expect tab.count(css(".round .band.absent.{missing.name}")) == 1
+        and tab.count(css(".round .band.absent")) == 1
+    }
+
+    expect rings(tab_of(party.di, party)) == ["keys", "pedals", "strings", "piano"]
+    latecomer = tab_of(seated("Ed", party.ann, party.id), party)
+    expect rings(latecomer) == ["?", "?", "?"]
+      and latecomer.is_visible("You're in from the next round")
+  })
+}
+
+test "guesses stay face down until the last is locked, and then the third clue shows" {
+  play(() => {
+    party = gathered()
+    party.deal_piano()
+    (ann, bo, cy) = (tab_of(party.ann, party), tab_of(party.bo, party), tab_of(party.cy, party))
+    lock_in(ann, :first, "harp")
+    expect ann.is_visible("Waiting for Bo, Cy")
+    bo.click("Pass")
+    settle()
+    expect guesses(ann) == ["Ann (you) 1st harp", "Bo 1st Locked", "Cy 1st No guess yet"]
+
+    lock_in(cy, :first, "sports car")
+    expect cy.is_visible("Use one word, of up to 20 letters.")
+    lock_in(cy, :first, "car")
+    expect rings(ann) == ["keys", "pedals", "strings"] and cy.value("Your second guess") == ""
+    expect ann.texts(css("[aria-current=step]")) == ["All three"]
+    lock_in(bo, :second, "piano")
+    expect guesses(ann) == [
+      "Ann (you) 1st harp 2nd No guess yet",
+      "Bo 1st Passed 2nd Locked",
+      "Cy 1st car 2nd No guess yet",
+    ]
+  })
+}
+
+test "the last first guess is locked once, whatever the network does" {
+  play(() => {
+    party = gathered()
+    party.deal_piano()
+    party.all_guess(:first, ["harp", "kite"])
+    tab = tab_of(party.cy, party)
+    tab.set_network(each(:lost_request(1), :lost_reply(1), :repeat(5s)))
+    lock_in(tab, :first, "car")
+    wait(45s)
+    expect guesses(tab)[2] == "Cy (you) 1st car 2nd No guess yet"
+      and tab.value("Your second guess") == ""
+  })
+}
+
+test "a first guess from a screen that's behind isn't taken for the second" {
+  play(() => {
+    party = gathered()
+    party.deal_piano()
+    tab = tab_of(party.cy, party)
+    tab.set_network(:late_request(5s))
+    tab.type("Your first guess", "bike")
+    tab.click("Lock it in")
+    party.all_guess(:first, ["harp", "kite", "car"])
+    expect becomes_true(20s, () => tab.has_text(css("body"), "That guess is already locked"))
+    wait(20s)  // The page sent it more than once, and every copy has to arrive.
+    expect party.round_for(party.cy).guessers[2].seen.second.answer is none
+  })
+}
