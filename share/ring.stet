@@ -2,12 +2,6 @@
 // leaves out.
 pub type Ring = red | gold | blue
 
-pub table Ring.label(self) -> Str {
-  :red  => "Red"
-  :gold => "Gold"
-  :blue => "Blue"
-}
-
 // The pair that leaves this ring out.
 pub fn Ring.others(self) -> List<Ring> { Ring.all.filter(other => other != self) }
 

@@ -8,6 +8,7 @@
   --font-heading: ui-serif, "Iowan Old Style", Georgia, "Liberation Serif", serif;
   --page: #f8f6fc;
   --well: #ebe7f5;
+  --right-text: #15703b;
 
   /* Each ring has a color for its band, a tint to go behind text, and a shade for that text. */
   --red: #ee5a52;
@@ -25,6 +26,7 @@
   :root {
     --page: #121018;
     --well: #26222f;
+    --right-text: #6fdc9a;
     --red-tint: #4a2222;
     --red-text: #ffa8a0;
     --gold-tint: #43350f;
@@ -46,7 +48,8 @@ fieldset[name=code] { display: contents }
 /* What several screens use */
 body { background: var(--page) }
 h1, h2 { overflow-wrap: anywhere }
-h1 { font-size: 2rem }
+h1 { font-size: clamp(1.5rem, 5vw, 2rem) }
+.card p { margin: 0 }
 h2 { font-family: var(--font-heading); font-size: 1.45rem }
 h3 { font-family: var(--font-sans); font-size: 0.95rem }
 .brand { font-family: var(--font-heading); font-size: 1.25rem; white-space: nowrap }
@@ -96,3 +99,17 @@ h3 { font-family: var(--font-sans); font-size: 0.95rem }
 .panel, .panel .stack { --gap: 0.75rem }
 .panel h2 { font-size: 1.8rem }
 .guess-field { height: 3rem; font-family: var(--font-heading); font-size: 1.4rem }
+
+/* A round's result */
+.verdict h2.triumph { color: var(--primary-text); font-size: 2.4rem }
+.award { align-self: start; justify-self: start; padding: 0.4rem 0.9rem; border-radius: 2rem; background: var(--gold-tint); color: var(--gold-text); font-size: 1.1rem; font-weight: 700 }
+.award.nothing { background: var(--muted); color: var(--muted-foreground); font-size: 1rem; font-weight: 600 }
+.rulings { padding: 0.9rem 1rem; border-radius: var(--radius); background: var(--page) }
+.rulings.owed { background: var(--gold-tint) }
+.rulings.owed .segmented { gap: 0.4rem; background: none }
+.rulings.owed button { background: var(--primary); color: var(--primary-foreground) }
+.rulings.owed .segmented:has([aria-pressed=true]) [aria-pressed=false] { background: none; color: inherit }
+.rulings ul { margin: 0; padding: 0; list-style: none }
+.rulings li { display: flex; flex-wrap: wrap; gap: 0.25rem 1rem; align-items: center; justify-content: space-between; margin: 0.5rem 0 0 }
+.spelling { font-family: var(--font-heading); font-size: 1.2rem }
+.other-spellings summary { color: var(--muted-foreground); font-weight: 400 }

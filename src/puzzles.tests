@@ -61,7 +61,7 @@ test "a player writes a puzzle, sees each pair as they type, and mends a mistake
     tab.type("Red clue", "keys")
     tab.type("Blue clue", "strings")
     expect tab.texts(css(".ring-label")) == ["keys", "?", "strings", "piano"]
-    expect tab.texts(css(".pair")) == ["keys + Gold", "keys + strings", "Gold + strings"]
+    expect tab.texts(css(".pair")) == ["keys + ?", "keys + strings", "? + strings"]
 
     tab.type("Gold clue", "foot pedals")
     tab.click("It's ready")

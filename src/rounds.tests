@@ -118,3 +118,83 @@ test "a first guess from a screen that's behind isn't taken for the second" {
     expect party.round_for(party.cy).guessers[2].seen.second.answer is none
   })
 }
+
+// ## Results
+
+fn after_guesses(first: [Str], second: [Str]) -> Party {
+  party = gathered()
+  party.deal_piano()
+  party.all_guess(:first, first)
+  party.all_guess(:second, second)
+  party
+}
+
+fn verdict(tab: BrowserTab) -> List<Text> { tab.texts(css(".verdict > *")) }
+
+test "the setter scores when only the trio works" {
+  play(() => {
+    party = after_guesses(["harp", "kite", "car"], ["Piano", "organ", "piano"])
+    tab = tab_of(party.bo, party)
+    expect rings(tab) == ["keys", "pedals", "strings", "piano"]
+    expect verdict(tab) == [
+      "Only all three!",
+      "Every pair led people astray, and 2 of 3 got it from all three clues.",
+      "5 points for Di",
+    ]
+    expect guesses(tab)
+      == ["Ann +2 1st harp 2nd Piano", "Bo (you) 1st kite 2nd organ", "Cy +2 1st car 2nd piano"]
+    expect tab.texts(css(".guess:has([aria-label=Right])")).sorted() == ["2nd Piano", "2nd piano"]
+    expect tab.count(css("[aria-label=Wrong]")) == 4
+  })
+}
+
+test "the setter is told why they didn't score" {
+  (first, second, why) = each(
+    (
+      ["piano", "kite", "car"],
+      ["piano", "piano", "piano"],
+      "1 of 3 got it from just a pair of clues.",
+    ),
+    (
+      ["harp", "kite", "car"],
+      ["piano", "organ", ""],
+      "Every pair led people astray, but 1 of 3 got it from all three clues. It takes more than half.",
+    ),
+  )
+
+  play(() => {
+    party = after_guesses(first, second)
+    expect verdict(tab_of(party.di, party))[1..] == [why, "No points for you"]
+  })
+}
+
+test "the host rules on a near spelling while the others watch, and can change their mind" {
+  play(() => {
+    party = after_guesses(["harp", "kite", "car"], ["piano", "paino", "organ"])
+    (host, bo) = (tab_of(party.ann, party), tab_of(party.bo, party))
+    expect verdict(bo)[0] == "That's close…"
+      and bo.texts(css(".rulings li")) == ["paino The host is deciding"]
+    expect not bo.is_visible("Counts") and not bo.is_visible("Should another spelling count?")
+    expect guesses(bo)[0] == "Ann 1st harp 2nd piano"
+
+    host.click("Counts")
+    settle()
+    expect verdict(bo)[0] == "Only all three!"
+      and guesses(bo)[1] == "Bo (you) +2 1st kite 2nd paino"
+    host.click("Doesn't count")
+    settle()
+    expect verdict(bo)[0] == "Three weren't enough"
+      and bo.texts(css(".rulings li")) == ["paino The host didn't count it"]
+  })
+}
+
+test "the host counts a spelling that the app didn't ask about" {
+  play(() => {
+    party = after_guesses(["harp", "pianoforte", "car"], ["piano", "piano", "piano"])
+    host = tab_of(party.ann, party)
+    host.click("Should another spelling count?")
+    host.click("Count “pianoforte”")
+    expect verdict(host)[0] == "Two were enough"
+      and guesses(host)[1] == "Bo +5 1st pianoforte 2nd piano"
+  })
+}

@@ -6,3 +6,6 @@
 .guess em { color: var(--muted-foreground) }
 .locked { display: flex; gap: 0.3rem; align-items: center; color: var(--primary-text) }
 .said { font-family: var(--font-heading); font-size: 1.2rem; overflow-wrap: anywhere }
+.guesser-name .badge { margin-inline-start: auto }
+.guess.right { color: var(--right-text); font-weight: 700 }
+.wrong { color: var(--muted-foreground) }

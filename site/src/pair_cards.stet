@@ -23,6 +23,9 @@ view GuesserGuesses(round: ShownRound, guesser: NamedGuesser) {
     <p class="guesser-name">
       {guesser.name}
       if guesser.is_me { <span class="muted">" (you)"</span> }
+      if guesser.seen.points > 0 {
+        " " <span class="badge success">"+{guesser.seen.points}"</span>
+      }
     </p>
     <Guess label="1st" guess={guesser.seen.first}/>
     if round.guessers.all(it => it.seen.first.is_locked) {
@@ -32,7 +35,7 @@ view GuesserGuesses(round: ShownRound, guesser: NamedGuesser) {
 }
 
 view Guess(label: Str, guess: SeenGuess) {
-  <p class="guess">
+  <p class="guess" class.right={guess.mark == :right}>
     <small>"{label} "</small>
     if guess.answer is some(answer) {
       <AnswerText answer={answer}/>
@@ -40,6 +43,12 @@ view Guess(label: Str, guess: SeenGuess) {
       <span class="locked"><Icon name={icons.lock}/>"Locked"</span>
     } else {
       <em>"No guess yet"</em>
+    }
+    match guess.mark {
+      some(:right) => <Icon name={icons.check} role="img" aria-label="Right"/>
+      some(:wrong) => <Icon name={icons.x} class="wrong" role="img" aria-label="Wrong"/>
+      some(:near) => <Icon name={icons.scale} role="img" aria-label="Waiting for a ruling"/>
+      none => {}
     }
   </p>
 }

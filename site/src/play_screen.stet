@@ -10,5 +10,7 @@ view PlayScreen(game_id: Text) at "/games/{game_id}" in GameLayout {
   live latest = await Server.rounds.latest(game_id)
 
   if not @game.is_mid_round { <NextRound game={@game}/> }
-  if @latest is some(round) { <RoundCard round={round} key={round.number}/> }
+  if @latest is some(round) {
+    <RoundCard round={round} may_rule={@game.is_host} key={round.number}/>
+  }
 }

@@ -3,6 +3,7 @@
 .blue { --ring: var(--blue); --ring-tint: var(--blue-tint); --ring-text: var(--blue-text) }
 
 .rings { position: relative; container-type: inline-size; width: 100%; max-width: 26rem; margin: 0 auto }
+@media (max-width: 40rem) { .rings { max-width: 18rem } }
 .rings svg { display: block; width: 100%; height: auto }
 .wash { fill: var(--ring); opacity: 0.13; transition: opacity 0.8s }
 .wash.absent { opacity: 0 }
@@ -42,7 +43,6 @@
 
 .pair { color: var(--muted-foreground); line-height: 1.9 }
 .clue { padding: 0.15em 0.5em; border-radius: 0.7em; background: var(--ring-tint); color: var(--ring-text); font-size: 0.85em; font-weight: 700; text-transform: uppercase; overflow-wrap: anywhere }
-.clue.absent { font-weight: 400; text-transform: none }
 
 @keyframes appear { from { opacity: 0; scale: 0.6 } }
 @media (prefers-reduced-motion: reduce) { .ring-label { animation: none } }

@@ -51,14 +51,16 @@ pub view RingsIcon(missing: Ring? = none) {
   </svg>
 }
 
-// A pair of clues in a line, as in "keys + pedals". A clue that isn't known goes by its color.
+// A pair of clues in a line, as in "keys + pedals".
 pub view Pair(clues: Clues, missing: Ring) {
   <span class="pair">
     for i, ring in missing.others() key i {
       if i > 0 { " + " }
-      <span class="clue {ring.name}" class.absent={clues.get(ring) is none}>
-        {clues.get(ring) else ring.label()}
-      </span>
+      if clues.get(ring) is some(clue) {
+        <span class="clue {ring.name}">{clue}</span>
+      } else {
+        <span class="clue {ring.name}" role="img" aria-label="The {ring.name} clue">"?"</span>
+      }
     }
   </span>
 }

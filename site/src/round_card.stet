@@ -3,8 +3,10 @@ import ../../src/rounds { ShownRound }
 import ./guess_panel { GuessPanel }
 import ./pair_cards { PairCards }
 import ./rings { Rings }
+import ./rulings { Rulings }
+import ./verdict_panel { VerdictPanel }
 
-pub view RoundCard(round: ShownRound) {
+pub view RoundCard(round: ShownRound, may_rule: Bool = false) {
   <section class="card stack round" aria-label="Round {round.number}">
     <div class="row">
       <p class="eyebrow">
@@ -26,7 +28,11 @@ pub view RoundCard(round: ShownRound) {
     <div class="halves">
       <Rings clues={round.clues} word={round.word}/>
       if round.open_attempt is some(attempt) { <GuessPanel round={round} attempt={attempt}/> }
+      if round.outcome is some(outcome) { <VerdictPanel round={round} outcome={outcome}/> }
     </div>
+    if round.outcome is some(outcome) {
+      <Rulings round={round} spellings={outcome.spellings} may_rule={may_rule}/>
+    }
     <PairCards round={round}/>
   </section>
 }
