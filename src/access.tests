@@ -10,6 +10,7 @@ import ./games
 import ./puzzles
 import ./dealing
 import ./moves
+import ./overview
 
 // This fails if a user can see or change what's another's, or use what's only for staff. It finds
 // each export by itself, and what's meant to be shared is listed here.
@@ -77,11 +78,15 @@ fn host_a_game(host: TestClient, name: Str) {
 
   friends[0].send(Server.puzzles.write(id, typed))
   host.send(Server.dealing.deal(id, 1))
-  host.send(Server.moves.pass(id, 1, :first))
-  for friend in friends[1..] { friend.send(Server.moves.pass(id, 1, :first)) }
-  for guesser in [copy host] + friends[1..] {
-    guesser.send(Server.moves.guess(id, 1, :second, "guess-{name}"))
+  host.send(Server.moves.call_off(id, 1))
+
+  friends[0].send(Server.puzzles.write(id, typed))
+  host.send(Server.dealing.deal(id, 2))
+  for guesser in [copy host] + friends[1..] { guesser.send(Server.moves.pass(id, 2, :first)) }
+  for guesser in [copy host, copy friends[1]] {
+    guesser.send(Server.moves.guess(id, 2, :second, "guess-{name}"))
   }
 
-  host.send(Server.moves.rule_on(id, 1, "guess-{name}", true))
+  host.send(Server.moves.skip(id, 2, :second, host.send(Server.overview.of_game(id)).players[3].id))
+  host.send(Server.moves.rule_on(id, 2, "guess-{name}", true))
 }

@@ -11,7 +11,8 @@ import ./turns
 
 pub fn next_setter_id(db: State, seat: Seat) -> Text? {
   ready_ids = seat.game.player_ids.filter(id => db.puzzles.has((seat.game_id, id)))
-  turns.next_setter(ready_ids, access.rounds(db, seat).map(past => past.setter_id))
+  played = access.rounds(db, seat).filter(past => not past.is_called_off)
+  turns.next_setter(ready_ids, played.map(past => past.setter_id))
 }
 
 // The page says which round it means, so that two presses don't deal two puzzles.

@@ -7,6 +7,7 @@ import ./puzzle { piano }
 import ./puzzles
 import ./games
 import ./rounds
+import ./moves
 
 with scenarios
 
@@ -61,5 +62,24 @@ test "an edit that arrives after the deal changes nothing" {
 
     expect party.di.send(late) fails e and e.message.contains("It has been dealt")
     expect party.round_for(party.di).word == "piano"
+  })
+}
+
+test "whoever has set fewest goes next, and a round that was called off isn't a turn" {
+  play(() => {
+    party = gathered()
+    party.deal_piano()
+    party.all_guess(:first, ["", "", ""])
+    party.all_guess(:second, ["", "", ""])
+    seated("Ed", party.ann, party.id).send(Server.puzzles.write(party.id, piano))
+    party.di.send(Server.puzzles.write(party.id, piano))
+    expect party.overview().next_setter == "Ed"
+
+    party.cy.send(Server.puzzles.write(party.id, piano))
+    party.ann.send(Server.dealing.deal(party.id, 2))
+    expect party.round_for(party.cy).is_setter
+    party.ann.send(Server.moves.call_off(party.id, 2))
+    party.cy.send(Server.puzzles.write(party.id, piano))
+    expect party.overview().next_setter == "Cy"
   })
 }

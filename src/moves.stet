@@ -43,6 +43,27 @@ export mutation rule_on(
   db.rounds.put((game_id, number), Private(game_id, current))
 }
 
+export mutation skip(
+  user: User,
+  edit db: State,
+  game_id: Text,
+  number: Int,
+  attempt: Attempt,
+  guesser_id: Text,
+) {
+  host = access.host_seat(db, user, game_id)
+  var current = round_in_play(db, host, number)
+  current.lock(guesser_id, attempt, :skipped)
+  db.rounds.put((game_id, number), Private(game_id, current))
+}
+
+export mutation call_off(user: User, edit db: State, game_id: Text, number: Int) {
+  host = access.host_seat(db, user, game_id)
+  var current = round_in_play(db, host, number)
+  current.call_off()
+  db.rounds.put((game_id, number), Private(game_id, current))
+}
+
 fn round_in_play(db: State, seat: Seat, number: Int) -> Round {
   saved = access.saved_round(db, seat, number)
   if number != db.round_count(seat.game_id) {

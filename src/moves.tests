@@ -82,6 +82,21 @@ test "only the host rules, and only until the next deal" {
   })
 }
 
+test "only the host skips or calls off, and a guess that beats the skip stands" {
+  play(() => {
+    party = gathered()
+    party.deal_piano()
+    party.all_guess(:first, ["harp", "kite", "car"])
+    skip_bo = Server.moves.skip(party.id, 1, :second, party.overview().players[1].id)
+    for move in [copy skip_bo, Server.moves.call_off(party.id, 1)] {
+      expect party.di.send(move) fails e and e.message == "Only the host can do that."
+    }
+
+    party.all_guess(:second, ["piano", "piano"])
+    expect party.ann.send(skip_bo) fails e and e.message.contains("already locked")
+  })
+}
+
 test "a guess is locked once, even if the server crashes or its disk fails" {
   play(() => {
     party = gathered()

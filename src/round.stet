@@ -28,15 +28,19 @@ pub type Round {
   puzzle: Puzzle,
   guessers: List<Guesser>,
   rulings: Map<Text, Verdict> = Map(),  // by the spelling's `words.key`
+  pub readonly is_called_off: Bool = false,
 } where has_every_pair(guessers) and guessers.all(guesser => guesser.id != setter_id)
 
 pub Round is store.Row
 
+// A guesser who was skipped never tried their pair, so they don't count.
 fn has_every_pair(guessers: [Guesser]) -> Bool {
-  guessers.any(it => it.missing is :red)
-    and guessers.any(it => it.missing is :gold)
-    and guessers.any(it => it.missing is :blue)
+  guessers.any(it => it.tries(:red))
+    and guessers.any(it => it.tries(:gold))
+    and guessers.any(it => it.tries(:blue))
 }
+
+fn Guesser.tries(self, missing: Ring) -> Bool { @missing == missing and @first != :skipped }
 
 // Hands the pairs out in turn, beginning with the one that leaves out `first_missing`. The caller
 // shuffles the guessers, and picks that ring at random.
@@ -75,18 +79,21 @@ fn Round.are_locked(self, attempt: Attempt) -> Bool {
   @guessers.all(it => it.first is not none and it.answer(attempt) is not none)
 }
 
-pub type Stage = first_guesses | second_guesses | rulings | scored
+pub type Stage = first_guesses | second_guesses | rulings | scored | called_off
 
 pub fn Round.stage(self) -> Stage {
   claim (result is :scored)
-    == (@are_locked(:second) and every _, verdict in @rulings { verdict is not :owed })
+    == (not @is_called_off
+      and @are_locked(:second)
+      and every _, verdict in @rulings { verdict is not :owed })
 
+  if @is_called_off { return :called_off }
   if not @are_locked(:first) { return :first_guesses }
   if not @are_locked(:second) { return :second_guesses }
   if @rulings.any((_, verdict) => verdict is :owed) { :rulings } else { :scored }
 }
 
-pub fn Round.is_finished(self) -> Bool { @stage() is :scored }
+pub fn Round.is_finished(self) -> Bool { @stage() is :scored | :called_off }
 
 // The guess that's being made now, or none if the guessing is over.
 pub fn Round.open_attempt(self) -> Attempt? {
@@ -106,6 +113,7 @@ pub fn Round.awaits(self, player_id: Str) -> Bool {
 // Locks a guesser's answer. The caller says which guess it is, so that a first guess that arrives
 // late isn't taken for the second.
 pub fn Round.lock(edit self, guesser_id: Str, attempt: Attempt, answer: Answer) {
+  if @is_called_off { fail calls.invalid("The host has called this round off.") }
   at = @guessers.find_where(it => it.id == guesser_id)
     else fail calls.forbidden("Only this round's guessers have a guess.")
   if @guessers[at].answer(attempt) is not none {
@@ -116,10 +124,35 @@ pub fn Round.lock(edit self, guesser_id: Str, attempt: Attempt, answer: Answer) 
     fail calls.invalid("Second guesses begin when all the first ones are locked.")
   }
 
+  if answer is :skipped and attempt is :first and not @shares_pair(@guessers[at]) {
+    fail calls.invalid(
+      "Nobody else has that pair, and every pair has to be tried. Wait, or call the round off."
+    )
+  }
+
   match attempt {
     :first => @guessers[at].first = answer
     :second => @guessers[at].second = answer
   }
 
   if @are_locked(:second) { @rulings = @rulings_to_ask_for() }
+}
+
+// Whether someone else is trying this guesser's pair.
+fn Round.shares_pair(self, guesser: Guesser) -> Bool {
+  @guessers.any(other => other.id != guesser.id and other.tries(guesser.missing))
+}
+
+pub fn Round.can_skip(self, guesser_id: Str) -> Bool {
+  guesser = @guessers.first_where(it => it.id == guesser_id) else return false
+  @awaits(guesser_id) and (@are_locked(:first) or @shares_pair(guesser))
+}
+
+// Once the word is out it's too late, or a host could cancel a result that they didn't like.
+pub fn Round.call_off(edit self) {
+  if @are_locked(:second) {
+    fail calls.invalid("All the guesses are in, so this round stands.")
+  }
+
+  @is_called_off = true
 }

@@ -47,6 +47,33 @@ test "neither the setter nor an onlooker has a guess" {
   expect round.lock(each("sam", "ed"), :first, said("piano")) fails e and e.kind is :forbidden
 }
 
+test "a guesser can be skipped, unless that would leave their pair untried" {
+  var round = dealt(["ann", "bo", "cy", "di"])  // Ann and Di have the same pair.
+  expect ["ann", "bo", "cy", "di", "sam"].filter(id => round.can_skip(id)) == ["ann", "di"]
+  round.lock("di", :first, :skipped)
+  expect round.lock(each("ann", "bo"), :first, :skipped) fails e
+    and e.message.contains("every pair has to be tried")
+
+  lock_all(edit round, :first, ["harp", "kite", "car"])
+  expect round.can_skip("bo") and round.awaits("di")
+  round.lock("bo", :second, :skipped)
+}
+
+test "a round that's called off takes no guess, and shows no more than it did" {
+  var round = dealt()
+  lock_all(edit round, :first, ["piano", "kite"])
+  before = round.seen_by("cy")
+  round.call_off()
+  expect round.seen_by("cy") == Sight { ..before, stage: :called_off }
+  expect round.is_finished() and not round.awaits("cy")
+  expect round.lock("cy", :first, :passed) fails e and e.message.contains("called this round off")
+}
+
+test "a round can't be called off once the word is out" {
+  var round = played(["harp", "kite", "car"], ["piano", each("piano", "paino"), "organ"])
+  expect round.call_off() fails e and e.message.contains("this round stands")
+}
+
 // ## Scoring
 
 pub fn played(first: [Str], second: [Str]) -> Round {

@@ -6,7 +6,7 @@ import ./account
 import ./round { Attempt, Outcome, SeenGuesser, Stage }
 import ./state { State }
 
-pub data NamedGuesser { name: Text, is_me: Bool, seen: SeenGuesser }
+pub data NamedGuesser { name: Text, is_me: Bool, may_be_skipped: Bool, seen: SeenGuesser }
 
 pub data ShownRound {
   game_id: Text,
@@ -43,6 +43,7 @@ fn shown(db: State, seat: Seat, number: Int) -> ShownRound {
       .map(seen => NamedGuesser {
         name: account.name_of(db, seen.id),
         is_me: seen.id == seat.player_id,
+        may_be_skipped: seat.is_host() and seen.id != seat.player_id and saved.can_skip(seen.id),
         seen,
       })
       .sorted_by(it => it.name),

@@ -119,6 +119,38 @@ test "a first guess from a screen that's behind isn't taken for the second" {
   })
 }
 
+test "the host skips a guesser who has gone quiet" {
+  play(() => {
+    party = gathered()
+    party.deal_piano()
+    party.all_guess(:first, ["harp", "kite", "car"])
+    party.all_guess(:second, ["piano", "piano"])
+    expect not tab_of(party.bo, party).is_visible("Someone gone quiet?")
+    host = tab_of(party.ann, party)
+    host.click("Someone gone quiet?")
+    expect host.texts(css("[role=menuitem]")) == ["Skip Cy", "Call off the round"]
+    host.click("Skip Cy")
+    host.click("Skip")
+    expect guesses(host)[2] == "Cy 1st car 2nd Skipped by the host"
+      and host.is_visible("5 points for Di")
+  })
+}
+
+test "when a pair would go untried, the host can only call the round off" {
+  play(() => {
+    party = gathered()
+    party.deal_piano()
+    (host, cy) = (tab_of(party.ann, party), tab_of(party.cy, party))
+    host.click("Someone gone quiet?")
+    expect host.texts(css("[role=menuitem]")) == ["Call off the round"]
+    host.click("Call off the round")
+    host.click("Call it off")
+    settle()
+    expect cy.is_visible("Called off") and cy.is_visible("Next: round 2")
+    expect rings(cy).count(label => label == "?") == 1 and not cy.is_visible("Lock it in")
+  })
+}
+
 // ## Results
 
 fn after_guesses(first: [Str], second: [Str]) -> Party {

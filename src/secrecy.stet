@@ -34,6 +34,7 @@ pub proof fn answers_stay_hidden(round: Round, viewer_id: Text) {
 pub proof fn word_stays_hidden(round: Round, other: Round, viewer_id: Text) {
   require round.awaits_a_second_guess() and viewer_id != round.setter_id
   require other.setter_id == round.setter_id and identical(other.guessers, round.guessers)
+  require other.is_called_off == round.is_called_off
   require every ring: Ring { other.puzzle.clue(ring) == round.puzzle.clue(ring) }
   claim other.seen_by(viewer_id) == round.seen_by(viewer_id)
 }

@@ -11,6 +11,6 @@ view PlayScreen(game_id: Text) at "/games/{game_id}" in GameLayout {
 
   if not @game.is_mid_round { <NextRound game={@game}/> }
   if @latest is some(round) {
-    <RoundCard round={round} may_rule={@game.is_host} key={round.number}/>
+    <RoundCard round={round} is_hosting={@game.is_host} key={round.number}/>
   }
 }

@@ -4,9 +4,11 @@ import ./guess_panel { GuessPanel }
 import ./pair_cards { PairCards }
 import ./rings { Rings }
 import ./rulings { Rulings }
+import ./stuck_menu { StuckMenu }
 import ./verdict_panel { VerdictPanel }
 
-pub view RoundCard(round: ShownRound, may_rule: Bool = false) {
+// `is_hosting` is for the host, while the round can still be changed.
+pub view RoundCard(round: ShownRound, is_hosting: Bool = false) {
   <section class="card stack round" aria-label="Round {round.number}">
     <div class="row">
       <p class="eyebrow">
@@ -28,11 +30,20 @@ pub view RoundCard(round: ShownRound, may_rule: Bool = false) {
     <div class="halves">
       <Rings clues={round.clues} word={round.word}/>
       if round.open_attempt is some(attempt) { <GuessPanel round={round} attempt={attempt}/> }
+      if round.stage is :called_off {
+        <div class="stack panel verdict" role="status">
+          <h2>"Called off"</h2>
+          <p>"The host stopped this round, so nobody scores."</p>
+        </div>
+      }
       if round.outcome is some(outcome) { <VerdictPanel round={round} outcome={outcome}/> }
     </div>
     if round.outcome is some(outcome) {
-      <Rulings round={round} spellings={outcome.spellings} may_rule={may_rule}/>
+      <Rulings round={round} spellings={outcome.spellings} may_rule={is_hosting}/>
     }
     <PairCards round={round}/>
+    if is_hosting and round.open_attempt is some(attempt) {
+      <StuckMenu round={round} attempt={attempt}/>
+    }
   </section>
 }
