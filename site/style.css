@@ -59,13 +59,16 @@ h3 { font-family: var(--font-sans); font-size: 0.95rem }
 .pair-cards { display: grid; grid-template-columns: repeat(auto-fit, minmax(12rem, 1fr)); gap: 0.75rem; margin: 0; padding: 0; list-style: none }
 .pair-cards > li { margin: 0; padding: 0.75rem; border: 1px solid var(--border); border-radius: var(--radius) }
 
-/* The list of games, and an invitation */
-.game-cards { display: grid; grid-template-columns: repeat(auto-fill, minmax(17rem, 1fr)); gap: 1rem; padding: 0; list-style: none }
-.game-cards:empty { display: none }
-.game-cards > li { position: relative; display: grid; gap: 0.4rem; align-content: start; justify-items: start; margin: 0 }
-.game-cards > li:hover { border-color: var(--primary) }
-.game-cards a { color: inherit; text-decoration: none }
-.game-cards a::after { content: ""; position: absolute; inset: 0 }
+/* Cards that are each one link, as for games and past rounds */
+.tiles { display: grid; grid-template-columns: repeat(auto-fill, minmax(15rem, 1fr)); gap: 1rem; padding: 0; list-style: none }
+.tiles:empty { display: none }
+.tiles > li { position: relative; display: grid; gap: 0.4rem; align-content: start; justify-items: start; margin: 0 }
+.tiles > li:hover { border-color: var(--primary) }
+.tiles a { color: inherit; text-decoration: none }
+.tiles a::after { content: ""; position: absolute; inset: 0 }
+.past-rounds > li { gap: 0.1rem; justify-items: center }
+
+/* An invitation */
 .invitation { justify-items: center; align-items: center; padding-block: 2.5rem; text-align: center }
 
 /* A game */
@@ -81,6 +84,8 @@ h3 { font-family: var(--font-sans); font-size: 0.95rem }
 .players > li > div:not(.floating-panel) { display: grid; flex: 1; min-width: 0; line-height: 1.25 }
 .player-name { overflow: hidden; font-weight: 600; text-overflow: ellipsis; white-space: nowrap }
 .player-name .muted { font-weight: 400 }
+.player-points, .total { font-weight: 700; font-variant-numeric: tabular-nums }
+.player-points { font-size: 1.2rem }
 .invite-code { padding: 0.5rem; border-radius: var(--radius); background: var(--muted); font-family: ui-monospace, monospace; font-size: 1.4rem; font-weight: 700; letter-spacing: 0.1em; text-align: center; user-select: all }
 
 /* Writing a puzzle */

@@ -15,6 +15,6 @@ test "a newcomer starts games, and sees only their own, newest first" with scena
       tab.click("Only All Three")
     }
 
-    expect tab.texts(css(".game-cards li")) == ["Sunday ann", "Friday ann"]
+    expect tab.texts(css(".tiles li")) == ["Sunday ann", "Friday ann"]
   })
 }

@@ -1,11 +1,19 @@
 // A game as one of its players sees it, apart from what's in its rounds.
 import server/backend { User }
-import ./access
+import ./access { Seat }
 import ./account
 import ./dealing
+import ./standings { Standing }
 import ./state { State }
 
-pub data Player { key id: Text, name: Text, is_me: Bool, is_host: Bool, has_puzzle: Bool }
+pub data Player {
+  key id: Text,
+  name: Text,
+  is_me: Bool,
+  is_host: Bool,
+  has_puzzle: Bool,
+  points: Int,
+}
 
 pub data Overview {
   id: Text,
@@ -14,7 +22,8 @@ pub data Overview {
   host: Text,
   is_host: Bool,
   is_over: Bool,
-  players: List<Player>,
+  players: List<Player>,  // in the order of the standings
+  standings: List<Standing>,
   rounds_dealt: Int,
   is_mid_round: Bool,
   next_setter: Text?,
@@ -22,6 +31,7 @@ pub data Overview {
 
 export query of_game(user: User, db: State, game_id: Text) -> Overview {
   seat = access.seat(db, user, game_id)
+  ranked = standings.of_game(db, seat)
   Overview {
     id: game_id,
     title: seat.game.title,
@@ -29,15 +39,21 @@ export query of_game(user: User, db: State, game_id: Text) -> Overview {
     host: account.name_of(db, seat.game.host_id),
     is_host: seat.is_host(),
     is_over: seat.game.is_over,
-    players: seat.game.player_ids.map(id => Player {
-      id,
-      name: account.name_of(db, id),
-      is_me: id == user.id,
-      is_host: id == seat.game.host_id,
-      has_puzzle: db.puzzles.has((game_id, id)),
-    }),
+    players: ranked.map(standing => player(db, seat, standing)),
+    standings: ranked,
     rounds_dealt: db.round_count(game_id),
     is_mid_round: access.is_mid_round(db, seat),
     next_setter: dealing.next_setter_id(db, seat).map(id => account.name_of(db, id)),
+  }
+}
+
+fn player(db: State, seat: Seat, standing: Standing) -> Player {
+  Player {
+    id: standing.id,
+    name: standing.name,
+    is_me: standing.id == seat.player_id,
+    is_host: standing.id == seat.game.host_id,
+    has_puzzle: db.puzzles.has((seat.game_id, standing.id)),
+    points: standing.points,
   }
 }

@@ -27,6 +27,17 @@ export query latest(user: User, db: State, game_id: Text) -> ShownRound? {
   if number == 0 { none } else { shown(db, seat, number) }
 }
 
+export query numbered(user: User, db: State, game_id: Text, number: Int) -> ShownRound {
+  shown(db, access.seat(db, user, game_id), number)
+}
+
+// The rounds that are scored or called off, newest first.
+export query finished(user: User, db: State, game_id: Text) -> List<ShownRound> {
+  seat = access.seat(db, user, game_id)
+  all = List.filled_by(db.round_count(game_id), i => shown(db, seat, i + 1))
+  all.filter(it => it.stage is :scored | :called_off).reversed()
+}
+
 fn shown(db: State, seat: Seat, number: Int) -> ShownRound {
   saved = access.saved_round(db, seat, number)
   sight = access.sight(seat, saved)

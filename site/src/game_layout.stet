@@ -23,6 +23,12 @@ pub view GameLayout(game_id: Text, children: view()) at "/games/{game_id}" in Sh
             <Icon name={icons.pencil}/>"My puzzle"
           </a>
         }
+        <a
+          href="/games/{game_id}/scores"
+          aria-current={if @section == "scores" or @section == "rounds" { "page" }}
+        >
+          <Icon name={icons.trophy}/>"Scores"
+        </a>
       </nav>
     </header>
     <div class="game-columns">

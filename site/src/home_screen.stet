@@ -14,7 +14,7 @@ view HomeScreen() at "/" in Shell {
         "No games yet. Start one and invite three friends, or join with their code."
       </p>
     }
-    <ul class="game-cards">
+    <ul class="tiles">
       for listed in @my_games { <GameCard listed={listed}/> }
     </ul>
     <div class="columns"><StartForm/><JoinForm/></div>

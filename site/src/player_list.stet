@@ -24,5 +24,6 @@ view PlayerRow(player: Player) {
         if player.has_puzzle { "Puzzle ready" } else { "No puzzle yet" }
       </small>
     </div>
+    <span class="player-points">{player.points}<span class="sr-only">" points"</span></span>
   </li>
 }
