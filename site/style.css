@@ -68,8 +68,10 @@ h3 { font-family: var(--font-sans); font-size: 0.95rem }
 .tiles a::after { content: ""; position: absolute; inset: 0 }
 .past-rounds > li { gap: 0.1rem; justify-items: center }
 
-/* An invitation */
-.invitation { justify-items: center; align-items: center; padding-block: 2.5rem; text-align: center }
+/* An invitation, or a winner */
+.trophy { width: 3.5rem; height: 3.5rem; color: var(--gold) }
+.spotlight h2 { font-size: 2rem }
+.spotlight { justify-items: center; align-items: center; padding-block: 2.5rem; text-align: center }
 
 /* A game */
 .game-nav { display: flex; gap: 0.15rem; padding: 0.2rem; border-radius: var(--radius); background: var(--well) }
@@ -85,7 +87,7 @@ h3 { font-family: var(--font-sans); font-size: 0.95rem }
 .player-name { overflow: hidden; font-weight: 600; text-overflow: ellipsis; white-space: nowrap }
 .player-name .muted { font-weight: 400 }
 .player-points, .total { font-weight: 700; font-variant-numeric: tabular-nums }
-.player-points { font-size: 1.2rem }
+.player-points { min-width: 1.5rem; font-size: 1.2rem; text-align: end }
 .invite-code { padding: 0.5rem; border-radius: var(--radius); background: var(--muted); font-family: ui-monospace, monospace; font-size: 1.4rem; font-weight: 700; letter-spacing: 0.1em; text-align: center; user-select: all }
 
 /* Writing a puzzle */

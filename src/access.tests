@@ -11,6 +11,7 @@ import ./puzzles
 import ./dealing
 import ./moves
 import ./overview
+import ./players
 
 // This fails if a user can see or change what's another's, or use what's only for staff. It finds
 // each export by itself, and what's meant to be shared is listed here.
@@ -89,4 +90,5 @@ fn host_a_game(host: TestClient, name: Str) {
 
   host.send(Server.moves.skip(id, 2, :second, host.send(Server.overview.of_game(id)).players[3].id))
   host.send(Server.moves.rule_on(id, 2, "guess-{name}", true))
+  friends[2].send(Server.players.leave(id))
 }

@@ -1,4 +1,5 @@
-// Starting a game, and listing one's own.
+// Starting and ending a game, and listing one's own.
+import calls
 import server/backend { Tx, User }
 import ./access
 import ./account
@@ -30,4 +31,13 @@ export mutation start(edit db: State, edit tx: Tx, title: Title) -> Text {
   })
 
   id
+}
+
+export mutation end(user: User, edit db: State, game_id: Text) {
+  host = access.host_seat(db, user, game_id)
+  if access.is_mid_round(db, host) {
+    fail calls.invalid("Finish this round, or call it off, before ending the game.")
+  }
+
+  db.games.put(game_id, Game { ..host.game, is_over: true })
 }

@@ -1,7 +1,15 @@
 import test_tabs { css, open_tab }
 import server/scenarios
 import ./account { join_by_form, joined }
+import ./dealing
 import ./main { play }
+import ./moves
+import ./party { gathered }
+import ./players
+import ./puzzle { piano }
+import ./puzzles
+import ./rounds { tab_of }
+import ./standings { two_rounds_in }
 
 test "a newcomer starts games, and sees only their own, newest first" with scenarios, test_tabs {
   play(() => {
@@ -16,5 +24,41 @@ test "a newcomer starts games, and sees only their own, newest first" with scena
     }
 
     expect tab.texts(css(".tiles li")) == ["Sunday ann", "Friday ann"]
+  })
+}
+
+test "the host ends a game between rounds, and its result is then final" with scenarios, test_tabs {
+  play(() => {
+    party = two_rounds_in()
+    (id, ann, code) = (party.id, copy party.ann, party.overview().code)
+    expect ann.send(Server.games.end(id)) fails e and e.message.contains("Finish this round")
+    ann.send(Server.moves.rule_on(id, 2, "sharks", false))
+    tab = tab_of(ann, party)
+    tab.click("End the game")
+    tab.click("End it")
+    expect tab.is_visible("Di wins with 8 points") and not tab.is_visible("Counts")
+
+    for move in [
+      Server.moves.rule_on(id, 2, "sharks", true),
+      Server.puzzles.write(id, piano),
+      Server.dealing.deal(id, 3),
+      Server.players.leave(id),
+    ] {
+      expect ann.send(move) fails e and e.message == "This game has ended."
+    }
+
+    expect joined("Ed").send(Server.players.join(code)) fails e and e.kind is :not_found
+  })
+}
+
+test "players with equal points share the win, unless nobody scored" with scenarios, test_tabs {
+  (guess, ending) = each(("piano", "Ann and Cy tie with 3 points"), ("harp", "Nobody scored"))
+  play(() => {
+    party = gathered()
+    party.deal_piano()
+    party.all_guess(:first, [guess, "", guess])
+    party.all_guess(:second, ["", "", ""])
+    party.ann.send(Server.games.end(party.id))
+    expect tab_of(party.bo, party).is_visible(ending)
   })
 }

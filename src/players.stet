@@ -1,10 +1,11 @@
-// Joining a game by its invitation code.
+// Who is in a game: joining by its invitation code, leaving, and what the host can do about it.
 import calls
 import server/backend { User }
 import ../share/limits { max_players }
-import ./access
+import ./access { Seat }
 import ./account
 import ./game { Game }
+import ./invite_code
 import ./state { State }
 
 // All that a code shows before it's used.
@@ -30,4 +31,38 @@ export mutation join(user: User, edit db: State, code: Text) -> Text {
 
   db.games.put(id, Game { ..saved, player_ids: saved.player_ids + [user.id] })
   id
+}
+
+export mutation leave(user: User, edit db: State, game_id: Text) {
+  seat = access.open_seat(db, user, game_id)
+  db.games.put(game_id, without(seat.game, user.id))
+  db.puzzles.remove((game_id, user.id))
+}
+
+// The code changes, or they could come straight back.
+export mutation remove(user: User, edit db: State, game_id: Text, player_id: Text) {
+  host = access.host_seat(db, user, game_id)
+  check_is_playing(host, player_id)
+  db.games.put(game_id, Game { ..without(host.game, player_id), code: invite_code.random() })
+  db.puzzles.remove((game_id, player_id))
+}
+
+export mutation hand_over(user: User, edit db: State, game_id: Text, player_id: Text) {
+  host = access.host_seat(db, user, game_id)
+  check_is_playing(host, player_id)
+  db.games.put(game_id, Game { ..host.game, host_id: player_id })
+}
+
+fn without(saved: Game, player_id: Str) -> Game {
+  if player_id == saved.host_id {
+    fail calls.invalid("Make someone else the host before you leave.")
+  }
+
+  Game { ..saved, player_ids: saved.player_ids.filter(id => id != player_id) }
+}
+
+fn check_is_playing(seat: Seat, player_id: Str) {
+  if not seat.game.player_ids.has(player_id) {
+    fail calls.not_found("They aren't in this game any more.")
+  }
 }

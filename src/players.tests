@@ -3,8 +3,14 @@ import test_tabs { css, open_tab }
 import server/scenarios { becomes_true }
 import ./account { join_by_form, joined, signed_in }
 import ./main { play }
+import ./games
+import ./moves
 import ./overview
 import ./party { gathered, seated }
+import ./puzzle { piano }
+import ./puzzles
+import ./rounds { settle, tab_of }
+import ./standings { two_rounds_in }
 
 with scenarios
 
@@ -65,6 +71,67 @@ test "neither a stranger nor the site's admin can open a game" {
     party = gathered()
     for outsider in [joined("Mal"), signed_in("admin")] {
       expect outsider.send(Server.overview.of_game(party.id)) fails e and e.kind is :not_found
+    }
+  })
+}
+
+test "a player who leaves loses their puzzle, and gets their points back if they return"
+    with test_tabs {
+  play(() => {
+    party = two_rounds_in()
+    party.di.send(Server.puzzles.write(party.id, piano))
+    tab = tab_of(party.di, party)
+    tab.click("Leave the game")
+    tab.click("Leave")
+    expect tab.address() == "/" and tab.has_text(css(".empty"), "No games yet.")
+    expect party.overview().players.map(it => it.name) == ["Ann", "Cy", "Bo"]
+
+    _ = party.di.send(Server.players.join(party.overview().code))
+    leader = copy party.overview().players[0]
+    expect leader.name == "Di" and leader.points == 5 and not leader.has_puzzle
+  })
+}
+
+test "someone who is removed is shut out at once, and their code no longer works" with test_tabs {
+  play(() => {
+    party = gathered()
+    party.deal_piano()
+    (old_code, host, cy) =
+      (party.overview().code, tab_of(party.ann, party), tab_of(party.cy, party))
+    expect not cy.is_visible("Options for Bo")
+    host.click("Options for Cy")
+    host.click("Remove Cy")
+    host.click("Remove")
+    settle()
+    expect cy.is_visible("There's no such game, or you aren't one of its players.")
+    expect party.cy.send(Server.players.join(old_code)) fails e and e.kind is :not_found
+    expect party.cy.send(Server.moves.pass(party.id, 1, :first)) fails e and e.kind is :not_found
+  })
+}
+
+test "the host hands over, and only then can leave" with test_tabs {
+  play(() => {
+    party = gathered()
+    expect party.ann.send(Server.players.leave(party.id)) fails e
+      and e.message.contains("Make someone else the host")
+    tab = tab_of(party.ann, party)
+    tab.click("Options for Bo")
+    tab.click("Make Bo the host")
+    tab.click("Hand over")
+    expect party.overview().host == "Bo" and tab.is_visible("Leave the game")
+    expect party.ann.send(Server.games.end(party.id)) fails e and e.kind is :forbidden
+  })
+}
+
+test "only the host removes or hands over, and only among the players" {
+  play(() => {
+    party = gathered()
+    cy_id = copy party.overview().players[2].id
+    moves = [Server.players.remove(party.id, cy_id), Server.players.hand_over(party.id, cy_id)]
+    for move in moves { expect party.bo.send(move) fails e and e.kind is :forbidden }
+    party.cy.send(Server.players.leave(party.id))
+    for move in moves {
+      expect party.ann.send(move) fails e and e.message.contains("aren't in this game")
     }
   })
 }

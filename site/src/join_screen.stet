@@ -8,7 +8,7 @@ view JoinScreen(code: Text) at "/join/{code}" in Shell {
 
   <title>"Join {@invitation.title}"</title>
   <main class="flow narrow">
-    <div class="card stack invitation">
+    <div class="card stack spotlight">
       <p class="eyebrow">"{@invitation.host} invites you to"</p>
       <h1>{@invitation.title}</h1>
       <p class="muted">"{@invitation.player_count.with_noun("player", "players")} so far"</p>

@@ -1,6 +1,7 @@
 // A game's main screen, which has its latest round and what comes next.
 import ../../src/overview
 import ../../src/rounds
+import ./final_card { FinalCard }
 import ./game_layout { GameLayout }
 import ./next_round { NextRound }
 import ./round_card { RoundCard }
@@ -9,8 +10,12 @@ view PlayScreen(game_id: Text) at "/games/{game_id}" in GameLayout {
   live game = await Server.overview.of_game(game_id)
   live latest = await Server.rounds.latest(game_id)
 
-  if not @game.is_mid_round { <NextRound game={@game}/> }
+  if @game.is_over {
+    <FinalCard game={@game}/>
+  } else if not @game.is_mid_round {
+    <NextRound game={@game}/>
+  }
   if @latest is some(round) {
-    <RoundCard round={round} is_hosting={@game.is_host} key={round.number}/>
+    <RoundCard round={round} is_hosting={@game.is_host and not @game.is_over} key={round.number}/>
   }
 }

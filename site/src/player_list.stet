@@ -1,17 +1,25 @@
 // Who is in a game.
 import avatar { Avatar }
 import ../../src/overview { Overview, Player }
+import ./player_menu { EndButton, LeaveButton, PlayerMenu }
 
 pub view PlayerList(game: Overview) {
   <section class="card stack" aria-label="Players">
     <h2>"Players"</h2>
     <ul class="players">
-      for player in game.players { <PlayerRow player={player}/> }
+      for player in game.players { <PlayerRow game={game} player={player}/> }
     </ul>
+    if not game.is_over {
+      if not game.is_host {
+        <LeaveButton game_id={game.id}/>
+      } else if not game.is_mid_round {
+        <EndButton game_id={game.id}/>
+      }
+    }
   </section>
 }
 
-view PlayerRow(player: Player) {
+view PlayerRow(game: Overview, player: Player) {
   <li tabindex="-1">
     <Avatar name={player.name} aria-hidden="true"/>
     <div>
@@ -19,11 +27,21 @@ view PlayerRow(player: Player) {
         {player.name}
         if player.is_me { <span class="muted">" (you)"</span> }
       </span>
-      <small class="muted">
-        if player.is_host { "Host · " }
-        if player.has_puzzle { "Puzzle ready" } else { "No puzzle yet" }
-      </small>
+      <small class="muted">{status(game, player)}</small>
     </div>
+    if game.is_host and not game.is_over and not player.is_me {
+      <PlayerMenu game={game} player={player}/>
+    }
     <span class="player-points">{player.points}<span class="sr-only">" points"</span></span>
   </li>
+}
+
+fn status(game: Overview, player: Player) -> Text {
+  var parts = List<Text>()
+  if player.is_host { parts.push("Host") }
+  if not game.is_over {
+    parts.push(if player.has_puzzle { "Puzzle ready" } else { "No puzzle yet" })
+  }
+
+  parts.join(" · ")
 }

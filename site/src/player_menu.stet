@@ -1,0 +1,82 @@
+// The controls for who is playing: handing over, removing, leaving and ending the game.
+import icons { Icon }
+import router
+import widgets/dialog
+import widgets/menus
+import ../../src/games
+import ../../src/overview { Overview, Player }
+import ../../src/players
+
+pub view PlayerMenu(game: Overview, player: Player) {
+  <menus.Menu class="ghost icon small" aria-label="Options for {player.name}">
+    view label() { <Icon name={icons.ellipsis_vertical}/> }
+    <menus.MenuItem on.click={hand_over(game.id, player)}>
+      "Make {player.name} the host"
+    </menus.MenuItem>
+    <menus.MenuItem on.click={remove(game.id, player)}>"Remove {player.name}"</menus.MenuItem>
+  </menus.Menu>
+}
+
+action hand_over(game_id: Text, player: Player) {
+  skip if running
+
+  if await dialog.confirm(
+    "Make {player.name} the host?",
+    detail: "They'll deal and rule on spellings, and you'll play on.",
+    accept: "Hand over",
+  ) {
+    await Server.players.hand_over(game_id, player.id)
+  }
+}
+
+action remove(game_id: Text, player: Player) {
+  skip if running
+
+  if await dialog.confirm(
+    "Remove {player.name}?",
+    detail: "The invitation code will change, so that they can't come back with it.",
+    accept: "Remove",
+    is_destructive: true,
+  ) {
+    await Server.players.remove(game_id, player.id)
+  }
+}
+
+pub view LeaveButton(game_id: Text) {
+  <button
+    class="ghost small"
+    on.click={
+      if await dialog.confirm(
+        "Leave this game?",
+        detail: "If you join again, you'll get your points back.",
+        accept: "Leave",
+        is_destructive: true,
+      ) {
+        await Server.players.leave(game_id)
+        router.push("/")
+      }
+    }
+  >
+    <Icon name={icons.door_open}/>
+    "Leave the game"
+  </button>
+}
+
+pub view EndButton(game_id: Text) {
+  <button
+    class="ghost small"
+    on.click={
+      if await dialog.confirm(
+        "End this game?",
+        detail: "The scores become final, and no more rounds can be played.",
+        accept: "End it",
+        is_destructive: true,
+      ) {
+        await Server.games.end(game_id)
+      }
+    }
+  >
+    <Icon name={icons.flag}/>
+    "End the game"
+  </button>
+}
