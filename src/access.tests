@@ -56,9 +56,9 @@ fn set_up_users(name: Str) -> Customer {
   expect signed_out.post("/_calls/sign_out", "").status() == 204
   ((clerk, _), (leaver, leaver_id)) =
     (invited("clerk-{name}", :staff), invited("left-{name}", :staff))
-  host_a_game(user, name)
+  friend = host_a_game(user, name)
   Customer {
-    people: [user],
+    people: [user, friend],
     staff: [copy admin, copy clerk],  // They may see every user's data.
     staff_only: ["/_calls/people/*"],
     refused: [(signed_out, "/_calls/account/my_name"), (clerk, only_for_admins)],
@@ -66,8 +66,9 @@ fn set_up_users(name: Str) -> Customer {
   }
 }
 
-// The test can't find its own way to a round, which takes four players.
-fn host_a_game(host: TestClient, name: Str) {
+// The test can't find its own way to a round, which takes four players. This returns the one who
+// leaves, since a host can't.
+fn host_a_game(host: TestClient, name: Str) -> TestClient {
   id = host.send(Server.games.start("{name}'s game"))
   friends = ["a", "b", "c"].map(letter => seated("{letter}-{name}", host, id))
   typed = PuzzleText {
@@ -91,4 +92,5 @@ fn host_a_game(host: TestClient, name: Str) {
   host.send(Server.moves.skip(id, 2, :second, host.send(Server.overview.of_game(id)).players[3].id))
   host.send(Server.moves.rule_on(id, 2, "guess-{name}", true))
   friends[2].send(Server.players.leave(id))
+  copy friends[2]
 }

@@ -11,3 +11,11 @@ pub data Game {
   player_ids: List<Text>,  // in the order in which they joined
   is_over: Bool = false,
 } where player_ids.has(host_id) and player_ids.size <= max_players
+
+// Whether the only difference is that this player has joined or left.
+pub fn Game.differs_only_by(self, earlier: Game, player_id: Str) -> Bool {
+  (@title, @code, @host_id, @is_over)
+      == (earlier.title, earlier.code, earlier.host_id, earlier.is_over)
+    and @player_ids.all(id => id == player_id or earlier.player_ids.has(id))
+    and earlier.player_ids.all(id => id == player_id or @player_ids.has(id))
+}

@@ -23,6 +23,7 @@ claim never uses private_rows.read_as except [
   access.own_puzzle,
   access.deal_puzzle,
   access.saved_round,
+  state.State.rules,
 ]
 
 // No export can look at a round as another player would.

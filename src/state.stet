@@ -1,5 +1,7 @@
 // What the server saves, and the rules that it follows. Rows are held in memory, and each change is
 // synced to a log on disk before the reply is sent.
+part state_rules
+
 import server/members
 import server/private_rows { Private }
 import server/saved_state
@@ -58,9 +60,9 @@ pub State is saved_state.Stored {
   staff_role = Role.staff.rank()  // The lowest rank for an export that takes `Staff`.
 
   // This runs after every change, whichever mutation, job or sign-up made it. If a rule is broken,
-  // nothing is saved. state.tests breaks each one on purpose.
+  // nothing is saved.
   fn rules(before: State, after: State, edit tx: saved_state.Tx) {
-    State { names, games, puzzles, rounds } = after
+    State { names, games: _, puzzles: _, rounds: _ } = after
 
     only_own_name = names.all_changes(before.names, (member_id, _, _) => member_id == tx.user_id)
     tx.guard_rule(
@@ -68,22 +70,9 @@ pub State is saved_state.Stored {
       only_own_name or tx.role >= Role.staff.rank(),
     )
 
-    starts_alone = games.all_changes(before.games, (_, old_game, new_game) => {
-      old_game is not none or new_game?.player_ids == [tx.user_id]
-    })
-
-    tx.guard_rule("whoever starts a game is its host and its only player", starts_alone)
-
-    only_own_puzzle = puzzles.all_changes(before.puzzles, ((_, writer_id), _, new_puzzle) => {
-      new_puzzle is none or (writer_id == tx.user_id and new_puzzle?.owner == writer_id)
-    })
-
-    tx.guard_rule("nobody writes a puzzle in someone else's name", only_own_puzzle)
-
-    only_host_deals = rounds.all_changes(before.rounds, ((game_id, _), old_round, _) => {
-      old_round is not none or before.games.get(game_id)?.host_id == tx.user_id
-    })
-
-    tx.guard_rule("only the host deals", only_host_deals)
+    check_games(before, after, edit tx)
+    check_puzzles(before, after, edit tx)
+    check_deals(before, after, edit tx)
+    check_moves(before, after, edit tx)
   }
 }

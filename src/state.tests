@@ -1,17 +1,46 @@
 // These tests break each rule in `State.rules` on purpose. The mutations never do, so nothing else
 // would notice if a rule were weakened or removed.
-import ./puzzle { piano }
-import ./round { dealt }
+import ./puzzle { PuzzleText, piano }
+import ./round { dealt, lock_all, played, said }
 
-// Returns whether the rules let `user_id` make this edit, starting from a State in which Ann has
-// started a game.
-fn is_allowed(user_id: Str, role: Int = 0, make_edit: fn(edit State)) -> Bool {
-  var before = State {}
-  before.games.insert("g", Game { title: "Friday", code: "A", host_id: "ann", player_ids: ["ann"] })
+// Ann hosts a game, in which Sam sets for her, Bo and Cy. Bo has a puzzle waiting.
+fn friday() -> Game {
+  Game { title: "Friday", code: "A", host_id: "ann", player_ids: ["ann", "bo", "cy", "sam"] }
+}
+
+fn sample_state(current: Round = dealt()) -> State {
+  var sample = State {}
+  sample.games.insert("g", friday())
+  sample.puzzles.insert(("g", "bo"), Private("bo", puzzle.read(piano)))
+  sample.rounds.insert(("g", 1), Private("g", copy current))
+  sample
+}
+
+// Returns the name of the first rule that `user_id` would break by this edit, or "".
+fn broken_rule(before: State, user_id: Str, role: Int = 0, make_edit: fn(edit State)) -> Text {
   var after = copy before, tx = saved_state.fake_tx(user_id, Moment.epoch(), role)
   make_edit(edit after)
   saved_state.run_rules(before, after, edit tx)
-  tx.broken_rule is none  // It's an Error, whose text() is the rule's message, or else its name.
+  if tx.broken_rule is some(broken) { "{broken.text()}" } else { "" }
+}
+
+fn is_allowed(user_id: Str, role: Int = 0, make_edit: fn(edit State)) -> Bool {
+  broken_rule(sample_state(), user_id, role, make_edit) == ""
+}
+
+fn rule_against(user_id: Str, was: Round, now: Round) -> Text {
+  broken_rule(
+    sample_state(was),
+    user_id,
+    current => current.rounds.put(("g", 1), Private("g", copy now)),
+  )
+}
+
+fn with_guesses(first: [Str], second: [Str] = []) -> Round {
+  var round = dealt()
+  lock_all(edit round, :first, first)
+  lock_all(edit round, :second, second)
+  round
 }
 
 test "only staff can set someone else's name" {
@@ -29,13 +58,102 @@ test "whoever starts a game is its host and its only player" {
   expect not is_allowed("bo", current => current.games.put("h", with_ann))
 }
 
-test "nobody writes a puzzle in someone else's name" {
-  anns = Private("ann", puzzle.read(piano))
-  expect is_allowed("ann", current => current.puzzles.put(("g", "ann"), anns))
-  expect not is_allowed("bo", current => current.puzzles.put(("g", each("ann", "bo")), anns))
+test "only the host changes a game, apart from someone joining or leaving" {
+  changed = each(
+    Game { ..friday(), host_id: "bo" },
+    Game { ..friday(), code: "B" },
+    Game { ..friday(), is_over: true },
+    Game { ..friday(), player_ids: ["ann", "bo", "sam"] },
+    Game { ..friday(), player_ids: ["ann", "bo", "cy", "sam", "ed"] },
+  )
+
+  expect is_allowed("ann", current => current.games.put("g", changed))
+  expect not is_allowed("bo", current => current.games.put("g", changed))
+  expect not is_allowed("bo", current => current.games.remove("g"))
 }
 
-test "only the host deals" {
-  expect is_allowed("ann", current => current.rounds.put(("g", 1), Private("g", dealt())))
-  expect not is_allowed("bo", current => current.rounds.put(("g", 1), Private("g", dealt())))
+test "a game that has ended never changes, and nor do its rounds" {
+  var ended = sample_state()
+  ended.games.put("g", Game { ..friday(), is_over: true })
+  expect broken_rule(ended, "ann", current => current.games.put("g", friday()))
+    .contains("never changes")
+
+  guessed = Private("g", with_guesses(["harp"]))
+  expect broken_rule(ended, "ann", current => current.rounds.put(("g", 1), guessed))
+    .contains("is final")
+}
+
+test "a round is final once the next is dealt" {
+  var later = sample_state()
+  later.rounds.insert(("g", 2), Private("g", dealt()))
+  guessed = Private("g", with_guesses(["harp"]))
+  expect broken_rule(later, "ann", current => current.rounds.put(("g", 2), guessed)) == ""
+  expect broken_rule(later, "ann", current => current.rounds.put(("g", 1), guessed))
+    .contains("is final")
+}
+
+test "only its writer changes a puzzle, and only they or the host take it away" {
+  cys = Private("cy", puzzle.read(piano))
+  expect is_allowed("cy", current => current.puzzles.put(("g", "cy"), cys))
+  expect not is_allowed("ann", current => current.puzzles.put(("g", each("ann", "cy")), cys))
+  expect is_allowed(each("ann", "bo"), current => current.puzzles.remove(("g", "bo")))
+  expect not is_allowed("cy", current => current.puzzles.remove(("g", "bo")))
+}
+
+test "only the host deals, and a round begins with no guesses" {
+  expect is_allowed("ann", current => current.rounds.put(("g", 2), Private("g", dealt())))
+  expect not is_allowed("bo", current => current.rounds.put(("g", 2), Private("g", dealt())))
+  expect not is_allowed("ann", current => current.rounds.put(("g", 2), Private("g", with_guesses([
+    "harp",
+  ]))))
+}
+
+test "a round keeps its word, its clues and who has which pair" {
+  (typed, ids): (PuzzleText, List<Text>) = (piano, ["ann", "bo", "cy"])
+  changed = each(
+    round.deal("sam", puzzle.read(PuzzleText { ..typed, word: "harp" }), ids, :red),
+    round.deal("sam", puzzle.read(typed), ids, :gold),
+    round.deal("ed", puzzle.read(typed), ids, :red),
+    dealt(["bo", "ann", "cy"]),
+    dealt(["ann", "bo", "cy", "di"]),
+  )
+
+  expect rule_against("ann", dealt(), changed).contains("keeps its word")
+  expect not is_allowed("ann", current => current.rounds.remove(("g", 1)))
+}
+
+test "a locked guess never changes" {
+  expect rule_against("ann", with_guesses(["harp"]), each(with_guesses(["piano"]), dealt()))
+    .contains("locked guess")
+  firsts: [Str] = ["harp", "kite", "car"]
+  expect rule_against("ann", with_guesses(firsts, ["organ"]), with_guesses(firsts, ["piano"]))
+    .contains("locked guess")
+}
+
+test "second guesses wait for all the first ones" {
+  hasty = with_guesses(["harp", "kite", "car"], ["piano"])
+  expect rule_against("ann", with_guesses(["harp", "kite"]), hasty).contains("second guesses wait")
+}
+
+test "nobody guesses for someone else, and only the host skips them" {
+  (was, now) = (with_guesses(["harp"]), with_guesses(["harp", "kite"]))
+  expect rule_against("bo", was, now) == ""
+  expect rule_against(each("ann", "sam"), was, now).contains("nobody guesses for")
+
+  halfway = with_guesses(["harp", "kite", "car"])
+  var skipped = copy halfway
+  skipped.lock("cy", :second, :skipped)
+  expect rule_against("ann", halfway, skipped) == ""
+  expect rule_against("bo", halfway, skipped).contains("only the host skips")
+}
+
+test "only the host rules on a spelling or calls a round off" {
+  owed = played(["harp", "kite", "car"], ["piano", "paino", "organ"])
+  var ruled = copy owed, called_off = dealt()
+  ruled.rule_on("paino", true)
+  called_off.call_off()
+  expect rule_against("ann", owed, ruled) == "" and rule_against("ann", dealt(), called_off) == ""
+  expect rule_against("bo", owed, ruled).contains("only the host rules")
+  expect rule_against("bo", ruled, owed).contains("only the host rules")
+  expect rule_against("bo", dealt(), called_off).contains("only the host rules")
 }

@@ -1,0 +1,51 @@
+// How a saved round may differ from what it was, for `State.rules`. These don't use the code that
+// makes the moves, so that a slip there is caught here.
+part of round
+
+pub fn Round.is_unplayed(self) -> Bool {
+  @rulings.is_empty() and @guessers.all(it => it.first is none and it.second is none)
+}
+
+pub fn Round.keeps_deal_of(self, earlier: Round) -> Bool {
+  @setter_id == earlier.setter_id
+    and @puzzle == earlier.puzzle
+    and @all_guessers_since(earlier, (was, now) => now.id == was.id and now.missing == was.missing)
+}
+
+pub fn Round.keeps_guesses_of(self, earlier: Round) -> Bool {
+  @all_guessers_since(earlier, (was, now) => {
+    (was.first is none or now.first == was.first)
+      and (was.second is none or now.second == was.second)
+  })
+}
+
+pub fn Round.waited_for_first_guesses(self, earlier: Round) -> Bool {
+  earlier.guessers.all(it => it.first is not none)
+    or @all_guessers_since(earlier, (was, now) => now.second == was.second)
+}
+
+// The host can skip someone, but can't put words in their mouth.
+pub fn Round.has_only_guesses_by(self, earlier: Round, user_id: Str, is_host: Bool) -> Bool {
+  @all_guessers_since(earlier, (was, now) => {
+    now.id == user_id
+      or ((now.first == was.first or (is_host and now.first == :skipped))
+        and (now.second == was.second or (is_host and now.second == :skipped)))
+  })
+}
+
+// The last guess asks for rulings, but decides none.
+pub fn Round.decides_nothing_since(self, earlier: Round) -> Bool {
+  was_revealed = earlier.guessers.all(it => it.first is not none and it.second is not none)
+  @is_called_off == earlier.is_called_off
+    and (@rulings == earlier.rulings
+      or (not was_revealed and @rulings.all((_, verdict) => verdict is :owed)))
+}
+
+fn Round.all_guessers_since(self, earlier: Round, rule: fn(Guesser, Guesser) -> Bool) -> Bool {
+  if @guessers.size != earlier.guessers.size { return false }
+  for i, now in @guessers {
+    if not rule(earlier.guessers[i], now) { return false }
+  }
+
+  true
+}
