@@ -19,8 +19,11 @@ pub fn own_games(db: State, user: User) -> List<(Text, Game)> {
 
 // Whoever has a game's code may join it. This returns the game, with its id.
 pub fn invited_to(db: State, code: Str) -> (Text, Game) {
-  db.games.find(it => it.code, invite_code.key(code))
-    else fail calls.not_found("No game is open with that code. Ask your host for the latest one.")
+  if db.games.find(it => it.code, invite_code.key(code)) is some((id, game)) and not game.is_over {
+    return (id, game)
+  }
+
+  fail calls.not_found("No game is open with that code. Ask your host for the latest one.")
 }
 
 // A player's place in a game. Only this module can make one, so an export can't skip the check.

@@ -114,6 +114,15 @@ pub fn Round.awaits(self, player_id: Str) -> Bool {
 // Locks a guesser's answer. The caller says which guess it is, so that a first guess that arrives
 // late isn't taken for the second.
 pub fn Round.lock(edit self, guesser_id: Str, attempt: Attempt, answer: Answer) {
+  claim @keeps_deal_of(old self) and @keeps_guesses_of(old self)
+  claim @waited_for_first_guesses(old self) and @decides_nothing_since(old self)
+  claim @has_only_guesses_by(old self, guesser_id, false)
+  claim if succeeds {
+    any guesser in @guessers {
+      guesser.id == guesser_id and guesser.answer(attempt) == answer
+    }
+  }
+
   if @is_called_off { fail calls.invalid("The host has called this round off.") }
   at = @guessers.find_where(it => it.id == guesser_id)
     else fail calls.forbidden("Only this round's guessers have a guess.")

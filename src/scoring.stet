@@ -62,6 +62,8 @@ fn Round.other_spellings(self) -> List<Text> {
 }
 
 fn Round.rulings_to_ask_for(self) -> Map<Text, Verdict> {
+  claim every _, verdict in result { verdict is :owed }
+
   near = @other_spellings().filter(spelling => words.is_near(spelling, @puzzle.word))
   Map.of(near, spelling => (words.key(spelling), Verdict.owed))
 }

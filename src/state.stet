@@ -70,9 +70,66 @@ pub State is saved_state.Stored {
       only_own_name or tx.role >= Role.staff.rank(),
     )
 
-    check_games(before, after, edit tx)
-    check_puzzles(before, after, edit tx)
-    check_deals(before, after, edit tx)
-    check_moves(before, after, edit tx)
+    kept_games_start_alone = tx.keeps_rule(
+      "whoever starts a game is its host and its only player",
+      games_start_alone(before, after, tx.user_id),
+    )
+    proved require kept_games_start_alone
+
+    kept_games_stay_over =
+      tx.keeps_rule("a game that has ended never changes", games_stay_over(before, after))
+    proved require kept_games_stay_over
+
+    kept_only_host_runs_game = tx.keeps_rule(
+      "only the host changes a game, apart from someone joining or leaving",
+      only_host_runs_game(before, after, tx.user_id),
+    )
+    proved require kept_only_host_runs_game
+
+    kept_only_own_puzzle = tx.keeps_rule(
+      "only its writer changes a puzzle, and only they or the host take it away",
+      only_own_puzzle(before, after, tx.user_id),
+    )
+    proved require kept_only_own_puzzle
+
+    kept_only_host_deals = tx.keeps_rule(
+      "only the host deals, and a round begins with no guesses",
+      only_host_deals(before, after, tx.user_id),
+    )
+    proved require kept_only_host_deals
+
+    kept_deals_stand = tx.keeps_rule(
+      "a round keeps its word, its clues and who has which pair",
+      deals_stand(before, after),
+    )
+    proved require kept_deals_stand
+
+    kept_only_latest_changes = tx.keeps_rule(
+      "a round is final once the next is dealt or the game has ended",
+      only_latest_changes(before, after),
+    )
+    proved require kept_only_latest_changes
+
+    kept_guesses_stay_locked =
+      tx.keeps_rule("a locked guess never changes", guesses_stay_locked(before, after))
+    proved require kept_guesses_stay_locked
+
+    kept_guesses_come_in_order = tx.keeps_rule(
+      "second guesses wait for all the first ones",
+      guesses_come_in_order(before, after),
+    )
+    proved require kept_guesses_come_in_order
+
+    kept_only_own_guess = tx.keeps_rule(
+      "nobody guesses for someone else, and only the host skips them",
+      only_own_guess(before, after, tx.user_id),
+    )
+    proved require kept_only_own_guess
+
+    kept_only_host_decides = tx.keeps_rule(
+      "only the host rules on a spelling or calls a round off",
+      only_host_decides(before, after, tx.user_id),
+    )
+    proved require kept_only_host_decides
   }
 }

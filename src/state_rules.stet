@@ -1,81 +1,68 @@
-// The rules that every change to the saved data has to keep, whichever mutation makes it.
-// state.tests breaks each of them on purpose.
+// The tests behind `State.rules`, which says each one in words. state.tests breaks each on purpose.
 part of state
 
-fn check_games(before: State, after: State, edit tx: saved_state.Tx) {
-  starts_alone = after.games.all_changes(before.games, (_, was, now) => {
-    was is not none or now?.player_ids == [tx.user_id]
+fn games_start_alone(before: State, after: State, user_id: Str) -> Bool {
+  after.games.all_changes(before.games, (_, was, now) => {
+    was is not none or now?.player_ids == [user_id]
   })
-
-  tx.guard_rule("whoever starts a game is its host and its only player", starts_alone)
-
-  stays_over = after.games.all_old_rows(before.games, was => not was.is_over)
-  tx.guard_rule("a game that has ended never changes", stays_over)
-
-  only_host_runs_it = after.games.all_changes(before.games, (_, old_game, new_game) => {
-    was = old_game else return true
-    was.host_id == tx.user_id or (new_game is some(now) and now.differs_only_by(was, tx.user_id))
-  })
-
-  tx.guard_rule(
-    "only the host changes a game, apart from someone joining or leaving",
-    only_host_runs_it,
-  )
 }
 
-fn check_puzzles(before: State, after: State, edit tx: saved_state.Tx) {
-  only_own_puzzle = after.puzzles.all_changes(before.puzzles, ((game_id, writer_id), _, now) => {
+fn games_stay_over(before: State, after: State) -> Bool {
+  after.games.all_old_rows(before.games, was => not was.is_over)
+}
+
+fn only_host_runs_game(before: State, after: State, user_id: Str) -> Bool {
+  after.games.all_changes(before.games, (_, old_game, new_game) => {
+    was = old_game else return true
+    was.host_id == user_id or (new_game is some(now) and now.differs_only_by(was, user_id))
+  })
+}
+
+fn only_own_puzzle(before: State, after: State, user_id: Str) -> Bool {
+  after.puzzles.all_changes(before.puzzles, ((game_id, writer_id), _, now) => {
     if now is some(stored) {
-      writer_id == tx.user_id and stored.owner == writer_id
+      writer_id == user_id and stored.owner == writer_id
     } else {
-      writer_id == tx.user_id or before.is_host(game_id, tx.user_id)
+      writer_id == user_id or before.is_host(game_id, user_id)
     }
   })
-
-  tx.guard_rule(
-    "only its writer changes a puzzle, and only they or the host take it away",
-    only_own_puzzle,
-  )
 }
 
-fn check_deals(before: State, after: State, edit tx: saved_state.Tx) {
-  only_host_deals = after.rounds.all_changes(before.rounds, ((game_id, _), was, now) => {
+fn only_host_deals(before: State, after: State, user_id: Str) -> Bool {
+  after.rounds.all_changes(before.rounds, ((game_id, _), was, now) => {
     was is not none
-      or (before.is_host(game_id, tx.user_id)
-        and now is some(stored)
-        and opened(stored).is_unplayed())
+      or (before.is_host(game_id, user_id) and now is some(stored) and opened(stored).is_unplayed())
   })
+}
 
-  tx.guard_rule("only the host deals, and a round begins with no guesses", only_host_deals)
+fn deals_stand(before: State, after: State) -> Bool {
+  all_moves(before, after, (_, was, now) => now.keeps_deal_of(was))
+}
 
-  keeps_deal = all_moves(before, after, (_, was, now) => now.keeps_deal_of(was))
-  tx.guard_rule("a round keeps its word, its clues and who has which pair", keeps_deal)
-
-  only_latest = after.rounds.all_changes(before.rounds, ((game_id, number), _, _) => {
+fn only_latest_changes(before: State, after: State) -> Bool {
+  after.rounds.all_changes(before.rounds, ((game_id, number), _, _) => {
     number >= before.round_count(game_id) and before.games.get(game_id)?.is_over == false
   })
-
-  tx.guard_rule("a round is final once the next is dealt or the game has ended", only_latest)
 }
 
-fn check_moves(before: State, after: State, edit tx: saved_state.Tx) {
-  stays_locked = all_moves(before, after, (_, was, now) => now.keeps_guesses_of(was))
-  tx.guard_rule("a locked guess never changes", stays_locked)
+fn guesses_stay_locked(before: State, after: State) -> Bool {
+  all_moves(before, after, (_, was, now) => now.keeps_guesses_of(was))
+}
 
-  in_order = all_moves(before, after, (_, was, now) => now.waited_for_first_guesses(was))
-  tx.guard_rule("second guesses wait for all the first ones", in_order)
+fn guesses_come_in_order(before: State, after: State) -> Bool {
+  all_moves(before, after, (_, was, now) => now.waited_for_first_guesses(was))
+}
 
-  only_own_guess = all_moves(before, after, (game_id, was, now) => {
-    now.has_only_guesses_by(was, tx.user_id, before.is_host(game_id, tx.user_id))
+fn only_own_guess(before: State, after: State, user_id: Str) -> Bool {
+  all_moves(before, after, (game_id, was, now) => {
+    now.has_only_guesses_by(was, user_id, before.is_host(game_id, user_id))
   })
+}
 
-  tx.guard_rule("nobody guesses for someone else, and only the host skips them", only_own_guess)
-
-  only_host_decides = all_moves(before, after, (game_id, was, now) => {
-    before.is_host(game_id, tx.user_id) or now.decides_nothing_since(was)
+fn only_host_decides(before: State, after: State, user_id: Str) -> Bool {
+  all_moves(before, after, (game_id, was, now) => {
+    before.is_host(game_id, user_id) or now.decides_nothing_since(was)
   })
-
-  tx.guard_rule("only the host rules on a spelling or calls a round off", only_host_decides)
 }
 
 // Tests each round that was edited, with its game's id. A round that was removed fails.
