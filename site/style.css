@@ -37,6 +37,11 @@
 }
 
 /* Signing in */
+.welcome { max-width: 56rem; padding-top: clamp(1.5rem, 7vh, 5rem) }
+.welcome hgroup { text-align: center }
+.welcome h1 { font-size: clamp(2.4rem, 8vw, 3.8rem) }
+.welcome hgroup p { max-width: 34rem; margin-inline: auto; font-size: 1.1rem }
+.welcome .alert { width: fit-content; margin-inline: auto }
 .sign-in { width: 100%; max-width: 24rem; margin-inline: auto }
 .signed-out { visibility: hidden }
 .sign-in-again { width: 26rem; border: 0; background: none; box-shadow: none }

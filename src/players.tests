@@ -24,6 +24,7 @@ test "a friend follows the host's link, makes an account and joins" with test_ta
     expect host.copied() is some(link) and link.ends_with("/join/{code}")
 
     friend = open_tab("/join/{code}", browser: "phone")
+    expect friend.has_text(css(".alert"), "You've been invited to a game.")
     join_by_form(friend, "Bo")
     expect friend.is_visible("Ann invites you to") and friend.is_visible("1 player so far")
     friend.click("Join the game")

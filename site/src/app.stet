@@ -5,13 +5,15 @@ import site
 import ./layout { Layout }
 import ./account_screen
 import ./home_screen
+import ./how_to_play
 import ./join_screen
 import ./people_screen
 import ./play_screen
 import ./puzzle_screen
 import ./reset_screens
+import ./rings { RingsIcon }
 import ./scores_screen
-import ./sign_in { SignInForm }
+import ./welcome { Welcome }
 
 // The page's settings, which an ordinary app leaves as they are.
 const config = site.Config {}
@@ -20,12 +22,15 @@ const config = site.Config {}
 // refused.
 view ErrorPage(error: CallError) at else in Layout {
   // If a session has just ended, the layout is already offering a sign-in.
-  <main class="flow narrow">
-    if error.kind is :signed_out and not Server.session_ended {
-      <SignInForm/>
-    } else {
-      <h1>{error.message}</h1>
-      <a href="/">"Go to your games"</a>
-    }
-  </main>
+  if error.kind is :signed_out and not Server.session_ended {
+    <Welcome/>
+  } else {
+    <main class="flow narrow">
+      <div class="card stack spotlight">
+        <RingsIcon missing={:blue}/>
+        <h1>{error.message}</h1>
+        <a class="button" href="/">"Go to your games"</a>
+      </div>
+    </main>
+  }
 }

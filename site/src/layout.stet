@@ -1,5 +1,6 @@
 // What the screens share.
 import avatar { Avatar }
+import icons { Icon }
 import widgets/dialog
 import widgets/toasts
 import ../../src/account
@@ -30,6 +31,14 @@ pub view Shell(children: view()) in Layout {
     <header>
       <Brand/>
       <div class="row end">
+        <a
+          class="button ghost icon"
+          href="/how-to-play"
+          aria-label="How to play"
+          title="How to play"
+        >
+          <Icon name={icons.circle_question_mark}/>
+        </a>
         <a class="account-link" href="/account" aria-label="Your account">
           <Avatar name={@name}/>
           <span class="wide-only">{@name}</span>

@@ -3,6 +3,7 @@ import ../../src/overview
 import ../../src/rounds
 import ./final_card { FinalCard }
 import ./game_layout { GameLayout }
+import ./how_to_play { HowToPlay }
 import ./next_round { NextRound }
 import ./round_card { RoundCard }
 
@@ -17,5 +18,7 @@ view PlayScreen(game_id: Text) at "/games/{game_id}" in GameLayout {
   }
   if @latest is some(round) {
     <RoundCard round={round} is_hosting={@game.is_host and not @game.is_over} key={round.number}/>
+  } else if not @game.is_over {
+    <HowToPlay/>
   }
 }
