@@ -12,9 +12,10 @@ import ./state { State }
 
 // ## Games
 
-// The games that the user is playing in, with their ids, newest first.
-pub fn own_games(db: State, user: User) -> List<(Text, Game)> {
-  db.games.all_with_key(it => it.player, user.id).reversed().to_list()
+// The user's place in each of their games, newest first.
+pub fn own_seats(db: State, user: User) -> List<Seat> {
+  ids = db.games.all_with_key(it => it.player, user.id).reversed().keys()
+  ids.map(id => seat(db, user, id))
 }
 
 // Whoever has a game's code may join it. This returns the game, with its id.

@@ -1,23 +1,38 @@
 // Starting and ending a game, and listing one's own.
 import calls
 import server/backend { Tx, User }
-import ./access
+import ./access { Seat }
 import ./account
 import ./game { Game }
 import ./invite_code
+import ./overview { Duty }
 import ./state { State }
 
 pub type Title = game.Title
 
-pub data ListedGame { key id: Text, title: Text, players: List<Text>, is_over: Bool }
+pub data ListedGame {
+  key id: Text,
+  title: Text,
+  players: List<Text>,
+  rounds_dealt: Int,
+  is_over: Bool,
+  duty: Duty?,
+}
 
+// Games that have ended come last.
 export query mine(user: User, db: State) -> List<ListedGame> {
-  access.own_games(db, user).map(((id, saved)) => ListedGame {
-    id,
-    title: saved.title,
-    players: saved.player_ids.map(player_id => account.name_of(db, player_id)),
-    is_over: saved.is_over,
-  })
+  access.own_seats(db, user).map(seat => listed(db, seat)).sorted_by(it => it.is_over)
+}
+
+fn listed(db: State, seat: Seat) -> ListedGame {
+  ListedGame {
+    id: seat.game_id,
+    title: seat.game.title,
+    players: seat.game.player_ids.map(id => account.name_of(db, id)),
+    rounds_dealt: db.round_count(seat.game_id),
+    is_over: seat.game.is_over,
+    duty: overview.duty_of(db, seat),
+  }
 }
 
 // Returns the new game's id.

@@ -23,7 +23,7 @@ test "a newcomer starts games, and sees only their own, newest first" with scena
       tab.click("Only All Three")
     }
 
-    expect tab.texts(css(".tiles li")) == ["Sunday ann", "Friday ann"]
+    expect tab.texts(css(".tiles li")) == ["Sunday ann Getting ready", "Friday ann Getting ready"]
   })
 }
 
@@ -60,5 +60,16 @@ test "players with equal points share the win, unless nobody scored" with scenar
     party.all_guess(:second, ["", "", ""])
     party.ann.send(Server.games.end(party.id))
     expect tab_of(party.bo, party).is_visible(ending)
+  })
+}
+
+test "the list says which games are waiting for you, and puts ended ones last"
+    with scenarios, test_tabs {
+  play(() => {
+    party = two_rounds_in()
+    party.ann.send(Server.games.end(party.ann.send(Server.games.start("False start"))))
+    expect party.ann.open_tab("/").texts(css(".tiles li"))
+      == ["Friday night Ann, Bo, Cy, Di Your ruling is needed", "False start Ann Ended"]
+    expect party.bo.open_tab("/").texts(css(".tiles .badge")) == ["Round 2"]
   })
 }

@@ -15,6 +15,9 @@ pub data Player {
   points: Int,
 }
 
+// What the round is waiting for one player to do.
+pub type Duty = guess | rule
+
 pub data Overview {
   id: Text,
   title: Text,
@@ -27,6 +30,7 @@ pub data Overview {
   rounds_dealt: Int,
   is_mid_round: Bool,
   next_setter: Text?,
+  duty: Duty?,
 }
 
 export query of_game(user: User, db: State, game_id: Text) -> Overview {
@@ -44,6 +48,7 @@ export query of_game(user: User, db: State, game_id: Text) -> Overview {
     rounds_dealt: db.round_count(game_id),
     is_mid_round: access.is_mid_round(db, seat),
     next_setter: dealing.next_setter_id(db, seat).map(id => account.name_of(db, id)),
+    duty: duty_of(db, seat),
   }
 }
 
@@ -56,4 +61,10 @@ fn player(db: State, seat: Seat, standing: Standing) -> Player {
     has_puzzle: db.puzzles.has((seat.game_id, standing.id)),
     points: standing.points,
   }
+}
+
+pub fn duty_of(db: State, seat: Seat) -> Duty? {
+  latest = try access.latest_round(db, seat)
+  if latest.awaits(seat.player_id) { return :guess }
+  if seat.is_host() and latest.stage() is :rulings { :rule } else { none }
 }

@@ -5,6 +5,7 @@ import ./account { joined, signed_in }
 import ./main { play }
 import ./party { Party, gathered }
 import ./puzzle { piano }
+import ./rounds
 
 with scenarios
 
@@ -87,5 +88,22 @@ test "a player edits their puzzle, and then takes it back" with test_tabs {
     tab.click("Take it back")
     tab.click("Erase it")
     expect bo.send(Server.puzzles.mine(id)) is none and tab.value("Secret word") == ""
+  })
+}
+
+test "a player who is called away to guess finds their puzzle as they left it" with test_tabs {
+  play(() => {
+    party = gathered()
+    tab = party.bo.open_tab("/games/{party.id}/puzzle")
+    tab.type("Secret word", "shark")
+    tab.type("Red clue", "loan")
+    party.deal_piano()
+    rounds.settle()
+    expect tab.title() == "Your guess is needed · Friday night"
+    tab.click("Go to the round")
+    tab.click("Pass")
+    tab.click("My puzzle")
+    expect tab.value("Secret word") == "shark" and tab.value("Red clue") == "loan"
+    expect not tab.is_visible("Go to the round")
   })
 }

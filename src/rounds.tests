@@ -230,3 +230,13 @@ test "the host counts a spelling that the app didn't ask about" {
       and guesses(host)[1] == "Bo +5 1st pianoforte 2nd piano"
   })
 }
+
+test "a tab in the background says when a guess is needed" {
+  play(() => {
+    party = gathered()
+    tab = tab_of(party.bo, party)
+    tab.hide()
+    party.deal_piano()
+    expect becomes_true(1m, () => tab.title() == "Your guess is needed · Friday night")
+  })
+}

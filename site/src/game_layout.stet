@@ -1,7 +1,9 @@
 // What goes around each of a game's screens: its name, and a column with its players.
 import icons { Icon }
 import router
+import tab
 import ../../src/overview
+import ./duty_text
 import ./invite_card { InviteCard }
 import ./layout { Shell }
 import ./player_list { PlayerList }
@@ -9,8 +11,19 @@ import ./player_list { PlayerList }
 pub view GameLayout(game_id: Text, children: view()) at "/games/{game_id}" in Shell {
   live game = await Server.overview.of_game(game_id)
   live section = router.segments().get(2)
+  live alert = if @game.duty is some(duty) { "{duty_text.describe(duty)} · " } else { "" }
 
-  <title>{@game.title}</title>
+  // A hidden tab stops following changes, and its title should still say when it's your move.
+  task keep_title_fresh {
+    run while not tab.visible
+
+    loop {
+      await sleep(30s)
+      Server.refresh()
+    }
+  }
+
+  <title>"{@alert}{@game.title}"</title>
   <main class="flow game">
     <header>
       <h1>{@game.title}</h1>
@@ -31,6 +44,11 @@ pub view GameLayout(game_id: Text, children: view()) at "/games/{game_id}" in Sh
         </a>
       </nav>
     </header>
+    if @section is not none and @game.duty is some(duty) {
+      <p class="alert primary" role="status">
+        <span>"{duty_text.describe(duty)}. " <a href="/games/{game_id}">"Go to the round"</a></span>
+      </p>
+    }
     <div class="game-columns">
       <div class="stack game-screen">children()</div>
       <aside class="stack">

@@ -1,6 +1,7 @@
 // A player's games, and the forms that start or join another.
 import router
 import ../../src/games { ListedGame }
+import ./duty_text
 import ./join_screen { join_game }
 import ./layout { Field, Shell }
 
@@ -25,6 +26,15 @@ view GameCard(listed: ListedGame) {
   <li class="card">
     <h2><a href="/games/{listed.id}">{listed.title}</a></h2>
     <p class="muted">{listed.players.join(", ")}</p>
+    if listed.duty is some(duty) {
+      <span class="badge primary">{duty_text.describe(duty)}</span>
+    } else if listed.is_over {
+      <span class="badge">"Ended"</span>
+    } else if listed.rounds_dealt == 0 {
+      <span class="badge warning">"Getting ready"</span>
+    } else {
+      <span class="badge success">"Round {listed.rounds_dealt}"</span>
+    }
   </li>
 }
 
