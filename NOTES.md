@@ -39,6 +39,6 @@ How a round goes:
 - The host can skip a guesser who has gone quiet, which is a miss too. Every pair has to be tried, so the last guesser with a pair can't be skipped on the first guess. The host can call the round off instead.
 - A round that's called off shows no more than it did at that moment. Its puzzle is spent, but it doesn't count as the setter's turn.
 - The host can change a ruling until the next round is dealt or the game is ended.
-- A player who leaves or is removed loses their waiting puzzle, and gets their points back if they join again. If they were guessing, the host skips them or calls the round off. Removing a player changes the invitation code.
+- A player who leaves or is removed loses their waiting puzzle and drops out of the standings. They get their points back if they join again. If they were guessing, the host skips them or calls the round off. Removing a player changes the invitation code.
 - The host has to hand over hosting before leaving.
 - A game goes on until the host ends it, between rounds. Players with equal points share a place. An ended game can be read, and not joined or played.

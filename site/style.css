@@ -51,7 +51,7 @@
 fieldset[name=code] { display: contents }
 
 /* What several screens use */
-body { background: var(--page) }
+html, body { background: var(--page) }
 h1, h2 { overflow-wrap: anywhere }
 h1 { font-size: clamp(1.5rem, 5vw, 2rem) }
 .card p { margin: 0 }
@@ -66,6 +66,9 @@ h3 { font-family: var(--font-sans); font-size: 0.95rem }
 
 /* Cards that are each one link, as for games and past rounds */
 .tiles { display: grid; grid-template-columns: repeat(auto-fill, minmax(15rem, 1fr)); gap: 1rem; padding: 0; list-style: none }
+.tiles h2 { margin: 0 }
+.tiles p { overflow-wrap: anywhere }
+.tiles + .columns { margin-top: 2.5rem }
 .tiles:empty { display: none }
 .tiles > li { position: relative; display: grid; gap: 0.4rem; align-content: start; justify-items: start; margin: 0 }
 .tiles > li:hover { border-color: var(--primary) }
@@ -75,6 +78,7 @@ h3 { font-family: var(--font-sans); font-size: 0.95rem }
 
 /* An invitation, or a winner */
 .trophy { width: 3.5rem; height: 3.5rem; color: var(--gold) }
+.spotlight > button { align-self: center; justify-self: center }
 .spotlight h2 { font-size: 2rem }
 .spotlight { justify-items: center; align-items: center; padding-block: 2.5rem; text-align: center }
 
@@ -93,6 +97,7 @@ h3 { font-family: var(--font-sans); font-size: 0.95rem }
 .player-name .muted { font-weight: 400 }
 .player-points, .total { font-weight: 700; font-variant-numeric: tabular-nums }
 .player-points { min-width: 1.5rem; font-size: 1.2rem; text-align: end }
+.standings tr > :first-child { max-width: 38vw; overflow: hidden; text-overflow: ellipsis }
 .invite-code { padding: 0.5rem; border-radius: var(--radius); background: var(--muted); font-family: ui-monospace, monospace; font-size: 1.4rem; font-weight: 700; letter-spacing: 0.1em; text-align: center; user-select: all }
 
 /* Writing a puzzle */
@@ -103,12 +108,14 @@ h3 { font-family: var(--font-sans); font-size: 0.95rem }
 
 /* A round */
 .next-round { display: flex; flex-wrap: wrap; gap: 0.75rem; align-items: center }
+.next-round > * { margin: 0 }
 .next-round > div { flex: 1 1 14rem }
 .next-round [role=status] { font-size: 1.05rem; font-weight: 600 }
 .steps { display: flex; gap: 0.25rem; margin-block: 0; padding: 0; list-style: none; font-size: 0.8rem }
 .steps li { margin: 0; padding: 0.2rem 0.65rem; border-radius: 1rem; background: var(--muted); color: var(--muted-foreground) }
 .steps li[aria-current] { background: var(--primary); color: var(--primary-foreground); font-weight: 600 }
 .panel, .panel .stack { --gap: 0.75rem }
+.panel .status { align-items: baseline; white-space: normal; overflow-wrap: anywhere }
 .panel h2 { font-size: 1.8rem }
 .guess-field { height: 3rem; font-family: var(--font-heading); font-size: 1.4rem }
 

@@ -15,11 +15,12 @@ import ./standings { two_rounds_in }
 with scenarios
 
 test "a friend follows the host's link, makes an account and joins" with test_tabs {
+  copy_button = each("Copy the link", "Copy an invitation")
   play(() => {
     host = joined("Ann").open_tab("/")
     host.type("Name of the game", "Friday night")
     host.click("Start a game")
-    host.click("Copy the link")
+    host.click(copy_button)
     code = host.texts(css(".invite-code"))[0]
     expect host.copied() is some(link) and link.ends_with("/join/{code}")
 

@@ -39,13 +39,13 @@ test "the scores add up over the rounds, leaving out one that's waiting for a ru
     tab = tab_of(party.bo, party)
     tab.click("Scores")
     expect tab.texts(css("tbody tr"))
-      == ["Di 1 0 0 1 5", "Ann 2 0 1 0 2", "Cy 2 0 1 0 2", "Bo 4 0 0 0 0"]
+      == ["Di 1 5 0 0 1", "Ann 2 2 0 1 0", "Cy 2 2 0 1 0", "Bo 4 0 0 0 0"]
     expect tab.texts(css(".past-rounds h3")) == ["Round 1, by Di"]
 
     party.ann.send(Server.moves.rule_on(party.id, 2, "sharks", true))
     rounds.settle()
     expect tab.texts(css("tbody tr"))
-      == ["Di 1 1 0 1 8", "Ann 2 1 2 0 7", "Cy 3 0 2 0 4", "Bo 4 0 0 0 0"]
+      == ["Di 1 8 1 0 1", "Ann 2 7 1 2 0", "Cy 3 4 0 2 0", "Bo 4 0 0 0 0"]
     expect tab.texts(css(".player-name")) == ["Di", "Ann", "Cy", "Bo (you)"]
     expect tab.texts(css(".player-points")) == ["8 points", "7 points", "4 points", "0 points"]
   })

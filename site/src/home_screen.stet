@@ -4,6 +4,7 @@ import ../../src/games { ListedGame }
 import ./duty_text
 import ./join_screen { join_game }
 import ./layout { Field, Shell }
+import ./rings { RingsIcon }
 
 view HomeScreen() at "/" in Shell {
   live my_games = await Server.games.mine()
@@ -24,6 +25,7 @@ view HomeScreen() at "/" in Shell {
 
 view GameCard(listed: ListedGame) {
   <li class="card">
+    <RingsIcon/>
     <h2><a href="/games/{listed.id}">{listed.title}</a></h2>
     <p class="muted">{listed.players.join(", ")}</p>
     if listed.duty is some(duty) {

@@ -10,7 +10,7 @@ pub view InviteCard(code: Text) {
   </section>
 }
 
-fn copy_link(code: Text) {
+pub fn copy_link(code: Text) {
   link: Text = "{window.origin}/join/{code}"
   if await Clipboard.write(link) {
     toasts.show("The link is copied. Send it to your friends.", kind: :success)

@@ -2,6 +2,7 @@
 import router
 import ../../src/players
 import ./layout { Shell }
+import ./rings { RingsIcon }
 
 view JoinScreen(code: Text) at "/join/{code}" in Shell {
   live invitation = await Server.players.invitation(code)
@@ -9,6 +10,7 @@ view JoinScreen(code: Text) at "/join/{code}" in Shell {
   <title>"Join {@invitation.title}"</title>
   <main class="flow narrow">
     <div class="card stack spotlight">
+      <RingsIcon/>
       <p class="eyebrow">"{@invitation.host} invites you to"</p>
       <h1>{@invitation.title}</h1>
       <p class="muted">"{@invitation.player_count.with_noun("player", "players")} so far"</p>

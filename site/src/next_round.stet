@@ -3,6 +3,7 @@ import icons { Icon }
 import ../../share/limits { min_players }
 import ../../src/dealing
 import ../../src/overview { Overview }
+import ./invite_card { copy_link }
 
 pub view NextRound(game: Overview) {
   live number = game.rounds_dealt + 1
@@ -23,8 +24,17 @@ pub view NextRound(game: Overview) {
         }
       </p>
     </div>
+    if @needed > 0 {
+      <button class="primary" on.click={await copy_link(game.code)}>
+        <Icon name={icons.link}/>"Copy an invitation"
+      </button>
+    }
     if not game.players.any(it => it.is_me and it.has_puzzle) {
-      <a class="button" class.primary={not @can_deal} href="/games/{game.id}/puzzle">
+      <a
+        class="button"
+        class.primary={@needed <= 0 and not @can_deal}
+        href="/games/{game.id}/puzzle"
+      >
         <Icon name={icons.pencil}/>
         "Write your puzzle"
       </a>

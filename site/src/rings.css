@@ -38,6 +38,7 @@
 .ring-label.absent { background: none; box-shadow: none; font-size: 9cqi; opacity: 0.6 }
 
 .rings-icon { flex: none; width: 2rem; height: 2rem }
+:global(.spotlight) .rings-icon { width: 4rem; height: 4rem }
 .rings-icon .band { stroke-width: 30; stroke-dasharray: 93 23 226 18; stroke-dashoffset: -2 }
 .rings-icon .band.absent { stroke: var(--muted-foreground); stroke-width: 10; stroke-dasharray: none; opacity: 0.3 }
 

@@ -29,15 +29,15 @@ view StandingsTable(standings: List<Standing>) {
   live columns = [
     data_table.column("name", "Player"),
     data_table.column("place", "Place"),
+    data_table.column("points", "Points", cell_class: "total"),
     data_table.column("first_guesses", "Right from two"),
     data_table.column("second_guesses", "Right from three"),
     data_table.column("puzzles_won", "Puzzles won"),
-    data_table.column("points", "Points", cell_class: "total"),
   ]
 
   live table = data_table.table(standings, standing => standing.id, @columns)
 
-  <data_table.Table table={@table} label="Scores"/>
+  <data_table.Table table={@table} label="Scores" class="standings pin-first" cards={false}/>
 }
 
 view PastRound(round: ShownRound) {
