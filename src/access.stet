@@ -31,6 +31,9 @@ pub fn invited_to(db: State, code: Str) -> (Text, Game) {
 pub check Seat { pub readonly game_id: Text, pub readonly game: Game, pub readonly player_id: Text }
 
 pub fn seat(db: State, user: User, game_id: Str) -> Seat {
+  claim succeeds == (db.games.row(game_id) is some(saved) and saved.player_ids.has(user.id))
+  claim if succeeds { result.player_id == user.id and result.game_id == game_id }
+
   if db.games.get(game_id) is some(game) and game.player_ids.has(user.id) {
     return Seat { game_id, game, player_id: user.id }
   }

@@ -117,6 +117,10 @@ pub fn Round.lock(edit self, guesser_id: Str, attempt: Attempt, answer: Answer) 
   claim @keeps_deal_of(old self) and @keeps_guesses_of(old self)
   claim @waited_for_first_guesses(old self) and @decides_nothing_since(old self)
   claim @has_only_guesses_by(old self, guesser_id, false)
+  claim if answer is :skipped {
+    every host_id: Text { @has_only_guesses_by(old self, host_id, true) }
+  }
+
   claim if succeeds {
     any guesser in @guessers {
       guesser.id == guesser_id and guesser.answer(attempt) == answer

@@ -47,6 +47,19 @@ pub proof fn solving_early_pays(round: Round, early: Guesser, late: Guesser) {
   claim round.guesser_points(early) > round.guesser_points(late)
 }
 
+// The harm would be a setter who is shown to score though someone had the word from two clues, or
+// though the trio didn't work for most. This is about what a player is sent, rulings or no rulings.
+pub proof fn no_unearned_win(round: Round, viewer_id: Text) {
+  spec sight = round.seen_by(viewer_id)
+  claim if sight.outcome is some(outcome) and outcome.setter_points > 0 {
+    outcome.first_right == 0
+      and outcome.second_right * 2 > sight.guessers.size
+      and every seen in sight.guessers {
+        seen.first.mark == :wrong and seen.first.answer != :word(round.puzzle.word)
+      }
+  }
+}
+
 // The spellings that were guessed and aren't the word, each once, in the order they first come.
 fn Round.other_spellings(self) -> List<Text> {
   var seen = Set.of([words.key(@puzzle.word)]), spellings = List<Text>()
