@@ -83,3 +83,18 @@ test "whoever has set fewest goes next, and a round that was called off isn't a 
     expect party.overview().next_setter == "Cy"
   })
 }
+
+test "the pairs aren't dealt in any order that a setter could count on" {
+  play(() => {
+    party = gathered()
+    var deals = Set<List<Ring>>()
+    for number in 1..=40 {
+      party.di.send(Server.puzzles.write(party.id, piano))
+      party.ann.send(Server.dealing.deal(party.id, number))
+      _ = deals.add(party.round_for(party.di).guessers.map(it => it.seen.missing))
+      party.ann.send(Server.moves.call_off(party.id, number))
+    }
+
+    expect deals.size > 3  // Keeping the guessers in one order would give three at most.
+  })
+}

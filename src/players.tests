@@ -111,6 +111,16 @@ test "someone who is removed is shut out at once, and their code no longer works
   })
 }
 
+test "someone who is removed loses their puzzle, even if they're let back in" {
+  play(() => {
+    party = gathered()
+    party.cy.send(Server.puzzles.write(party.id, piano))
+    party.ann.send(Server.players.remove(party.id, party.overview().players[2].id))
+    _ = party.cy.send(Server.players.join(party.overview().code))
+    expect party.cy.send(Server.puzzles.mine(party.id)) is none
+  })
+}
+
 test "the host hands over, and only then can leave" with test_tabs {
   play(() => {
     party = gathered()

@@ -58,7 +58,9 @@ test "each guesser's rings show the pair that they're listed under" {
         and tab.count(css(".round .band.absent")) == 1
     }
 
-    expect rings(tab_of(party.di, party)) == ["keys", "pedals", "strings", "piano"]
+    setter = tab_of(party.di, party)
+    expect rings(setter) == ["keys", "pedals", "strings", "piano"]
+    expect setter.is_visible("Keep a straight face") and not setter.is_visible("Lock it in")
     latecomer = tab_of(seated("Ed", party.ann, party.id), party)
     expect rings(latecomer) == ["?", "?", "?"]
       and latecomer.is_visible("You're in from the next round")
@@ -211,6 +213,7 @@ test "the host rules on a near spelling while the others watch, and can change t
 
     host.click("Counts")
     settle()
+    expect host.texts(css(".rulings [aria-pressed=true]")) == ["Counts"]
     expect verdict(bo)[0] == "Only all three!"
       and guesses(bo)[1] == "Bo (you) +2 1st kite 2nd paino"
     host.click("Doesn't count")
