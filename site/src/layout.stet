@@ -3,6 +3,7 @@ import avatar { Avatar }
 import icons { Icon }
 import widgets/dialog
 import widgets/toasts
+import widgets/tooltips
 import ../../src/account
 import ./rings { RingsIcon }
 import ./sign_in { SignInAgain }
@@ -16,6 +17,7 @@ pub view Layout(children: view()) {
   <div class.signed-out={Server.session_ended}>children()</div>
   <dialog.ConfirmDialog/>
   <toasts.ToastList/>
+  <tooltips.Tooltips/>
 
   // The last title wins, and the screen's may be private.
   if Server.session_ended { <title>"Sign in again"</title> }
@@ -35,7 +37,7 @@ pub view Shell(children: view()) in Layout {
           class="button ghost icon"
           href="/how-to-play"
           aria-label="How to play"
-          title="How to play"
+          data-tip="How to play"
         >
           <Icon name={icons.circle_question_mark}/>
         </a>
