@@ -4,7 +4,7 @@ import calls
 import server/backend { User }
 import server/private_rows { Private }
 import ./access { Seat }
-import ./round { Attempt, Round }
+import ./round { Answer, Attempt, Round }
 import ./state { State }
 import ./words
 
@@ -16,17 +16,23 @@ export mutation guess(
   attempt: Attempt,
   word: Text,
 ) {
-  seat = access.open_seat(db, user, game_id)
-  var current = round_in_play(db, seat, number)
-  current.lock(user.id, attempt, :word(words.read(word, "word")))
-  db.rounds.put((game_id, number), Private(game_id, current))
+  lock_own(
+    edit db,
+    access.open_seat(db, user, game_id),
+    number,
+    attempt,
+    :word(words.read(word, "word")),
+  )
 }
 
 export mutation pass(user: User, edit db: State, game_id: Text, number: Int, attempt: Attempt) {
-  seat = access.open_seat(db, user, game_id)
+  lock_own(edit db, access.open_seat(db, user, game_id), number, attempt, :passed)
+}
+
+fn lock_own(edit db: State, seat: Seat, number: Int, attempt: Attempt, answer: Answer) {
   var current = round_in_play(db, seat, number)
-  current.lock(user.id, attempt, :passed)
-  db.rounds.put((game_id, number), Private(game_id, current))
+  current.lock(seat.player_id, attempt, answer)
+  db.rounds.put((seat.game_id, number), Private(seat.game_id, current))
 }
 
 export mutation rule_on(

@@ -116,7 +116,7 @@ pub fn Round.awaits(self, player_id: Str) -> Bool {
 pub fn Round.lock(edit self, guesser_id: Str, attempt: Attempt, answer: Answer) {
   claim @keeps_deal_of(old self) and @keeps_guesses_of(old self)
   claim @waited_for_first_guesses(old self) and @decides_nothing_since(old self)
-  claim @has_only_guesses_by(old self, guesser_id, false)
+  claim every is_host: Bool { @has_only_guesses_by(old self, guesser_id, is_host) }
   claim if answer is :skipped {
     every host_id: Text { @has_only_guesses_by(old self, host_id, true) }
   }
