@@ -164,6 +164,10 @@ test "a host who is guessing can't tell what the word is, or whether they've got
     party.ann.send(Server.dealing.deal(party.id, 1))
     party.all_guess(:first, ["piano", "paino", "car"])
     party.ann.send(Server.moves.guess(party.id, 1, :second, "piano"))
+    party.bo.send(Server.moves.pass(party.id, 1, :second))
+    for spelling in ["piano", "paino"] {
+      expect party.ann.send(Server.moves.rule_on(party.id, 1, spelling, true)) fails _
+    }
   })
 }
 
