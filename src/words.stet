@@ -41,7 +41,8 @@ pub fn key(word: Str) -> Text {
 
 pub fn is_same(a: Str, b: Str) -> Bool { key(a) == key(b) }
 
-// Whether the host should be asked about a guess. A longer word leaves room for more typos.
+// Whether the host should be asked about a guess. It may have one typo, or one for every three
+// letters of the longer spelling.
 pub fn is_near(guess: Str, word: Str) -> Bool {
   (typed, meant) = (letters_of(guess), letters_of(word))
   allowed = max(1, max(typed.size, meant.size) / 3)

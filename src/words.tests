@@ -56,6 +56,54 @@ test "the word itself isn't near, and nor is a different one" {
   expect not is_near(each("PIANO", "pia-no", "organ", "pirate", "pi", "plant"), "piano")
 }
 
+// The most typos that are near, by the size of the longer spelling. This is NOTES.md's rule.
+table most_typos(letters: Int) -> Int {
+  0..=5   => 1
+  6..=8   => 2
+  9..=11  => 3
+  12..=14 => 4
+  15..=17 => 5
+  else    => 6
+}
+
+test "at every length, a guess is near up to its last allowed typo and no further" {
+  size = each(2..=max_letters)
+  word = Text("abcdefghijklmnopqrst"[..size])
+  for typos in 1..size {
+    is_allowed = typos <= most_typos(size)
+    kept = word[..size - typos]
+    expect is_near("{kept}{"z".repeat(typos)}", word) == is_allowed  // changed
+    expect is_near(kept, word) == is_allowed                         // dropped
+    expect is_near(word, kept) == is_allowed                         // added
+  }
+}
+
+test is_near {
+  // Two added letters are near once they make six.
+  "boxs", "box"       => true
+  "boxes", "box"      => false
+  "dishes", "dish"    => true
+
+  // A swap is one typo, but only of neighbors.
+  "bxo", "box"        => true
+  "xob", "box"        => false
+  "aipon", "piano"    => false
+  "ugiatr", "guitar"  => true
+
+  // Capitals, hyphens and apostrophes are neither typos nor letters.
+  "B-O-X-S", "box"    => true
+  "b-o-x-e's", "box"  => false
+
+  // A letter with an accent is one letter, however it's typed.
+  "ete", "été"        => false
+  "e\u{301}te", "été" => true
+  "eleve", "élève"    => false
+
+  // One typo is always allowed, even if it's the whole word.
+  "a", "I"            => true
+  "nite", "night"     => false
+}
+
 // This tries every way to turn a into b.
 fn slow_typos(a: [Char], b: [Char]) -> Int {
   if a.is_empty() or b.is_empty() { return a.size + b.size }
