@@ -30,7 +30,15 @@ pub type Round {
   guessers: List<Guesser>,
   rulings: Map<Text, Verdict> = Map(),  // by the spelling's `words.key`
   pub readonly is_called_off: Bool = false,
-} where has_every_pair(guessers) and guessers.all(guesser => guesser.id != setter_id)
+}
+  // Every function that makes or changes a Round has to prove these, so a skip does too.
+  claim has_every_pair(@guessers)
+  claim @guessers.all(guesser => guesser.id != @setter_id)
+
+  // allow(slow-guard): a round has at most 11 guessers.
+  claim every i in 0..@guessers.size {
+    every j in 0..i { @guessers[i].id != @guessers[j].id }
+  }
 
 pub Round is store.Row
 
@@ -43,10 +51,16 @@ fn has_every_pair(guessers: [Guesser]) -> Bool {
 
 fn Guesser.tries(self, missing: Ring) -> Bool { @missing == missing and @first != :skipped }
 
+// This doesn't use `tries`, since the code that refuses a skip does.
+pub proof fn no_pair_goes_untried(round: Round, missing: Ring) {
+  claim any guesser in round.guessers { guesser.missing == missing and guesser.first != :skipped }
+}
+
 // Hands the pairs out in turn, beginning with the one that leaves out `first_missing`. The caller
 // shuffles the guessers, and picks that ring at random.
 pub fn deal(setter_id: Text, puzzle: Puzzle, guesser_ids: [Text], first_missing: Ring) -> Round {
   require guesser_ids.size >= 3 and not guesser_ids.has(setter_id)
+  require Set.of(guesser_ids).size == guesser_ids.size
   claim result.guessers.size == guesser_ids.size
   claim every i, guesser in result.guessers { guesser.id == guesser_ids[i] }
 
@@ -61,6 +75,10 @@ pub fn deal(setter_id: Text, puzzle: Puzzle, guesser_ids: [Text], first_missing:
     id: guesser_ids[i],
     missing: ring_at((Int(first_missing) + i) % 3),
   })
+
+  prove every ring: Ring {
+    guessers[0].tries(ring) or guessers[1].tries(ring) or guessers[2].tries(ring)
+  }
 
   Round { setter_id, puzzle, guessers }
 }

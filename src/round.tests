@@ -59,6 +59,21 @@ test "a guesser can be skipped, unless that would leave their pair untried" {
   round.lock("bo", :second, :skipped)
 }
 
+test "however many guess, skipping all who can be skipped leaves one for each pair" {
+  ids = List.filled_by(each(3..=11), i => "p{i}")
+  var round = dealt(ids)
+  for id in each(copy ids, ids.reversed()) {
+    if round.can_skip(id) {
+      round.lock(id, :first, :skipped)
+    } else {
+      expect round.lock(id, :first, :skipped) fails e and e.message.contains("every pair")
+    }
+  }
+
+  left = round.guessers.filter(it => it.first is none)
+  expect left.map(it => Int(it.missing)).sorted() == [0, 1, 2]
+}
+
 test "a round that's called off takes no guess, and shows no more than it did" {
   var round = dealt()
   lock_all(edit round, :first, ["piano", "kite"])
