@@ -134,6 +134,7 @@ pub fn Round.awaits(self, player_id: Str) -> Bool {
 pub fn Round.lock(edit self, guesser_id: Str, attempt: Attempt, answer: Answer) {
   claim @keeps_deal_of(old self) and @keeps_guesses_of(old self)
   claim @waited_for_first_guesses(old self) and @decides_nothing_since(old self)
+  claim @waited_to_rule(old self) and @only_settles_rulings_of(old self)
   claim every is_host: Bool { @has_only_guesses_by(old self, guesser_id, is_host) }
   claim if answer is :skipped {
     every host_id: Text { @has_only_guesses_by(old self, host_id, true) }
@@ -145,7 +146,7 @@ pub fn Round.lock(edit self, guesser_id: Str, attempt: Attempt, answer: Answer) 
     }
   }
 
-  if @is_called_off { fail calls.invalid("The host has called this round off.") }
+  @check_not_called_off()
   at = @guessers.find_where(it => it.id == guesser_id)
     else fail calls.forbidden("Only this round's guessers have a guess.")
   if @guessers[at].answer(attempt) is not none {
@@ -168,6 +169,10 @@ pub fn Round.lock(edit self, guesser_id: Str, attempt: Attempt, answer: Answer) 
   }
 
   if @are_locked(:second) { @rulings = @rulings_to_ask_for() }
+}
+
+fn Round.check_not_called_off(self) {
+  if @is_called_off { fail calls.invalid("The host has called this round off.") }
 }
 
 // Whether someone else is trying this guesser's pair.

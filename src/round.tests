@@ -15,6 +15,18 @@ pub fn lock_all(edit round: Round, attempt: Attempt, answers: [Str]) {
   for i, text in answers { round.lock(copy round.guessers[i].id, attempt, said(text)) }
 }
 
+// These two make changes that no move makes, for the rules to refuse.
+pub fn with_ruling(round: Round, spelling: Text, verdict: Verdict?) -> Round {
+  var forged = copy round
+  forged.rulings.retain((other, _) => other != spelling)
+  if verdict is some(given) { forged.rulings[spelling] = given }
+  forged
+}
+
+pub fn with_called_off(round: Round, is_called_off: Bool) -> Round {
+  Round { ..round, is_called_off }
+}
+
 test "every pair goes to someone, and they're shared out evenly" {
   count = each(3..=11)
   round = deal("sam", puzzle.read(piano), List.filled_by(count, i => "p{i}"), each(Ring.all))
@@ -82,6 +94,7 @@ test "a round that's called off takes no guess, and shows no more than it did" {
   expect round.seen_by("cy") == Sight { ..before, stage: :called_off }
   expect round.is_finished() and not round.awaits("cy")
   expect round.lock("cy", :first, :passed) fails e and e.message.contains("called this round off")
+  expect round.rule_on("kite", true) fails e and e.message.contains("called this round off")
 }
 
 test "a round can't be called off once the word is out" {

@@ -35,10 +35,37 @@ pub fn Round.has_only_guesses_by(self, earlier: Round, user_id: Str, is_host: Bo
 
 // The last guess asks for rulings, but decides none.
 pub fn Round.decides_nothing_since(self, earlier: Round) -> Bool {
-  was_revealed = earlier.guessers.all(it => it.first is not none and it.second is not none)
   @is_called_off == earlier.is_called_off
-    and (@rulings == earlier.rulings
-      or (not was_revealed and @rulings.all((_, verdict) => verdict is :owed)))
+    and (@rulings == earlier.rulings or @only_asks_for_rulings_since(earlier))
+}
+
+pub fn Round.waited_to_rule(self, earlier: Round) -> Bool {
+  earlier.has_every_guess() or @rulings == earlier.rulings or @only_asks_for_rulings_since(earlier)
+}
+
+fn Round.only_asks_for_rulings_since(self, earlier: Round) -> Bool {
+  not earlier.has_every_guess()
+    and @has_every_guess()
+    and @rulings.all((_, verdict) => verdict is :owed)
+}
+
+// Dropping a ruling that's owed would score the round without it, and asking for one again would
+// take back points that had been shown.
+pub fn Round.only_settles_rulings_of(self, earlier: Round) -> Bool {
+  not earlier.has_every_guess()
+    or (earlier.rulings.all((spelling, _) => @rulings.has(spelling))
+      and @rulings.all((spelling, verdict) => {
+        verdict is not :owed or earlier.rulings.get(spelling) == :owed
+      }))
+}
+
+pub fn Round.was_called_off_in_time(self, earlier: Round) -> Bool {
+  not @is_called_off or earlier.is_called_off or not @has_every_guess()
+}
+
+// The word is out once this is true.
+fn Round.has_every_guess(self) -> Bool {
+  @guessers.all(it => it.first is not none and it.second is not none)
 }
 
 fn Round.all_guessers_since(self, earlier: Round, rule: fn(Guesser, Guesser) -> Bool) -> Bool {

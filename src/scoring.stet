@@ -83,7 +83,9 @@ fn Round.rulings_to_ask_for(self) -> Map<Text, Verdict> {
 
 // Decides whether a spelling counts, for everyone who used it.
 pub fn Round.rule_on(edit self, spelling: Str, does_count: Bool) {
-  // This comes first, since the next refusal would tell a host who is guessing what was said.
+  @check_not_called_off()
+
+  // This comes before the next refusal, which would tell a host who is guessing what was said.
   if not @are_locked(:second) {
     fail calls.invalid("Rulings have to wait until all the second guesses are locked.")
   }

@@ -131,5 +131,27 @@ pub State is saved_state.Stored {
       only_host_decides(before, after, tx.user_id),
     )
     proved require kept_only_host_decides
+
+    kept_rulings_wait =
+      tx.keeps_rule("rulings wait for all the second guesses", rulings_wait(before, after))
+    proved require kept_rulings_wait
+
+    kept_rulings_are_only_settled = tx.keeps_rule(
+      "a ruling is never dropped, or owed again",
+      rulings_are_only_settled(before, after),
+    )
+    proved require kept_rulings_are_only_settled
+
+    kept_called_off_in_time = tx.keeps_rule(
+      "a round can't be called off once the word is out",
+      called_off_in_time(before, after),
+    )
+    proved require kept_called_off_in_time
+
+    kept_called_off_rounds_stay = tx.keeps_rule(
+      "a round that's called off stays as it was",
+      called_off_rounds_stay(before, after),
+    )
+    proved require kept_called_off_rounds_stay
   }
 }

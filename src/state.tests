@@ -1,7 +1,7 @@
 // These tests break each rule in `State.rules` on purpose. The mutations never do, so nothing else
 // would notice if a rule were weakened or removed.
 import ./puzzle { PuzzleText, piano }
-import ./round { dealt, lock_all, played, said }
+import ./round { Verdict, dealt, lock_all, played, said, with_called_off, with_ruling }
 
 // Ann hosts a game, in which Sam sets for her, Bo and Cy. Bo has a puzzle waiting.
 fn friday() -> Game {
@@ -156,4 +156,48 @@ test "only the host rules on a spelling or calls a round off" {
   expect rule_against("bo", owed, ruled).contains("only the host rules")
   expect rule_against("bo", ruled, owed).contains("only the host rules")
   expect rule_against("bo", dealt(), called_off).contains("only the host rules")
+}
+
+test "rulings wait for all the second guesses, even the host's" {
+  firsts: [Str] = ["harp", "kite", "car"]
+  early = each(dealt(), with_guesses(firsts), with_guesses(firsts, ["piano", "organ"]))
+  expect rule_against("ann", early, with_ruling(early, "harp", each(Verdict.all)))
+    .contains("rulings wait")
+}
+
+test "the last guess may ask for rulings, but can't bring one with it" {
+  var was = with_guesses(["harp", "kite", "car"])
+  for id in ["bo", "cy"] { was.lock(id, :second, :passed) }
+  var now = copy was
+  now.lock("ann", :second, said("paino"))
+  expect now.stage() is :rulings and rule_against("ann", was, now) == ""
+  expect rule_against("ann", was, with_ruling(now, "paino", :counts)).contains("rulings wait")
+}
+
+test "a ruling can be changed, but is never dropped, or owed again" {
+  owed = played(["harp", "kite", "car"], ["piano", "paino", "organ"])
+  ruled = with_ruling(owed, "paino", :counts)
+  expect rule_against("ann", ruled, with_ruling(ruled, each("paino", "organ"), :misses)) == ""
+  for was in [owed, copy ruled] {
+    expect rule_against("ann", was, with_ruling(was, "paino", none)).contains("never dropped")
+  }
+
+  for spelling in ["paino", "organ"] {
+    expect rule_against("ann", ruled, with_ruling(ruled, spelling, :owed)).contains("owed again")
+  }
+}
+
+test "a round can be called off until the word is out" {
+  firsts: [Str] = ["harp", "kite", "car"]
+  nearly = with_guesses(firsts, ["piano", "piano"])
+  expect rule_against("ann", nearly, with_called_off(nearly, true)) == ""
+
+  revealed = played(firsts, ["piano", "piano", each("piano", "paino")])
+  expect rule_against("ann", revealed, with_called_off(revealed, true)).contains("word is out")
+}
+
+test "a round that's called off stays as it was" {
+  off = with_called_off(dealt(), true)
+  changed = each(dealt(), with_called_off(with_guesses(["harp"]), true))
+  expect rule_against("ann", off, changed).contains("stays as it was")
 }

@@ -65,6 +65,22 @@ fn only_host_decides(before: State, after: State, user_id: Str) -> Bool {
   })
 }
 
+fn rulings_wait(before: State, after: State) -> Bool {
+  all_moves(before, after, (_, was, now) => now.waited_to_rule(was))
+}
+
+fn rulings_are_only_settled(before: State, after: State) -> Bool {
+  all_moves(before, after, (_, was, now) => now.only_settles_rulings_of(was))
+}
+
+fn called_off_in_time(before: State, after: State) -> Bool {
+  all_moves(before, after, (_, was, now) => now.was_called_off_in_time(was))
+}
+
+fn called_off_rounds_stay(before: State, after: State) -> Bool {
+  all_moves(before, after, (_, was, now) => not was.is_called_off or now == was)
+}
+
 // Tests each round that was edited, with its game's id. A round that was removed fails.
 fn all_moves(before: State, after: State, rule: fn(Str, Round, Round) -> Bool) -> Bool {
   after.rounds.all_changes(before.rounds, ((game_id, _), old_row, new_row) => {
