@@ -132,14 +132,13 @@ pub fn Round.awaits(self, player_id: Str) -> Bool {
 // Locks a guesser's answer. The caller says which guess it is, so that a first guess that arrives
 // late isn't taken for the second.
 pub fn Round.lock(edit self, guesser_id: Str, attempt: Attempt, answer: Answer) {
+  claim succeeds == (old self).may_lock(guesser_id, attempt, answer)
+  claim if succeeds and @are_locked(:second) { @are_the_near_guesses(@rulings) }
   claim @keeps_deal_of(old self) and @keeps_guesses_of(old self)
   claim @waited_for_first_guesses(old self) and @decides_nothing_since(old self)
   claim @waited_to_rule(old self) and @only_settles_rulings_of(old self)
-  claim every is_host: Bool { @has_only_guesses_by(old self, guesser_id, is_host) }
-  claim if answer is :skipped {
-    every host_id: Text { @has_only_guesses_by(old self, host_id, true) }
-  }
-
+  claim @has_only_guesses_by(old self, guesser_id)
+  claim if answer is :skipped { @has_only_skips_since(old self) }
   claim if succeeds {
     any guesser in @guessers {
       guesser.id == guesser_id and guesser.answer(attempt) == answer
@@ -171,6 +170,19 @@ pub fn Round.lock(edit self, guesser_id: Str, attempt: Attempt, answer: Answer) 
   if @are_locked(:second) { @rulings = @rulings_to_ask_for() }
 }
 
+// Refusing every guess would keep all the other rules.
+spec fn Round.may_lock(self, guesser_id: Str, attempt: Attempt, answer: Answer) -> Bool {
+  not @is_called_off and any guesser in @guessers {
+    guesser.id == guesser_id and match attempt {
+      :first => guesser.first is none
+        and (answer is not :skipped or any other in @guessers {
+          other.id != guesser_id and other.missing == guesser.missing and other.first != :skipped
+        })
+      :second => guesser.second is none and not @awaits_a_first_guess()
+    }
+  }
+}
+
 fn Round.check_not_called_off(self) {
   if @is_called_off { fail calls.invalid("The host has called this round off.") }
 }
@@ -187,6 +199,9 @@ pub fn Round.can_skip(self, guesser_id: Str) -> Bool {
 
 // Once the word is out it's too late, or a host could cancel a result that they didn't like.
 pub fn Round.call_off(edit self) {
+  claim succeeds == ((old self).awaits_a_first_guess() or (old self).awaits_a_second_guess())
+  claim if succeeds { @is_called_off }
+
   if @are_locked(:second) {
     fail calls.invalid("All the guesses are in, so this round stands.")
   }

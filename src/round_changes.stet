@@ -24,12 +24,17 @@ pub fn Round.waited_for_first_guesses(self, earlier: Round) -> Bool {
     or @all_guessers_since(earlier, (was, now) => now.second == was.second)
 }
 
-// The host can skip someone, but can't put words in their mouth.
-pub fn Round.has_only_guesses_by(self, earlier: Round, user_id: Str, is_host: Bool) -> Bool {
+pub fn Round.has_only_guesses_by(self, earlier: Round, user_id: Str) -> Bool {
   @all_guessers_since(earlier, (was, now) => {
-    now.id == user_id
-      or ((now.first == was.first or (is_host and now.first == :skipped))
-        and (now.second == was.second or (is_host and now.second == :skipped)))
+    now.id == user_id or (now.first == was.first and now.second == was.second)
+  })
+}
+
+// The host can skip someone, but can't put words in their mouth.
+pub fn Round.has_only_skips_since(self, earlier: Round) -> Bool {
+  @all_guessers_since(earlier, (was, now) => {
+    (now.first == was.first or now.first == :skipped)
+      and (now.second == was.second or now.second == :skipped)
   })
 }
 

@@ -62,27 +62,96 @@ pub proof fn no_unearned_win(round: Round, viewer_id: Text) {
 
 // The spellings that were guessed and aren't the word, each once, in the order they first come.
 fn Round.other_spellings(self) -> List<Text> {
+  claim every key: Text {
+    has_key(result, key) == (@was_guessed(key) and key != words.key(@puzzle.word))
+  }
+
   var seen = Set.of([words.key(@puzzle.word)]), spellings = List<Text>()
-  for attempt in Attempt.all {
-    for guesser in @guessers {
-      if guesser.answer(attempt) is some(:word(guess)) and seen.add(words.key(guess)) {
-        spellings.push(guess)
-      }
+  guesses = @guessed_words(:first) + @guessed_words(:second)
+  for at, guess in guesses {
+    invariant every key: Text {
+      seen.has(key) == (key == words.key(@puzzle.word) or has_key(guesses[..at], key))
     }
+
+    invariant every key: Text {
+      has_key(spellings, key) == (key != words.key(@puzzle.word) and seen.has(key))
+    }
+
+    if seen.add(words.key(guess)) { spellings.push(guess) }
   }
 
   spellings
 }
 
-fn Round.rulings_to_ask_for(self) -> Map<Text, Verdict> {
-  claim every _, verdict in result { verdict is :owed }
+fn Round.guessed_words(self, attempt: Attempt) -> List<Text> {
+  claim every guess: Text {
+    result.has(guess) == any guesser in @guessers { guesser.answer(attempt) == :word(guess) }
+  }
 
-  near = @other_spellings().filter(spelling => words.is_near(spelling, @puzzle.word))
-  Map.of(near, spelling => (words.key(spelling), Verdict.owed))
+  @guessers.filter_map(guesser => {
+    some(:word(guess)) = guesser.answer(attempt) else return none
+    some(guess)
+  })
+}
+
+spec fn has_key(spellings: [Text], key: Str) -> Bool {
+  any spelling in spellings { words.key(spelling) == key }
+}
+
+// Whether either of anyone's guesses has this `words.key`.
+spec fn Round.was_guessed(self, key: Str) -> Bool {
+  any guesser in @guessers {
+    (guesser.first is some(:word(guess)) and words.key(guess) == key)
+      or (guesser.second is some(:word(guess)) and words.key(guess) == key)
+  }
+}
+
+// The host is asked about each guess that's near, and about nothing else.
+spec fn Round.are_the_near_guesses(self, asked: Map<Text, Verdict>) -> Bool {
+  (every key, verdict in asked { verdict is :owed and @was_guessed(key) })
+    and every guesser in @guessers {
+      every attempt: Attempt {
+        if guesser.answer(attempt) is some(:word(guess)) {
+          asked.has(words.key(guess)) == words.is_near(guess, @puzzle.word)
+        }
+      }
+    }
+}
+
+fn Round.rulings_to_ask_for(self) -> Map<Text, Verdict> {
+  claim @are_the_near_guesses(result)
+
+  var asked = Map<Text, Verdict>()
+  guesses = @guessed_words(:first) + @guessed_words(:second)
+  for at, guess in guesses {
+    invariant every key, verdict in asked { verdict is :owed and has_key(guesses, key) }
+    invariant every i in 0..at {
+      if words.is_near(guesses[i], @puzzle.word) { asked.has(words.key(guesses[i])) }
+    }
+
+    invariant every other in guesses {
+      if asked.has(words.key(other)) { words.is_near(other, @puzzle.word) }
+    }
+
+    if words.is_near(guess, @puzzle.word) { asked[words.key(guess)] = :owed }
+  }
+
+  asked
 }
 
 // Decides whether a spelling counts, for everyone who used it.
 pub fn Round.rule_on(edit self, spelling: Str, does_count: Bool) {
+  spec key = words.key(spelling)
+  spec is_open = not (old @is_called_off) and (old self).are_locked(:second)
+  claim succeeds == (is_open and (old self).was_guessed(key) and key != words.key(@puzzle.word))
+  claim if succeeds {
+    @rulings.get(key) == if does_count { Verdict.counts } else { :misses }
+  }
+
+  claim every other: Text {
+    other == key or @rulings.get(other) == (old @rulings).get(other)
+  }
+
   @check_not_called_off()
 
   // This comes before the next refusal, which would tell a host who is guessing what was said.

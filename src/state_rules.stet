@@ -55,7 +55,8 @@ fn guesses_come_in_order(before: State, after: State) -> Bool {
 
 fn only_own_guess(before: State, after: State, user_id: Str) -> Bool {
   all_moves(before, after, (game_id, was, now) => {
-    now.has_only_guesses_by(was, user_id, before.is_host(game_id, user_id))
+    now.has_only_guesses_by(was, user_id)
+      or (before.is_host(game_id, user_id) and now.has_only_skips_since(was))
   })
 }
 

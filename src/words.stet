@@ -44,14 +44,17 @@ pub fn is_same(a: Str, b: Str) -> Bool { key(a) == key(b) }
 // Whether the host should be asked about a guess. It may have one typo, or one for every three
 // letters of the longer spelling.
 pub fn is_near(guess: Str, word: Str) -> Bool {
-  (typed, meant) = (letters_of(guess), letters_of(word))
-  allowed = max(1, max(typed.size, meant.size) / 3)
-  typed != meant and typos_between(typed, meant) <= allowed
+  not is_same(guess, word) and are_close(key(guess), key(word))
 }
 
-fn letters_of(word: Str) -> List<Char> {
+fn are_close(guess_key: Str, word_key: Str) -> Bool {
+  (typed, meant) = (letters_of(guess_key), letters_of(word_key))
+  typos_between(typed, meant) <= max(1, max(typed.size, meant.size) / 3)
+}
+
+fn letters_of(text: Str) -> List<Char> {
   var letters = List<Char>()
-  for c in key(word).chars { letters.push(c) }
+  for c in text.chars { letters.push(c) }
   letters
 }
 
