@@ -77,7 +77,7 @@ pub fn deal_puzzle(
   first_missing: Ring,
 ) -> Round {
   require host.is_host()
-  claim result.setter_id == setter_id
+  claim result.setter_id == setter_id and result.guesser_ids() == guesser_ids
 
   stored = db.puzzles.get((host.game_id, setter_id)) else panic("a setter has a puzzle waiting")
   puzzle = stored.read(private_rows.read_as(setter_id)) else panic("a puzzle is its writer's")

@@ -61,8 +61,8 @@ pub proof fn no_pair_goes_untried(round: Round, missing: Ring) {
 pub fn deal(setter_id: Text, puzzle: Puzzle, guesser_ids: [Text], first_missing: Ring) -> Round {
   require guesser_ids.size >= 3 and not guesser_ids.has(setter_id)
   require Set.of(guesser_ids).size == guesser_ids.size
-  claim result.guessers.size == guesser_ids.size
-  claim every i, guesser in result.guessers { guesser.id == guesser_ids[i] }
+  claim result.setter_id == setter_id and result.is_dealt_from(puzzle) and result.is_unplayed()
+  claim result.guesser_ids() == guesser_ids
 
   // Any three guessers in a row have three different pairs.
   claim every i in 0..guesser_ids.size {
@@ -112,7 +112,11 @@ pub fn Round.stage(self) -> Stage {
   if @rulings.any((_, verdict) => verdict is :owed) { :rulings } else { :scored }
 }
 
-pub fn Round.is_finished(self) -> Bool { @stage() is :scored | :called_off }
+pub fn Round.is_finished(self) -> Bool {
+  claim result == @waits_for_nobody()
+
+  @stage() is :scored | :called_off
+}
 
 // The guess that's being made now, or none if the guessing is over.
 pub fn Round.open_attempt(self) -> Attempt? {

@@ -3,7 +3,17 @@
 part of round
 
 pub fn Round.is_unplayed(self) -> Bool {
-  @rulings.is_empty() and @guessers.all(it => it.first is none and it.second is none)
+  not @is_called_off
+    and @rulings.is_empty()
+    and @guessers.all(it => it.first is none and it.second is none)
+}
+
+pub fn Round.is_dealt_from(self, waiting: Puzzle) -> Bool { @puzzle == waiting }
+
+pub fn Round.guesser_ids(self) -> List<Text> { @guessers.map(it => it.id) }
+
+pub fn Round.waits_for_nobody(self) -> Bool {
+  @is_called_off or (@has_every_guess() and @rulings.all((_, verdict) => verdict is not :owed))
 }
 
 pub fn Round.keeps_deal_of(self, earlier: Round) -> Bool {

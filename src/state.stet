@@ -98,6 +98,28 @@ pub State is saved_state.Stored {
     )
     proved require kept_only_host_deals
 
+    kept_deals_use_up_puzzle = tx.keeps_rule(
+      "a round has the puzzle that its setter had waiting, and uses it up",
+      deals_use_up_puzzle(before, after),
+    )
+    proved require kept_deals_use_up_puzzle
+
+    kept_deals_take_everyone = tx.keeps_rule(
+      "a round's guessers are all of the game's other players",
+      deals_take_everyone(before, after),
+    )
+    proved require kept_deals_take_everyone
+
+    kept_deals_come_in_order = tx.keeps_rule(
+      "a round has the next number, and waits for the one before it to finish",
+      deals_come_in_order(before, after),
+    )
+    proved require kept_deals_come_in_order
+
+    kept_games_end_between_rounds =
+      tx.keeps_rule("a game only ends between rounds", games_end_between_rounds(before, after))
+    proved require kept_games_end_between_rounds
+
     kept_deals_stand = tx.keeps_rule(
       "a round keeps its word, its clues and who has which pair",
       deals_stand(before, after),

@@ -25,7 +25,7 @@ fn broken_rule(before: State, user_id: Str, role: Int = 0, make_edit: fn(edit St
 }
 
 fn is_allowed(user_id: Str, role: Int = 0, make_edit: fn(edit State)) -> Bool {
-  broken_rule(sample_state(), user_id, role, make_edit) == ""
+  broken_rule(sample_state(scored()), user_id, role, make_edit) == ""
 }
 
 fn rule_against(user_id: Str, was: Round, now: Round) -> Text {
@@ -100,12 +100,94 @@ test "only its writer changes a puzzle, and only they or the host take it away" 
   expect not is_allowed("cy", current => current.puzzles.remove(("g", "bo")))
 }
 
+fn scored() -> Round { played(["harp", "kite", "car"], ["piano", "piano", "organ"]) }
+
+// Sam has PIANO waiting, and `user_id` uses it up and deals `next`.
+fn rule_against_deal(
+  next: Round,
+  user_id: Str = "ann",
+  last: Round = scored(),
+  number: Int = 2,
+) -> Text {
+  var before = sample_state(last)
+  before.puzzles.insert(("g", "sam"), Private("sam", puzzle.read(piano)))
+  broken_rule(before, user_id, current => {
+    current.rounds.put(("g", number), Private("g", copy next))
+    current.puzzles.remove(("g", "sam"))
+  })
+}
+
 test "only the host deals, and a round begins with no guesses" {
-  expect is_allowed("ann", current => current.rounds.put(("g", 2), Private("g", dealt())))
-  expect not is_allowed("bo", current => current.rounds.put(("g", 2), Private("g", dealt())))
-  expect not is_allowed("ann", current => current.rounds.put(("g", 2), Private("g", with_guesses([
-    "harp",
-  ]))))
+  expect rule_against_deal(dealt()) == ""
+  expect rule_against_deal(dealt(), user_id: "sam").contains("only the host deals")
+  begun = each(
+    with_guesses(["harp"]),
+    with_called_off(dealt(), true),
+    with_ruling(dealt(), "harp", :counts),
+  )
+
+  expect rule_against_deal(begun).contains("begins with no guesses")
+}
+
+test "a round has the puzzle that its setter had waiting" {
+  wrong = each(
+    round.deal("sam", puzzle.read(PuzzleText { ..piano, word: "harp" }), ["ann", "bo", "cy"], :red),
+    round.deal(
+      "sam",
+      puzzle.read(PuzzleText { ..piano, blue: "grand" }),
+      ["ann", "bo", "cy"],
+      :red,
+    ),
+    round.deal("cy", puzzle.read(piano), ["ann", "bo", "sam"], :red),  // Cy has none.
+  )
+
+  expect rule_against_deal(wrong).contains("its setter had waiting")
+}
+
+test "a puzzle that's dealt can't stay waiting" {
+  bos = round.deal("bo", puzzle.read(piano), ["ann", "cy", "sam"], :red)
+  expect rule_against_deal(bos).contains("uses it up")
+}
+
+test "a round's guessers are all of the game's other players" {
+  expect rule_against_deal(dealt(["cy", "ann", "bo"])) == ""
+  expect rule_against_deal(dealt(each(["ann", "bo", "ed"], ["ann", "bo", "cy", "ed"])))
+    .contains("other players")
+
+  // One game has a fifth player, who is left out. In the other, the setter isn't a player.
+  var before = sample_state(scored())
+  player_ids: List<Text> = each(["ann", "bo", "cy", "sam", "ed"], ["ann", "bo", "cy"])
+  before.games.put("g", Game { ..friday(), player_ids })
+  before.puzzles.insert(("g", "sam"), Private("sam", puzzle.read(piano)))
+  broken = broken_rule(before, "ann", current => {
+    current.rounds.put(("g", 2), Private("g", dealt()))
+    current.puzzles.remove(("g", "sam"))
+  })
+
+  expect broken.contains("other players")
+}
+
+fn unfinished_rounds() -> List<Round> {
+  firsts: [Str] = ["harp", "kite", "car"]
+  [dealt(), with_guesses(firsts, ["piano", "piano"]), played(firsts, ["piano", "paino", "organ"])]
+}
+
+test "a round has the next number, and waits for the one before it to finish" {
+  expect rule_against_deal(dealt(), last: with_called_off(dealt(), true)) == ""
+  expect rule_against_deal(dealt(), number: each(0, 3)).contains("next number")
+  for last in unfinished_rounds() {
+    expect rule_against_deal(dealt(), last: last).contains("waits for the one before")
+  }
+}
+
+fn rule_against_ending(last: Round) -> Text {
+  ended = Game { ..friday(), is_over: true }
+  broken_rule(sample_state(last), "ann", current => current.games.put("g", ended))
+}
+
+test "a game only ends between rounds" {
+  expect rule_against_ending(each(scored(), with_called_off(dealt(), true))) == ""
+  for last in unfinished_rounds() { expect rule_against_ending(last).contains("between rounds") }
 }
 
 test "a round keeps its word, its clues and who has which pair" {

@@ -29,9 +29,38 @@ fn only_own_puzzle(before: State, after: State, user_id: Str) -> Bool {
 }
 
 fn only_host_deals(before: State, after: State, user_id: Str) -> Bool {
-  after.rounds.all_changes(before.rounds, ((game_id, _), was, now) => {
-    was is not none
-      or (before.is_host(game_id, user_id) and now is some(stored) and opened(stored).is_unplayed())
+  all_deals(before, after, (game_id, _, dealt) => {
+    before.is_host(game_id, user_id) and dealt.is_unplayed()
+  })
+}
+
+fn deals_use_up_puzzle(before: State, after: State) -> Bool {
+  all_deals(before, after, (game_id, _, dealt) => {
+    waiting = before.puzzles.get((game_id, dealt.setter_id)) else return false
+    dealt.is_dealt_from(opened(waiting)) and not after.puzzles.has((game_id, dealt.setter_id))
+  })
+}
+
+// Round's own claims add that nobody is in it twice, as setter or guesser.
+fn deals_take_everyone(before: State, after: State) -> Bool {
+  all_deals(before, after, (game_id, _, dealt) => {
+    game = before.games.get(game_id) else return false
+    guesser_ids = dealt.guesser_ids()
+    game.player_ids.has(dealt.setter_id)
+      and guesser_ids.all(id => game.player_ids.has(id))
+      and game.player_ids.all(id => id == dealt.setter_id or guesser_ids.has(id))
+  })
+}
+
+fn deals_come_in_order(before: State, after: State) -> Bool {
+  all_deals(before, after, (game_id, number, _) => {
+    number == before.round_count(game_id) + 1 and before.is_between_rounds(game_id)
+  })
+}
+
+fn games_end_between_rounds(before: State, after: State) -> Bool {
+  after.games.all_changes(before.games, (game_id, _, now) => {
+    now?.is_over != true or after.is_between_rounds(game_id)
   })
 }
 
@@ -91,7 +120,19 @@ fn all_moves(before: State, after: State, rule: fn(Str, Round, Round) -> Bool) -
   })
 }
 
-fn opened(stored: Private<Round>) -> Round {
+// Tests each round that was added, with its game's id and its number.
+fn all_deals(before: State, after: State, rule: fn(Str, Int, Round) -> Bool) -> Bool {
+  after.rounds.all_changes(before.rounds, ((game_id, number), was, now) => {
+    was is not none or (now is some(stored) and rule(game_id, number, opened(stored)))
+  })
+}
+
+fn State.is_between_rounds(self, game_id: Str) -> Bool {
+  count = @round_count(game_id)
+  count == 0 or (@rounds.get((game_id, count)) is some(last) and opened(last).waits_for_nobody())
+}
+
+fn opened<T: Copy>(stored: Private<T>) -> T {
   stored.read(private_rows.read_as(stored.owner)) else never
 }
 
