@@ -86,6 +86,10 @@ pub State is saved_state.Stored {
     )
     proved require kept_only_host_runs_game
 
+    kept_one_seat_each =
+      tx.keeps_rule("nobody takes a second seat in a game", one_seat_each(before, after))
+    proved require kept_one_seat_each
+
     kept_only_own_puzzle = tx.keeps_rule(
       "only its writer changes a puzzle, and only they or the host take it away",
       only_own_puzzle(before, after, tx.user_id),
@@ -175,5 +179,15 @@ pub State is saved_state.Stored {
       called_off_rounds_stay(before, after),
     )
     proved require kept_called_off_rounds_stay
+
+    kept_only_players_play = tx.keeps_rule(
+      "only a game's players write its puzzles or change its rounds",
+      only_players_play(before, after, tx.user_id),
+    )
+    proved require kept_only_players_play
+
+    kept_rounds_belong_to_game =
+      tx.keeps_rule("a round belongs to its own game", rounds_belong_to_game(before, after))
+    proved require kept_rounds_belong_to_game
   }
 }

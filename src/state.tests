@@ -72,6 +72,32 @@ test "only the host changes a game, apart from someone joining or leaving" {
   expect not is_allowed("bo", current => current.games.remove("g"))
 }
 
+test "nobody takes a second seat in a game" {
+  with_ed = Game { ..friday(), player_ids: friday().player_ids + ["ed"] }
+  expect is_allowed("ed", current => current.games.put("g", with_ed))
+
+  bo_twice = Game { ..friday(), player_ids: friday().player_ids + ["bo"] }
+  expect broken_rule(sample_state(), each("ann", "bo"), current => current.games.put("g", bo_twice))
+    .contains("second seat")
+}
+
+test "someone who has left can't guess, or write a puzzle" {
+  var without_bo = sample_state(with_guesses(["harp"]))
+  without_bo.games.put("g", Game { ..friday(), player_ids: ["ann", "cy", "sam"] })
+  without_bo.puzzles.remove(("g", "bo"))
+  (guessed, bos) = (Private("g", with_guesses(["harp", "kite"])), Private("bo", puzzle.read(piano)))
+  expect broken_rule(without_bo, "bo", current => current.rounds.put(("g", 1), guessed))
+    .contains("only a game's players")
+  expect broken_rule(without_bo, "bo", current => current.puzzles.put(("g", "bo"), bos))
+    .contains("only a game's players")
+}
+
+test "a round can't be given to another game" {
+  moved = Private("h", dealt())
+  expect broken_rule(sample_state(), "ann", current => current.rounds.put(("g", 1), moved))
+    .contains("its own game")
+}
+
 test "a game that has ended never changes, and nor do its rounds" {
   var ended = sample_state()
   ended.games.put("g", Game { ..friday(), is_over: true })

@@ -18,6 +18,17 @@ fn only_host_runs_game(before: State, after: State, user_id: Str) -> Bool {
   })
 }
 
+fn one_seat_each(before: State, after: State) -> Bool {
+  after.games.all_changes(before.games, (_, was, now) => {
+    seats = now?.player_ids else return true
+    seats.all(id => seats_of(now, id) <= max(1, seats_of(was, id)))
+  })
+}
+
+fn seats_of(game: Game?, player_id: Str) -> Int {
+  if game is some(saved) { saved.player_ids.count(id => id == player_id) } else { 0 }
+}
+
 fn only_own_puzzle(before: State, after: State, user_id: Str) -> Bool {
   after.puzzles.all_changes(before.puzzles, ((game_id, writer_id), _, now) => {
     if now is some(stored) {
@@ -111,6 +122,22 @@ fn called_off_rounds_stay(before: State, after: State) -> Bool {
   all_moves(before, after, (_, was, now) => not was.is_called_off or now == was)
 }
 
+// Someone who has left or been removed is still among their last round's guessers.
+fn only_players_play(before: State, after: State, user_id: Str) -> Bool {
+  after.puzzles.all_changes(
+    before.puzzles,
+    ((game_id, _), _, _) => before.is_player(game_id, user_id),
+  )
+    and after.rounds.all_changes(
+      before.rounds,
+      ((game_id, _), _, _) => before.is_player(game_id, user_id),
+    )
+}
+
+fn rounds_belong_to_game(before: State, after: State) -> Bool {
+  after.rounds.all_changes(before.rounds, ((game_id, _), _, now) => now?.owner == game_id)
+}
+
 // Tests each round that was edited, with its game's id. A round that was removed fails.
 fn all_moves(before: State, after: State, rule: fn(Str, Round, Round) -> Bool) -> Bool {
   after.rounds.all_changes(before.rounds, ((game_id, _), old_row, new_row) => {
@@ -138,4 +165,8 @@ fn opened<T: Copy>(stored: Private<T>) -> T {
 
 fn State.is_host(self, game_id: Str, user_id: Str) -> Bool {
   @games.get(game_id)?.host_id == user_id
+}
+
+fn State.is_player(self, game_id: Str, user_id: Str) -> Bool {
+  @games.get(game_id) is some(game) and game.player_ids.has(user_id)
 }
