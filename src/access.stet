@@ -7,7 +7,7 @@ import ../share/ring { Ring }
 import ./game { Game }
 import ./invite_code
 import ./puzzle { Puzzle }
-import ./round { Round, Sight }
+import ./round { Progress, Round, Sight }
 import ./state { State }
 
 // ## Games
@@ -86,26 +86,35 @@ pub fn deal_puzzle(
 
 // ## Rounds
 
+// This has the secrets in it, so main.stet lists the few functions that may call it.
 pub fn saved_round(db: State, seat: Seat, number: Int) -> Round {
   claim if succeeds { db.rounds.row((seat.game_id, number))?.owner == seat.game_id }
+  claim succeeds == (db.round_at(seat.game_id, number) is not none)
+  claim if succeeds { identical(db.round_at(seat.game_id, number), some(result)) }
 
   stored = db.rounds.get((seat.game_id, number)) else fail calls.not_found("There's no such round.")
   stored.read(private_rows.read_as(seat.game_id)) else panic("a round is its game's")
 }
 
-// The game's rounds, from the first.
-pub fn rounds(db: State, seat: Seat) -> List<Round> {
-  List.filled_by(db.round_count(seat.game_id), i => saved_round(db, seat, i + 1))
+// A player sees a round through their own eyes, and nobody else's.
+pub fn sight(db: State, seat: Seat, number: Int) -> Sight {
+  claim if succeeds {
+    db.round_at(seat.game_id, number) is some(saved)
+      and identical(result, saved.seen_by(seat.player_id))
+  }
+
+  saved_round(db, seat, number).seen_by(seat.player_id)
 }
 
-pub fn latest_round(db: State, seat: Seat) -> Round? {
+pub fn progress(db: State, seat: Seat, number: Int) -> Progress {
+  saved_round(db, seat, number).progress()
+}
+
+pub fn latest_progress(db: State, seat: Seat) -> Progress? {
   number = db.round_count(seat.game_id)
-  if number == 0 { none } else { saved_round(db, seat, number) }
+  if number == 0 { none } else { progress(db, seat, number) }
 }
 
 pub fn is_mid_round(db: State, seat: Seat) -> Bool {
-  latest_round(db, seat) is some(latest) and not latest.is_finished()
+  latest_progress(db, seat) is some(latest) and not latest.is_finished()
 }
-
-// A player sees a round through their own eyes, and nobody else's.
-pub fn sight(seat: Seat, saved: Round) -> Sight { saved.seen_by(seat.player_id) }

@@ -13,7 +13,8 @@ pub fn next_setter_id(db: State, seat: Seat) -> Text? {
   claim if succeeds and result is some(id) { seat.game.player_ids.has(id) }
 
   ready_ids = seat.game.player_ids.filter(id => db.puzzles.has((seat.game_id, id)))
-  played = access.rounds(db, seat).filter(past => not past.is_called_off)
+  dealt = List.filled_by(db.round_count(seat.game_id), i => access.progress(db, seat, i + 1))
+  played = dealt.filter(past => past.stage is not :called_off)
   turns.next_setter(ready_ids, played.map(past => past.setter_id))
 }
 

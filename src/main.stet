@@ -13,6 +13,8 @@ import server/http
 import server/private_rows
 import server/saved_state
 import ./access
+import ./dealing
+import ./moves
 import ./people
 import ./round
 import ./routes
@@ -28,6 +30,19 @@ claim never uses private_rows.read_as except [
 
 // No export can look at a round as another player would.
 claim never uses round.Round.seen_by except [access.sight]
+
+// So a query only learns of a round through a Sight or its Progress, which keep its secrets.
+claim never uses access.saved_round except [
+  access.sight,
+  access.progress,
+  moves.guess,
+  moves.pass,
+  moves.rule_on,
+  moves.skip,
+  moves.call_off,
+]
+
+claim never uses access.deal_puzzle except [dealing.deal]
 
 fn main() {
   system.private_file_modes()  // so that this machine's other users can't read what it saves

@@ -64,7 +64,7 @@ fn player(db: State, seat: Seat, standing: Standing) -> Player {
 }
 
 pub fn duty_of(db: State, seat: Seat) -> Duty? {
-  latest = try access.latest_round(db, seat)
-  if latest.awaits(seat.player_id) { return :guess }
-  if seat.is_host() and latest.stage() is :rulings { :rule } else { none }
+  latest = try access.latest_progress(db, seat)
+  if latest.awaited_ids.has(seat.player_id) { return :guess }
+  if seat.is_host() and latest.stage is :rulings { :rule } else { none }
 }

@@ -100,7 +100,7 @@ fn Round.are_locked(self, attempt: Attempt) -> Bool {
 
 pub type Stage = first_guesses | second_guesses | rulings | scored | called_off
 
-pub fn Round.stage(self) -> Stage {
+fn Round.stage(self) -> Stage {
   claim (result is :scored)
     == (not @is_called_off
       and @are_locked(:second)
@@ -112,14 +112,8 @@ pub fn Round.stage(self) -> Stage {
   if @rulings.any((_, verdict) => verdict is :owed) { :rulings } else { :scored }
 }
 
-pub fn Round.is_finished(self) -> Bool {
-  claim result == @waits_for_nobody()
-
-  @stage() is :scored | :called_off
-}
-
 // The guess that's being made now, or none if the guessing is over.
-pub fn Round.open_attempt(self) -> Attempt? {
+fn Round.open_attempt(self) -> Attempt? {
   match @stage() {
     :first_guesses => :first
     :second_guesses => :second
@@ -128,7 +122,7 @@ pub fn Round.open_attempt(self) -> Attempt? {
 }
 
 // Whether this player has a guess to make now.
-pub fn Round.awaits(self, player_id: Str) -> Bool {
+fn Round.awaits(self, player_id: Str) -> Bool {
   attempt = @open_attempt() else return false
   @guessers.any(it => it.id == player_id and it.answer(attempt) is none)
 }
@@ -196,7 +190,7 @@ fn Round.shares_pair(self, guesser: Guesser) -> Bool {
   @guessers.any(other => other.id != guesser.id and other.tries(guesser.missing))
 }
 
-pub fn Round.can_skip(self, guesser_id: Str) -> Bool {
+fn Round.can_skip(self, guesser_id: Str) -> Bool {
   guesser = @guessers.first_where(it => it.id == guesser_id) else return false
   @awaits(guesser_id) and (@are_locked(:first) or @shares_pair(guesser))
 }

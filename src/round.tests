@@ -91,8 +91,16 @@ test "a round that's called off takes no guess, and shows no more than it did" {
   lock_all(edit round, :first, ["piano", "kite"])
   before = round.seen_by("cy")
   round.call_off()
-  expect round.seen_by("cy") == Sight { ..before, stage: :called_off }
-  expect round.is_finished() and not round.awaits("cy")
+  progress = Progress {
+    setter_id: "sam",
+    stage: :called_off,
+    open_attempt: none,
+    awaited_ids: [],
+    skippable_ids: [],
+  }
+
+  expect round.seen_by("cy") == Sight { ..before, progress }
+  expect round.progress().is_finished() and not round.awaits("cy")
   expect round.lock("cy", :first, :passed) fails e and e.message.contains("called this round off")
   expect round.rule_on("kite", true) fails e and e.message.contains("called this round off")
 }

@@ -39,22 +39,24 @@ export query finished(user: User, db: State, game_id: Text) -> List<ShownRound> 
 }
 
 fn shown(db: State, seat: Seat, number: Int) -> ShownRound {
-  saved = access.saved_round(db, seat, number)
-  sight = access.sight(seat, saved)
+  sight = access.sight(db, seat, number)
+  progress = sight.progress
   ShownRound {
     game_id: seat.game_id,
     number,
-    setter: account.name_of(db, saved.setter_id),
-    is_setter: saved.setter_id == seat.player_id,
-    stage: sight.stage,
-    open_attempt: saved.open_attempt(),
+    setter: account.name_of(db, progress.setter_id),
+    is_setter: progress.setter_id == seat.player_id,
+    stage: progress.stage,
+    open_attempt: progress.open_attempt,
     word: sight.word,
     clues: sight.clues,
     guessers: sight.guessers
       .map(seen => NamedGuesser {
         name: account.name_of(db, seen.id),
         is_me: seen.id == seat.player_id,
-        may_be_skipped: seat.is_host() and seen.id != seat.player_id and saved.can_skip(seen.id),
+        may_be_skipped: seat.is_host()
+          and seen.id != seat.player_id
+          and progress.skippable_ids.has(seen.id),
         seen,
       })
       .sorted_by(it => it.name),

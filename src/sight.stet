@@ -1,9 +1,33 @@
 // What one player may see of a round. This is the only way to read a Round's secrets.
 part of round
 
+// How far a round has got, which is the same for every player.
+pub data Progress {
+  setter_id: Text,
+  stage: Stage,
+  open_attempt: Attempt?,
+  awaited_ids: List<Text>,
+  skippable_ids: List<Text>,
+}
+
+pub fn Progress.is_finished(self) -> Bool { @stage is :scored | :called_off }
+
+pub fn Round.progress(self) -> Progress {
+  claim result.is_finished() == @waits_for_nobody()
+
+  ids = @guesser_ids()
+  Progress {
+    setter_id: @setter_id,
+    stage: @stage(),
+    open_attempt: @open_attempt(),
+    awaited_ids: ids.filter(id => @awaits(id)),
+    skippable_ids: ids.filter(id => @can_skip(id)),
+  }
+}
+
 // In all of these types, a secret is none until the viewer may see it.
 pub data Sight {
-  stage: Stage,
+  progress: Progress,
   word: Text?,
   clues: Clues,
   guessers: List<SeenGuesser>,
@@ -29,7 +53,7 @@ pub data Spelling { key text: Text, verdict: Verdict? }
 pub fn Round.seen_by(self, viewer_id: Str) -> Sight {
   is_revealed = @are_locked(:second)
   Sight {
-    stage: @stage(),
+    progress: @progress(),
     word: if is_revealed or viewer_id == @setter_id { @puzzle.word } else { none },
     clues: Clues {
       red: @clue_for(viewer_id, :red),

@@ -21,10 +21,10 @@ pub Standing is fields.Fields
 // joined.
 pub fn of_game(db: State, seat: Seat) -> List<Standing> {
   var standings = seat.game.player_ids.map(id => Standing { id, name: account.name_of(db, id) })
-  for saved in access.rounds(db, seat) {
-    sight = access.sight(seat, saved)
-    if sight.stage is not :scored { continue }
-    for edit standing in standings { standing.add_round(saved.setter_id, sight) }
+  for number in 1..=db.round_count(seat.game_id) {
+    sight = access.sight(db, seat, number)
+    if sight.progress.stage is not :scored { continue }
+    for edit standing in standings { standing.add_round(sight) }
   }
 
   standings
@@ -32,8 +32,10 @@ pub fn of_game(db: State, seat: Seat) -> List<Standing> {
     .sorted_by(it => it.place)
 }
 
-fn Standing.add_round(edit self, setter_id: Str, sight: Sight) {
-  if setter_id == @id and sight.outcome is some(outcome) and outcome.setter_points > 0 {
+fn Standing.add_round(edit self, sight: Sight) {
+  if sight.progress.setter_id == @id
+      and sight.outcome is some(outcome)
+      and outcome.setter_points > 0 {
     @puzzles_won += 1
     @points += outcome.setter_points
   }

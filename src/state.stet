@@ -41,6 +41,12 @@ pub State is store.Tables
 
 pub fn State.round_count(self, game_id: Str) -> Int { @rounds.count_under(game_id) }
 
+// The round that's saved under this number, for claims.
+pub spec fn State.round_at(self, game_id: Str, number: Int) -> Round? {
+  stored = try @rounds.row((game_id, number))
+  stored.read(private_rows.read_as(game_id))
+}
+
 pub const database = saved_state.Database<State>.new()
 
 // Users sign in with an email address that they've shown is theirs. Their session is in a cookie.

@@ -278,7 +278,7 @@ test "the last guess may ask for rulings, but can't bring one with it" {
   for id in ["bo", "cy"] { was.lock(id, :second, :passed) }
   var now = copy was
   now.lock("ann", :second, said("paino"))
-  expect now.stage() is :rulings and rule_against("ann", was, now) == ""
+  expect now.progress().stage is :rulings and rule_against("ann", was, now) == ""
   expect rule_against("ann", was, with_ruling(now, "paino", :counts)).contains("rulings wait")
 }
 
