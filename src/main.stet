@@ -16,6 +16,7 @@ import ./access
 import ./dealing
 import ./moves
 import ./people
+import ./privacy
 import ./round
 import ./routes
 import ./state { database }

@@ -9,6 +9,8 @@ import ./puzzle { PuzzleText, piano }
 import ./puzzles
 import ./round { said }
 import ./rounds
+import ./players
+import ./overview
 
 with scenarios
 
@@ -168,6 +170,39 @@ test "a host who is guessing can't tell what the word is, or whether they've got
     for spelling in ["piano", "paino"] {
       expect party.ann.send(Server.moves.rule_on(party.id, 1, spelling, true)) fails _
     }
+  })
+}
+
+test "neither a latecomer nor a host who is guessing can tell what the missing clue is" {
+  set_time_limit(5m)
+
+  // The test would give the new code to those who were removed, and red is in their own pairs.
+  two_worlds.run(play, except: ["POST /_calls/players/join"], worlds => {
+    party = gathered()
+    (id, di) = (party.id, copy party.di)
+    party.ann.send(Server.players.hand_over(id, party.overview().players[3].id))
+    ed = joined("Ed")
+    _ = worlds.secretly_either(
+      owner: di,
+      outsiders: party.guessers() + [copy ed],
+      () => di.post_call(Server.puzzles.write(id, piano)),
+      () => di.post_call(Server.puzzles.write(id, PuzzleText { ..piano, red: "concerto" })),
+    )
+
+    // The deal is random, so Di then removes the two who may see red, and the third becomes host.
+    di.send(Server.dealing.deal(id, 1))
+    guessers = party.round_for(di).guessers
+    at = guessers.find_where(it => it.seen.missing is :red) else never
+    for i, other in guessers {
+      if i != at { di.send(Server.players.remove(id, other.seen.id)) }
+    }
+
+    di.send(Server.players.hand_over(id, guessers[at].seen.id))
+    _ = ed.send(Server.players.join(di.send(Server.overview.of_game(id)).code))
+    host = copy party.guessers()[at]
+    host.send(Server.moves.guess(id, 1, :first, "keys"))
+    expect party.round_for(host).clues.gold == "pedals"
+    expect host.send(Server.moves.rule_on(id, 1, "keys", true)) fails _
   })
 }
 

@@ -1,0 +1,137 @@
+// Proves that a round's secrets make no difference to a player at any of the ways into a saved
+// round, which main.stet lists. Nothing calls this code.
+import server/backend { User }
+import server/private_rows { Private }
+import ./access { Seat }
+import ./moves
+import ./round { Attempt, Round }
+import ./state { State }
+
+// Two versions of one saved round, which this user mustn't be able to tell apart.
+pub type Worlds { user: User, game_id: Text, number: Int, one: Round, other: Round }
+  claim @one.differs_only_in_secrets(@other, @user.id)
+
+fn Worlds.saved_in(self, db: State) -> (State, State) {
+  claim differ_only_in_rounds(result.0, result.1)
+  claim every id: Text { result.0.round_count(id) == result.1.round_count(id) }
+  claim identical(result.0.round_at(@game_id, @number), some(@one))
+  claim identical(result.1.round_at(@game_id, @number), some(@other))
+  claim every key: (Text, Int) {
+    key == (@game_id, @number) or identical(result.0.rounds.row(key), result.1.rounds.row(key))
+  }
+
+  var a = copy db, b = copy db
+  a.rounds.put((@game_id, @number), Private(@game_id, copy @one))
+  b.rounds.put((@game_id, @number), Private(@game_id, copy @other))
+  (a, b)
+}
+
+spec fn differ_only_in_rounds(a: State, b: State) -> Bool {
+  identical(a.names, b.names) and identical(a.games, b.games) and identical(a.puzzles, b.puzzles)
+}
+
+type Outcome<T, E> = replied(T) | refused(E)
+
+fn outcome<T, E>(call: fn() -> T fails E) -> Outcome<T, E> {
+  :replied(call() catch refusal { return :refused(refusal) })
+}
+
+// A query gets the same Sight and Progress in both worlds, or the same refusal.
+pub fn reads_keep_secrets(db: State, worlds: Worlds, seat: Seat, number: Int) -> ProofOnly<Bool>
+    fails nothing {
+  claim result
+
+  if seat.player_id != worlds.user.id { return proof_only(true) }
+  (a, b) = worlds.saved_in(db)
+  proof round.secrets_change_no_sight(worlds.one, worlds.other, worlds.user.id)
+  proof round.secrets_change_no_progress(worlds.one, worlds.other, worlds.user.id)
+  sight_a = outcome(() => access.sight(a, seat, number))
+  sight_b = outcome(() => access.sight(b, seat, number))
+  progress_a = outcome(() => access.progress(a, seat, number))
+  progress_b = outcome(() => access.progress(b, seat, number))
+  proof_only(identical(sight_a, sight_b) and identical(progress_a, progress_b))
+}
+
+// ## Moves
+
+// Whether a move is accepted in both worlds or refused in the same words, and copies nothing from
+// the round to another table.
+fn goes_alike<E>(db: State, worlds: Worlds, make_move: fn(edit State) fails E) -> ProofOnly<Bool> {
+  var (a, b) = worlds.saved_in(db)
+  in_a = outcome(() => make_move(edit a))  // allow(lost-edit): only the proof reads it.
+  in_b = outcome(() => make_move(edit b))  // allow(lost-edit): only the proof reads it.
+  proof_only(identical(in_a, in_b) and differ_only_in_rounds(a, b))
+}
+
+// The round that a move names, which may be any.
+pub data Target { game_id: Text, number: Int }
+
+pub fn guess_keeps_secrets(
+  db: State,
+  worlds: Worlds,
+  at: Target,
+  attempt: Attempt,
+  word: Text,
+) -> ProofOnly<Bool> fails nothing {
+  claim result
+
+  goes_alike(
+    db,
+    worlds,
+    world => moves.guess(worlds.user, edit world, at.game_id, at.number, attempt, word),
+  )
+}
+
+pub fn pass_keeps_secrets(
+  db: State,
+  worlds: Worlds,
+  at: Target,
+  attempt: Attempt,
+) -> ProofOnly<Bool> fails nothing {
+  claim result
+
+  goes_alike(
+    db,
+    worlds,
+    world => moves.pass(worlds.user, edit world, at.game_id, at.number, attempt),
+  )
+}
+
+pub fn skip_keeps_secrets(
+  db: State,
+  worlds: Worlds,
+  at: Target,
+  attempt: Attempt,
+  id: Text,
+) -> ProofOnly<Bool> fails nothing {
+  claim result
+
+  goes_alike(
+    db,
+    worlds,
+    world => moves.skip(worlds.user, edit world, at.game_id, at.number, attempt, id),
+  )
+}
+
+pub fn rule_on_keeps_secrets(
+  db: State,
+  worlds: Worlds,
+  at: Target,
+  spelling: Text,
+  counts: Bool,
+) -> ProofOnly<Bool> fails nothing {
+  claim result
+
+  goes_alike(
+    db,
+    worlds,
+    world => moves.rule_on(worlds.user, edit world, at.game_id, at.number, spelling, counts),
+  )
+}
+
+pub fn call_off_keeps_secrets(db: State, worlds: Worlds, at: Target) -> ProofOnly<Bool>
+    fails nothing {
+  claim result
+
+  goes_alike(db, worlds, world => moves.call_off(worlds.user, edit world, at.game_id, at.number))
+}
