@@ -34,6 +34,13 @@ pub data Overview {
 }
 
 export query of_game(user: User, db: State, game_id: Text) -> Overview {
+  claim if succeeds {
+    db.games.row(game_id) is some(game)
+      and standings.are_standings_of(result.standings, db, game_id, game.player_ids)
+      and result.players.map(it => (it.id, it.points))
+        == result.standings.map(it => (it.id, it.points))
+  }
+
   seat = access.seat(db, user, game_id)
   ranked = standings.of_game(db, seat)
   Overview {

@@ -1,5 +1,6 @@
 // One puzzle, from the deal to the last guess. A Round's secrets are private fields, so other
 // modules can move it on, but can only read it as one player sees it.
+part earnings
 part round_changes
 part scoring
 part secrecy

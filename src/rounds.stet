@@ -3,7 +3,7 @@ import server/backend { User }
 import ../share/ring { Clues }
 import ./access { Seat }
 import ./account
-import ./round { Attempt, Outcome, SeenGuesser, Stage }
+import ./round { Attempt, Outcome, SeenGuesser, Sight, Stage }
 import ./state { State }
 
 pub data NamedGuesser { name: Text, is_me: Bool, may_be_skipped: Bool, seen: SeenGuesser }
@@ -39,6 +39,10 @@ export query finished(user: User, db: State, game_id: Text) -> List<ShownRound> 
 }
 
 fn shown(db: State, seat: Seat, number: Int) -> ShownRound {
+  claim if succeeds {
+    db.round_at(seat.game_id, number) is some(saved) and result.shows(saved.seen_by(seat.player_id))
+  }
+
   sight = access.sight(db, seat, number)
   progress = sight.progress
   ShownRound {
@@ -62,4 +66,11 @@ fn shown(db: State, seat: Seat, number: Int) -> ShownRound {
       .sorted_by(it => it.name),
     outcome: sight.outcome,
   }
+}
+
+// So what's proved of a Sight is true of what the page is sent.
+spec fn ShownRound.shows(self, sight: Sight) -> Bool {
+  (@stage, @word, @clues, @outcome)
+      == (sight.progress.stage, sight.word, sight.clues, sight.outcome)
+    and is_permutation(@guessers.map(it => it.seen), sight.guessers)
 }
