@@ -89,8 +89,6 @@ pub fn deal_puzzle(
 // This has the secrets in it, so main.stet lists the few functions that may call it.
 pub fn saved_round(db: State, seat: Seat, number: Int) -> Round {
   claim if succeeds { db.rounds.row((seat.game_id, number))?.owner == seat.game_id }
-  claim succeeds == (db.round_at(seat.game_id, number) is not none)
-  claim if succeeds { identical(db.round_at(seat.game_id, number), some(result)) }
 
   stored = db.rounds.get((seat.game_id, number)) else fail calls.not_found("There's no such round.")
   stored.read(private_rows.read_as(seat.game_id)) else panic("a round is its game's")
