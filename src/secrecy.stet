@@ -38,11 +38,6 @@ pub proof fn word_stays_hidden(round: Round, other: Round, viewer_id: Text) {
   require every ring: Ring { other.puzzle.clue(ring) == round.puzzle.clue(ring) }
   claim other.seen_by(viewer_id) == round.seen_by(viewer_id)
 
-  prove every ring: Ring { other.puzzle.clue(ring) == round.puzzle.clue(ring) }
-  prove other.puzzle.clue(:red) == round.puzzle.clue(:red)
-  prove other.puzzle.clue(:gold) == round.puzzle.clue(:gold)
-  prove other.puzzle.clue(:blue) == round.puzzle.clue(:blue)
-
   secrets_change_no_sight(round, other, viewer_id)
 }
 
@@ -95,12 +90,6 @@ pub proof fn secrets_change_no_sight(round: Round, other: Round, viewer_id: Str)
         == round.guess_for(viewer_id, guesser, :second)
       and other.guesser_points(other.guessers[i]) == round.guesser_points(guesser)
   }
-
-  prove every i in 0..round.guessers.size {
-    other.seen_by(viewer_id).guessers[i] == round.seen_by(viewer_id).guessers[i]
-  }
-
-  prove other.seen_by(viewer_id).guessers == round.seen_by(viewer_id).guessers
 }
 
 pub proof fn secrets_change_no_progress(round: Round, other: Round, viewer_id: Str) {
