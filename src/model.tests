@@ -1,0 +1,237 @@
+// Plays random games on the server and on a plain model of NOTES.md, which shares no code with it.
+// They have to agree on which moves are allowed, whose turn it is and what everyone has scored.
+import random
+import server/scenarios { TestClient }
+import ./account { joined }
+import ./dealing
+import ./games
+import ./main { play }
+import ./moves
+import ./overview
+import ./players
+import ./puzzle { piano }
+import ./puzzles
+import ./round { Attempt }
+import ./rounds
+
+// Players are numbered by their place here.
+const names: List<Text> = ["Ann", "Bo", "Cy", "Di", "Ed", "Flo"]
+
+// The word is always PIANO, and only "paino" is near it. An empty text is a pass.
+const answers: List<Text> = ["piano", "paino", "organ", "harp", ""]
+
+type Move =
+  | join
+  | leave
+  | remove(Int)
+  | hand_over(Int)
+  | write
+  | deal
+  | guess(Attempt, Text)
+  | skip(Attempt, Int)
+  | rule(Text, Bool)
+  | call_off
+  | end
+
+data ModelRound {
+  setter: Int,
+  pairs: Map<Int, Int>,                        // by guesser
+  guesses: Map<(Int, Attempt), Text> = Map(),  // A skip is "skipped".
+  rulings: Map<Text, Bool> = Map(),
+  is_called_off: Bool = false,
+}
+
+fn ModelRound.has_all(self, attempt: Attempt) -> Bool {
+  @pairs.all((guesser, _) => @guesses.has((guesser, attempt)))
+}
+
+fn ModelRound.is_scored(self) -> Bool {
+  @has_all(:second) and (@rulings.has("paino") or not @guesses.values().has("paino"))
+}
+
+fn ModelRound.is_right(self, guesser: Int, attempt: Attempt) -> Bool {
+  @guesses.get((guesser, attempt)) is some(word) and (word == "piano" or @rulings.get(word) == true)
+}
+
+fn ModelRound.points(self, player: Int) -> Int {
+  if not @is_scored() { return 0 }
+  if player == @setter {
+    has_misled = @pairs.all((guesser, _) => not @is_right(guesser, :first))
+    solvers = @pairs.count((guesser, _) => @is_right(guesser, :second))
+    return if has_misled and solvers > @pairs.size / 2 { 5 } else { 0 }
+  }
+
+  (if @is_right(player, :first) { 3 } else { 0 }) + (if @is_right(player, :second) { 2 } else { 0 })
+}
+
+fn ModelRound.lock(edit self, guesser: Int, attempt: Attempt, word: Text) -> Bool {
+  pair = @pairs.get(guesser) else return false
+  if @is_called_off or @guesses.has((guesser, attempt)) { return false }
+  if attempt is :second and not @has_all(:first) { return false }
+  holders =
+    @pairs.count((other, held) => held == pair and @guesses.get((other, :first)) != "skipped")
+  if word == "skipped" and attempt is :first and holders == 1 { return false }
+  @guesses[(guesser, attempt)] = word
+  true
+}
+
+data Model {
+  host: Int = 0,
+  seated: List<Int> = [0],
+  ready: Set<Int> = Set(),
+  played: List<ModelRound> = [],
+  is_over: Bool = false,
+}
+
+fn Model.is_mid_round(self) -> Bool {
+  @played.last() is some(last) and not last.is_called_off and not last.is_scored()
+}
+
+fn Model.next_setter(self) -> Int? {
+  for turns in 0..=@played.size {
+    for player in @seated {
+      had = @played.count(it => it.setter == player and not it.is_called_off)
+      if @ready.has(player) and had == turns { return player }
+    }
+  }
+
+  none
+}
+
+fn Model.unseat(edit self, player: Int) -> Bool {
+  if player == @host or not @seated.has(player) { return false }
+  @seated.retain(other => other != player)
+  _ = @ready.swap_remove(player)
+  true
+}
+
+// Returns whether the move is allowed. A new round's pairs are random, so the test fills them in.
+fn Model.make(edit self, player: Int, move: Move) -> Bool {
+  if @is_over or (move is not :join and not @seated.has(player)) { return false }
+  if move is not :join | :leave | :write | :guess(_, _) and player != @host { return false }
+  match move {
+    :join => if not @seated.has(player) { @seated.push(player) }
+    :leave => return @unseat(player)
+    :remove(other) => return @unseat(other)
+    :hand_over(other) if @seated.has(other) => @host = other
+    :write => return @ready.add(player)
+    :deal if not @is_mid_round() and @seated.size >= 4 => {
+      setter = @next_setter() else return false
+      _ = @ready.swap_remove(setter)
+      @played.push(ModelRound { setter, pairs: Map() })
+    }
+    :end if not @is_mid_round() => @is_over = true
+    else => return not @played.is_empty() and @played[@played.size - 1].make(player, move)
+  }
+
+  true
+}
+
+fn ModelRound.make(edit self, player: Int, move: Move) -> Bool {
+  match move {
+    :guess(attempt, word) => return @lock(player, attempt, word)
+    :skip(attempt, other) => return @lock(other, attempt, "skipped")
+    :rule(word, does_count) if @has_all(:second) => {
+      if word == "piano" or not @guesses.values().has(word) { return false }
+      @rulings[word] = does_count
+    }
+    :call_off if not @has_all(:second) => @is_called_off = true
+    else => return false
+  }
+
+  true
+}
+
+// Each player's place, name and points, from the leader down.
+fn Model.scores(self) -> List<(Int, Text, Int)> {
+  totals = @seated.map(player => (player, @played.sum(it => it.points(player))))
+  totals
+    .map(((player, points)) => (1 + totals.count(it => it.1 > points), copy names[player], points))
+    .sorted_by(it => it.0)
+}
+
+// Most moves are ones that a game needs, so that it gets somewhere. Any player may try any other.
+fn Model.random_move(self, edit rng: random.Rng) -> (Int, Move) {
+  (anyone, other) = (rng.below(names.size), rng.below(names.size))
+  player = if rng.below(5) == 0 { anyone } else { @host }
+  is_second = @played.last()?.has_all(:first) == true
+  attempt: Attempt = if is_second != (rng.below(8) == 0) { :second } else { :first }
+  word = answers[if attempt is :second and rng.below(2) == 0 { 0 } else { rng.below(answers.size) }]
+  match rng.below(if @is_mid_round() { 100 } else { 50 }) {
+    0 => (player, if @played.size > 2 { :end } else { :call_off })
+    1 => (player, :call_off)
+    2 => (anyone, :leave)
+    3 => (player, :remove(other))
+    4..=5 => (player, :hand_over(other))
+    6..=15 => (anyone, :join)
+    16..=23 => (anyone, :write)
+    24..=33 => (player, :deal)
+    34..=43 => (player, :rule(answers[rng.below(3)], rng.below(2) == 0))
+    44..=53 => (player, :skip(attempt, other))
+    else => (anyone, :guess(attempt, word))
+  }
+}
+
+data Table { id: Text, clients: List<TestClient>, user_ids: List<Text> }
+
+// Returns whether the server accepted the move. Anything but a plain refusal fails the test.
+fn Table.make(self, player: Int, move: Move, code: Text, number: Int) -> Bool {
+  client = @clients[player]
+  reply = match move {
+    :join => client.post_call(Server.players.join(code))
+    :leave => client.post_call(Server.players.leave(@id))
+    :remove(other) => client.post_call(Server.players.remove(@id, @user_ids[other]))
+    :hand_over(other) => client.post_call(Server.players.hand_over(@id, @user_ids[other]))
+    :write => client.post_call(Server.puzzles.write(@id, piano))
+    :deal => client.post_call(Server.dealing.deal(@id, number + 1))
+    :guess(attempt, "") => client.post_call(Server.moves.pass(@id, number, attempt))
+    :guess(attempt, word) => client.post_call(Server.moves.guess(@id, number, attempt, word))
+    :skip(attempt, other) =>
+      client.post_call(Server.moves.skip(@id, number, attempt, @user_ids[other]))
+    :rule(word, counts) => client.post_call(Server.moves.rule_on(@id, number, word, counts))
+    :call_off => client.post_call(Server.moves.call_off(@id, number))
+    :end => client.post_call(Server.games.end(@id))
+  }
+
+  expect reply.status() is 200 | 400 | 403 | 404
+  reply.status() == 200
+}
+
+// Everyone joins, which shows their ids.
+fn full_table() -> Table {
+  clients = names.map(name => joined(name))
+  id = clients[0].send(Server.games.start("Friday"))
+  code = clients[0].send(Server.overview.of_game(id)).code
+  for client in clients { _ = client.send(Server.players.join(code)) }
+  user_ids = clients[0].send(Server.overview.of_game(id)).players.map(it => it.id)
+  Table { id, clients, user_ids }
+}
+
+test "a random game goes as a plain model of the rules says" (seed: u64) with scenarios {
+  set_time_limit(5m)
+  play(() => {
+    friends = full_table()
+    var model = Model { seated: [0, 1, 2, 3, 4, 5] }, rng = random.new(seed)
+    var shown = friends.clients[0].send(Server.overview.of_game(friends.id))
+    for _ in 0..300 {
+      (player, move) = model.random_move(edit rng)
+      is_accepted = friends.make(player, move, shown.code, model.played.size)
+      expect (move, is_accepted) == (move, model.make(player, move))
+
+      host = friends.clients[model.host]
+      if is_accepted and move is :deal {
+        dealt = host.send(Server.rounds.numbered(friends.id, model.played.size))
+        edit last = model.played[model.played.size - 1]
+        last.pairs =
+          Map.of(dealt.guessers, it => (names.find(it.name) else never, Int(it.seen.missing)))
+        expect dealt.setter == names[last.setter]
+        expect last.pairs.keys().sorted() == model.seated.filter(it => it != last.setter).sorted()
+      }
+
+      shown = host.send(Server.overview.of_game(friends.id))
+      expect shown.standings.map(it => (it.place, it.name, it.points)) == model.scores()
+      expect shown.next_setter == model.next_setter().map(setter => copy names[setter])
+      expect shown.is_host and shown.is_mid_round == model.is_mid_round()
+    }
+  })
+}
