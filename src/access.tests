@@ -3,7 +3,7 @@ import server/scenarios { TestClient, anonymous }
 import server/two_worlds
 import ./account { joined, signed_in }
 import ./main { play }
-import ./party { seated }
+import ./party { gathered, seated }
 import ./people { invited }
 import ./puzzle { PuzzleText }
 import ./games
@@ -39,6 +39,27 @@ test "only staff can tell what a member's email address is" with scenarios {
       outsiders: [bo, anonymous()],
       () => admin.post_call(Server.people.invite("Ann", "ann@example.com", :member)),
       () => admin.post_call(Server.people.invite("Ann", "amy@example.com", :member)),
+    )
+  })
+}
+
+// The first test lets staff see anything, so this one has them look at a game. The last guess
+// decides who scores, and by then nothing is hidden from the players.
+test "neither staff nor someone with the code can tell how a round went" with scenarios {
+  set_time_limit(5m)
+
+  // Whoever joins is a player, and may see it all.
+  two_worlds.run(play, except: ["POST /_calls/players/join"], worlds => {
+    party = gathered()
+    (clerk, _) = invited("clerk", :staff)
+    party.deal_piano()
+    party.all_guess(:first, ["harp", "kite", "car"])
+    party.all_guess(:second, ["piano", "organ"])
+    _ = worlds.secretly_either(
+      owner: party.cy,
+      outsiders: [signed_in("admin"), clerk, joined("Mal")],
+      () => party.cy.post_call(Server.moves.guess(party.id, 1, :second, "piano")),
+      () => party.cy.post_call(Server.moves.guess(party.id, 1, :second, "tuba")),
     )
   })
 }
