@@ -17,17 +17,21 @@ Who may see what:
 Who may do what:
 - Anyone with an account can start a game, and is its host. Anyone with its code can join it.
 - Only the host deals, rules on spellings, skips a guesser, calls off a round, removes a player, hands over hosting or ends the game.
-- Nobody writes a puzzle or makes a guess in someone else's name.
+- Nobody writes a puzzle or makes a guess in someone else's name, or in a game that they aren't in. Nobody has two seats in a game.
 
 How a round goes:
 - A puzzle is one word and three one-word clues, and no two of those are the same.
-- A round has at least three guessers, and its setter isn't one of them.
-- Every possible pair of clues goes to someone.
+- A round is dealt only when the one before it has finished, from the puzzle that its setter had waiting.
+- A round's guessers are the game's other players, each once, and there are at least three.
+- Every possible pair of clues goes to someone, and still has someone after a skip.
 - Once a round is dealt, its word, its clues and who has which pair never change.
 - A guess that's locked never changes, and nobody makes a second guess until all first guesses are locked.
+- Rulings wait until all second guesses are locked, and none is then dropped or owed again.
+- A round can't be called off once the word is out. One that's called off stays as it was.
 - The setter scores only if all first guesses miss and more than half of the second guesses are right.
 - The word itself always counts. A ruling holds for everyone who used that spelling, in either guess.
 - Nobody scores while a ruling is owed, or for a round that was called off.
+- A player's total is the sum of what the game's rounds earned them.
 - Once the next round is dealt or the game is ended, a round's result never changes.
 
 ## Other rules that a player would notice

@@ -1,4 +1,4 @@
-// What one player may see of a round. This is the only way to read a Round's secrets.
+// What one player may see of a round. This is the only way for a query to read a Round.
 part of round
 
 // How far a round has got, which is the same for every player.
