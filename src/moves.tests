@@ -99,6 +99,25 @@ test "only the host skips or calls off, and a guess that beats the skip stands" 
   })
 }
 
+test "a host who set the puzzle can't call it off on seeing that someone solved it early" {
+  play(() => {
+    Party { id, ann, bo, cy, di } = gathered()
+    ann.send(Server.puzzles.write(id, piano))
+    ann.send(Server.dealing.deal(id, 1))
+    bo.send(Server.moves.guess(id, 1, :first, "piano"))
+    for guesser in [cy, di] { guesser.send(Server.moves.pass(id, 1, :first)) }
+    expect ann.send(Server.moves.call_off(id, 1)) fails e and e.message.contains("round stands")
+
+    // She can still finish the round if they all go quiet.
+    for guesser in ann.send(Server.rounds.numbered(id, 1)).guessers {
+      ann.send(Server.moves.skip(id, 1, :second, guesser.seen.id))
+    }
+
+    expect ann.send(Server.overview.of_game(id)).players.map(it => (it.name, it.points))
+      == [("Bo", 3), ("Ann", 0), ("Cy", 0), ("Di", 0)]
+  })
+}
+
 test "a guess is locked once, even if the server crashes or its disk fails" {
   play(() => {
     party = gathered()
