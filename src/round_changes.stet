@@ -75,7 +75,18 @@ pub fn Round.only_settles_rulings_of(self, earlier: Round) -> Bool {
 }
 
 pub fn Round.was_called_off_in_time(self, earlier: Round) -> Bool {
-  not @is_called_off or earlier.is_called_off or not @has_every_guess()
+  not @is_called_off or earlier.is_called_off or @guessers.any(it => it.first is none)
+}
+
+// The harm would be a host who cancels a result that they can see coming. So whenever the rule
+// above lets a round be called off, nobody has been shown another's guess, even if they set it.
+pub proof fn calling_off_is_blind(round: Round, earlier: Round, viewer_id: Text) {
+  require round.is_called_off and not earlier.is_called_off
+  require round.was_called_off_in_time(earlier)
+  require round.keeps_guesses_of(earlier)
+  claim every seen in earlier.seen_by(viewer_id).guessers {
+    seen.id == viewer_id or (seen.first.answer is none and seen.second.answer is none)
+  }
 }
 
 // The word is out once this is true.

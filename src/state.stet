@@ -175,7 +175,7 @@ pub State is saved_state.Stored {
     proved require kept_rulings_are_only_settled
 
     kept_called_off_in_time = tx.keeps_rule(
-      "a round can't be called off once the word is out",
+      "a round can't be called off once the first guesses are shown",
       called_off_in_time(before, after),
     )
     proved require kept_called_off_in_time

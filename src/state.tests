@@ -295,13 +295,13 @@ test "a ruling can be changed, but is never dropped, or owed again" {
   }
 }
 
-test "a round can be called off until the word is out" {
-  firsts: [Str] = ["harp", "kite", "car"]
-  nearly = with_guesses(firsts, ["piano", "piano"])
+test "a round can be called off until the first guesses are shown" {
+  nearly = with_guesses(["harp", "kite"])
   expect rule_against("ann", nearly, with_called_off(nearly, true)) == ""
 
-  revealed = played(firsts, ["piano", "piano", each("piano", "paino")])
-  expect rule_against("ann", revealed, with_called_off(revealed, true)).contains("word is out")
+  seconds: [Str] = ["piano", "piano", each("piano", "paino")]
+  shown = with_guesses(["harp", "kite", "car"], seconds[..each(0..=3)])
+  expect rule_against("ann", shown, with_called_off(shown, true)).contains("guesses are shown")
 }
 
 test "a round that's called off stays as it was" {
