@@ -27,7 +27,7 @@ How a round goes:
 - Once a round is dealt, its word, its clues and who has which pair never change.
 - A guess that's locked never changes, and nobody makes a second guess until all first guesses are locked.
 - Rulings wait until all second guesses are locked, and none is then dropped or owed again.
-- A round can't be called off once the word is out. One that's called off stays as it was.
+- A round can't be called off once the first guesses are shown, since the host could then tell how it was going. One that's called off stays as it was.
 - The setter scores only if all first guesses miss and more than half of the second guesses are right.
 - The word itself always counts. A ruling holds for everyone who used that spelling, in either guess.
 - Nobody scores while a ruling is owed, or for a round that was called off.

@@ -135,7 +135,7 @@ fn ModelRound.make(edit self, player: Int, move: Move) -> Bool {
       if word == "piano" or not @guesses.values().has(word) { return false }
       @rulings[word] = does_count
     }
-    :call_off if not @has_all(:second) => @is_called_off = true
+    :call_off if not @has_all(:first) => @is_called_off = true
     else => return false
   }
 

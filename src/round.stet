@@ -196,13 +196,14 @@ fn Round.can_skip(self, guesser_id: Str) -> Bool {
   @awaits(guesser_id) and (@are_locked(:first) or @shares_pair(guesser))
 }
 
-// Once the word is out it's too late, or a host could cancel a result that they didn't like.
+// Once the first guesses are shown it's too late, or a host could cancel a result that they didn't
+// like. From then on, any guesser who has gone quiet can be skipped.
 pub fn Round.call_off(edit self) {
-  claim succeeds == ((old self).awaits_a_first_guess() or (old self).awaits_a_second_guess())
+  claim succeeds == (old self).awaits_a_first_guess()
   claim if succeeds { @is_called_off }
 
-  if @are_locked(:second) {
-    fail calls.invalid("All the guesses are in, so this round stands.")
+  if @are_locked(:first) {
+    fail calls.invalid("The first guesses are in, so this round stands.")
   }
 
   @is_called_off = true

@@ -105,8 +105,9 @@ test "a round that's called off takes no guess, and shows no more than it did" {
   expect round.rule_on("kite", true) fails e and e.message.contains("called this round off")
 }
 
-test "a round can't be called off once the word is out" {
-  var round = played(["harp", "kite", "car"], ["piano", each("piano", "paino"), "organ"])
+test "a round can't be called off once the first guesses are shown" {
+  seconds: [Str] = ["piano", each("piano", "paino"), "organ"]
+  var round = played(["harp", "kite", "car"], seconds[..each(0..=3)])
   expect round.call_off() fails e and e.message.contains("this round stands")
 }
 

@@ -6,6 +6,7 @@ import ./main { play }
 import ./party { Party, gathered, seated }
 import ./puzzle { piano }
 import ./puzzles
+import ./moves
 
 with scenarios, test_tabs
 
@@ -130,11 +131,22 @@ test "the host skips a guesser who has gone quiet" {
     expect not tab_of(party.bo, party).is_visible("Someone gone quiet?")
     host = tab_of(party.ann, party)
     host.click("Someone gone quiet?")
-    expect host.texts(css("[role=menuitem]")) == ["Skip Cy", "Call off the round"]
+    expect host.texts(css("[role=menuitem]")) == ["Skip Cy"]
     host.click("Skip Cy")
     host.click("Skip")
     expect guesses(host)[2] == "Cy 1st car 2nd Skipped by the host"
       and host.is_visible("5 points for Di")
+  })
+}
+
+test "a host who has the only second guess left isn't offered an empty menu" {
+  play(() => {
+    party = gathered()
+    party.deal_piano()
+    party.all_guess(:first, ["harp", "kite", "car"])
+    for guesser in party.guessers()[1..] { guesser.send(Server.moves.pass(party.id, 1, :second)) }
+    host = tab_of(party.ann, party)
+    expect host.is_visible("Pass") and not host.is_visible("Someone gone quiet?")
   })
 }
 

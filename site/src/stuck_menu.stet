@@ -7,20 +7,26 @@ import ../../src/round { Attempt }
 import ../../src/rounds { NamedGuesser, ShownRound }
 
 pub view StuckMenu(round: ShownRound, attempt: Attempt) {
-  <div class="row">
-    <menus.Menu class="ghost small end">
-      view label() {
-        <Icon name={icons.hourglass}/>
-        "Someone gone quiet?"
-      }
-      for guesser in round.guessers if guesser.may_be_skipped key guesser.seen.id {
-        <menus.MenuItem on.click={skip_guesser(round, guesser, attempt)}>
-          "Skip {guesser.name}"
-        </menus.MenuItem>
-      }
-      <menus.MenuItem on.click={call_off(round)}>"Call off the round"</menus.MenuItem>
-    </menus.Menu>
-  </div>
+  live may_call_off = attempt is :first
+
+  if @may_call_off or round.guessers.any(it => it.may_be_skipped) {
+    <div class="row">
+      <menus.Menu class="ghost small end">
+        view label() {
+          <Icon name={icons.hourglass}/>
+          "Someone gone quiet?"
+        }
+        for guesser in round.guessers if guesser.may_be_skipped key guesser.seen.id {
+          <menus.MenuItem on.click={skip_guesser(round, guesser, attempt)}>
+            "Skip {guesser.name}"
+          </menus.MenuItem>
+        }
+        if @may_call_off {
+          <menus.MenuItem on.click={call_off(round)}>"Call off the round"</menus.MenuItem>
+        }
+      </menus.Menu>
+    </div>
+  }
 }
 
 action skip_guesser(round: ShownRound, guesser: NamedGuesser, attempt: Attempt) {
