@@ -1,4 +1,4 @@
-import ./puzzle { piano }
+import ./puzzle { PuzzleText, piano }
 
 // Sam sets PIANO. The first guesser lacks the red clue, the next the gold, and so on.
 pub fn dealt(guesser_ids: List<Text> = ["ann", "bo", "cy"]) -> Round {
@@ -148,6 +148,15 @@ test "nobody scores until the host has ruled on each near spelling" {
   expect round.stage() is :rulings and scores(round) == [0, 0, 0, 0]
   round.rule_on("pianos", false)
   expect round.stage() is :scored and scores(round) == [5, 2, 2, 0]
+}
+
+test "the host is asked about the word without its accents, before the setter can score" {
+  var round = deal("sam", puzzle.read(PuzzleText { ..piano, word: "élève" }), ["a", "b", "c"], :red)
+  lock_all(edit round, :first, ["eleve", "kite", "car"])
+  lock_all(edit round, :second, ["élève", "élève", "élève"])
+  expect round.stage() is :rulings and scores(round) == [0, 0, 0, 0]
+  round.rule_on("eleve", true)
+  expect scores(round) == [0, 5, 2, 2]
 }
 
 test "a ruling holds for everyone who used that spelling, in either guess, and can be changed" {
