@@ -126,3 +126,27 @@ type Short = List<Letter> where it.size <= 6
 test "typos are counted as a slow search counts them" (a: Short, b: Short) {
   expect typos_between(a, b) == slow_typos(a, b)
 }
+
+// Each row is a plain letter, and then other ways in which a keyboard may give it.
+const forms: List<List<Text>> = [
+  ["a", "á", "Å", "ậ"],
+  ["e", "é", "È", "e\u{302}"],
+  ["i", "ı", "İ", "ï"],
+  ["l", "ł", "Ľ", "ｌ"],
+  ["o", "ø", "Ő", "ờ"],
+]
+
+type Row = Int where 0 <= it < 5
+type Form = Int where 0 <= it < 4
+type Spelled = List<(Row, Form)> where 1 <= it.size <= 8
+
+fn as_typed(letters: Spelled) -> Text { letters.map(((row, form)) => forms[row][form]).join("") }
+fn plainly(letters: Spelled) -> Text { letters.map(((row, _)) => forms[row][0]).join("") }
+
+fn is_right_or_near(guess: Str, word: Str) -> Bool { is_same(guess, word) or is_near(guess, word) }
+
+test "accents never keep a guess from the host, even beside a typo" (word: Spelled, added: Row) {
+  for guess in [plainly(word), plainly(word) + forms[added][0]] {
+    expect is_right_or_near(guess, as_typed(word)) and is_right_or_near(as_typed(word), guess)
+  }
+}
