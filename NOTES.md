@@ -3,7 +3,7 @@
 ## Open questions about the spec
 - **Three clues make only three pairs, so how does a fourth guesser get "a different pair"?** Three guessers all get different pairs. With more, the pairs are shared out as evenly as they can be.
 - **When does the host rule, if the host is guessing too?** A ruling gives the word away, so it waits until all second guesses are locked. Until then nobody is told whether a guess was right, and everyone guesses twice.
-- **What is a near spelling?** The app asks the host about a wrong guess that's within one typo of the word, or within one for every three letters of the longer of the two. So up to 5 letters allow one typo, 6 to 8 allow two, 9 to 11 three, and so on. The host is asked about "boxs" for "box", and not about "boxes". A typo is a letter that's added, dropped or changed, or two neighbors that are swapped and otherwise left alone. A wrong accent is a changed letter, and capitals, hyphens and apostrophes count as neither typos nor letters. The app can't know that "nite" is "night", so the host may rule on any other wrong guess too, even their own. Everyone sees each ruling.
+- **What is a near spelling?** The app asks the host about a wrong guess that's within one typo of the word, or within one for every three letters of the longer of the two. So up to 5 letters allow one typo, 6 to 8 allow two, 9 to 11 three, and so on. The host is asked about "boxs" for "box", and not about "boxes". A typo is a letter that's added, dropped or changed, or two neighbors that are swapped and otherwise left alone. Capitals, hyphens and apostrophes count as neither typos nor letters. The host is also asked if the two are that close without their accents, as "eleve" and "élève" are. The app can't know that "nite" is "night", so the host may rule on any other wrong guess too, even their own. Everyone sees each ruling.
 - **How many points?** 3 for a right first guess and 2 for a right second guess, which add up. The setter gets 5 or nothing. "Most" means more than half, so two of four isn't enough.
 
 ## Rules that must always hold

@@ -1,5 +1,6 @@
 // What counts as one word, and when two spellings are the same or nearly so.
 import calls
+import text_search
 import unicode
 import ../share/limits { max_letters }
 
@@ -42,13 +43,19 @@ pub fn key(word: Str) -> Text {
 pub fn is_same(a: Str, b: Str) -> Bool { key(a) == key(b) }
 
 // Whether the host should be asked about a guess. It may have one typo, or one for every three
-// letters of the longer spelling.
+// letters of the longer spelling, and any number of wrong accents besides.
 pub fn is_near(guess: Str, word: Str) -> Bool {
   not is_same(guess, word) and are_close(key(guess), key(word))
 }
 
+// Dropping accents turns æ into two letters, so the keys are compared as they are too.
 fn are_close(guess_key: Str, word_key: Str) -> Bool {
-  (typed, meant) = (letters_of(guess_key), letters_of(word_key))
+  have_few_typos(guess_key, word_key)
+    or have_few_typos(text_search.fold(guess_key), text_search.fold(word_key))
+}
+
+fn have_few_typos(guess: Str, word: Str) -> Bool {
+  (typed, meant) = (letters_of(guess), letters_of(word))
   typos_between(typed, meant) <= max(1, max(typed.size, meant.size) / 3)
 }
 

@@ -94,10 +94,13 @@ test is_near {
   "B-O-X-S", "box"    => true
   "b-o-x-e's", "box"  => false
 
-  // A letter with an accent is one letter, however it's typed.
-  "ete", "été"        => false
+  // Wrong accents aren't typos, and don't allow any more of them.
+  "ete", "été"        => true
   "e\u{301}te", "été" => true
-  "eleve", "élève"    => false
+  "eleves", "élève"   => true
+  "IŞIK", "ışık"      => true
+  "etat", "été"       => false
+  "bør", "bær"        => true
 
   // One typo is always allowed, even if it's the whole word.
   "a", "I"            => true
