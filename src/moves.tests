@@ -118,6 +118,24 @@ test "a host who set the puzzle can't call it off on seeing that someone solved 
   })
 }
 
+// Changes are made one at a time, so every game would wait while such a text was compared.
+test "a huge spelling, guess or puzzle is refused before it gets to the store" {
+  play(() => {
+    party = gathered()
+    party.deal_piano()
+    party.all_guess(:first, ["harp", "kite", "car"])
+    party.all_guess(:second, ["piano", "paino", "organ"])
+    huge = "ΐ".repeat(40_000)
+    for move in [
+      Server.moves.rule_on(party.id, 1, huge, true),
+      Server.moves.guess(party.id, 1, :second, huge),
+      Server.puzzles.write(party.id, PuzzleText { ..piano, blue: huge }),
+    ] {
+      expect party.ann.post_call(move).status() == 413
+    }
+  })
+}
+
 test "a guess is locked once, even if the server crashes or its disk fails" {
   play(() => {
     party = gathered()
