@@ -17,6 +17,8 @@ import ./state { database }
 // To keep one user from filling the server, add `calls_per_tenant` (`stet doc OVERLOAD`).
 pub fn config() -> http.Config {
   http.Config {
+    // Every game waits while a change reads its text. The largest fair call has two long passwords.
+    max_body: 65_536,
     logged_params: ["id"],  // The log shows each mutation's id, so it mustn't be a secret.
   }
 }

@@ -159,9 +159,10 @@ pub fn Round.rule_on(edit self, spelling: Str, does_count: Bool) {
     fail calls.invalid("Rulings have to wait until all the second guesses are locked.")
   }
 
-  if not @other_spellings().any(guess => words.is_same(guess, spelling)) {
+  ruled_key = words.key(spelling)
+  if not @other_spellings().any(guess => words.key(guess) == ruled_key) {
     fail calls.invalid("There's nothing to rule on. That's the word itself, or nobody guessed it.")
   }
 
-  @rulings[words.key(spelling)] = if does_count { :counts } else { :misses }
+  @rulings[ruled_key] = if does_count { :counts } else { :misses }
 }
