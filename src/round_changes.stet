@@ -34,9 +34,11 @@ pub fn Round.waited_for_first_guesses(self, earlier: Round) -> Bool {
     or @all_guessers_since(earlier, (was, now) => now.second == was.second)
 }
 
+// A skip isn't a guess, even if it's the user's own.
 pub fn Round.has_only_guesses_by(self, earlier: Round, user_id: Str) -> Bool {
   @all_guessers_since(earlier, (was, now) => {
-    now.id == user_id or (now.first == was.first and now.second == was.second)
+    (now.first == was.first or (now.id == user_id and now.first != :skipped))
+      and (now.second == was.second or (now.id == user_id and now.second != :skipped))
   })
 }
 

@@ -252,7 +252,15 @@ test "nobody guesses for someone else, and only the host skips them" {
   var skipped = copy halfway
   skipped.lock("cy", :second, :skipped)
   expect rule_against("ann", halfway, skipped) == ""
-  expect rule_against("bo", halfway, skipped).contains("only the host skips")
+  expect rule_against(each("bo", "cy"), halfway, skipped).contains("only the host skips")
+}
+
+test "a guesser can't pass off their own first guess as skipped by the host" {
+  four = dealt(["bo", "ann", "cy", "di"])  // Bo and Di have the same pair.
+  var skipped = copy four
+  skipped.lock("bo", :first, :skipped)
+  expect rule_against("ann", four, skipped) == ""
+  expect rule_against("bo", four, skipped).contains("only the host skips")
 }
 
 test "only the host rules on a spelling or calls a round off" {
