@@ -17,7 +17,7 @@ Who may see what:
 Who may do what:
 - Anyone with an account can start a game, and is its host. Anyone with its code can join it.
 - Only the host deals, rules on spellings, skips a guesser, calls off a round, removes a player, hands over hosting or ends the game.
-- Nobody writes a puzzle or makes a guess in someone else's name, or in a game that they aren't in. Nobody has two seats in a game.
+- Nobody writes a puzzle or makes a guess in someone else's name, or in a game that they aren't in. Nobody has two seats in a game, or is put in one by someone else. Nobody deletes a game.
 
 How a round goes:
 - A puzzle is one word and three one-word clues, and no two of those are the same.

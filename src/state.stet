@@ -92,6 +92,15 @@ pub State is saved_state.Stored {
     )
     proved require kept_only_host_runs_game
 
+    kept_games_are_kept = tx.keeps_rule("a game is never deleted", games_are_kept(before, after))
+    proved require kept_games_are_kept
+
+    kept_players_seat_themselves = tx.keeps_rule(
+      "nobody is put in a game by someone else",
+      players_seat_themselves(before, after, tx.user_id),
+    )
+    proved require kept_players_seat_themselves
+
     kept_one_seat_each =
       tx.keeps_rule("nobody takes a second seat in a game", one_seat_each(before, after))
     proved require kept_one_seat_each

@@ -64,12 +64,23 @@ test "only the host changes a game, apart from someone joining or leaving" {
     Game { ..friday(), code: "B" },
     Game { ..friday(), is_over: true },
     Game { ..friday(), player_ids: ["ann", "bo", "sam"] },
-    Game { ..friday(), player_ids: ["ann", "bo", "cy", "sam", "ed"] },
   )
 
   expect is_allowed("ann", current => current.games.put("g", changed))
   expect not is_allowed("bo", current => current.games.put("g", changed))
   expect not is_allowed("bo", current => current.games.remove("g"))
+}
+
+test "not even its host can delete a game" {
+  expect broken_rule(sample_state(), "ann", current => current.games.remove("g"))
+    .contains("never deleted")
+}
+
+test "nobody is put in a game by someone else, even by its host" {
+  with_ed = Game { ..friday(), player_ids: friday().player_ids + ["ed"] }
+  expect not is_allowed("bo", current => current.games.put("g", with_ed))
+  expect broken_rule(sample_state(), "ann", current => current.games.put("g", with_ed))
+    .contains("by someone else")
 }
 
 test "nobody takes a second seat in a game" {

@@ -18,6 +18,18 @@ fn only_host_runs_game(before: State, after: State, user_id: Str) -> Bool {
   })
 }
 
+// A host could otherwise get rid of a round in play, or of a result.
+fn games_are_kept(before: State, after: State) -> Bool {
+  after.games.all_changes(before.games, (_, _, now) => now is not none)
+}
+
+fn players_seat_themselves(before: State, after: State, user_id: Str) -> Bool {
+  after.games.all_changes(before.games, (game_id, _, now) => {
+    seats = now?.player_ids else return true
+    seats.all(id => id == user_id or before.is_player(game_id, id))
+  })
+}
+
 fn one_seat_each(before: State, after: State) -> Bool {
   after.games.all_changes(before.games, (_, was, now) => {
     seats = now?.player_ids else return true
