@@ -5,7 +5,7 @@ import ./account { joined, signed_in }
 import ./main { play }
 import ./party { gathered, seated }
 import ./people { invited }
-import ./puzzle { PuzzleText }
+import ./puzzle { PuzzleText, piano }
 import ./games
 import ./puzzles
 import ./dealing
@@ -55,12 +55,19 @@ test "neither staff nor someone with the code can tell how a round went" with sc
     party.deal_piano()
     party.all_guess(:first, ["harp", "kite", "car"])
     party.all_guess(:second, ["piano", "organ"])
+    outsiders = [signed_in("admin"), clerk, joined("Mal")]
     _ = worlds.secretly_either(
       owner: party.cy,
-      outsiders: [signed_in("admin"), clerk, joined("Mal")],
+      outsiders: outsiders,
       () => party.cy.post_call(Server.moves.guess(party.id, 1, :second, "piano")),
       () => party.cy.post_call(Server.moves.guess(party.id, 1, :second, "tuba")),
     )
+
+    // The test can't make these up, since they name the puzzle.
+    for outsider in outsiders {
+      _ = outsider.post_call(Server.puzzles.revise(party.id, calls.Edit.of(piano, piano)))
+      _ = outsider.post_call(Server.puzzles.take_back(party.id, calls.Seen.of(piano)))
+    }
   })
 }
 

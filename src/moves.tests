@@ -183,6 +183,9 @@ test "nobody can tell what another's guess was until all are locked, even the ho
     )
 
     expect party.ann.send(Server.moves.rule_on(party.id, 1, "paino", true)) fails _
+    if attempt is :second {
+      expect party.ann.send(Server.moves.call_off(party.id, 1)) fails _
+    }
   })
 }
 
@@ -207,6 +210,8 @@ test "a host who is guessing can't tell what the word is, or whether they've got
     for spelling in ["piano", "paino"] {
       expect party.ann.send(Server.moves.rule_on(party.id, 1, spelling, true)) fails _
     }
+
+    expect party.ann.send(Server.moves.call_off(party.id, 1)) fails _
   })
 }
 
