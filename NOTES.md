@@ -3,7 +3,13 @@
 ## Open questions about the spec
 - **Three clues make only three pairs, so how does a fourth guesser get "a different pair"?** Three guessers all get different pairs. With more, the pairs are shared out as evenly as they can be.
 - **When does the host rule, if the host is guessing too?** A ruling gives the word away, so it waits until all second guesses are locked. Until then nobody is told whether a guess was right, and everyone guesses twice.
-- **What is a near spelling?** The app asks the host about a wrong guess that's within one typo of the word, or within one for every three letters of the longer of the two. So up to 5 letters allow one typo, 6 to 8 allow two, 9 to 11 three, and so on. The host is asked about "boxs" for "box", and not about "boxes". A typo is a letter that's added, dropped or changed, or two neighbors that are swapped and otherwise left alone. Capitals, hyphens and apostrophes count as neither typos nor letters. The host is also asked if the two are that close without their accents, as "eleve" and "élève" are. The app can't know that "nite" is "night", so the host may rule on any other wrong guess too, even their own. Everyone sees each ruling.
+- **What is a near spelling?** The app asks the host about a wrong guess that's within one typo of the word, or within one for every three letters of the longer of the two. So up to 5 letters allow one typo, 6 to 8 allow two, 9 to 11 three, and so on. The host is asked about "boxs" for "box", and not about "boxes". A typo is a letter that's added, dropped or changed, or two neighbors that are swapped and otherwise left alone. Capitals, hyphens and apostrophes count as neither typos nor letters. The host is also asked if the two are that close without their accents, as "eleve" and "élève" are. Should a plural always be asked about? As it is, a round with "boxes" in it is scored at once, and the host has to notice before dealing the next.
+- **May the host count a guess that isn't near?** The app can't know that "nite" is "night", so the host may count any wrong guess, even their own, and everyone sees that. A host who set "piano" can therefore count "organ" and take the 5 points. The alternative is to allow only near ones, or to have another player agree when the host gains.
+- **When may the host skip someone?** At any time, since nothing is timed, and a skip is a miss. So a host who is the setter can skip all but one guesser for each pair as soon as it's dealt. A skipped second guess counts against the setter, even if that player has left. The alternatives are a wait before a skip, and leaving skips out of "most".
+- **May a spoiled round be called off during the second guesses?** No, since the host may be able to tell by then who is going to score. If someone blurts out the word, the host can only skip the guesses that are left.
+- **What if the host disappears, or their account is disabled?** Nobody else can deal, rule or end the game, so the others have to start a new one. The alternative is to let a player take over after a wait.
+- **Should the host be able to change the code without removing anyone?** Someone who leaves before they're removed can come back with the same code. Two players may also have the same name, so the host could remove the wrong one.
+- **Should games or rounds be limited, or deleted?** They aren't. One account can start tens of thousands of games a day, which stay in memory. A game's own screens slow down as it grows, by up to half a second for each 1,000 rounds.
 - **How many points?** 3 for a right first guess and 2 for a right second guess, which add up. The setter gets 5 or nothing. "Most" means more than half, so two of four isn't enough.
 
 ## Rules that must always hold
@@ -36,7 +42,7 @@ How a round goes:
 
 ## Other rules that a player would notice
 - A game has up to 12 players, and needs 4 for a round. Someone who joins during a round plays from the next one.
-- A word has up to 20 letters or digits, with hyphens or apostrophes inside it if need be. Capitals, hyphens and apostrophes make no difference to a guess. Accents do, and are left to the host.
+- A word has letters or digits, with hyphens or apostrophes inside it if need be, and up to 20 characters in all. Capitals, hyphens and apostrophes make no difference to a guess. Accents do, and are left to the host, as are the capitals of Turkish ı and i.
 - Each player can have one puzzle waiting, and can edit it or take it back until it's dealt.
 - The next setter is whoever has set the fewest rounds, of those with a puzzle waiting. In a tie, it's whoever joined first.
 - A guesser may pass, which is a miss.
