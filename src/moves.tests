@@ -5,7 +5,7 @@ import ./account { joined, signed_in }
 import ./dealing
 import ./main { play }
 import ./party { Party, gathered, seated }
-import ./puzzle { PuzzleText, piano }
+import ./puzzle { PuzzleText, leaf, piano }
 import ./puzzles
 import ./round { said }
 import ./rounds
@@ -81,6 +81,30 @@ test "only the host rules, and only until the next deal" {
       and e.message.contains("That round is over")
     expect party.cy.send(Server.moves.guess(party.id, 1, :first, "piano")) fails e
       and e.message.contains("That round is over")
+  })
+}
+
+test "a plural waits for the host's ruling, which decides who scores" {
+  (does_count, points) = each((true, [0, 5, 2, 2]), (false, [5, 2, 2, 2]))
+  play(() => {
+    party = gathered()
+    party.ann.send(Server.puzzles.write(party.id, leaf))
+    party.ann.send(Server.dealing.deal(party.id, 1))
+    guessers = [copy party.bo, copy party.cy, copy party.di]
+    for i, word in ["leaves", "tree", "book"] {
+      guessers[i].send(Server.moves.guess(party.id, 1, :first, word))
+    }
+
+    for guesser in guessers {
+      guesser.send(Server.moves.guess(party.id, 1, :second, "leaf"))
+    }
+
+    outcome = party.round_for(party.ann).outcome else never
+    expect outcome.spellings.filter(it => it.verdict == :owed).map(it => it.text) == ["leaves"]
+    expect party.overview().players.all(it => it.points == 0)
+
+    party.ann.send(Server.moves.rule_on(party.id, 1, "leaves", does_count))
+    expect party.overview().players.sorted_by(it => it.name).map(it => it.points) == points
   })
 }
 

@@ -1,4 +1,5 @@
 pub const piano = PuzzleText { word: "piano", red: "keys", gold: "pedals", blue: "strings" }
+pub const leaf = PuzzleText { word: "leaf", red: "gold", gold: "tea", blue: "table" }
 
 test "each clue goes in its own ring, without the spaces around it" {
   puzzle = read(PuzzleText { ..piano, gold: " pedals " })
