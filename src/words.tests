@@ -153,3 +153,32 @@ test "accents never keep a guess from the host, even beside a typo" (word: Spell
     expect is_right_or_near(guess, as_typed(word)) and is_right_or_near(as_typed(word), guess)
   }
 }
+
+// How a singular ends, and how its plural then does. This is NOTES.md's rule.
+table Plural | one: Str | many: Str {
+  cats       | ""       | "s"
+  boxes      | ""       | "es"
+  flies      | "y"      | "ies"
+  leaves     | "f"      | "ves"
+  wives      | "fe"     | "ves"
+}
+
+type Style = plain | capitals | accents | hyphens | apostrophes
+
+// These reach into a word's ending too.
+table styled(word: Str, style: Style) -> Text {
+  _ | :plain       => word
+  _ | :capitals    => unicode.upper(word)
+  _ | :accents     => word.replace("e", "é").replace("y", "ÿ").replace("s", "š").replace("f", "ḟ")
+  _ | :hyphens     => word.replace("v", "-v").replace("y", "-y").replace("f", "-f")
+  _ | :apostrophes => word.replace("s", "’s").replace("f", "'f")
+}
+
+test "the host is asked about any plural or singular, however it's typed" (stem: Spelled) {
+  plural = each(Plural.all)
+  for one in Style.all.map(style => styled(as_typed(stem) + plural.one, style)) {
+    for many in Style.all.map(style => styled(plainly(stem) + plural.many, style)) {
+      expect is_near(many, one) and is_near(one, many) and not is_same(one, many)
+    }
+  }
+}
