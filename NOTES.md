@@ -3,7 +3,6 @@
 ## Open questions about the spec
 - **Three clues make only three pairs, so how does a fourth guesser get "a different pair"?** Three guessers all get different pairs. With more, the pairs are shared out as evenly as they can be.
 - **When does the host rule, if the host is guessing too?** A ruling gives the word away, so it waits until all second guesses are locked. Until then nobody is told whether a guess was right, and everyone guesses twice.
-- **What is a near spelling?** The app asks the host about a wrong guess that's within one typo of the word, or within one for every three letters of the longer of the two. So up to 5 letters allow one typo, 6 to 8 allow two, 9 to 11 three, and so on. The host is asked about "boxs" for "box", and not about "boxes". A typo is a letter that's added, dropped or changed, or two neighbors that are swapped and otherwise left alone. Capitals, hyphens and apostrophes count as neither typos nor letters. The host is also asked if the two are that close without their accents, as "eleve" and "élève" are. Should a plural always be asked about? As it is, a round with "boxes" in it is scored at once, and the host has to notice before dealing the next.
 - **May the host count a guess that isn't near?** The app can't know that "nite" is "night", so the host may count any wrong guess, even their own, and everyone sees that. A host who set "piano" can therefore count "organ" and take the 5 points. The alternative is to allow only near ones, or to have another player agree when the host gains.
 - **When may the host skip someone?** At any time, since nothing is timed, and a skip is a miss. So a host who is the setter can skip all but one guesser for each pair as soon as it's dealt. A skipped second guess counts against the setter, even if that player has left. The alternatives are a wait before a skip, and leaving skips out of "most".
 - **May a spoiled round be called off during the second guesses?** No, since the host may be able to tell by then who is going to score. If someone blurts out the word, the host can only skip the guesses that are left.
@@ -35,6 +34,7 @@ How a round goes:
 - Rulings wait until all second guesses are locked, and none is then dropped or owed again.
 - A round can't be called off once the first guesses are shown, since the host could then tell how it was going. One that's called off stays as it was.
 - The setter scores only if all first guesses miss and more than half of the second guesses are right.
+- A guess that's near the word, by its spelling or as a plural, is never scored until the host has ruled on it.
 - The word itself always counts. A ruling holds for everyone who used that spelling, in either guess.
 - Nobody scores while a ruling is owed, or for a round that was called off.
 - A player's total is the sum of what the game's rounds earned them.
@@ -43,6 +43,10 @@ How a round goes:
 ## Other rules that a player would notice
 - A game has up to 12 players, and needs 4 for a round. Someone who joins during a round plays from the next one.
 - A word has letters or digits, with hyphens or apostrophes inside it if need be, and up to 20 characters in all. Capitals, hyphens and apostrophes make no difference to a guess. Accents do, and are left to the host, as are the capitals of Turkish ı and i.
+- A wrong guess is near if it's within one typo of the word, or within one for every three letters of the longer of the two. So up to 5 letters allow one typo, 6 to 8 allow two, 9 to 11 three, and so on. A typo is a letter that's added, dropped or changed, or two neighbors that are swapped and otherwise left alone.
+- It's also near if either it or the word is the other with "es" added, a last "y" turned into "ies", or a last "f" or "fe" turned into "ves".
+- Capitals, hyphens and apostrophes count as neither typos nor letters. A guess is near too if it would be with no accents on it or the word, as "eleve" is for "élève".
+- Which guesses are near is settled when a round's last second guess is locked, so a later change to these rules leaves its rulings and scores alone.
 - Each player can have one puzzle waiting, and can edit it or take it back until it's dealt.
 - The next setter is whoever has set the fewest rounds, of those with a puzzle waiting. In a tie, it's whoever joined first.
 - A guesser may pass, which is a miss.

@@ -9,7 +9,7 @@ import ./main { play }
 import ./moves
 import ./overview
 import ./players
-import ./puzzle { piano }
+import ./puzzle { leaf }
 import ./puzzles
 import ./round { Attempt }
 import ./rounds
@@ -17,8 +17,9 @@ import ./rounds
 // Players are numbered by their place here.
 const names: List<Text> = ["Ann", "Bo", "Cy", "Di", "Ed", "Flo"]
 
-// The word is always PIANO, and only "paino" is near it. An empty text is a pass.
-const answers: List<Text> = ["piano", "paino", "organ", "harp", ""]
+// The word is always LEAF, and only a typo and its plural are near it. An empty text is a pass.
+const answers: List<Text> = ["leaf", "laef", "leaves", "tree", "book", ""]
+const near_answers: List<Text> = ["laef", "leaves"]
 
 type Move =
   | join
@@ -46,11 +47,11 @@ fn ModelRound.has_all(self, attempt: Attempt) -> Bool {
 }
 
 fn ModelRound.is_scored(self) -> Bool {
-  @has_all(:second) and (@rulings.has("paino") or not @guesses.values().has("paino"))
+  @has_all(:second) and near_answers.all(it => @rulings.has(it) or not @guesses.values().has(it))
 }
 
 fn ModelRound.is_right(self, guesser: Int, attempt: Attempt) -> Bool {
-  @guesses.get((guesser, attempt)) is some(word) and (word == "piano" or @rulings.get(word) == true)
+  @guesses.get((guesser, attempt)) is some(word) and (word == "leaf" or @rulings.get(word) == true)
 }
 
 fn ModelRound.points(self, player: Int) -> Int {
@@ -132,7 +133,7 @@ fn ModelRound.make(edit self, player: Int, move: Move) -> Bool {
     :guess(attempt, word) => return @lock(player, attempt, word)
     :skip(attempt, other) => return @lock(other, attempt, "skipped")
     :rule(word, does_count) if @has_all(:second) => {
-      if word == "piano" or not @guesses.values().has(word) { return false }
+      if word == "leaf" or not @guesses.values().has(word) { return false }
       @rulings[word] = does_count
     }
     :call_off if not @has_all(:first) => @is_called_off = true
@@ -166,7 +167,7 @@ fn Model.random_move(self, edit rng: random.Rng) -> (Int, Move) {
     6..=15 => (anyone, :join)
     16..=23 => (anyone, :write)
     24..=33 => (player, :deal)
-    34..=43 => (player, :rule(answers[rng.below(3)], rng.below(2) == 0))
+    34..=43 => (player, :rule(answers[rng.below(4)], rng.below(2) == 0))
     44..=53 => (player, :skip(attempt, other))
     else => (anyone, :guess(attempt, word))
   }
@@ -182,7 +183,7 @@ fn Table.make(self, player: Int, move: Move, code: Text, number: Int) -> Bool {
     :leave => client.post_call(Server.players.leave(@id))
     :remove(other) => client.post_call(Server.players.remove(@id, @user_ids[other]))
     :hand_over(other) => client.post_call(Server.players.hand_over(@id, @user_ids[other]))
-    :write => client.post_call(Server.puzzles.write(@id, piano))
+    :write => client.post_call(Server.puzzles.write(@id, leaf))
     :deal => client.post_call(Server.dealing.deal(@id, number + 1))
     :guess(attempt, "") => client.post_call(Server.moves.pass(@id, number, attempt))
     :guess(attempt, word) => client.post_call(Server.moves.guess(@id, number, attempt, word))

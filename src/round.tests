@@ -1,4 +1,4 @@
-import ./puzzle { PuzzleText, piano }
+import ./puzzle { PuzzleText, leaf, piano }
 
 // Sam sets PIANO. The first guesser lacks the red clue, the next the gold, and so on.
 pub fn dealt(guesser_ids: List<Text> = ["ann", "bo", "cy"]) -> Round {
@@ -157,6 +157,15 @@ test "the host is asked about the word without its accents, before the setter ca
   expect round.stage() is :rulings and scores(round) == [0, 0, 0, 0]
   round.rule_on("eleve", true)
   expect scores(round) == [0, 5, 2, 2]
+}
+
+test "a round that was saved with no ruling on a plural keeps its scores" {
+  var round = deal("sam", puzzle.read(leaf), ["a", "b", "c"], :red)
+  lock_all(edit round, :first, ["leaves", "tree", "book"])
+  lock_all(edit round, :second, ["leaf", "leaf", "leaf"])
+  saved = with_ruling(round, "leaves", none)
+  expect saved.stage() is :scored and scores(saved) == [5, 2, 2, 2]
+  expect saved.seen_by("a").guessers[0].first.mark == :wrong
 }
 
 test "a ruling holds for everyone who used that spelling, in either guess, and can be changed" {

@@ -43,15 +43,28 @@ pub fn key(word: Str) -> Text {
 pub fn is_same(a: Str, b: Str) -> Bool { key(a) == key(b) }
 
 // Whether the host should be asked about a guess. It may have one typo, or one for every three
-// letters of the longer spelling, and any number of wrong accents besides.
+// letters of the longer spelling, or be the word's plural or singular. It may have any number of
+// wrong accents besides.
 pub fn is_near(guess: Str, word: Str) -> Bool {
   not is_same(guess, word) and are_close(key(guess), key(word))
 }
 
 // Dropping accents turns æ into two letters, so the keys are compared as they are too.
 fn are_close(guess_key: Str, word_key: Str) -> Bool {
+  (plain_guess, plain_word) = (text_search.fold(guess_key), text_search.fold(word_key))
   have_few_typos(guess_key, word_key)
-    or have_few_typos(text_search.fold(guess_key), text_search.fold(word_key))
+    or have_few_typos(plain_guess, plain_word)
+    or is_plural_of(plain_guess, plain_word)
+    or is_plural_of(plain_word, plain_guess)
+}
+
+// How a singular may end, and how its plural then does. An added "s" is near as a typo.
+const plural_endings: List<(Text, Text)> = [("", "es"), ("y", "ies"), ("f", "ves"), ("fe", "ves")]
+
+fn is_plural_of(plural: Str, singular: Str) -> Bool {
+  plural_endings.any(((one, many)) => {
+    singular.strip_suffix(one) is some(stem) and plural == "{stem}{many}"
+  })
 }
 
 fn have_few_typos(guess: Str, word: Str) -> Bool {

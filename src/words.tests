@@ -81,8 +81,27 @@ test "at every length, a guess is near up to its last allowed typo and no furthe
 test is_near {
   // Two added letters are near once they make six.
   "boxs", "box"       => true
-  "boxes", "box"      => false
+  "boxer", "box"      => false
+  "dished", "dish"    => true
+
+  // A plural is near however short it is, if it has one of the usual endings.
+  "cats", "cat"       => true
   "dishes", "dish"    => true
+  "boxes", "box"      => true
+  "box", "boxes"      => true
+  "b-o-x-e's", "box"  => true
+  "FLIES", "fly"      => true
+  "cities", "city"    => true
+  "wolves", "wolf"    => true
+  "wife", "wives"     => true
+  "leaves", "léaf"    => true
+  "mice", "mouse"     => false
+  "cattle", "cat"     => false
+  "foxes", "box"      => false
+  "flves", "fly"      => false
+  "leaies", "leaf"    => false
+  "boxies", "box"     => false
+  "boxeses", "box"    => false
 
   // A swap is one typo, but only of neighbors.
   "bxo", "box"        => true
@@ -92,7 +111,7 @@ test is_near {
 
   // Capitals, hyphens and apostrophes are neither typos nor letters.
   "B-O-X-S", "box"    => true
-  "b-o-x-e's", "box"  => false
+  "b-o-x-e'r", "box"  => false
 
   // Wrong accents aren't typos, and don't allow any more of them.
   "ete", "été"        => true
