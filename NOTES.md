@@ -1,15 +1,7 @@
 # Notes
 
 ## Open questions about the spec
-- **Three clues make only three pairs, so how does a fourth guesser get "a different pair"?** Three guessers all get different pairs. With more, the pairs are shared out as evenly as they can be.
-- **When does the host rule, if the host is guessing too?** A ruling gives the word away, so it waits until all second guesses are locked. Until then nobody is told whether a guess was right, and everyone guesses twice.
-- **May the host count a guess that isn't near?** The app can't know that "nite" is "night", so the host may count any wrong guess, even their own, and everyone sees that. A host who set "piano" can therefore count "organ" and take the 5 points. The alternative is to allow only near ones, or to have another player agree when the host gains.
-- **When may the host skip someone?** At any time, since nothing is timed, and a skip is a miss. So a host who is the setter can skip all but one guesser for each pair as soon as it's dealt. A skipped second guess counts against the setter, even if that player has left. The alternatives are a wait before a skip, and leaving skips out of "most".
-- **May a spoiled round be called off during the second guesses?** No, since the host may be able to tell by then who is going to score. If someone blurts out the word, the host can only skip the guesses that are left.
-- **What if the host disappears, or their account is disabled?** Nobody else can deal, rule or end the game, so the others have to start a new one. The alternative is to let a player take over after a wait.
-- **Should the host be able to change the code without removing anyone?** Someone who leaves before they're removed can come back with the same code. Two players may also have the same name, so the host could remove the wrong one.
-- **Should games or rounds be limited, or deleted?** They aren't. One account can start tens of thousands of games a day, which stay in memory. A game's own screens slow down as it grows, by up to half a second for each 1,000 rounds.
-- **How many points?** 3 for a right first guess and 2 for a right second guess, which add up. The setter gets 5 or nothing. "Most" means more than half, so two of four isn't enough.
+There are none.
 
 ## Rules that must always hold
 Who may see what:
@@ -18,15 +10,18 @@ Who may see what:
 - No guesser sees their missing clue until all first guesses are locked, even if they're the host. A player who joins during a round sees no clue until then.
 - Nobody sees another's first guess until all first guesses are locked, or another's second guess until all second guesses are.
 - Only the setter sees the word until all second guesses are locked.
+- No two people in a game are ever shown under the same name. Each keeps their name there for good, whoever leaves or comes back.
 
 Who may do what:
-- Anyone with an account can start a game, and is its host. Anyone with its code can join it.
-- Only the host deals, rules on spellings, skips a guesser, calls off a round, removes a player, hands over hosting or ends the game.
+- Anyone with an account can start a game, and is its host. Anyone with its latest code can join it, and no other code lets anyone in.
+- An account starts at most 50 games in any 24 hours. Ending one or handing it over doesn't free a place, and joining isn't limited.
+- Only the host deals, rules on spellings, skips a guesser, calls off a round, removes a player, changes the code, hands over hosting or ends the game.
 - Nobody writes a puzzle or makes a guess in someone else's name, or in a game that they aren't in. Nobody has two seats in a game, or is put in one by someone else. Nobody deletes a game.
 
 How a round goes:
 - A puzzle is one word and three one-word clues, and no two of those are the same.
 - A round is dealt only when the one before it has finished, from the puzzle that its setter had waiting.
+- No round is dealt after a game's 500th, counting those that were called off. The game can still be ended and read.
 - A round's guessers are the game's other players, each once, and there are at least three.
 - Every possible pair of clues goes to someone, and still has someone after a skip.
 - Once a round is dealt, its word, its clues and who has which pair never change.
@@ -42,6 +37,9 @@ How a round goes:
 
 ## Other rules that a player would notice
 - A game has up to 12 players, and needs 4 for a round. Someone who joins during a round plays from the next one.
+- Whoever joins a game under a name that someone else has had in it, ignoring capitals, is shown with a number, as in "Sam (2)". It's the lowest from 2 that gives a name that nobody has had in that game. Extra spaces and invisible characters don't make a name different, but accents and other alphabets do.
+- That name is used wherever the game names them, including its past rounds, its invitation and the list of games. Their account's name and their other games don't change.
+- In a game that was saved without such names, people are numbered in the order of their first round, and then of their seats. Among those with the same first round, anyone who has left comes last. Someone who left without being in a round isn't known.
 - A word has letters or digits, with hyphens or apostrophes inside it if need be, and up to 20 characters in all. Capitals, hyphens and apostrophes make no difference to a guess. Accents do, and are left to the host, as are the capitals of Turkish ı and i.
 - A wrong guess is near if it's within one typo of the word, or within one for every three letters of the longer of the two. So up to 5 letters allow one typo, 6 to 8 allow two, 9 to 11 three, and so on. A typo is a letter that's added, dropped or changed, or two neighbors that are swapped and otherwise left alone.
 - It's also near if either it or the word is the other with "es" added, a last "y" turned into "ies", or a last "f" or "fe" turned into "ves".
@@ -49,10 +47,16 @@ How a round goes:
 - Which guesses are near is settled when a round's last second guess is locked, so a later change to these rules leaves its rulings and scores alone.
 - Each player can have one puzzle waiting, and can edit it or take it back until it's dealt.
 - The next setter is whoever has set the fewest rounds, of those with a puzzle waiting. In a tie, it's whoever joined first.
+- Three guessers all get different pairs. With more, the pairs are shared out as evenly as they can be.
+- A right first guess earns 3 points and a right second guess 2, which add up. The setter gets 5 or nothing. "Most" means more than half, so two of four isn't enough.
+- Nobody is told whether a guess was right until all second guesses are locked, so everyone guesses twice.
 - A guesser may pass, which is a miss.
-- The host can skip a guesser who has gone quiet, which is a miss too. Every pair has to be tried, so the last guesser with a pair can't be skipped on the first guess. The host can call the round off instead.
+- The host may skip a guesser at any time. That's a miss too, and counts among the second guesses even if that player has left. Every pair has to be tried, so the last guesser with a pair can't be skipped on the first guess. The host can call the round off instead.
 - A round that's called off shows no more than it did at that moment. Its puzzle is spent, but it doesn't count as the setter's turn.
+- The host may count any wrong guess, even their own or one that isn't near, and everyone sees that.
 - The host can change a ruling until the next round is dealt or the game is ended.
 - A player who leaves or is removed loses their waiting puzzle and drops out of the standings. They get their points back if they join again. If they were guessing, the host skips them or calls the round off. Removing a player changes the invitation code.
-- The host has to hand over hosting before leaving.
+- The host can change the code, after confirming, during a round or between rounds until the game has ended. The old code and its link are then refused like any unknown code, and nothing else about the game changes.
+- The host has to hand over hosting before leaving. A game whose host has disappeared, or been disabled, stays stuck.
+- A game that was saved with no record of its start doesn't count toward the 50.
 - A game goes on until the host ends it, between rounds. Players with equal points share a place. An ended game can be read, and not joined or played.
