@@ -37,12 +37,14 @@ test "the host ends a game between rounds, and its result is then final" with sc
     tab.click("End the game")
     tab.click("End it")
     expect tab.is_visible("Di wins with 8 points") and not tab.is_visible("Counts")
+    expect not tab.is_visible("Change the code")
 
     for move in [
       Server.moves.rule_on(id, 2, "sharks", true),
       Server.puzzles.write(id, piano),
       Server.dealing.deal(id, 3),
       Server.players.leave(id),
+      Server.players.change_code(id),
     ] {
       expect ann.send(move) fails e and e.message == "This game has ended."
     }

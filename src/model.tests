@@ -23,6 +23,8 @@ const near_answers: List<Text> = ["laef", "leaves"]
 
 type Move =
   | join
+  | join_by_old_code(Text)
+  | change_code
   | leave
   | remove(Int)
   | hand_over(Int)
@@ -81,6 +83,7 @@ data Model {
   seated: List<Int> = [0],
   ready: Set<Int> = Set(),
   played: List<ModelRound> = [],
+  old_codes: List<Text> = [],
   is_over: Bool = false,
 }
 
@@ -108,10 +111,12 @@ fn Model.unseat(edit self, player: Int) -> Bool {
 
 // Returns whether the move is allowed. A new round's pairs are random, so the test fills them in.
 fn Model.make(edit self, player: Int, move: Move) -> Bool {
+  if move is :join_by_old_code(_) { return false }
   if @is_over or (move is not :join and not @seated.has(player)) { return false }
   if move is not :join | :leave | :write | :guess(_, _) and player != @host { return false }
   match move {
     :join => if not @seated.has(player) { @seated.push(player) }
+    :change_code => {}
     :leave => return @unseat(player)
     :remove(other) => return @unseat(other)
     :hand_over(other) if @seated.has(other) => @host = other
@@ -164,7 +169,10 @@ fn Model.random_move(self, edit rng: random.Rng) -> (Int, Move) {
     2 => (anyone, :leave)
     3 => (player, :remove(other))
     4..=5 => (player, :hand_over(other))
-    6..=15 => (anyone, :join)
+    6 => (player, :change_code)
+    7 if not @old_codes.is_empty() =>
+      (anyone, :join_by_old_code(@old_codes[rng.below(@old_codes.size)]))
+    7..=15 => (anyone, :join)
     16..=23 => (anyone, :write)
     24..=33 => (player, :deal)
     34..=43 => (player, :rule(answers[rng.below(4)], rng.below(2) == 0))
@@ -180,6 +188,8 @@ fn Table.make(self, player: Int, move: Move, code: Text, number: Int) -> Bool {
   client = @clients[player]
   reply = match move {
     :join => client.post_call(Server.players.join(code))
+    :join_by_old_code(old_code) => client.post_call(Server.players.join(old_code))
+    :change_code => client.post_call(Server.players.change_code(@id))
     :leave => client.post_call(Server.players.leave(@id))
     :remove(other) => client.post_call(Server.players.remove(@id, @user_ids[other]))
     :hand_over(other) => client.post_call(Server.players.hand_over(@id, @user_ids[other]))
@@ -218,6 +228,7 @@ test "a random game goes as a plain model of the rules says" (seed: u64) with sc
       (player, move) = model.random_move(edit rng)
       is_accepted = friends.make(player, move, shown.code, model.played.size)
       expect (move, is_accepted) == (move, model.make(player, move))
+      if is_accepted and move is :change_code | :remove(_) { model.old_codes.push(shown.code) }
 
       host = friends.clients[model.host]
       if is_accepted and move is :deal {

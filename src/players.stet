@@ -47,6 +47,11 @@ export mutation remove(user: User, edit db: State, game_id: Text, player_id: Tex
   db.puzzles.remove((game_id, player_id))
 }
 
+export mutation change_code(user: User, edit db: State, game_id: Text) {
+  host = access.host_seat(db, user, game_id)
+  db.games.put(game_id, Game { ..host.game, code: invite_code.random() })
+}
+
 export mutation hand_over(user: User, edit db: State, game_id: Text, player_id: Text) {
   host = access.host_seat(db, user, game_id)
   check_is_playing(host, player_id)

@@ -147,3 +147,55 @@ test "only the host removes or hands over, and only among the players" {
     }
   })
 }
+
+test "the host changes the code during a round, which shuts out someone who has left"
+    with test_tabs {
+  play(() => {
+    party = gathered()
+    eve = seated("Eve", party.ann, party.id)
+    eve.send(Server.players.leave(party.id))
+    party.deal_piano()
+    party.all_guess(:first, ["harp", "kite"])
+    (before, round) = (party.overview(), party.round_for(party.bo))
+    (host, bo) = (tab_of(party.ann, party), tab_of(party.bo, party))
+    expect not bo.is_visible("Change the code")
+    expect party.bo.send(Server.players.change_code(party.id)) fails e and e.kind is :forbidden
+    expect eve.send(Server.players.change_code(party.id)) fails e and e.kind is :not_found
+    host.click("Change the code")
+    host.click("Cancel")
+    expect party.overview() == before
+
+    host.click("Change the code")
+    host.click("Change it")
+    settle()
+    code = copy bo.texts(css(".invite-code"))[0]
+    expect code != before.code and party.overview() == overview.Overview { ..before, code }
+    unknown = "No game is open with that code. Ask your host for the latest one."
+    for refused in [copy before.code, "AAAA-AAAA"] {
+      expect eve.open_tab("/join/{refused}").is_visible(unknown)
+      expect eve.send(Server.players.join(refused)) fails e and e.message == unknown
+    }
+
+    expect joined("Flo").send(Server.players.join(code)) == party.id
+    expect party.round_for(party.bo) == round
+    party.cy.send(Server.moves.pass(party.id, 1, :first))
+    expect party.round_for(party.bo).stage is :second_guesses
+  })
+}
+
+test "someone who joins just as the code changes is either let in or refused, and the change stands" {
+  play(() => {
+    party = gathered()
+    (code, eve) = (party.overview().code, joined("Eve"))
+    (joining, _) = simulate(
+      only: [],
+      () => tasks.all(
+        () => eve.post_call(Server.players.join(code)),
+        () => party.ann.post_call(Server.players.change_code(party.id)),
+      ),
+    )
+
+    expect (joining.status(), party.overview().players.size) is (200, 5) | (404, 4)
+    expect party.overview().code != code
+  })
+}

@@ -53,7 +53,7 @@ pub view GameLayout(game_id: Text, children: view()) at "/games/{game_id}" in Sh
       <div class="stack game-screen">children()</div>
       <aside class="stack">
         <PlayerList game={@game}/>
-        if not @game.is_over { <InviteCard code={@game.code}/> }
+        if not @game.is_over { <InviteCard game={@game}/> }
       </aside>
     </div>
   </main>
