@@ -4,5 +4,8 @@
 pub const min_players = 4
 pub const max_players = 12
 
+// This counts the rounds that were called off.
+pub const max_rounds = 500
+
 // The longest word, clue or guess, in characters. It has to fit in a ring.
 pub const max_letters = 20

@@ -3,7 +3,7 @@ import calls
 import random
 import server/backend { User }
 import server/private_rows { Private }
-import ../share/limits { min_players }
+import ../share/limits { max_rounds, min_players }
 import ../share/ring { Ring }
 import ./access { Seat }
 import ./state { State }
@@ -23,6 +23,10 @@ export mutation deal(user: User, edit db: State, game_id: Text, number: Int) {
   host = access.host_seat(db, user, game_id)
   if number != db.round_count(game_id) + 1 {
     fail calls.invalid("That round has already been dealt.")
+  }
+
+  if number > max_rounds {
+    fail calls.invalid("A game can have at most {max_rounds} rounds. Start another to play on.")
   }
 
   if access.is_mid_round(db, host) {

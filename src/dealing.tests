@@ -1,4 +1,5 @@
 import tasks
+import test_tabs
 import server/scenarios
 import ./account { joined }
 import ./main { play }
@@ -6,7 +7,7 @@ import ./party { Party, gathered, seated }
 import ./puzzle { piano }
 import ./puzzles
 import ./games
-import ./rounds
+import ./rounds { tab_of }
 import ./moves
 
 with scenarios
@@ -96,5 +97,41 @@ test "the pairs aren't dealt in any order that a setter could count on" {
     }
 
     expect deals.size > 3  // Keeping the guessers in one order would give three at most.
+  })
+}
+
+test "the 500th round is the last, counting those that were called off" with test_tabs {
+  set_time_limit(5m)
+  play(() => {
+    party = gathered()
+    for number in 1..=500 {
+      party.di.send(Server.puzzles.write(party.id, piano))
+      if number < 500 {
+        party.ann.send(Server.dealing.deal(party.id, number))
+      } else {
+        tab_of(party.ann, party).click("Deal round 500")
+      }
+
+      if number is 1 | 500 {
+        for it in party.guessers() { it.send(Server.moves.pass(party.id, number, :first)) }
+        for it in party.guessers() {
+          it.send(Server.moves.guess(party.id, number, :second, "piano"))
+        }
+      } else {
+        party.ann.send(Server.moves.call_off(party.id, number))
+      }
+    }
+
+    party.di.send(Server.puzzles.write(party.id, piano))
+    refusal = "A game can have at most 500 rounds. Start another to play on."
+    expect party.ann.send(Server.dealing.deal(party.id, 501)) fails e and e.message == refusal
+    expect party.di.send(Server.puzzles.mine(party.id)) == piano
+
+    tab = tab_of(party.ann, party)
+    expect tab.is_visible(refusal) and not tab.is_visible("Deal round 501")
+    tab.click("End the game")
+    tab.click("End it")
+    expect tab.is_visible("Di wins with 10 points")
+    expect party.overview().players.map(it => it.points) == [10, 4, 4, 4]
   })
 }

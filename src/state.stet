@@ -6,6 +6,7 @@ import server/members
 import server/private_rows { Private }
 import server/saved_state
 import server/store
+import ../share/limits { max_rounds }
 import ./game { Game }
 import ./invite_code
 import ./puzzle { Puzzle }
@@ -134,6 +135,10 @@ pub State is saved_state.Stored {
       deals_come_in_order(before, after),
     )
     proved require kept_deals_come_in_order
+
+    kept_deals_are_limited =
+      tx.keeps_rule("no round is dealt past a game's limit", deals_are_limited(before, after))
+    proved require kept_deals_are_limited
 
     kept_games_end_between_rounds =
       tx.keeps_rule("a game only ends between rounds", games_end_between_rounds(before, after))

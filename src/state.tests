@@ -217,6 +217,21 @@ test "a round has the next number, and waits for the one before it to finish" {
   }
 }
 
+test "no round is dealt past a game's limit, but one that's there already can be played" {
+  count = each(499, 500, 600)
+  var long = sample_state(scored())
+  for number in 2..=count { long.rounds.insert(("g", number), Private("g", scored())) }
+  long.puzzles.insert(("g", "sam"), Private("sam", puzzle.read(piano)))
+  broken = broken_rule(long, "ann", current => {
+    current.rounds.put(("g", count + 1), Private("g", dealt()))
+    current.puzzles.remove(("g", "sam"))
+  })
+
+  expect if count < 500 { broken == "" } else { broken.contains("past a game's limit") }
+  ruled = Private("g", with_ruling(scored(), "organ", :counts))
+  expect broken_rule(long, "ann", current => current.rounds.put(("g", count), ruled)) == ""
+}
+
 fn rule_against_ending(last: Round) -> Text {
   ended = Game { ..friday(), is_over: true }
   broken_rule(sample_state(last), "ann", current => current.games.put("g", ended))

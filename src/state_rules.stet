@@ -81,6 +81,10 @@ fn deals_come_in_order(before: State, after: State) -> Bool {
   })
 }
 
+fn deals_are_limited(before: State, after: State) -> Bool {
+  all_deals(before, after, (_, number, _) => number <= max_rounds)
+}
+
 fn games_end_between_rounds(before: State, after: State) -> Bool {
   after.games.all_changes(before.games, (game_id, _, now) => {
     now?.is_over != true or after.is_between_rounds(game_id)

@@ -1,6 +1,6 @@
 // What the game is waiting for between rounds, and the host's button that deals the next.
 import icons { Icon }
-import ../../share/limits { min_players }
+import ../../share/limits { max_rounds, min_players }
 import ../../src/dealing
 import ../../src/overview { Overview }
 import ./invite_card { copy_link }
@@ -44,5 +44,14 @@ pub view NextRound(game: Overview) {
         "Deal round {@number}"
       </button>
     }
+  </section>
+}
+
+pub view NoMoreRounds() {
+  <section class="card next-round" aria-label="Next round">
+    <div>
+      <p class="eyebrow">"That was the last round"</p>
+      <p role="status">"A game can have at most {max_rounds} rounds. Start another to play on."</p>
+    </div>
   </section>
 }

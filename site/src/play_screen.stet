@@ -1,10 +1,11 @@
 // A game's main screen, which has its latest round and what comes next.
+import ../../share/limits { max_rounds }
 import ../../src/overview
 import ../../src/rounds
 import ./final_card { FinalCard }
 import ./game_layout { GameLayout }
 import ./how_to_play { HowToPlay }
-import ./next_round { NextRound }
+import ./next_round { NextRound, NoMoreRounds }
 import ./round_card { RoundCard }
 
 view PlayScreen(game_id: Text) at "/games/{game_id}" in GameLayout {
@@ -14,7 +15,7 @@ view PlayScreen(game_id: Text) at "/games/{game_id}" in GameLayout {
   if @game.is_over {
     <FinalCard game={@game}/>
   } else if not @game.is_mid_round {
-    <NextRound game={@game}/>
+    if @game.rounds_dealt < max_rounds { <NextRound game={@game}/> } else { <NoMoreRounds/> }
   }
   if @latest is some(round) {
     <RoundCard round={round} is_hosting={@game.is_host and not @game.is_over} key={round.number}/>
