@@ -7,5 +7,8 @@ pub const max_players = 12
 // This counts the rounds that were called off.
 pub const max_rounds = 500
 
+// The most games that one account may start in any 24 hours.
+pub const max_daily_starts = 50
+
 // The longest word, clue or guess, in characters. It has to fit in a ring.
 pub const max_letters = 20

@@ -1,6 +1,7 @@
 // Starting and ending a game, and listing one's own.
 import calls
 import server/backend { Tx, User }
+import ../share/limits { max_daily_starts }
 import ./access { Seat }
 import ./account
 import ./game { Game }
@@ -37,6 +38,14 @@ fn listed(db: State, seat: Seat) -> ListedGame {
 
 // Returns the new game's id.
 export mutation start(edit db: State, edit tx: Tx, title: Title) -> Text {
+  recent = db.starts_by(tx.user_id).filter(at => tx.now - at <= 24h)
+  if recent.size >= max_daily_starts {
+    fail calls.invalid(
+      "You can start at most {max_daily_starts} games in any 24 hours. Try again later."
+    )
+  }
+
+  db.starts.put(tx.user_id, recent + [tx.now])
   id = tx.new_id()
   db.games.insert(id, Game {
     title,

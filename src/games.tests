@@ -1,10 +1,12 @@
+import tasks
 import test_tabs { css, open_tab }
-import server/scenarios
+import server/scenarios { kill, wait }
 import ./account { join_by_form, joined }
 import ./dealing
 import ./main { play }
 import ./moves
-import ./party { gathered }
+import ./overview
+import ./party { gathered, seated }
 import ./players
 import ./puzzle { piano }
 import ./puzzles
@@ -73,5 +75,49 @@ test "the list says which games are waiting for you, and puts ended ones last"
     expect party.ann.open_tab("/").texts(css(".tiles li"))
       == ["Friday night Ann, Bo, Cy, Di Your ruling is needed", "False start Ann Ended"]
     expect party.bo.open_tab("/").texts(css(".tiles .badge")) == ["Round 2"]
+  })
+}
+
+const too_many = "You can start at most 50 games in any 24 hours. Try again later."
+
+test "an account starts at most 50 games in any 24 hours, whatever becomes of them"
+    with scenarios, test_tabs {
+  set_time_limit(2m)
+  play(() => {
+    (ann, another) = (joined("Ann"), Server.games.start("Another"))
+    first = ann.send(another)
+    bo = seated("Bo", ann, first)
+    ann.send(Server.players.hand_over(first, bo.send(Server.overview.of_game(first)).players[1].id))
+    ann.send(Server.players.leave(first))
+    wait(1h)
+    for _ in 2..=50 { ann.send(Server.games.end(ann.send(another))) }
+    expect ann.send(another) fails e and e.message == too_many
+
+    kill()
+    scenarios.start([])
+    tab = ann.open_tab("/")
+    tab.type("Name of the game", "One more")
+    tab.click("Start a game")
+    expect tab.is_visible(too_many)
+    tab.close()
+    bos = bo.send(another)
+    expect ann.send(Server.players.join(bo.send(Server.overview.of_game(bos)).code)) == bos
+
+    // Only the first game's place comes free, since the rest are an hour younger.
+    wait(22h + 59m)
+    expect ann.send(another) fails e and e.message == too_many
+    wait(2m)
+    _ = ann.send(another)
+    expect ann.send(another) fails e and e.message == too_many
+  })
+}
+
+test "of three starts at once, one gets the day's last place" with scenarios {
+  play(() => {
+    (ann, another) = (joined("Ann"), Server.games.start("Another"))
+    for _ in 1..=49 { _ = ann.send(another) }
+    replies = tasks.map_index(3, _ => ann.post_call(another))
+    expect replies.count(reply => reply.contains(too_many)) == 2
+    expect ann.send(Server.games.mine()).size == 50
   })
 }

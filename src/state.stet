@@ -6,7 +6,7 @@ import server/members
 import server/private_rows { Private }
 import server/saved_state
 import server/store
-import ../share/limits { max_rounds }
+import ../share/limits { max_daily_starts, max_rounds }
 import ./game { Game }
 import ./invite_code
 import ./puzzle { Puzzle }
@@ -31,6 +31,9 @@ pub type State {
   pub names: store.Table<Text, UserName> = store.Table(),
   pub games: store.Table<Text, Game, store.InMemory, GameIndexes> = store.Table(),  // by id
 
+  // When each user started their recent games, by user id.
+  pub starts: store.Table<Text, List<Moment>> = store.Table(),
+
   // The puzzles that haven't been dealt, by game and writer. Each belongs to its writer.
   pub puzzles: store.Table<(Text, Text), Private<Puzzle>> = store.Table(),
 
@@ -39,6 +42,8 @@ pub type State {
 }
 
 pub State is store.Tables
+
+pub fn State.starts_by(self, user_id: Str) -> List<Moment> { @starts.get(user_id) else [] }
 
 pub fn State.round_count(self, game_id: Str) -> Int { @rounds.count_under(game_id) }
 
@@ -69,7 +74,7 @@ pub State is saved_state.Stored {
   // This runs after every change, whichever mutation, job or sign-up made it. If a rule is broken,
   // nothing is saved.
   fn rules(before: State, after: State, edit tx: saved_state.Tx) {
-    State { names, games: _, puzzles: _, rounds: _ } = after
+    State { names, games: _, starts: _, puzzles: _, rounds: _ } = after
 
     only_own_name = names.all_changes(before.names, (member_id, _, _) => member_id == tx.user_id)
     tx.guard_rule(
@@ -82,6 +87,16 @@ pub State is saved_state.Stored {
       games_start_alone(before, after, tx.user_id),
     )
     proved require kept_games_start_alone
+
+    kept_starts_are_limited = tx.keeps_rule(
+      "each new game takes one of its starter's places for the day",
+      starts_are_limited(before, after, tx.user_id, tx.now),
+    )
+    proved require kept_starts_are_limited
+
+    kept_starts_are_kept =
+      tx.keeps_rule("nothing frees a place within 24 hours", starts_are_kept(before, after, tx.now))
+    proved require kept_starts_are_kept
 
     kept_games_stay_over =
       tx.keeps_rule("a game that has ended never changes", games_stay_over(before, after))

@@ -49,13 +49,44 @@ test "only staff can set someone else's name" {
   expect is_allowed("bo", Role.staff.rank(), current => current.names.put("ann", "Ann"))
 }
 
+const alone = Game { title: "New", code: "B", host_id: "bo", player_ids: ["bo"] }
+
+// `user_id` adds the games. Their starts are given by age, as they were and as they're then saved.
+fn rule_against_start(
+  added: [Game],
+  user_id: Str = "bo",
+  was: [Duration] = [],
+  now: [Duration] = [0s],
+) -> Text {
+  var before = sample_state()
+  before.starts.put(user_id, was.map(age => Moment.epoch() - age))
+  broken_rule(before, user_id, current => {
+    for game in added { current.games.put(game.code, game) }
+    current.starts.put(user_id, now.map(age => Moment.epoch() - age))
+  })
+}
+
 test "whoever starts a game is its host and its only player" {
-  alone = Game { title: "New", code: "B", host_id: "bo", player_ids: ["bo"] }
-  expect is_allowed("bo", current => current.games.put("h", alone))
-  expect not is_allowed("ann", current => current.games.put("h", alone))
+  expect rule_against_start([alone]) == ""
+  expect rule_against_start([alone], user_id: "ann").contains("its only player")
 
   with_ann = Game { ..alone, player_ids: ["bo", "ann"] }
-  expect not is_allowed("bo", current => current.games.put("h", with_ann))
+  expect rule_against_start([with_ann]).contains("its only player")
+}
+
+test "each new game takes one of its starter's places for the day" {
+  (nearly, full) = (List.filled(49, 24h), List.filled(50, 24h))
+  expect rule_against_start([alone], was: nearly, now: nearly + [0s]) == ""
+  expect rule_against_start([alone], was: full, now: full + [0s]).contains("places")
+  expect rule_against_start([alone], now: []).contains("places")
+  expect rule_against_start([alone], now: [23h]).contains("places")
+  expect rule_against_start([alone], was: [0s]).contains("places")
+  expect rule_against_start([alone, Game { ..alone, code: "C" }]).contains("places")
+}
+
+test "nothing frees a place within 24 hours" {
+  expect rule_against_start([], was: [24h + 1ms, 1h], now: [1h]) == ""
+  expect rule_against_start([], was: [each(24h, 1h), 1h], now: [1h]).contains("frees a place")
 }
 
 test "only the host changes a game, apart from someone joining or leaving" {

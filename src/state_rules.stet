@@ -7,6 +7,23 @@ fn games_start_alone(before: State, after: State, user_id: Str) -> Bool {
   })
 }
 
+fn starts_are_limited(before: State, after: State, user_id: Str, now: Moment) -> Bool {
+  added = after.games.size() - before.games.size()
+  if added <= 0 { return true }
+  (earlier, starts) = (before.starts_by(user_id), after.starts_by(user_id))
+  starts.count(at => at == now) == earlier.count(at => at == now) + added
+    and starts.count(at => now - at <= 24h) <= max_daily_starts
+}
+
+fn starts_are_kept(before: State, after: State, now: Moment) -> Bool {
+  after.starts.all_changes(before.starts, (user_id, _, _) => {
+    (earlier, starts) = (before.starts_by(user_id), after.starts_by(user_id))
+    earlier.all(
+      at => now - at > 24h or starts.count(it => it == at) >= earlier.count(it => it == at)
+    )
+  })
+}
+
 fn games_stay_over(before: State, after: State) -> Bool {
   after.games.all_old_rows(before.games, was => not was.is_over)
 }
