@@ -108,6 +108,21 @@ pub fn progress(db: State, seat: Seat, number: Int) -> Progress {
   saved_round(db, seat, number).progress()
 }
 
+// Everyone who has been in one of the game's rounds, with the number of their first. This is for
+// the server's own use as it starts, so it reads them as the host would.
+pub fn first_rounds(db: State, game_id: Str, game: Game) -> Map<Text, Int> {
+  host = Seat { game_id, game, player_id: game.host_id }
+  var firsts = Map<Text, Int>()
+  for number in 1..=db.round_count(game_id) {
+    seen = sight(db, host, number)
+    for id in [copy seen.progress.setter_id] + seen.guessers.map(it => it.id) {
+      if not firsts.has(id) { firsts[id] = number }
+    }
+  }
+
+  firsts
+}
+
 pub fn latest_progress(db: State, seat: Seat) -> Progress? {
   number = db.round_count(seat.game_id)
   if number == 0 { none } else { progress(db, seat, number) }

@@ -3,8 +3,8 @@ import calls
 import server/backend { Tx, User }
 import ../share/limits { max_daily_starts }
 import ./access { Seat }
-import ./account
 import ./game { Game }
+import ./game_names
 import ./invite_code
 import ./overview { Duty }
 import ./state { State }
@@ -29,7 +29,7 @@ fn listed(db: State, seat: Seat) -> ListedGame {
   ListedGame {
     id: seat.game_id,
     title: seat.game.title,
-    players: seat.game.player_ids.map(id => account.name_of(db, id)),
+    players: seat.game.player_ids.map(id => game_names.name_of(db, seat.game_id, id)),
     rounds_dealt: db.round_count(seat.game_id),
     is_over: seat.game.is_over,
     duty: overview.duty_of(db, seat),
@@ -54,6 +54,7 @@ export mutation start(edit db: State, edit tx: Tx, title: Title) -> Text {
     player_ids: [tx.user_id],
   })
 
+  game_names.give(edit db, id, tx.user_id)
   id
 }
 

@@ -13,7 +13,9 @@ import server/http
 import server/private_rows
 import server/saved_state
 import ./access
+import ./account
 import ./dealing
+import ./game_names
 import ./moves
 import ./people
 import ./privacy
@@ -44,6 +46,10 @@ claim never uses access.saved_round except [
 ]
 
 claim never uses access.deal_puzzle except [dealing.deal]
+claim never uses access.first_rounds except [game_names.give_in_earlier_games]
+
+// A game shows the names that people have in it, since two accounts may have the same one.
+claim never uses account.name_of except [account.my_name, game_names.give, people.list]
 
 fn main() {
   system.private_file_modes()  // so that this machine's other users can't read what it saves
@@ -55,6 +61,7 @@ fn main() {
     // After a deploy, a returning visitor then downloads only what has changed in the scripts.
     earlier_pages.remember(edit page, database.upload_folder().path)
     people.add_first_admin()
+    game_names.give_in_earlier_games()
 
     // Up to four cores serve requests. They share what's provided above, and each has its own
     // copy of anything that's created inside this call (stet doc SERVICE.cores).

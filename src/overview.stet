@@ -1,8 +1,8 @@
 // A game as one of its players sees it, apart from what's in its rounds.
 import server/backend { User }
 import ./access { Seat }
-import ./account
 import ./dealing
+import ./game_names
 import ./standings { Standing }
 import ./state { State }
 
@@ -47,14 +47,14 @@ export query of_game(user: User, db: State, game_id: Text) -> Overview {
     id: game_id,
     title: seat.game.title,
     code: seat.game.code,
-    host: account.name_of(db, seat.game.host_id),
+    host: game_names.name_of(db, game_id, seat.game.host_id),
     is_host: seat.is_host(),
     is_over: seat.game.is_over,
     players: ranked.map(standing => player(db, seat, standing)),
     standings: ranked,
     rounds_dealt: db.round_count(game_id),
     is_mid_round: access.is_mid_round(db, seat),
-    next_setter: dealing.next_setter_id(db, seat).map(id => account.name_of(db, id)),
+    next_setter: dealing.next_setter_id(db, seat).map(id => game_names.name_of(db, game_id, id)),
     duty: duty_of(db, seat),
   }
 }

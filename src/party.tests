@@ -22,8 +22,8 @@ pub fn gathered() -> Party {
 }
 
 // Returns someone new, who has joined the host's game.
-pub fn seated(name: Str, host: TestClient, game_id: Str) -> TestClient {
-  newcomer = joined(name)
+pub fn seated(name: Str, host: TestClient, game_id: Str, tag: Str = "") -> TestClient {
+  newcomer = joined(name, tag)
   _ = newcomer.send(Server.players.join(host.send(Server.overview.of_game(game_id)).code))
   newcomer
 }

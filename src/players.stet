@@ -3,8 +3,8 @@ import calls
 import server/backend { User }
 import ../share/limits { max_players }
 import ./access { Seat }
-import ./account
 import ./game { Game }
+import ./game_names
 import ./invite_code
 import ./state { State }
 
@@ -12,10 +12,10 @@ import ./state { State }
 pub data Invitation { title: Text, host: Text, player_count: Int, is_playing: Bool }
 
 export query invitation(user: User, db: State, code: Text) -> Invitation {
-  (_, saved) = access.invited_to(db, code)
+  (id, saved) = access.invited_to(db, code)
   Invitation {
     title: saved.title,
-    host: account.name_of(db, saved.host_id),
+    host: game_names.name_of(db, id, saved.host_id),
     player_count: saved.player_ids.size,
     is_playing: saved.player_ids.has(user.id),
   }
@@ -30,6 +30,7 @@ export mutation join(user: User, edit db: State, code: Text) -> Text {
   }
 
   db.games.put(id, Game { ..saved, player_ids: saved.player_ids + [user.id] })
+  game_names.give(edit db, id, user.id)
   id
 }
 

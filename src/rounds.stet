@@ -2,7 +2,7 @@
 import server/backend { User }
 import ../share/ring { Clues }
 import ./access { Seat }
-import ./account
+import ./game_names
 import ./round { Attempt, Outcome, SeenGuesser, Sight, Stage }
 import ./state { State }
 
@@ -48,7 +48,7 @@ fn shown(db: State, seat: Seat, number: Int) -> ShownRound {
   ShownRound {
     game_id: seat.game_id,
     number,
-    setter: account.name_of(db, progress.setter_id),
+    setter: game_names.name_of(db, seat.game_id, progress.setter_id),
     is_setter: progress.setter_id == seat.player_id,
     stage: progress.stage,
     open_attempt: progress.open_attempt,
@@ -56,7 +56,7 @@ fn shown(db: State, seat: Seat, number: Int) -> ShownRound {
     clues: sight.clues,
     guessers: sight.guessers
       .map(seen => NamedGuesser {
-        name: account.name_of(db, seen.id),
+        name: game_names.name_of(db, seat.game_id, seen.id),
         is_me: seen.id == seat.player_id,
         may_be_skipped: seat.is_host()
           and seen.id != seat.player_id

@@ -1,7 +1,7 @@
 // A game's scores. They're added up from its rounds each time, so they can't drift from them.
 import fields
 import ./access { Seat }
-import ./account
+import ./game_names
 import ./round { Round, Sight }
 import ./state { State }
 
@@ -24,7 +24,8 @@ pub fn of_game(db: State, seat: Seat) -> List<Standing> {
     are_standings_of(result, db, seat.game_id, seat.game.player_ids)
   }
 
-  var standings = seat.game.player_ids.map(id => Standing { id, name: account.name_of(db, id) })
+  var standings =
+    seat.game.player_ids.map(id => Standing { id, name: game_names.name_of(db, seat.game_id, id) })
   for done in 0..db.round_count(seat.game_id) {
     invariant standings.map(it => it.id) == seat.game.player_ids
     invariant every standing in standings { standing.adds_up(db, seat.game_id, done) }

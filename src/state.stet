@@ -8,6 +8,7 @@ import server/saved_state
 import server/store
 import ../share/limits { max_daily_starts, max_rounds }
 import ./game { Game }
+import ./game_names
 import ./invite_code
 import ./puzzle { Puzzle }
 import ./roles { Role }
@@ -26,10 +27,20 @@ pub GameIndexes is store.Indexes<Text, Game> {
   }
 }
 
+pub data GameNameIndexes { name: store.Index<(Text, Text)> }
+
+pub GameNameIndexes is store.Indexes<(Text, Text), Text> {
+  fn add_keys(edit self, ids: (Text, Text), name: Text) { @name.add((ids.0, game_names.key(name))) }
+}
+
 pub type State {
-  // By user id. Show these to others, and not email addresses.
+  // Each account's name, by user id.
   pub names: store.Table<Text, UserName> = store.Table(),
   pub games: store.Table<Text, Game, store.InMemory, GameIndexes> = store.Table(),  // by id
+
+  // By game and user, for everyone who has been in it. Show these to its players, and not account
+  // names or email addresses.
+  pub game_names: store.Table<(Text, Text), Text, store.InMemory, GameNameIndexes> = store.Table(),
 
   // When each user started their recent games, by user id.
   pub starts: store.Table<Text, List<Moment>> = store.Table(),
@@ -74,7 +85,7 @@ pub State is saved_state.Stored {
   // This runs after every change, whichever mutation, job or sign-up made it. If a rule is broken,
   // nothing is saved.
   fn rules(before: State, after: State, edit tx: saved_state.Tx) {
-    State { names, games: _, starts: _, puzzles: _, rounds: _ } = after
+    State { names, games: _, game_names: _, starts: _, puzzles: _, rounds: _ } = after
 
     only_own_name = names.all_changes(before.names, (member_id, _, _) => member_id == tx.user_id)
     tx.guard_rule(
@@ -120,6 +131,20 @@ pub State is saved_state.Stored {
     kept_one_seat_each =
       tx.keeps_rule("nobody takes a second seat in a game", one_seat_each(before, after))
     proved require kept_one_seat_each
+
+    kept_players_are_named = tx.keeps_rule(
+      "whoever takes a seat has a name in that game",
+      players_are_named(before, after),
+    )
+    proved require kept_players_are_named
+
+    kept_game_names_stay =
+      tx.keeps_rule("a name in a game is for good", game_names_stay(before, after))
+    proved require kept_game_names_stay
+
+    kept_game_names_differ =
+      tx.keeps_rule("no two people in a game have the same name", game_names_differ(before, after))
+    proved require kept_game_names_differ
 
     kept_only_own_puzzle = tx.keeps_rule(
       "only its writer changes a puzzle, and only they or the host take it away",

@@ -61,7 +61,11 @@ fn rule_against_start(
   var before = sample_state()
   before.starts.put(user_id, was.map(age => Moment.epoch() - age))
   broken_rule(before, user_id, current => {
-    for game in added { current.games.put(game.code, game) }
+    for game in added {
+      current.games.put(game.code, game)
+      current.game_names.put((game.code, user_id), "Host")
+    }
+
     current.starts.put(user_id, now.map(age => Moment.epoch() - age))
   })
 }
@@ -116,11 +120,39 @@ test "nobody is put in a game by someone else, even by its host" {
 
 test "nobody takes a second seat in a game" {
   with_ed = Game { ..friday(), player_ids: friday().player_ids + ["ed"] }
-  expect is_allowed("ed", current => current.games.put("g", with_ed))
+  expect is_allowed("ed", current => {
+    current.games.put("g", with_ed)
+    current.game_names.put(("g", "ed"), "Ed")
+  })
 
   bo_twice = Game { ..friday(), player_ids: friday().player_ids + ["bo"] }
   expect broken_rule(sample_state(), each("ann", "bo"), current => current.games.put("g", bo_twice))
     .contains("second seat")
+}
+
+test "whoever takes a seat has a name in that game" {
+  with_ed = Game { ..friday(), player_ids: friday().player_ids + ["ed"] }
+  expect broken_rule(sample_state(), "ed", current => current.games.put("g", with_ed))
+    .contains("has a name")
+}
+
+// Sam has his name in the game, and then saves or removes this one.
+fn rule_against_name(game_id: Str, user_id: Str, name: Text?) -> Text {
+  var before = sample_state()
+  before.game_names.put(("g", "sam"), "Sam")
+  broken_rule(before, "sam", current => {
+    current.game_names.remove((game_id, user_id))
+    if name is some(given) { current.game_names.put((game_id, user_id), given) }
+  })
+}
+
+test "a name in a game is for good" {
+  expect rule_against_name("g", "sam", each(some("Samuel"), none)).contains("for good")
+}
+
+test "no two people in a game have the same name" {
+  expect rule_against_name("g", "ed", "Sam (2)") == "" and rule_against_name("h", "ed", "Sam") == ""
+  expect rule_against_name("g", "ed", each("Sam", "SAM")).contains("same name")
 }
 
 test "someone who has left can't guess, or write a puzzle" {

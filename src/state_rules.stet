@@ -58,6 +58,24 @@ fn seats_of(game: Game?, player_id: Str) -> Int {
   if game is some(saved) { saved.player_ids.count(id => id == player_id) } else { 0 }
 }
 
+fn players_are_named(before: State, after: State) -> Bool {
+  after.games.all_changes(before.games, (game_id, _, now) => {
+    seats = now?.player_ids else return true
+    seats.all(id => before.is_player(game_id, id) or after.game_names.has((game_id, id)))
+  })
+}
+
+fn game_names_stay(before: State, after: State) -> Bool {
+  after.game_names.all_old_rows(before.game_names, _ => false)
+}
+
+fn game_names_differ(before: State, after: State) -> Bool {
+  after.game_names.all_changes(before.game_names, ((game_id, _), _, now) => {
+    name = now else return true
+    after.game_names.count_by(it => it.name, (game_id, game_names.key(name))) == 1
+  })
+}
+
 fn only_own_puzzle(before: State, after: State, user_id: Str) -> Bool {
   after.puzzles.all_changes(before.puzzles, ((game_id, writer_id), _, now) => {
     if now is some(stored) {

@@ -1,0 +1,61 @@
+// What each person is called in a game. It's their account's name, with a number if that's taken.
+import unicode
+import server/rules
+import ./access
+import ./account
+import ./state { database, State }
+
+pub fn name_of(db: State, game_id: Str, user_id: Str) -> Text {
+  db.game_names.get((game_id, user_id)) else panic("whoever has been in a game has a name there")
+}
+
+// Returns what's compared. A page doesn't show extra spaces or invisible characters, so like
+// capitals, they make no difference.
+pub fn key(name: Str) -> Text {
+  var visible = ""
+  for c in name.chars {
+    if not unicode.is_default_ignorable(c) { visible.push_char(c) }
+  }
+
+  unicode.name_key(unicode.words(visible).join(" "))
+}
+
+// Someone who has been in the game before keeps the name that they had.
+pub fn give(edit db: State, game_id: Str, user_id: Str) {
+  if db.game_names.has((game_id, user_id)) { return }
+  own = account.name_of(db, user_id)
+  var name = own, number = 1
+  while db.game_names.count_by(it => it.name, (game_id, key(name))) > 0 {
+    number += 1
+    name = "{unicode.trim(own)} ({number})"
+  }
+
+  db.game_names.insert((game_id, user_id), name)
+}
+
+// Names the people in each game that an earlier release saved. An `upgrade` can't, since it only
+// sees one row. No game is split between changes, so a start that's cut short leaves none half
+// done.
+pub fn give_in_earlier_games() {
+  for batch in unnamed_game_ids(database.state()).chunks(500) {
+    database.change(rules.no_caller(), (db, _) => {
+      for game_id in batch {
+        for user_id in joining_order(db, game_id) { give(edit db, game_id, user_id) }
+      }
+    })
+  }
+}
+
+fn unnamed_game_ids(db: State) -> List<Text> {
+  db.games.all().keys().filter(id => db.game_names.count_under(id) == 0)
+}
+
+// A round takes all of the players, so whoever was in an earlier one joined earlier. The seats only
+// break ties, since someone who leaves and comes back gets the last.
+fn joining_order(db: State, game_id: Str) -> List<Text> {
+  game = db.games.get(game_id) else panic("a game is never deleted")
+  first_rounds = access.first_rounds(db, game_id, game)
+  leaver_ids = first_rounds.keys().filter(id => not game.player_ids.has(id))
+  next_round = db.round_count(game_id) + 1
+  (game.player_ids + leaver_ids).sorted_by(id => first_rounds.get(id) else next_round)
+}

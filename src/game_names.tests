@@ -1,0 +1,182 @@
+import tasks
+import test_tabs { css }
+import server/private_rows { Private }
+import server/saved_state
+import server/scenarios { TestClient }
+import server/store
+import ./account { joined }
+import ./dealing
+import ./game { Game }
+import ./games
+import ./main { play }
+import ./moves
+import ./overview
+import ./party { seated }
+import ./players
+import ./puzzle { piano }
+import ./puzzles
+import ./rounds { settle }
+import ./round { Attempt, Round, dealt }
+
+// What accounts with these names are called, once they've joined one game in this order.
+fn names_given(own_names: List<Text>) -> List<Text> {
+  var db = State {}
+  for i, own in own_names {
+    db.names.put("user{i}", own)
+    give(edit db, "g", "user{i}")
+  }
+
+  List.filled_by(own_names.size, i => name_of(db, "g", "user{i}"))
+}
+
+test names_given {
+  ["Sam", "Ann", "sam", "Sam"]              => ["Sam", "Ann", "sam (2)", "Sam (3)"]
+  ["Sam", "Sam", "Sam (2)"]                 => ["Sam", "Sam (2)", "Sam (2) (2)"]
+  ["Sam", "SAM (3)", "Sam", "Sam"]          => ["Sam", "SAM (3)", "Sam (2)", "Sam (4)"]
+  ["Zoë", "ZOË", "Zoe\u{308}", "Zoe"]       => ["Zoë", "ZOË (2)", "Zoe\u{308} (3)", "Zoe"]
+  ["Sam", "Sam ", "S\u{200b}am"]            => ["Sam", "Sam (2)", "S\u{200b}am (3)"]
+  ["Jo Li", "Jo  Li", "Jo\u{a0}Li", "JoLi"] => ["Jo Li", "Jo  Li (2)", "Jo\u{a0}Li (3)", "JoLi"]
+}
+
+const alike: List<Text> = ["Sam", "sam", "Sam (2)", "SAM (3)", "Sam (2) (2)", "Ann"]
+
+type Pick = Int where 0 <= it < 6
+
+test "everyone gets the lowest number that tells them from those before them" (picks: List<Pick>) {
+  given = names_given(picks.map(pick => alike[pick]))
+  for i, pick in picks {
+    taken = given[..i].map(it => it.lower_ascii())
+    choices = [copy alike[pick]] + List.filled_by(i, n => "{alike[pick]} ({n + 2})")
+    expect choices.first_where(it => not taken.has(it.lower_ascii())) == given[i]
+  }
+}
+
+fn names_for(player: TestClient, game_id: Str) -> List<Text> {
+  player.send(Server.overview.of_game(game_id)).players.map(it => it.name)
+}
+
+test "namesakes keep their numbers, whoever leaves or comes back" with scenarios {
+  play(() => {
+    host = joined("Sam")
+    id = host.send(Server.games.start("Friday"))
+    ann = seated("Ann", host, id)
+    (second, third) = (seated("sam", host, id, tag: "2"), seated("Sam", host, id, tag: "3"))
+    expect names_for(ann, id) == ["Sam", "Ann", "sam (2)", "Sam (3)"]
+
+    ann.send(Server.puzzles.write(id, piano))
+    host.send(Server.dealing.deal(id, 1))
+    for attempt in Attempt.all {
+      second.send(Server.moves.guess(id, 1, attempt, "piano"))
+      for other in [copy host, copy third] { other.send(Server.moves.pass(id, 1, attempt)) }
+    }
+
+    second.send(Server.players.leave(id))
+    expect ann.send(Server.rounds.numbered(id, 1)).guessers.map(it => (it.name, it.seen.points))
+      == [("Sam", 0), ("Sam (3)", 0), ("sam (2)", 5)]
+    _ = seated("Sam", host, id, tag: "4")
+    expect names_for(ann, id) == ["Sam", "Ann", "Sam (3)", "Sam (4)"]
+
+    _ = second.send(Server.players.join(ann.send(Server.overview.of_game(id)).code))
+    leader = copy ann.send(Server.overview.of_game(id)).players[0]
+    expect leader.name == "sam (2)" and leader.points == 5
+    expect names_for(second, second.send(Server.games.start("Sunday"))) == ["sam"]
+    expect second.send(Server.account.my_name()) == "sam"
+  })
+}
+
+test "each screen that names a namesake has their number" with scenarios, test_tabs {
+  play(() => {
+    first = joined("Sam")
+    id = first.send(Server.games.start("Friday"))
+    others = ["2", "3", "4"].map(tag => seated("Sam", first, id, tag: tag))
+    game = first.send(Server.overview.of_game(id))
+    first.send(Server.players.hand_over(id, game.players[1].id))
+    others[1].send(Server.puzzles.write(id, piano))
+
+    tab = first.open_tab("/")
+    expect tab.is_visible("Sam, Sam (2), Sam (3), Sam (4)")
+    tab.visit("/join/{game.code}")
+    expect tab.is_visible("Sam (2) invites you to")
+    tab.visit("/games/{id}/scores")
+    expect tab.texts(css(".player-name")) == ["Sam (you)", "Sam (2)", "Sam (3)", "Sam (4)"]
+    expect tab.texts(css("tbody tr"))[3] == "Sam (4) 1 0 0 0 0"
+    tab.click("Play")
+    expect tab.is_visible("Sam (3)'s puzzle is up. Waiting for Sam (2) to deal.")
+
+    others[0].send(Server.dealing.deal(id, 1))
+    for guesser in [first, copy others[0]] { guesser.send(Server.moves.pass(id, 1, :first)) }
+    settle()
+    expect tab.is_visible("Round 1 · Sam (3)'s puzzle") and tab.is_visible("Waiting for Sam (4)")
+  })
+}
+
+test "namesakes who join at once get different numbers" with scenarios {
+  play(() => {
+    ann = joined("Ann")
+    id = ann.send(Server.games.start("Friday"))
+    code = ann.send(Server.overview.of_game(id)).code
+    sams = ["1", "2", "3"].map(tag => joined("Sam", tag: tag))
+    _ = tasks.map_index(3, i => sams[i].post_call(Server.players.join(code)))
+    expect names_for(ann, id) == ["Ann", "Sam", "Sam (2)", "Sam (3)"]
+  })
+}
+
+// ## Games that were saved with no names
+
+// An earlier release's tables. It has no rules, so that a test can save what it likes.
+type EarlierState {
+  names: store.Table<Text, Text> = store.Table(),
+  games: store.Table<Text, Game> = store.Table(),
+  rounds: store.Table<(Text, Int), Private<Round>> = store.Table(),
+}
+
+EarlierState is store.Tables
+
+EarlierState is saved_state.Stored {
+  fn rules(_before: EarlierState, _after: EarlierState, edit _tx: saved_state.Tx) {}
+}
+
+// Everyone here is called Sam, and they joined the open game in this order.
+const sam_ids: List<Text> = ["sam", "stayed", "came back", "left", "round 2", "no round"]
+
+fn save_earlier_games() {
+  earlier = saved_state.Database<EarlierState>.new()
+  with saved_state.Store = earlier.open_in("data") {
+    earlier.change(rules.no_caller(), (db, _) => {
+      for id in sam_ids { db.names.put(id, "Sam") }
+      player_ids: List<Text> = ["sam", "stayed", "round 2", "no round", "came back"]
+      db.games.put("open", Game { title: "Friday", code: "A", host_id: "sam", player_ids })
+      db.games.put("ended", Game {
+        title: "Sunday",
+        code: "B",
+        host_id: "sam",
+        player_ids: ["left", "sam"],
+        is_over: true,
+      })
+
+      db.rounds.put(("open", 1), Private("open", dealt(["left", "came back", "stayed"])))
+      db.rounds.put(("open", 2), Private("open", dealt(["round 2", "left", "stayed"])))
+    })
+  }
+}
+
+test "namesakes in earlier games are numbered in the order that they joined" with scenarios {
+  scenarios.run(main.main, autostart: false, () => {
+    scenarios.main_host().run_function(() => save_earlier_games())
+    for _ in 1..=2 {
+      scenarios.start([])
+      expect scenarios.stored_rows("game_names").map(it => "{it.key}: {it.value}").sorted() == [
+        `"ended", "left": "Sam"`,
+        `"ended", "sam": "Sam (2)"`,
+        `"open", "came back": "Sam (3)"`,
+        `"open", "left": "Sam (4)"`,
+        `"open", "no round": "Sam (6)"`,
+        `"open", "round 2": "Sam (5)"`,
+        `"open", "sam": "Sam"`,
+        `"open", "stayed": "Sam (2)"`,
+      ]
+
+      scenarios.kill()
+    }
+  })
+}
