@@ -93,11 +93,13 @@ h3 { font-family: var(--font-sans); font-size: 0.95rem }
 .players { display: grid; gap: 0.7rem; margin: 0; padding: 0; list-style: none }
 .players > li { display: flex; gap: 0.6rem; align-items: center; margin: 0 }
 .players > li > div:not(.floating-panel) { display: grid; flex: 1; min-width: 0; line-height: 1.25 }
-.player-name { overflow: hidden; font-weight: 600; text-overflow: ellipsis; white-space: nowrap }
+/* A long name wraps, since cutting it short would hide a namesake's number. */
+.player-name, .standings tr > :first-child, [role=menuitem] { white-space: normal; overflow-wrap: anywhere }
+.player-name { font-weight: 600 }
 .player-name .muted { font-weight: 400 }
 .player-points, .total { font-weight: 700; font-variant-numeric: tabular-nums }
 .player-points { min-width: 1.5rem; font-size: 1.2rem; text-align: end }
-.standings tr > :first-child { max-width: 38vw; overflow: hidden; text-overflow: ellipsis }
+.standings tr > :first-child { min-width: 7rem; max-width: 38vw }
 .invite-code { padding: 0.5rem; border-radius: var(--radius); background: var(--muted); font-family: ui-monospace, monospace; font-size: 1.4rem; font-weight: 700; letter-spacing: 0.1em; text-align: center; user-select: all }
 
 /* Writing a puzzle */

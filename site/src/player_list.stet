@@ -21,7 +21,8 @@ pub view PlayerList(game: Overview) {
 
 view PlayerRow(game: Overview, player: Player) {
   <li tabindex="-1">
-    <Avatar name={player.name} aria-hidden="true"/>
+    // The initials of "Sam (2)" would otherwise be "S(".
+    <Avatar name={player.name.replace("(", "")} aria-hidden="true"/>
     <div>
       <span class="player-name">
         {player.name}
