@@ -20,6 +20,10 @@ pub fn own_seats(db: State, user: User) -> List<Seat> {
 
 // Whoever has a game's code may join it. This returns the game, with its id.
 pub fn invited_to(db: State, code: Str) -> (Text, Game) {
+  claim if succeeds {
+    db.is_latest_code(result.0, code) and db.games.row(result.0) == result.1
+  }
+
   if db.games.find(it => it.code, invite_code.key(code)) is some((id, game)) and not game.is_over {
     return (id, game)
   }

@@ -22,6 +22,13 @@ pub fn key(name: Str) -> Text {
 
 // Someone who has been in the game before keeps the name that they had.
 pub fn give(edit db: State, game_id: Str, user_id: Str) {
+  claim db.game_names.row((game_id, user_id)) is not none
+  claim every ids: (Text, Text) {
+    if (old db).game_names.row(ids) is some(had) { db.game_names.row(ids) == had }
+  }
+
+  claim gave_only_free_names(old db, db)
+
   if db.game_names.has((game_id, user_id)) { return }
   own = account.name_of(db, user_id)
   var name = own, number = 1
@@ -38,11 +45,18 @@ pub fn give(edit db: State, game_id: Str, user_id: Str) {
 // done.
 pub fn give_in_earlier_games() {
   for batch in unnamed_game_ids(database.state()).chunks(500) {
-    database.change(rules.no_caller(), (db, _) => {
-      for game_id in batch {
-        for user_id in joining_order(db, game_id) { give(edit db, game_id, user_id) }
-      }
-    })
+    database.change(rules.no_caller(), (db, _) => give_to_everyone(edit db, batch))
+  }
+}
+
+fn give_to_everyone(edit db: State, game_ids: [Text]) {
+  claim gave_only_free_names(old db, db)
+
+  people = game_ids.flat_map(game_id => joining_order(db, game_id).map(id => (copy game_id, id)))
+  for (game_id, user_id) in people {
+    invariant gave_only_free_names(old db, db)
+
+    give(edit db, game_id, user_id)
   }
 }
 
@@ -58,4 +72,25 @@ fn joining_order(db: State, game_id: Str) -> List<Text> {
   leaver_ids = first_rounds.keys().filter(id => not game.player_ids.has(id))
   next_round = db.round_count(game_id) + 1
   (game.player_ids + leaver_ids).sorted_by(id => first_rounds.get(id) else next_round)
+}
+
+// ## What `State.rules` needs to know of these
+
+spec fn holder_count(db: State, game_id: Str, name_key: Str) -> Int {
+  db.game_names.rows_with(it => it.name, (game_id, name_key)).size()
+}
+
+// Each new name is one that nobody in its game had, and it has gone to just one person.
+spec fn gave_only_free_names(before: State, after: State) -> Bool {
+  (every ids: (Text, Text) {
+    if after.game_names.row(ids) is some(name) and before.game_names.row(ids) != name {
+      if key(name) returns name_key { holder_count(before, ids.0, name_key) == 0 }
+    }
+  })
+    and every game_id: Text {
+      every name_key: Text {
+        had = holder_count(before, game_id, name_key)
+        had <= holder_count(after, game_id, name_key) <= max(1, had)
+      }
+    }
 }

@@ -23,6 +23,10 @@ export query invitation(user: User, db: State, code: Text) -> Invitation {
 
 // Returns the game's id. Joining twice does no harm.
 export mutation join(user: User, edit db: State, code: Text) -> Text {
+  claim every game_id: Text {
+    (old db).is_latest_code(game_id, code) or db.games.row(game_id) == (old db).games.row(game_id)
+  }
+
   (id, saved) = access.invited_to(db, code)
   if saved.player_ids.has(user.id) { return id }
   if saved.player_ids.size >= max_players {

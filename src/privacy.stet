@@ -27,7 +27,11 @@ fn Worlds.saved_in(self, db: State) -> (State, State) {
 }
 
 spec fn differ_only_in_rounds(a: State, b: State) -> Bool {
-  identical(a.names, b.names) and identical(a.games, b.games) and identical(a.puzzles, b.puzzles)
+  identical(a.names, b.names)
+    and identical(a.games, b.games)
+    and identical(a.game_names, b.game_names)
+    and identical(a.starts, b.starts)
+    and identical(a.puzzles, b.puzzles)
 }
 
 type Outcome<T, E> = replied(T) | refused(E)

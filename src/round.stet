@@ -201,6 +201,7 @@ fn Round.can_skip(self, guesser_id: Str) -> Bool {
 pub fn Round.call_off(edit self) {
   claim succeeds == (old self).awaits_a_first_guess()
   claim if succeeds { @is_called_off }
+  claim @waited_to_rule(old self)
 
   if @are_locked(:first) {
     fail calls.invalid("The first guesses are in, so this round stands.")

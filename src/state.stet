@@ -22,6 +22,11 @@ pub data GameIndexes { player: store.Index<Text>, code: store.Index<Text> }
 
 pub GameIndexes is store.Indexes<Text, Game> {
   fn add_keys(edit self, _id: Text, game: Game) {
+    claim every key: Text {
+      @code.has(key)
+        == ((old @code).has(key) or (not game.is_over and key == invite_code.key(game.code)))
+    }
+
     for player_id in game.player_ids { @player.add(player_id) }
     if not game.is_over { @code.add_unique(invite_code.key(game.code)) }
   }
@@ -57,6 +62,10 @@ pub State is store.Tables
 pub fn State.starts_by(self, user_id: Str) -> List<Moment> { @starts.get(user_id) else [] }
 
 pub fn State.round_count(self, game_id: Str) -> Int { @rounds.count_under(game_id) }
+
+pub spec fn State.is_latest_code(self, game_id: Str, code: Str) -> Bool {
+  @games.row(game_id) is some(game) and invite_code.key(game.code) == invite_code.key(code)
+}
 
 // The round that's saved under this number, for claims.
 pub spec fn State.round_at(self, game_id: Str, number: Int) -> Round? {
