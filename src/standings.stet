@@ -46,7 +46,7 @@ pub fn of_game(db: State, seat: Seat) -> List<Standing> {
 
       standing.add_round(sight)
       prove saved is some(played) and standing.is_one_round_on_from(earlier[at], played)
-      prove standing.adds_up(db, seat.game_id, done + 1)
+      proof one_more_round_adds_up(standing, earlier[at], db, seat.game_id, done)
     }
   }
 
@@ -128,4 +128,10 @@ spec fn Standing.is_one_round_on_from(self, was: Standing, played: Round) -> Boo
     and @second_guesses == was.second_guesses + late
     and @puzzles_won == was.puzzles_won + won
     and @points == was.points + 3 * early + 2 * late + 5 * won
+}
+
+proof fn one_more_round_adds_up(now: Standing, was: Standing, db: State, game_id: Str, done: Int) {
+  require 0 <= done < Int.max_value() and now.id == was.id and was.adds_up(db, game_id, done)
+  require db.round_at(game_id, done + 1) is some(played) and now.is_one_round_on_from(was, played)
+  claim now.adds_up(db, game_id, done + 1)
 }
