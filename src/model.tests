@@ -14,8 +14,9 @@ import ./puzzles
 import ./round { Attempt }
 import ./rounds
 
-// Players are numbered by their place here.
-const names: List<Text> = ["Ann", "Bo", "Cy", "Di", "Ed", "Flo"]
+// Players are numbered by their place here, and first join in this order.
+const account_names: List<Text> = ["Ann", "Sam", "sam", "Di", "Sam", "ANN"]
+const names: List<Text> = ["Ann", "Sam", "sam (2)", "Di", "Sam (3)", "ANN (2)"]
 
 // The word is always LEAF, and only a typo and its plural are near it. An empty text is a pass.
 const answers: List<Text> = ["leaf", "laef", "leaves", "tree", "book", ""]
@@ -210,7 +211,7 @@ fn Table.make(self, player: Int, move: Move, code: Text, number: Int) -> Bool {
 
 // Everyone joins, which shows their ids.
 fn full_table() -> Table {
-  clients = names.map(name => joined(name))
+  clients = List.filled_by(names.size, i => joined(account_names[i], tag: "{i}"))
   id = clients[0].send(Server.games.start("Friday"))
   code = clients[0].send(Server.overview.of_game(id)).code
   for client in clients { _ = client.send(Server.players.join(code)) }

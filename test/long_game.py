@@ -1,6 +1,6 @@
 #!/usr/bin/env python3
-"""Plays a long game with a full table against the built server, with all the guessers answering at
-once. It then kills the server, and checks that the scores come back as they were worked out here."""
+"""Plays the longest game with a full table against the built server, with all the guessers answering
+at once. It then kills the server, and checks that the scores come back as worked out here."""
 import json
 import os
 import re
@@ -10,7 +10,7 @@ import urllib.request
 import uuid
 from concurrent.futures import ThreadPoolExecutor
 
-PLAYERS, ROUNDS = 12, 60
+PLAYERS, ROUNDS = 12, 500
 
 
 def wait_for_log(pattern):
@@ -89,8 +89,10 @@ try:
     server = start_server()
     wait_for_log("ready")
     standings = players[0].call("overview/of_game", game_id=game_id)["standings"]
-    turns = ROUNDS // PLAYERS
-    assert [it["points"] for it in standings] == [5 * turns + 2 * (ROUNDS - turns)] * PLAYERS
+    assert {it["name"]: it["points"] for it in standings} == {
+        player.name: sum(5 if number % PLAYERS == seat else 2 for number in range(1, ROUNDS + 1))
+        for seat, player in enumerate(players)
+    }
     assert len(players[0].call("rounds/finished", game_id=game_id)) == ROUNDS
 finally:
     server.kill()
