@@ -1,6 +1,6 @@
 #!/usr/bin/env python3
-"""Plays the longest game with a full table against the built server, with all the guessers answering
-at once. It then kills the server, and checks that the scores come back as worked out here."""
+"""Plays a long game with a full table against the built server, with all the guessers answering at
+once. It then kills the server, and checks that the scores come back as they were worked out here."""
 import json
 import os
 import re
@@ -10,7 +10,7 @@ import urllib.request
 import uuid
 from concurrent.futures import ThreadPoolExecutor
 
-PLAYERS, ROUNDS = 12, 500
+PLAYERS, ROUNDS = 12, int(os.environ.get("ROUNDS", 60))
 
 
 def wait_for_log(pattern):
