@@ -59,7 +59,14 @@ pub fn host_seat(db: State, user: User, game_id: Str) -> Seat {
   found
 }
 
+// The same, for a move that a player may make for themselves, and the host for anyone.
+pub fn own_or_host_seat(db: State, user: User, game_id: Str, player_id: Str) -> Seat {
+  if player_id == user.id { open_seat(db, user, game_id) } else { host_seat(db, user, game_id) }
+}
+
 pub fn Seat.is_host(self) -> Bool { @player_id == @game.host_id }
+
+pub fn Seat.is_sitting_out(self) -> Bool { @game.sitting_out_ids.has(@player_id) }
 
 // ## Puzzles
 

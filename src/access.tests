@@ -119,6 +119,7 @@ fn host_a_game(host: TestClient, name: Str) -> TestClient {
 
   host.send(Server.moves.skip(id, 2, :second, host.send(Server.overview.of_game(id)).players[3].id))
   host.send(Server.moves.rule_on(id, 2, "guess-{name}", true))
+  host.send(Server.players.sit_out(id, host.send(Server.overview.of_game(id)).players[3].id))
   friends[2].send(Server.players.leave(id))
   copy friends[2]
 }

@@ -10,9 +10,11 @@ import ./state { State }
 import ./turns
 
 pub fn next_setter_id(db: State, seat: Seat) -> Text? {
-  claim if succeeds and result is some(id) { seat.game.player_ids.has(id) }
+  claim if succeeds and result is some(id) {
+    seat.game.player_ids.has(id) and not seat.game.sitting_out_ids.has(id)
+  }
 
-  ready_ids = seat.game.player_ids.filter(id => db.puzzles.has((seat.game_id, id)))
+  ready_ids = seat.game.in_ids().filter(id => db.puzzles.has((seat.game_id, id)))
   dealt = List.filled_by(db.round_count(seat.game_id), i => access.progress(db, seat, i + 1))
   played = dealt.filter(past => past.stage is not :called_off)
   turns.next_setter(ready_ids, played.map(past => past.setter_id))
@@ -33,12 +35,15 @@ export mutation deal(user: User, edit db: State, game_id: Text, number: Int) {
     fail calls.invalid("Finish this round before dealing another.")
   }
 
-  if host.game.player_ids.size < min_players {
-    fail calls.invalid("A round needs {min_players} players: a setter and three guessers.")
+  in_ids = host.game.in_ids()
+  if in_ids.size < min_players {
+    fail calls.invalid(
+      "A round needs {min_players} players who are in: a setter and three guessers."
+    )
   }
 
   setter_id = next_setter_id(db, host) else fail calls.invalid("Nobody has a puzzle ready yet.")
-  var guesser_ids = host.game.player_ids.filter(id => id != setter_id)
+  var guesser_ids = in_ids.filter(id => id != setter_id)
   var rng = random.new(Random.bytes(8).load_le64(0))
   rng.shuffle(edit guesser_ids)
 

@@ -10,9 +10,26 @@ pub data Game {
   host_id: Text,
   player_ids: List<Text>,  // in the order in which they joined
   is_over: Bool = false,
+  sitting_out_ids: List<Text> = [],
 } where player_ids.has(host_id) and player_ids.size <= max_players
 
-// Whether the only difference is that this player has joined or left.
+// The players that a deal would take, in the order in which they joined.
+pub fn Game.in_ids(self) -> List<Text> { @player_ids.filter(id => not @sitting_out_ids.has(id)) }
+
+// Any of these who have left the game are passed over.
+pub fn Game.with_sitting_out(self, ids: [Text]) -> Game {
+  Game {
+    ..self,
+    sitting_out_ids: @player_ids.filter(id => @sitting_out_ids.has(id) or ids.has(id)),
+  }
+}
+
+pub fn Game.with_back_in(self, player_id: Str) -> Game {
+  Game { ..self, sitting_out_ids: @sitting_out_ids.filter(id => id != player_id) }
+}
+
+// Whether the only difference is that this player has joined or left. Who is sitting out has rules
+// of its own.
 pub fn Game.differs_only_by(self, earlier: Game, player_id: Str) -> Bool {
   (@title, @code, @host_id, @is_over)
       == (earlier.title, earlier.code, earlier.host_id, earlier.is_over)

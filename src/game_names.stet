@@ -64,8 +64,8 @@ fn unnamed_game_ids(db: State) -> List<Text> {
   db.games.all().keys().filter(id => db.game_names.count_under(id) == 0)
 }
 
-// A round takes all of the players, so whoever was in an earlier one joined earlier. The seats only
-// break ties, since someone who leaves and comes back gets the last.
+// Those releases dealt every player in, so whoever was in an earlier round joined earlier. The
+// seats only break ties, since someone who leaves and comes back gets the last.
 fn joining_order(db: State, game_id: Str) -> List<Text> {
   game = db.games.get(game_id) else panic("a game is never deleted")
   first_rounds = access.first_rounds(db, game_id, game)

@@ -47,6 +47,8 @@ test "the host ends a game between rounds, and its result is then final" with sc
       Server.dealing.deal(id, 3),
       Server.players.leave(id),
       Server.players.change_code(id),
+      Server.players.sit_out(id, party.id_of("Bo")),
+      Server.players.come_back(id),
     ] {
       expect ann.send(move) fails e and e.message == "This game has ended."
     }

@@ -11,6 +11,7 @@ pub data Player {
   name: Text,
   is_me: Bool,
   is_host: Bool,
+  is_sitting_out: Bool,
   has_puzzle: Bool,
   points: Int,
 }
@@ -65,6 +66,7 @@ fn player(db: State, seat: Seat, standing: Standing) -> Player {
     name: standing.name,
     is_me: standing.id == seat.player_id,
     is_host: standing.id == seat.game.host_id,
+    is_sitting_out: seat.game.sitting_out_ids.has(standing.id),
     has_puzzle: db.puzzles.has((seat.game_id, standing.id)),
     points: standing.points,
   }

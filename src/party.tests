@@ -30,6 +30,19 @@ pub fn seated(name: Str, host: TestClient, game_id: Str, tag: Str = "") -> TestC
 
 pub fn Party.overview(self) -> Overview { @ann.send(Server.overview.of_game(@id)) }
 
+pub fn Party.id_of(self, name: Str) -> Text {
+  @overview().players.first_where(it => it.name == name)?.id else panic("they aren't playing")
+}
+
+pub fn Party.sitting_out(self) -> List<Text> {
+  @overview().players.filter(it => it.is_sitting_out).map(it => it.name).sorted()
+}
+
+// Each player's points, in the order of their names.
+pub fn Party.points(self) -> List<Int> {
+  @overview().players.sorted_by(it => it.name).map(it => it.points)
+}
+
 // Di sets PIANO as the first round, so Ann, Bo and Cy guess.
 pub fn Party.deal_piano(self) {
   @di.send(Server.puzzles.write(@id, piano))

@@ -1,4 +1,5 @@
-// Who is in a game: joining by its invitation code, leaving, and what the host can do about it.
+// Who is in a game: joining by its invitation code, sitting out, leaving, and what the host can do
+// about it.
 import calls
 import server/backend { User }
 import ../share/limits { max_players }
@@ -44,6 +45,17 @@ export mutation leave(user: User, edit db: State, game_id: Text) {
   db.puzzles.remove((game_id, user.id))
 }
 
+export mutation sit_out(user: User, edit db: State, game_id: Text, player_id: Text) {
+  seat = access.own_or_host_seat(db, user, game_id, player_id)
+  check_is_playing(seat, player_id)
+  db.games.put(game_id, seat.game.with_sitting_out([player_id]))
+}
+
+export mutation come_back(user: User, edit db: State, game_id: Text) {
+  seat = access.open_seat(db, user, game_id)
+  db.games.put(game_id, seat.game.with_back_in(user.id))
+}
+
 // The code changes, or they could come straight back.
 export mutation remove(user: User, edit db: State, game_id: Text, player_id: Text) {
   host = access.host_seat(db, user, game_id)
@@ -63,12 +75,16 @@ export mutation hand_over(user: User, edit db: State, game_id: Text, player_id: 
   db.games.put(game_id, Game { ..host.game, host_id: player_id })
 }
 
+// This forgets that they were sitting out, so they're in if they join again.
 fn without(saved: Game, player_id: Str) -> Game {
   if player_id == saved.host_id {
     fail calls.invalid("Make someone else the host before you leave.")
   }
 
-  Game { ..saved, player_ids: saved.player_ids.filter(id => id != player_id) }
+  Game {
+    ..saved.with_back_in(player_id),
+    player_ids: saved.player_ids.filter(id => id != player_id),
+  }
 }
 
 fn check_is_playing(seat: Seat, player_id: Str) {

@@ -13,6 +13,7 @@ pub data ShownRound {
   number: Int,
   setter: Text,
   is_setter: Bool,
+  is_sitting_out: Bool,
   stage: Stage,
   open_attempt: Attempt?,
   word: Text?,
@@ -50,6 +51,7 @@ fn shown(db: State, seat: Seat, number: Int) -> ShownRound {
     number,
     setter: game_names.name_of(db, seat.game_id, progress.setter_id),
     is_setter: progress.setter_id == seat.player_id,
+    is_sitting_out: seat.is_sitting_out(),
     stage: progress.stage,
     open_attempt: progress.open_attempt,
     word: sight.word,

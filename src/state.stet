@@ -141,6 +141,18 @@ pub State is saved_state.Stored {
       tx.keeps_rule("nobody takes a second seat in a game", one_seat_each(before, after))
     proved require kept_one_seat_each
 
+    kept_only_sat_out_fairly = tx.keeps_rule(
+      "a player is only sat out by themselves or the host",
+      only_sat_out_fairly(before, after, tx.user_id),
+    )
+    proved require kept_only_sat_out_fairly
+
+    kept_players_bring_themselves_back = tx.keeps_rule(
+      "only someone who is sitting out can bring themselves back",
+      players_bring_themselves_back(before, after, tx.user_id),
+    )
+    proved require kept_players_bring_themselves_back
+
     kept_players_are_named = tx.keeps_rule(
       "whoever takes a seat has a name in that game",
       players_are_named(before, after),
@@ -174,7 +186,7 @@ pub State is saved_state.Stored {
     proved require kept_deals_use_up_puzzle
 
     kept_deals_take_everyone = tx.keeps_rule(
-      "a round's guessers are all of the game's other players",
+      "a round's setter and guessers are exactly the players who are in",
       deals_take_everyone(before, after),
     )
     proved require kept_deals_take_everyone

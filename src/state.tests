@@ -130,6 +130,24 @@ test "nobody takes a second seat in a game" {
     .contains("second seat")
 }
 
+fn rule_against_game(user_id: Str, was: Game, now: Game) -> Text {
+  var before = sample_state()
+  before.games.put("g", was)
+  broken_rule(before, user_id, current => current.games.put("g", now))
+}
+
+test "a player is only sat out by themselves or the host" {
+  cy_out = friday().with_sitting_out(["cy"])
+  expect rule_against_game(each("ann", "cy"), friday(), cy_out) == ""
+  expect rule_against_game("bo", friday(), cy_out).contains("only sat out")
+}
+
+test "only someone who is sitting out can bring themselves back" {
+  cy_out = friday().with_sitting_out(["cy"])
+  expect rule_against_game("cy", cy_out, friday()) == ""
+  expect rule_against_game(each("ann", "bo"), cy_out, friday()).contains("themselves back")
+}
+
 test "whoever takes a seat has a name in that game" {
   with_ed = Game { ..friday(), player_ids: friday().player_ids + ["ed"] }
   expect broken_rule(sample_state(), "ed", current => current.games.put("g", with_ed))
@@ -208,8 +226,10 @@ fn rule_against_deal(
   user_id: Str = "ann",
   last: Round = scored(),
   number: Int = 2,
+  game: Game = friday(),
 ) -> Text {
   var before = sample_state(last)
+  before.games.put("g", game)
   before.puzzles.insert(("g", "sam"), Private("sam", puzzle.read(piano)))
   broken_rule(before, user_id, current => {
     current.rounds.put(("g", number), Private("g", copy next))
@@ -249,22 +269,21 @@ test "a puzzle that's dealt can't stay waiting" {
   expect rule_against_deal(bos).contains("uses it up")
 }
 
-test "a round's guessers are all of the game's other players" {
+test "a round's setter and guessers are exactly the players who are in" {
   expect rule_against_deal(dealt(["cy", "ann", "bo"])) == ""
   expect rule_against_deal(dealt(each(["ann", "bo", "ed"], ["ann", "bo", "cy", "ed"])))
-    .contains("other players")
+    .contains("who are in")
 
   // One game has a fifth player, who is left out. In the other, the setter isn't a player.
-  var before = sample_state(scored())
   player_ids: List<Text> = each(["ann", "bo", "cy", "sam", "ed"], ["ann", "bo", "cy"])
-  before.games.put("g", Game { ..friday(), player_ids })
-  before.puzzles.insert(("g", "sam"), Private("sam", puzzle.read(piano)))
-  broken = broken_rule(before, "ann", current => {
-    current.rounds.put(("g", 2), Private("g", dealt()))
-    current.puzzles.remove(("g", "sam"))
-  })
+  expect rule_against_deal(dealt(), game: Game { ..friday(), player_ids }).contains("who are in")
+}
 
-  expect broken.contains("other players")
+test "someone who is sitting out neither sets nor guesses" {
+  five = Game { ..friday(), player_ids: friday().player_ids + ["ed"] }
+  expect rule_against_deal(dealt(), game: five.with_sitting_out(["ed"])) == ""
+  expect rule_against_deal(dealt(), game: five.with_sitting_out(["ed", each("sam", "cy")]))
+    .contains("who are in")
 }
 
 fn unfinished_rounds() -> List<Round> {

@@ -58,6 +58,24 @@ fn seats_of(game: Game?, player_id: Str) -> Int {
   if game is some(saved) { saved.player_ids.count(id => id == player_id) } else { 0 }
 }
 
+fn only_sat_out_fairly(before: State, after: State, user_id: Str) -> Bool {
+  all_game_edits(before, after, (_, was, now) => {
+    now.sitting_out_ids.all(
+      id => was.sitting_out_ids.has(id) or id == user_id or was.host_id == user_id
+    )
+  })
+}
+
+fn players_bring_themselves_back(before: State, after: State, user_id: Str) -> Bool {
+  all_game_edits(before, after, (_, was, now) => {
+    was.sitting_out_ids.all(id => id == user_id or not is_in(now, id))
+  })
+}
+
+fn is_in(game: Game, player_id: Str) -> Bool {
+  game.player_ids.has(player_id) and not game.sitting_out_ids.has(player_id)
+}
+
 fn players_are_named(before: State, after: State) -> Bool {
   after.games.all_changes(before.games, (game_id, _, now) => {
     seats = now?.player_ids else return true
@@ -104,9 +122,11 @@ fn deals_take_everyone(before: State, after: State) -> Bool {
   all_deals(before, after, (game_id, _, dealt) => {
     game = before.games.get(game_id) else return false
     guesser_ids = dealt.guesser_ids()
-    game.player_ids.has(dealt.setter_id)
-      and guesser_ids.all(id => game.player_ids.has(id))
-      and game.player_ids.all(id => id == dealt.setter_id or guesser_ids.has(id))
+    is_in(game, dealt.setter_id)
+      and guesser_ids.all(id => is_in(game, id))
+      and game.player_ids.all(
+        id => id == dealt.setter_id or guesser_ids.has(id) or not is_in(game, id)
+      )
   })
 }
 
@@ -187,6 +207,15 @@ fn only_players_play(before: State, after: State, user_id: Str) -> Bool {
 
 fn rounds_belong_to_game(before: State, after: State) -> Bool {
   after.rounds.all_changes(before.rounds, ((game_id, _), _, now) => now?.owner == game_id)
+}
+
+// Tests each game that was edited, with its id.
+fn all_game_edits(before: State, after: State, rule: fn(Str, Game, Game) -> Bool) -> Bool {
+  after.games.all_changes(before.games, (game_id, old_game, new_game) => {
+    was = old_game else return true
+    now = new_game else return true
+    rule(game_id, was, now)
+  })
 }
 
 // Tests each round that was edited, with its game's id. A round that was removed fails.

@@ -7,6 +7,7 @@ import ./duty_text
 import ./invite_card { InviteCard }
 import ./layout { Shell }
 import ./player_list { PlayerList }
+import ./sitting_out { SittingOutNotice }
 
 pub view GameLayout(game_id: Text, children: view()) at "/games/{game_id}" in Shell {
   live game = await Server.overview.of_game(game_id)
@@ -44,6 +45,9 @@ pub view GameLayout(game_id: Text, children: view()) at "/games/{game_id}" in Sh
         </a>
       </nav>
     </header>
+    if not @game.is_over and @game.players.any(it => it.is_me and it.is_sitting_out) {
+      <SittingOutNotice game_id={game_id}/>
+    }
     if @section is not none and @game.duty is some(duty) {
       <p class="alert primary" role="status">
         <span>"{duty_text.describe(duty)}. " <a href="/games/{game_id}">"Go to the round"</a></span>

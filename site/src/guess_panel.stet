@@ -15,7 +15,7 @@ pub view GuessPanel(round: ShownRound, attempt: Attempt) {
       if @mine is some(guess) and not guess.is_locked {
         <Question attempt={attempt}/>
       } else {
-        <Waiting is_setter={round.is_setter} has_guessed={@mine is not none} attempt={attempt}/>
+        <Waiting round={round} has_guessed={@mine is not none} attempt={attempt}/>
       }
     </div>
     if @mine is some(guess) and not guess.is_locked {
@@ -47,7 +47,7 @@ view Question(attempt: Attempt) {
   }
 }
 
-view Waiting(is_setter: Bool, has_guessed: Bool, attempt: Attempt) {
+view Waiting(round: ShownRound, has_guessed: Bool, attempt: Attempt) {
   if has_guessed {
     <h2>"You're locked in"</h2>
     <p class="muted">
@@ -57,7 +57,7 @@ view Waiting(is_setter: Bool, has_guessed: Bool, attempt: Attempt) {
         "The word comes when everyone has guessed."
       }
     </p>
-  } else if is_setter {
+  } else if round.is_setter {
     <h2>"Keep a straight face"</h2>
     <p class="muted">
       if attempt is :first {
@@ -67,10 +67,10 @@ view Waiting(is_setter: Bool, has_guessed: Bool, attempt: Attempt) {
       }
     </p>
   } else {
-    <h2>"You're in from the next round"</h2>
-    <p class="muted">
-      "This one was dealt before you joined. You can write your puzzle meanwhile."
-    </p>
+    <h2>
+      if round.is_sitting_out { "You're watching" } else { "You're in from the next round" }
+    </h2>
+    <p class="muted">"This one was dealt without you. You can write your puzzle meanwhile."</p>
   }
 }
 

@@ -7,18 +7,23 @@ import ./invite_card { copy_link }
 
 pub view NextRound(game: Overview) {
   live number = game.rounds_dealt + 1
-  live needed = min_players - game.players.size
+  live in_count = game.players.count(it => not it.is_sitting_out)
+  live needed = min_players - @in_count
   live can_deal = game.is_host and @needed <= 0 and game.next_setter is not none
 
   <section class="card next-round" aria-label="Next round">
     <div>
       <p class="eyebrow">"Next: round {@number}"</p>
       <p role="status">
-        if @needed > 0 {
+        if @needed > 0 and @in_count < game.players.size {
+          "A round needs {min_players} players who are in. Waiting for {@needed} more to come back or join."
+        } else if @needed > 0 {
           "A round needs {min_players} players. Invite {@needed} more."
         } else if game.next_setter is some(setter) {
           "{setter}'s puzzle is up."
           if not game.is_host { " Waiting for {game.host} to deal." }
+        } else if game.players.any(it => it.has_puzzle) {
+          "Waiting for someone who is in to write a puzzle."
         } else {
           "Waiting for someone to write a puzzle."
         }

@@ -2,6 +2,7 @@
 import avatar { Avatar }
 import ../../src/overview { Overview, Player }
 import ./player_menu { EndButton, LeaveButton, PlayerMenu }
+import ./sitting_out { SitOutButton }
 
 pub view PlayerList(game: Overview) {
   <section class="card stack" aria-label="Players">
@@ -10,6 +11,9 @@ pub view PlayerList(game: Overview) {
       for player in game.players { <PlayerRow game={game} player={player}/> }
     </ul>
     if not game.is_over {
+      if game.players.first_where(it => it.is_me) is some(me) and not me.is_sitting_out {
+        <SitOutButton game_id={game.id} player_id={me.id}/>
+      }
       if not game.is_host {
         <LeaveButton game_id={game.id}/>
       } else if not game.is_mid_round {
@@ -41,6 +45,7 @@ fn status(game: Overview, player: Player) -> Text {
   var parts = List<Text>()
   if player.is_host { parts.push("Host") }
   if not game.is_over {
+    if player.is_sitting_out { parts.push("Sitting out") }
     parts.push(if player.has_puzzle { "Puzzle ready" } else { "No puzzle yet" })
   }
 

@@ -1,4 +1,5 @@
-// The controls for who is playing: handing over, removing, leaving and ending the game.
+// The controls for who is playing: sitting someone out, handing over, removing, leaving and ending
+// the game.
 import icons { Icon }
 import router
 import widgets/dialog
@@ -10,11 +11,26 @@ import ../../src/players
 pub view PlayerMenu(game: Overview, player: Player) {
   <menus.Menu class="ghost icon small" aria-label="Options for {player.name}">
     view label() { <Icon name={icons.ellipsis_vertical}/> }
+    if not player.is_sitting_out {
+      <menus.MenuItem on.click={sit_out(game.id, player)}>"Sit {player.name} out"</menus.MenuItem>
+    }
     <menus.MenuItem on.click={hand_over(game.id, player)}>
       "Make {player.name} the host"
     </menus.MenuItem>
     <menus.MenuItem on.click={remove(game.id, player)}>"Remove {player.name}"</menus.MenuItem>
   </menus.Menu>
+}
+
+action sit_out(game_id: Text, player: Player) {
+  skip if running
+
+  if await dialog.confirm(
+    "Sit {player.name} out?",
+    detail: "New rounds will be dealt without them, and only they can bring themselves back.",
+    accept: "Sit them out",
+  ) {
+    await Server.players.sit_out(game_id, player.id)
+  }
 }
 
 action hand_over(game_id: Text, player: Player) {
