@@ -103,6 +103,7 @@ h3 { font-family: var(--font-sans); font-size: 0.95rem }
 .player-points, .total { font-weight: 700; font-variant-numeric: tabular-nums }
 .player-points { min-width: 1.5rem; font-size: 1.2rem; text-align: end }
 .standings tr > :first-child { min-width: 7rem; max-width: 38vw }
+.guess-time { font-size: 1.1rem; font-weight: 600 }
 .invite-code { padding: 0.5rem; border-radius: var(--radius); background: var(--muted); font-family: ui-monospace, monospace; font-size: 1.4rem; font-weight: 700; letter-spacing: 0.1em; text-align: center; user-select: all }
 
 /* Writing a puzzle */

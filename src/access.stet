@@ -7,7 +7,7 @@ import ../share/ring { Ring }
 import ./game { Game }
 import ./invite_code
 import ./puzzle { Puzzle }
-import ./round { Progress, Round, Sight }
+import ./round { Progress, Round, Sight, Timer }
 import ./state { State }
 
 // ## Games
@@ -86,13 +86,14 @@ pub fn deal_puzzle(
   setter_id: Text,
   guesser_ids: [Text],
   first_missing: Ring,
+  timer: Timer?,
 ) -> Round {
   require host.is_host()
   claim result.setter_id == setter_id and result.guesser_ids() == guesser_ids
 
   stored = db.puzzles.get((host.game_id, setter_id)) else panic("a setter has a puzzle waiting")
   puzzle = stored.read(private_rows.read_as(setter_id)) else panic("a puzzle is its writer's")
-  round.deal(setter_id, puzzle, guesser_ids, first_missing)
+  round.deal(setter_id, puzzle, guesser_ids, first_missing, timer: timer)
 }
 
 // ## Rounds

@@ -1,11 +1,12 @@
 // Starting a round.
 import calls
 import random
-import server/backend { User }
+import server/backend { Now, User }
 import server/private_rows { Private }
 import ../share/limits { max_rounds, min_players }
 import ../share/ring { Ring }
 import ./access { Seat }
+import ./round { Timer }
 import ./state { State }
 import ./turns
 
@@ -21,7 +22,7 @@ pub fn next_setter_id(db: State, seat: Seat) -> Text? {
 }
 
 // The page says which round it means, so that two presses don't deal two puzzles.
-export mutation deal(user: User, edit db: State, game_id: Text, number: Int) {
+export mutation deal(user: User, now: Now, edit db: State, game_id: Text, number: Int) {
   host = access.host_seat(db, user, game_id)
   if number != db.round_count(game_id) + 1 {
     fail calls.invalid("That round has already been dealt.")
@@ -47,7 +48,8 @@ export mutation deal(user: User, edit db: State, game_id: Text, number: Int) {
   var rng = random.new(Random.bytes(8).load_le64(0))
   rng.shuffle(edit guesser_ids)
 
-  dealt = access.deal_puzzle(db, host, setter_id, guesser_ids, Ring.all[rng.below(3)])
+  timer = host.game.guess_time.length.map(length => Timer(length, now))
+  dealt = access.deal_puzzle(db, host, setter_id, guesser_ids, Ring.all[rng.below(3)], timer)
   db.rounds.insert((game_id, number), Private(game_id, dealt))
   db.puzzles.remove((game_id, setter_id))
 }

@@ -1,4 +1,5 @@
 // A game is a group of friends who play rounds together. One of them is its host.
+import ../share/guess_time { GuessTime }
 import ../share/limits { max_players }
 
 pub type Title = Text
@@ -11,6 +12,7 @@ pub data Game {
   player_ids: List<Text>,  // in the order in which they joined
   is_over: Bool = false,
   sitting_out_ids: List<Text> = [],
+  guess_time: GuessTime = :no_clock,  // for the rounds that are dealt from now on
 } where player_ids.has(host_id) and player_ids.size <= max_players
 
 // The players that a deal would take, in the order in which they joined.
@@ -31,8 +33,8 @@ pub fn Game.with_back_in(self, player_id: Str) -> Game {
 // Whether the only difference is that this player has joined or left. Who is sitting out has rules
 // of its own.
 pub fn Game.differs_only_by(self, earlier: Game, player_id: Str) -> Bool {
-  (@title, @code, @host_id, @is_over)
-      == (earlier.title, earlier.code, earlier.host_id, earlier.is_over)
+  (@title, @code, @host_id, @is_over, @guess_time)
+      == (earlier.title, earlier.code, earlier.host_id, earlier.is_over, earlier.guess_time)
     and @player_ids.all(id => id == player_id or earlier.player_ids.has(id))
     and earlier.player_ids.all(id => id == player_id or @player_ids.has(id))
 }

@@ -1,6 +1,7 @@
-// Starting and ending a game, and listing one's own.
+// Starting a game, setting its clock and ending it, and listing one's own.
 import calls
 import server/backend { Tx, User }
+import ../share/guess_time { GuessTime }
 import ../share/limits { max_daily_starts }
 import ./access { Seat }
 import ./game { Game }
@@ -56,6 +57,11 @@ export mutation start(edit db: State, edit tx: Tx, title: Title) -> Text {
 
   game_names.give(edit db, id, tx.user_id)
   id
+}
+
+export mutation set_clock(user: User, edit db: State, game_id: Text, guess_time: GuessTime) {
+  host = access.host_seat(db, user, game_id)
+  db.games.put(game_id, Game { ..host.game, guess_time })
 }
 
 export mutation end(user: User, edit db: State, game_id: Text) {

@@ -1,7 +1,7 @@
 // What players and their host do to the round that's being played. Each call names the round, and
 // the guess, that was on the screen, so that one that arrives late can't land on the next.
 import calls
-import server/backend { User }
+import server/backend { Now, User }
 import server/private_rows { Private }
 import ./access { Seat }
 import ./round { Answer, Attempt, Round }
@@ -10,6 +10,7 @@ import ./words
 
 export mutation guess(
   user: User,
+  now: Now,
   edit db: State,
   game_id: Text,
   number: Int,
@@ -22,16 +23,31 @@ export mutation guess(
     number,
     attempt,
     :word(words.read(word, "word")),
+    now,
   )
 }
 
-export mutation pass(user: User, edit db: State, game_id: Text, number: Int, attempt: Attempt) {
-  lock_own(edit db, access.open_seat(db, user, game_id), number, attempt, :passed)
+export mutation pass(
+  user: User,
+  now: Now,
+  edit db: State,
+  game_id: Text,
+  number: Int,
+  attempt: Attempt,
+) {
+  lock_own(edit db, access.open_seat(db, user, game_id), number, attempt, :passed, now)
 }
 
-fn lock_own(edit db: State, seat: Seat, number: Int, attempt: Attempt, answer: Answer) {
+fn lock_own(
+  edit db: State,
+  seat: Seat,
+  number: Int,
+  attempt: Attempt,
+  answer: Answer,
+  now: Moment,
+) {
   var current = round_in_play(db, seat, number)
-  current.lock(seat.player_id, attempt, answer)
+  current.lock(seat.player_id, attempt, answer, now)
   db.rounds.put((seat.game_id, number), Private(seat.game_id, current))
 }
 
@@ -51,6 +67,7 @@ export mutation rule_on(
 
 export mutation skip(
   user: User,
+  now: Now,
   edit db: State,
   game_id: Text,
   number: Int,
@@ -59,7 +76,7 @@ export mutation skip(
 ) {
   host = access.host_seat(db, user, game_id)
   var current = round_in_play(db, host, number)
-  current.lock(guesser_id, attempt, :skipped)
+  current.lock(guesser_id, attempt, :skipped, now)
   db.rounds.put((game_id, number), Private(game_id, current))
 }
 

@@ -1,5 +1,6 @@
 // A game as one of its players sees it, apart from what's in its rounds.
 import server/backend { User }
+import ../share/guess_time { GuessTime }
 import ./access { Seat }
 import ./dealing
 import ./game_names
@@ -26,6 +27,7 @@ pub data Overview {
   host: Text,
   is_host: Bool,
   is_over: Bool,
+  guess_time: GuessTime,
   players: List<Player>,  // in the order of the standings
   standings: List<Standing>,
   rounds_dealt: Int,
@@ -51,6 +53,7 @@ export query of_game(user: User, db: State, game_id: Text) -> Overview {
     host: game_names.name_of(db, game_id, seat.game.host_id),
     is_host: seat.is_host(),
     is_over: seat.game.is_over,
+    guess_time: seat.game.guess_time,
     players: ranked.map(standing => player(db, seat, standing)),
     standings: ranked,
     rounds_dealt: db.round_count(game_id),

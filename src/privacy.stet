@@ -1,6 +1,6 @@
 // Proves that a round's secrets make no difference to a player at any of the ways into a saved
 // round, which main.stet lists. Nothing calls this code.
-import server/backend { User }
+import server/backend { Now, User }
 import server/private_rows { Private }
 import ./access { Seat }
 import ./moves
@@ -67,8 +67,8 @@ fn goes_alike<E>(db: State, worlds: Worlds, make_move: fn(edit State) fails E) -
   proof_only(identical(in_a, in_b) and differ_only_in_rounds(a, b))
 }
 
-// The round that a move names, which may be any.
-pub data Target { game_id: Text, number: Int }
+// The round that a move names and the time when it's made, which may be any.
+pub data Target { game_id: Text, number: Int, now: Now }
 
 pub fn guess_keeps_secrets(
   db: State,
@@ -82,7 +82,7 @@ pub fn guess_keeps_secrets(
   goes_alike(
     db,
     worlds,
-    world => moves.guess(worlds.user, edit world, at.game_id, at.number, attempt, word),
+    world => moves.guess(worlds.user, at.now, edit world, at.game_id, at.number, attempt, word),
   )
 }
 
@@ -97,7 +97,7 @@ pub fn pass_keeps_secrets(
   goes_alike(
     db,
     worlds,
-    world => moves.pass(worlds.user, edit world, at.game_id, at.number, attempt),
+    world => moves.pass(worlds.user, at.now, edit world, at.game_id, at.number, attempt),
   )
 }
 
@@ -113,7 +113,7 @@ pub fn skip_keeps_secrets(
   goes_alike(
     db,
     worlds,
-    world => moves.skip(worlds.user, edit world, at.game_id, at.number, attempt, id),
+    world => moves.skip(worlds.user, at.now, edit world, at.game_id, at.number, attempt, id),
   )
 }
 

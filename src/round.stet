@@ -25,12 +25,18 @@ fn Guesser.answer(self, attempt: Attempt) -> Answer? {
   if attempt is :first { @first } else { @second }
 }
 
+// How long each guess has, and when the time is up for the latest one to have begun.
+pub data Timer { length: Duration, ends_at: Moment }
+
+pub fn Timer.new(length: Duration, now: Moment) -> Timer { Timer { length, ends_at: now + length } }
+
 pub type Round {
   pub readonly setter_id: Text,
   puzzle: Puzzle,
   guessers: List<Guesser>,
   rulings: Map<Text, Verdict> = Map(),  // by the spelling's `words.key`
   pub readonly is_called_off: Bool = false,
+  pub readonly timer: Timer? = none,  // none if it was dealt with no clock
 }
   // Every function that makes or changes a Round has to prove these, so a skip does too.
   claim has_every_pair(@guessers)
@@ -59,11 +65,17 @@ pub proof fn no_pair_goes_untried(round: Round, missing: Ring) {
 
 // Hands the pairs out in turn, beginning with the one that leaves out `first_missing`. The caller
 // shuffles the guessers, and picks that ring at random.
-pub fn deal(setter_id: Text, puzzle: Puzzle, guesser_ids: [Text], first_missing: Ring) -> Round {
+pub fn deal(
+  setter_id: Text,
+  puzzle: Puzzle,
+  guesser_ids: [Text],
+  first_missing: Ring,
+  timer: Timer? = none,
+) -> Round {
   require guesser_ids.size >= 3 and not guesser_ids.has(setter_id)
   require Set.of(guesser_ids).size == guesser_ids.size
   claim result.setter_id == setter_id and result.is_dealt_from(puzzle) and result.is_unplayed()
-  claim result.guesser_ids() == guesser_ids
+  claim result.guesser_ids() == guesser_ids and result.timer == timer
 
   // Any three guessers in a row have three different pairs.
   claim every i in 0..guesser_ids.size {
@@ -81,7 +93,7 @@ pub fn deal(setter_id: Text, puzzle: Puzzle, guesser_ids: [Text], first_missing:
     guessers[0].tries(ring) or guessers[1].tries(ring) or guessers[2].tries(ring)
   }
 
-  Round { setter_id, puzzle, guessers }
+  Round { setter_id, puzzle, guessers, timer }
 }
 
 table ring_at(position: Int) -> Ring {
@@ -122,6 +134,10 @@ fn Round.open_attempt(self) -> Attempt? {
   }
 }
 
+fn Round.ends_at(self) -> Moment? {
+  if @open_attempt() is none { none } else { @timer?.ends_at }
+}
+
 // Whether this player has a guess to make now.
 fn Round.awaits(self, player_id: Str) -> Bool {
   attempt = @open_attempt() else return false
@@ -130,12 +146,13 @@ fn Round.awaits(self, player_id: Str) -> Bool {
 
 // Locks a guesser's answer. The caller says which guess it is, so that a first guess that arrives
 // late isn't taken for the second.
-pub fn Round.lock(edit self, guesser_id: Str, attempt: Attempt, answer: Answer) {
+pub fn Round.lock(edit self, guesser_id: Str, attempt: Attempt, answer: Answer, now: Moment) {
   claim succeeds == (old self).may_lock(guesser_id, attempt, answer)
   claim if succeeds and @are_locked(:second) { @are_the_near_guesses(@rulings) }
   claim @keeps_deal_of(old self) and @keeps_guesses_of(old self)
   claim @waited_for_first_guesses(old self) and @decides_nothing_since(old self)
   claim @waited_to_rule(old self) and @only_settles_rulings_of(old self)
+  claim @keeps_time_of(old self, now)
   claim if answer is not :skipped { @has_only_guesses_by(old self, guesser_id) }
   claim if answer is :skipped { @has_only_skips_since(old self) }
   claim if succeeds {
@@ -166,7 +183,15 @@ pub fn Round.lock(edit self, guesser_id: Str, attempt: Attempt, answer: Answer) 
     :second => @guessers[at].second = answer
   }
 
-  if @are_locked(:second) { @rulings = @rulings_to_ask_for() }
+  if @are_locked(attempt) { @begin_step_after(attempt, now) }
+}
+
+// The last first guess starts the time for the second, and the last second guess asks for rulings.
+fn Round.begin_step_after(edit self, attempt: Attempt, now: Moment) {
+  match attempt {
+    :first => @timer = @timer.map(it => Timer(it.length, now))
+    :second => @rulings = @rulings_to_ask_for()
+  }
 }
 
 // Refusing every guess would keep all the other rules.

@@ -1,8 +1,11 @@
 import ./puzzle { PuzzleText, leaf, piano }
 
+// When a move is made, unless a test is about the clock.
+pub const noon = Moment.epoch()
+
 // Sam sets PIANO. The first guesser lacks the red clue, the next the gold, and so on.
-pub fn dealt(guesser_ids: List<Text> = ["ann", "bo", "cy"]) -> Round {
-  deal("sam", puzzle.read(piano), guesser_ids, :red)
+pub fn dealt(guesser_ids: List<Text> = ["ann", "bo", "cy"], timer: Timer? = none) -> Round {
+  deal("sam", puzzle.read(piano), guesser_ids, :red, timer: timer)
 }
 
 // An empty text is a pass.
@@ -12,10 +15,12 @@ pub fn said(text: Str) -> Answer {
 
 // Has each guesser in turn lock one of the answers.
 pub fn lock_all(edit round: Round, attempt: Attempt, answers: [Str]) {
-  for i, text in answers { round.lock(copy round.guessers[i].id, attempt, said(text)) }
+  for i, text in answers {
+    round.lock(copy round.guessers[i].id, attempt, said(text), noon)
+  }
 }
 
-// These two make changes that no move makes, for the rules to refuse.
+// These make changes that no move makes, for the rules to refuse.
 pub fn with_ruling(round: Round, spelling: Text, verdict: Verdict?) -> Round {
   var forged = copy round
   forged.rulings.retain((other, _) => other != spelling)
@@ -26,6 +31,8 @@ pub fn with_ruling(round: Round, spelling: Text, verdict: Verdict?) -> Round {
 pub fn with_called_off(round: Round, is_called_off: Bool) -> Round {
   Round { ..round, is_called_off }
 }
+
+pub fn with_timer(round: Round, timer: Timer?) -> Round { Round { ..round, timer } }
 
 test "every pair goes to someone, and they're shared out evenly" {
   count = each(3..=11)
@@ -39,36 +46,50 @@ test "second guesses open when the last first guess is locked" {
   var round = dealt()
   lock_all(edit round, :first, ["harp", ""])
   expect round.open_attempt() == :first and round.awaits("cy") and not round.awaits("ann")
-  expect round.lock("ann", :second, said("piano")) fails e and e.message.contains("begin when")
+  expect round.lock("ann", :second, said("piano"), noon) fails e
+    and e.message.contains("begin when")
 
-  round.lock("cy", :first, said("car"))
+  round.lock("cy", :first, said("car"), noon)
   expect round.open_attempt() == :second and round.awaits("ann") and not round.awaits("sam")
   lock_all(edit round, :second, ["piano", "piano", "organ"])
   expect round.open_attempt() is none and not round.awaits("ann")
 }
 
+test "the time starts again with the last first answer, and rulings have none" {
+  var round = dealt(["ann", "bo", "cy", "di"], timer: Timer(2m, noon))
+  for id in ["ann", "bo", "cy"] { round.lock(id, :first, said("harp"), noon + 10s) }
+  expect round.ends_at() == noon + 2m
+  round.lock("di", :first, each(said("car"), :passed, :skipped), noon + 3m)
+  expect round.ends_at() == noon + 5m
+  lock_all(edit round, :second, ["piano", "piano", "paino"])
+  expect round.ends_at() == noon + 5m
+  round.lock("di", :second, :passed, noon + 1h)
+  expect round.stage() is :rulings and round.ends_at() is none
+}
+
 test "a locked guess can't be changed, and a late first guess doesn't become the second" {
   var round = dealt()
   lock_all(edit round, :first, ["harp", "kite", "car"])
-  expect round.lock("ann", :first, said("piano")) fails e and e.message.contains("already locked")
+  expect round.lock("ann", :first, said("piano"), noon) fails e
+    and e.message.contains("already locked")
   expect round.awaits("ann")
 }
 
 test "neither the setter nor an onlooker has a guess" {
   var round = dealt()
-  expect round.lock(each("sam", "ed"), :first, said("piano")) fails e and e.kind is :forbidden
+  expect round.lock(each("sam", "ed"), :first, said("piano"), noon) fails e and e.kind is :forbidden
 }
 
 test "a guesser can be skipped, unless that would leave their pair untried" {
   var round = dealt(["ann", "bo", "cy", "di"])  // Ann and Di have the same pair.
   expect ["ann", "bo", "cy", "di", "sam"].filter(id => round.can_skip(id)) == ["ann", "di"]
-  round.lock("di", :first, :skipped)
-  expect round.lock(each("ann", "bo"), :first, :skipped) fails e
+  round.lock("di", :first, :skipped, noon)
+  expect round.lock(each("ann", "bo"), :first, :skipped, noon) fails e
     and e.message.contains("every pair has to be tried")
 
   lock_all(edit round, :first, ["harp", "kite", "car"])
   expect round.can_skip("bo") and round.awaits("di")
-  round.lock("bo", :second, :skipped)
+  round.lock("bo", :second, :skipped, noon)
 }
 
 test "however many guess, skipping all who can be skipped leaves one for each pair" {
@@ -76,9 +97,9 @@ test "however many guess, skipping all who can be skipped leaves one for each pa
   var round = dealt(ids)
   for id in each(copy ids, ids.reversed()) {
     if round.can_skip(id) {
-      round.lock(id, :first, :skipped)
+      round.lock(id, :first, :skipped, noon)
     } else {
-      expect round.lock(id, :first, :skipped) fails e and e.message.contains("every pair")
+      expect round.lock(id, :first, :skipped, noon) fails e and e.message.contains("every pair")
     }
   }
 
@@ -95,13 +116,15 @@ test "a round that's called off takes no guess, and shows no more than it did" {
     setter_id: "sam",
     stage: :called_off,
     open_attempt: none,
+    ends_at: none,
     awaited_ids: [],
     skippable_ids: [],
   }
 
   expect round.seen_by("cy") == Sight { ..before, progress }
   expect round.progress().is_finished() and not round.awaits("cy")
-  expect round.lock("cy", :first, :passed) fails e and e.message.contains("called this round off")
+  expect round.lock("cy", :first, :passed, noon) fails e
+    and e.message.contains("called this round off")
   expect round.rule_on("kite", true) fails e and e.message.contains("called this round off")
 }
 
@@ -218,7 +241,7 @@ test "a guess shows only to its guesser, until all are locked" {
   expect firsts.map(it => it.is_locked) == [true, true, false]
   expect firsts.map(it => it.answer) == [some(said("piano")), none, none]
 
-  round.lock("cy", :first, :passed)
+  round.lock("cy", :first, :passed, noon)
   lock_all(edit round, :second, ["piano"])
   sight = round.seen_by("bo")
   expect sight.guessers[0].first == SeenGuess { is_locked: true, answer: said("piano"), mark: none }

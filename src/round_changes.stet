@@ -22,6 +22,14 @@ pub fn Round.keeps_deal_of(self, earlier: Round) -> Bool {
     and @all_guessers_since(earlier, (was, now) => now.id == was.id and now.missing == was.missing)
 }
 
+// The time starts again, in full, as the first guesses are shown. Nothing else moves it.
+pub fn Round.keeps_time_of(self, earlier: Round, now: Moment) -> Bool {
+  was = earlier.timer else return @timer is none
+  are_just_shown =
+    earlier.guessers.any(it => it.first is none) and @guessers.all(it => it.first is not none)
+  @timer == Timer { ..was, ends_at: if are_just_shown { now + was.length } else { was.ends_at } }
+}
+
 pub fn Round.keeps_guesses_of(self, earlier: Round) -> Bool {
   @all_guessers_since(earlier, (was, now) => {
     (was.first is none or now.first == was.first)

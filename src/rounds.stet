@@ -16,6 +16,7 @@ pub data ShownRound {
   is_sitting_out: Bool,
   stage: Stage,
   open_attempt: Attempt?,
+  ends_at: Moment?,
   word: Text?,
   clues: Clues,
   guessers: List<NamedGuesser>,
@@ -54,6 +55,7 @@ fn shown(db: State, seat: Seat, number: Int) -> ShownRound {
     is_sitting_out: seat.is_sitting_out(),
     stage: progress.stage,
     open_attempt: progress.open_attempt,
+    ends_at: progress.ends_at,
     word: sight.word,
     clues: sight.clues,
     guessers: sight.guessers

@@ -34,7 +34,7 @@ pub proof fn answers_stay_hidden(round: Round, viewer_id: Text) {
 pub proof fn word_stays_hidden(round: Round, other: Round, viewer_id: Text) {
   require round.awaits_a_second_guess() and viewer_id != round.setter_id
   require other.setter_id == round.setter_id and identical(other.guessers, round.guessers)
-  require other.is_called_off == round.is_called_off
+  require other.is_called_off == round.is_called_off and other.timer == round.timer
   require every ring: Ring { other.puzzle.clue(ring) == round.puzzle.clue(ring) }
   claim other.seen_by(viewer_id) == round.seen_by(viewer_id)
 
@@ -42,12 +42,14 @@ pub proof fn word_stays_hidden(round: Round, other: Round, viewer_id: Text) {
 }
 
 // Whether two rounds differ only in what this player mustn't know yet: the word, a clue that isn't
-// in their pair, and what the others have said. Who has answered is no secret, and nor is a skip.
+// in their pair, and what the others have said. Who has answered is no secret, and nor is a skip
+// or the clock.
 pub spec fn Round.differs_only_in_secrets(self, other: Round, viewer_id: Str) -> Bool {
   is_setter = viewer_id == @setter_id
   @awaits_a_second_guess()
     and other.setter_id == @setter_id
     and other.is_called_off == @is_called_off
+    and other.timer == @timer
     and (other.puzzle.word == @puzzle.word or not is_setter)
     and (other.puzzle.red == @puzzle.red or @hides_clue(viewer_id, :red))
     and (other.puzzle.gold == @puzzle.gold or @hides_clue(viewer_id, :gold))

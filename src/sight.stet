@@ -6,6 +6,7 @@ pub data Progress {
   setter_id: Text,
   stage: Stage,
   open_attempt: Attempt?,
+  ends_at: Moment?,  // when the time is up for the open guess, if it has a clock
   awaited_ids: List<Text>,
   skippable_ids: List<Text>,
 }
@@ -20,6 +21,7 @@ pub fn Round.progress(self) -> Progress {
     setter_id: @setter_id,
     stage: @stage(),
     open_attempt: @open_attempt(),
+    ends_at: @ends_at(),
     awaited_ids: ids.filter(id => @awaits(id)),
     skippable_ids: ids.filter(id => @can_skip(id)),
   }

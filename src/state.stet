@@ -191,6 +191,12 @@ pub State is saved_state.Stored {
     )
     proved require kept_deals_take_everyone
 
+    kept_deals_start_the_clock = tx.keeps_rule(
+      "a round is dealt with its game's clock, which starts then",
+      deals_start_the_clock(before, after, tx.now),
+    )
+    proved require kept_deals_start_the_clock
+
     kept_deals_come_in_order = tx.keeps_rule(
       "a round has the next number, and waits for the one before it to finish",
       deals_come_in_order(before, after),
@@ -210,6 +216,12 @@ pub State is saved_state.Stored {
       deals_stand(before, after),
     )
     proved require kept_deals_stand
+
+    kept_clocks_stand = tx.keeps_rule(
+      "a round keeps its clock, which only starts again as the first guesses are shown",
+      clocks_stand(before, after, tx.now),
+    )
+    proved require kept_clocks_stand
 
     kept_only_latest_changes = tx.keeps_rule(
       "a round is final once the next is dealt or the game has ended",

@@ -1,7 +1,9 @@
 // These tests break each rule in `State.rules` on purpose. The mutations never do, so nothing else
 // would notice if a rule were weakened or removed.
 import ./puzzle { PuzzleText, piano }
-import ./round { Verdict, dealt, lock_all, played, said, with_called_off, with_ruling }
+import ./round {
+  Timer, Verdict, dealt, lock_all, noon, played, said, with_called_off, with_ruling, with_timer,
+}
 
 // Ann hosts a game, in which Sam sets for her, Bo and Cy. Bo has a puzzle waiting.
 fn friday() -> Game {
@@ -18,7 +20,7 @@ fn sample_state(current: Round = dealt()) -> State {
 
 // Returns the name of the first rule that `user_id` would break by this edit, or "".
 fn broken_rule(before: State, user_id: Str, role: Int = 0, make_edit: fn(edit State)) -> Text {
-  var after = copy before, tx = saved_state.fake_tx(user_id, Moment.epoch(), role)
+  var after = copy before, tx = saved_state.fake_tx(user_id, noon, role)
   make_edit(edit after)
   saved_state.run_rules(before, after, edit tx)
   if tx.broken_rule is some(broken) { "{broken.text()}" } else { "" }
@@ -98,6 +100,7 @@ test "only the host changes a game, apart from someone joining or leaving" {
     Game { ..friday(), host_id: "bo" },
     Game { ..friday(), code: "B" },
     Game { ..friday(), is_over: true },
+    Game { ..friday(), guess_time: :one_minute },
     Game { ..friday(), player_ids: ["ann", "bo", "sam"] },
   )
 
@@ -286,6 +289,28 @@ test "someone who is sitting out neither sets nor guesses" {
     .contains("who are in")
 }
 
+test "a round is dealt with its game's clock, which starts then" {
+  (game, fair) = (Game { ..friday(), guess_time: :two_minutes }, dealt(timer: Timer(2m, noon)))
+  expect rule_against_deal(fair, game: game) == ""
+  expect rule_against_deal(fair).contains("game's clock")
+  wrong = each(none, some(Timer(2m, noon - 1s)), some(Timer(1m, noon + 1m)))
+  expect rule_against_deal(dealt(timer: wrong), game: game).contains("game's clock")
+}
+
+test "a round keeps its clock, which only starts again as the first guesses are shown" {
+  (running, fresh) = (Timer(2m, noon - 30s), Timer(2m, noon))
+  nearly = with_timer(with_guesses(["harp", "kite"]), running)
+  shown = with_guesses(["harp", "kite", "car"])
+  expect rule_against("cy", nearly, with_timer(shown, fresh)) == ""
+  for wrong in [none, some(running), some(Timer(1m, noon + 1m))] {
+    expect rule_against("cy", nearly, with_timer(shown, wrong)).contains("keeps its clock")
+  }
+
+  for was in [nearly, with_timer(shown, running), dealt()] {
+    expect rule_against("ann", was, with_timer(was, fresh)).contains("keeps its clock")
+  }
+}
+
 fn unfinished_rounds() -> List<Round> {
   firsts: [Str] = ["harp", "kite", "car"]
   [dealt(), with_guesses(firsts, ["piano", "piano"]), played(firsts, ["piano", "paino", "organ"])]
@@ -358,7 +383,7 @@ test "nobody guesses for someone else, and only the host skips them" {
 
   halfway = with_guesses(["harp", "kite", "car"])
   var skipped = copy halfway
-  skipped.lock("cy", :second, :skipped)
+  skipped.lock("cy", :second, :skipped, noon)
   expect rule_against("ann", halfway, skipped) == ""
   expect rule_against(each("bo", "cy"), halfway, skipped).contains("only the host skips")
 }
@@ -366,7 +391,7 @@ test "nobody guesses for someone else, and only the host skips them" {
 test "a guesser can't pass off their own first guess as skipped by the host" {
   four = dealt(["bo", "ann", "cy", "di"])  // Bo and Di have the same pair.
   var skipped = copy four
-  skipped.lock("bo", :first, :skipped)
+  skipped.lock("bo", :first, :skipped, noon)
   expect rule_against("ann", four, skipped) == ""
   expect rule_against("bo", four, skipped).contains("only the host skips")
 }
@@ -391,9 +416,9 @@ test "rulings wait for all the second guesses, even the host's" {
 
 test "the last guess may ask for rulings, but can't bring one with it" {
   var was = with_guesses(["harp", "kite", "car"])
-  for id in ["bo", "cy"] { was.lock(id, :second, :passed) }
+  for id in ["bo", "cy"] { was.lock(id, :second, :passed, noon) }
   var now = copy was
-  now.lock("ann", :second, said("paino"))
+  now.lock("ann", :second, said("paino"), noon)
   expect now.progress().stage is :rulings and rule_against("ann", was, now) == ""
   expect rule_against("ann", was, with_ruling(now, "paino", :counts)).contains("rulings wait")
 }

@@ -130,6 +130,14 @@ fn deals_take_everyone(before: State, after: State) -> Bool {
   })
 }
 
+fn deals_start_the_clock(before: State, after: State, time: Moment) -> Bool {
+  all_deals(before, after, (game_id, _, dealt) => {
+    game = before.games.get(game_id) else return false
+    length = game.guess_time.length else return dealt.timer is none
+    dealt.timer is some(timer) and timer.length == length and timer.ends_at == time + length
+  })
+}
+
 fn deals_come_in_order(before: State, after: State) -> Bool {
   all_deals(before, after, (game_id, number, _) => {
     number == before.round_count(game_id) + 1 and before.is_between_rounds(game_id)
@@ -148,6 +156,10 @@ fn games_end_between_rounds(before: State, after: State) -> Bool {
 
 fn deals_stand(before: State, after: State) -> Bool {
   all_moves(before, after, (_, was, now) => now.keeps_deal_of(was))
+}
+
+fn clocks_stand(before: State, after: State, time: Moment) -> Bool {
+  all_moves(before, after, (_, was, now) => now.keeps_time_of(was, time))
 }
 
 fn only_latest_changes(before: State, after: State) -> Bool {

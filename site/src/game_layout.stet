@@ -3,6 +3,7 @@ import icons { Icon }
 import router
 import tab
 import ../../src/overview
+import ./clock_card { ClockCard }
 import ./duty_text
 import ./invite_card { InviteCard }
 import ./layout { Shell }
@@ -57,7 +58,10 @@ pub view GameLayout(game_id: Text, children: view()) at "/games/{game_id}" in Sh
       <div class="stack game-screen">children()</div>
       <aside class="stack">
         <PlayerList game={@game}/>
-        if not @game.is_over { <InviteCard game={@game}/> }
+        if not @game.is_over {
+          <ClockCard game={@game}/>
+          <InviteCard game={@game}/>
+        }
       </aside>
     </div>
   </main>
