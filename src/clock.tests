@@ -1,6 +1,6 @@
 // The time for each guess.
-import test_tabs { css }
-import server/scenarios
+import test_tabs { BrowserTab, css }
+import server/scenarios { move_clock, wait }
 import ../share/guess_time { GuessTime }
 import ./dealing
 import ./games
@@ -12,6 +12,8 @@ import ./puzzles
 import ./rounds { settle, tab_of }
 
 with scenarios, test_tabs
+
+pub fn countdowns(tab: BrowserTab) -> List<Text> { tab.texts(css("[role=timer]")) }
 
 expect GuessTime.all.filter_map(it => it.length) == [1m, 2m, 5m, 1h, 24h]
 
@@ -40,5 +42,47 @@ test "the host sets the clock, everyone sees it, and a round keeps the one it wa
     party.di.send(Server.puzzles.write(party.id, piano))
     party.ann.send(Server.dealing.deal(party.id, 2))
     expect party.round_for(party.bo).ends_at is none
+  })
+}
+
+test "everyone sees each guess's time counting down, even if their device's clock is wrong" {
+  device_lag = each(0s, 3h, -3h)
+  play(() => {
+    party = gathered()
+    move_clock(device_lag)
+    party.ann.send(Server.games.set_clock(party.id, :two_minutes))
+    party.deal_piano()
+    (setter, bo) = (tab_of(party.di, party), tab_of(party.bo, party))
+    wait(45s)
+    expect countdowns(setter) == ["1:15 left"] and countdowns(bo) == ["1:15 left"]
+    wait(74s)
+    expect countdowns(bo) == ["0:01 left"]
+    wait(1s)
+    expect countdowns(bo) == ["Time is up"]
+
+    wait(1m)
+    party.all_guess(:first, ["harp", "kite", "car"])
+    settle()
+    expect bo.texts(css(".round-clock")) == ["Time for second guesses 1:58 left"]
+    party.all_guess(:second, ["piano", "paino", "organ"])
+    settle()
+    expect bo.is_visible("That's close…") and countdowns(bo).is_empty()
+  })
+}
+
+test "the countdown goes on through an outage, and follows the server's clock if that's reset" {
+  play(() => {
+    party = gathered()
+    party.ann.send(Server.games.set_clock(party.id, :one_hour))
+    party.deal_piano()
+    tab = tab_of(party.bo, party)
+    settle()
+    tab.set_network(:offline)
+    wait(58s)
+    expect countdowns(tab) == ["59:00 left"]
+    tab.set_network(:ok)
+    move_clock(10m)
+    wait(1m)
+    expect countdowns(tab) == ["48:00 left"]
   })
 }

@@ -12,6 +12,7 @@ import ./players
 import ./puzzles
 import ./reset
 import ./rounds
+import ./server_time
 import ./state { database }
 
 // To keep one user from filling the server, add `calls_per_tenant` (`stet doc OVERLOAD`).
@@ -35,6 +36,7 @@ pub fn add(edit router: backend.Router) {
   puzzles.add_routes(edit router)
   reset.add_routes(edit router)
   rounds.add_routes(edit router)
+  server_time.add_routes(edit router)
   backend.add_sign_out(edit router, database)
   router.background(() => account_mail.send_codes(database))
   router.background(() => account_mail.send_links(database))

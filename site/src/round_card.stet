@@ -3,6 +3,7 @@ import ../../src/rounds { ShownRound }
 import ./guess_panel { GuessPanel }
 import ./pair_cards { PairCards }
 import ./rings { Rings }
+import ./round_clock { RoundClock }
 import ./rulings { Rulings }
 import ./stuck_menu { StuckMenu }
 import ./verdict_panel { VerdictPanel }
@@ -27,6 +28,9 @@ pub view RoundCard(round: ShownRound, is_hosting: Bool = false) {
         </li>
       </ol>
     </div>
+    if round.open_attempt is some(attempt) and round.ends_at is some(ends_at) {
+      <RoundClock attempt={attempt} ends_at={ends_at}/>
+    }
     <div class="halves">
       <Rings clues={round.clues} word={round.word}/>
       if round.open_attempt is some(attempt) { <GuessPanel round={round} attempt={attempt}/> }
