@@ -121,6 +121,7 @@ h3 { font-family: var(--font-sans); font-size: 0.95rem }
 .steps li { margin: 0; padding: 0.2rem 0.65rem; border-radius: 1rem; background: var(--muted); color: var(--muted-foreground) }
 .steps li[aria-current] { background: var(--primary); color: var(--primary-foreground); font-weight: 600 }
 .round-clock { min-height: 3.25rem; padding: 0.4rem 1rem; border-radius: var(--radius); background: var(--page) }
+.round-clock small { flex-basis: 100%; overflow-wrap: anywhere }
 .countdown { font-weight: 700; font-variant-numeric: tabular-nums; white-space: nowrap }
 .panel, .panel .stack { --gap: 0.75rem }
 .panel .status { align-items: baseline; white-space: normal; overflow-wrap: anywhere }

@@ -1,5 +1,5 @@
 import server/access_test { Customer }
-import server/scenarios { TestClient, anonymous }
+import server/scenarios { TestClient, anonymous, wait }
 import server/two_worlds
 import ./account { joined, signed_in }
 import ./main { play }
@@ -119,6 +119,12 @@ fn host_a_game(host: TestClient, name: Str) -> TestClient {
 
   host.send(Server.moves.skip(id, 2, :second, host.send(Server.overview.of_game(id)).players[3].id))
   host.send(Server.moves.rule_on(id, 2, "guess-{name}", true))
+
+  host.send(Server.games.set_clock(id, :one_minute))
+  friends[0].send(Server.puzzles.write(id, typed))
+  host.send(Server.dealing.deal(id, 3))
+  wait(1m)
+  host.send(Server.moves.move_on(id, 3, :first))
   host.send(Server.players.sit_out(id, host.send(Server.overview.of_game(id)).players[3].id))
   friends[2].send(Server.players.leave(id))
   copy friends[2]

@@ -50,6 +50,7 @@ test "the host ends a game between rounds, and its result is then final" with sc
       Server.players.sit_out(id, party.id_of("Bo")),
       Server.players.come_back(id),
       Server.games.set_clock(id, :one_hour),
+      Server.moves.move_on(id, 2, :second),
     ] {
       expect ann.send(move) fails e and e.message == "This game has ended."
     }

@@ -43,6 +43,7 @@ claim never uses access.saved_round except [
   moves.rule_on,
   moves.skip,
   moves.call_off,
+  moves.move_on,
 ]
 
 claim never uses access.deal_puzzle except [dealing.deal]

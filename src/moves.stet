@@ -87,6 +87,21 @@ export mutation call_off(user: User, edit db: State, game_id: Text, number: Int)
   db.rounds.put((game_id, number), Private(game_id, current))
 }
 
+export mutation move_on(
+  user: User,
+  now: Now,
+  edit db: State,
+  game_id: Text,
+  number: Int,
+  attempt: Attempt,
+) {
+  seat = access.open_seat(db, user, game_id)
+  var current = round_in_play(db, seat, number)
+  absent_ids = current.move_on(attempt, now)
+  db.rounds.put((game_id, number), Private(game_id, current))
+  db.games.put(game_id, seat.game.with_sitting_out(absent_ids))
+}
+
 fn round_in_play(db: State, seat: Seat, number: Int) -> Round {
   saved = access.saved_round(db, seat, number)
   if number != db.round_count(seat.game_id) {

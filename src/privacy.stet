@@ -139,3 +139,18 @@ pub fn call_off_keeps_secrets(db: State, worlds: Worlds, at: Target) -> ProofOnl
 
   goes_alike(db, worlds, world => moves.call_off(worlds.user, edit world, at.game_id, at.number))
 }
+
+pub fn move_on_keeps_secrets(
+  db: State,
+  worlds: Worlds,
+  at: Target,
+  attempt: Attempt,
+) -> ProofOnly<Bool> fails nothing {
+  claim result
+
+  goes_alike(
+    db,
+    worlds,
+    world => moves.move_on(worlds.user, at.now, edit world, at.game_id, at.number, attempt),
+  )
+}

@@ -1,6 +1,7 @@
 // One puzzle, from the deal to the last guess. A Round's secrets are private fields, so other
 // modules can move it on, but can only read it as one player sees it.
 part earnings
+part moving_on
 part round_changes
 part scoring
 part secrecy
@@ -15,7 +16,7 @@ import ./words
 
 pub type Attempt = first | second
 
-// A guesser can pass, and the host can skip one who has gone quiet.
+// A guesser can pass, and one who has gone quiet can be skipped.
 pub type Answer = word(Text) | passed | skipped
 
 // An answer is none until it's locked.
@@ -208,7 +209,7 @@ spec fn Round.may_lock(self, guesser_id: Str, attempt: Attempt, answer: Answer) 
 }
 
 fn Round.check_not_called_off(self) {
-  if @is_called_off { fail calls.invalid("The host has called this round off.") }
+  if @is_called_off { fail calls.invalid("Someone has called this round off.") }
 }
 
 // Whether someone else is trying this guesser's pair.

@@ -119,6 +119,7 @@ test "a round that's called off takes no guess, and shows no more than it did" {
     ends_at: none,
     awaited_ids: [],
     skippable_ids: [],
+    is_every_pair_tried: false,
   }
 
   expect round.seen_by("cy") == Sight { ..before, progress }
@@ -126,6 +127,28 @@ test "a round that's called off takes no guess, and shows no more than it did" {
   expect round.lock("cy", :first, :passed, noon) fails e
     and e.message.contains("called this round off")
   expect round.rule_on("kite", true) fails e and e.message.contains("called this round off")
+}
+
+test "moving on is refused until the very moment that time is up, and for any other guess" {
+  var round = dealt(["ann", "bo", "cy", "di"], timer: Timer(2m, noon))
+  lock_all(edit round, :first, ["harp", "", "paino"])
+  expect round.move_on(:first, noon + 2m - 1us) fails e and e.message == "The time isn't up yet."
+  expect round.move_on(:second, noon + 1h) fails e and e.message.contains("moved on")
+  expect round.move_on(:first, noon + 2m) == ["di"]
+  expect round.move_on(each(Attempt.all), noon + 4m - 1us) fails _
+  expect round.move_on(:first, noon + 1h) fails e and e.message.contains("moved on")
+
+  expect round.move_on(:second, noon + 4m) == ["ann", "bo", "cy", "di"]
+  expect round.stage() is :rulings
+  expect round.move_on(:second, noon + 1h) fails e and e.message.contains("moved on")
+}
+
+test "a skip isn't a try, so moving on calls the round off if the other with that pair is awaited" {
+  var round = dealt(["ann", "bo", "cy", "di"], timer: Timer(2m, noon))
+  round.lock("di", :first, :skipped, noon)
+  for id in ["bo", "cy"] { round.lock(id, :first, :passed, noon) }
+  expect round.move_on(:first, noon + 2m) == ["ann"] and round.stage() is :called_off
+  expect round.move_on(:first, noon + 1h) fails e and e.message.contains("called this round off")
 }
 
 test "a round can't be called off once the first guesses are shown" {

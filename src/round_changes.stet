@@ -16,6 +16,25 @@ pub fn Round.waits_for_nobody(self) -> Bool {
   @is_called_off or (@has_every_guess() and @rulings.all((_, verdict) => verdict is not :owed))
 }
 
+pub fn Round.is_out_of_time(self, now: Moment) -> Bool {
+  not @is_called_off and not @has_every_guess() and @timer is some(timer) and now >= timer.ends_at
+}
+
+pub fn Round.is_held_up_by(self, player_id: Str) -> Bool {
+  are_firsts_in = @guessers.all(it => it.first is not none)
+  @guessers.any(
+    it => it.id == player_id and (it.first is none or (are_firsts_in and it.second is none))
+  )
+}
+
+fn Round.has_untried_pair(self) -> Bool {
+  not (@has_tried(:red) and @has_tried(:gold) and @has_tried(:blue))
+}
+
+fn Round.has_tried(self, missing: Ring) -> Bool {
+  @guessers.any(it => it.missing == missing and it.first is some(:word(_) | :passed))
+}
+
 pub fn Round.keeps_deal_of(self, earlier: Round) -> Bool {
   @setter_id == earlier.setter_id
     and @puzzle == earlier.puzzle
@@ -50,7 +69,7 @@ pub fn Round.has_only_guesses_by(self, earlier: Round, user_id: Str) -> Bool {
   })
 }
 
-// The host can skip someone, but can't put words in their mouth.
+// Whoever skips someone can't put words in their mouth.
 pub fn Round.has_only_skips_since(self, earlier: Round) -> Bool {
   @all_guessers_since(earlier, (was, now) => {
     (now.first == was.first or now.first == :skipped)
@@ -62,6 +81,10 @@ pub fn Round.has_only_skips_since(self, earlier: Round) -> Bool {
 pub fn Round.decides_nothing_since(self, earlier: Round) -> Bool {
   @is_called_off == earlier.is_called_off
     and (@rulings == earlier.rulings or @only_asks_for_rulings_since(earlier))
+}
+
+pub fn Round.is_called_off_for_untried_pair(self, earlier: Round) -> Bool {
+  @is_called_off and earlier.has_untried_pair() and @rulings == earlier.rulings
 }
 
 pub fn Round.waited_to_rule(self, earlier: Round) -> Bool {

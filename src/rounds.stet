@@ -17,6 +17,7 @@ pub data ShownRound {
   stage: Stage,
   open_attempt: Attempt?,
   ends_at: Moment?,
+  is_every_pair_tried: Bool,
   word: Text?,
   clues: Clues,
   guessers: List<NamedGuesser>,
@@ -56,6 +57,7 @@ fn shown(db: State, seat: Seat, number: Int) -> ShownRound {
     stage: progress.stage,
     open_attempt: progress.open_attempt,
     ends_at: progress.ends_at,
+    is_every_pair_tried: progress.is_every_pair_tried,
     word: sight.word,
     clues: sight.clues,
     guessers: sight.guessers

@@ -134,8 +134,7 @@ test "the host skips a guesser who has gone quiet" {
     expect host.texts(css("[role=menuitem]")) == ["Skip Cy"]
     host.click("Skip Cy")
     host.click("Skip")
-    expect guesses(host)[2] == "Cy 1st car 2nd Skipped by the host"
-      and host.is_visible("5 points for Di")
+    expect guesses(host)[2] == "Cy 1st car 2nd Skipped" and host.is_visible("5 points for Di")
   })
 }
 

@@ -9,6 +9,7 @@ pub data Progress {
   ends_at: Moment?,  // when the time is up for the open guess, if it has a clock
   awaited_ids: List<Text>,
   skippable_ids: List<Text>,
+  is_every_pair_tried: Bool,
 }
 
 pub fn Progress.is_finished(self) -> Bool { @stage is :scored | :called_off }
@@ -24,6 +25,7 @@ pub fn Round.progress(self) -> Progress {
     ends_at: @ends_at(),
     awaited_ids: ids.filter(id => @awaits(id)),
     skippable_ids: ids.filter(id => @can_skip(id)),
+    is_every_pair_tried: @is_every_pair_tried(),
   }
 }
 

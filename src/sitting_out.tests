@@ -16,7 +16,7 @@ import ./rounds { rings, settle, tab_of }
 
 with scenarios, test_tabs
 
-const notice = "You're sitting out, so new rounds are dealt without you."
+pub const notice = "You're sitting out, so new rounds are dealt without you."
 
 test "someone sitting out gets no pair, and their puzzle waits until they're back" {
   play(() => {

@@ -142,8 +142,8 @@ pub State is saved_state.Stored {
     proved require kept_one_seat_each
 
     kept_only_sat_out_fairly = tx.keeps_rule(
-      "a player is only sat out by themselves or the host",
-      only_sat_out_fairly(before, after, tx.user_id),
+      "a player is only sat out by themselves or the host, or for running out of time",
+      only_sat_out_fairly(before, after, tx.user_id, tx.now),
     )
     proved require kept_only_sat_out_fairly
 
@@ -240,14 +240,14 @@ pub State is saved_state.Stored {
     proved require kept_guesses_come_in_order
 
     kept_only_own_guess = tx.keeps_rule(
-      "nobody guesses for someone else, and only the host skips them",
-      only_own_guess(before, after, tx.user_id),
+      "nobody guesses for someone else, and only the host skips them until their time is up",
+      only_own_guess(before, after, tx.user_id, tx.now),
     )
     proved require kept_only_own_guess
 
     kept_only_host_decides = tx.keeps_rule(
-      "only the host rules on a spelling or calls a round off",
-      only_host_decides(before, after, tx.user_id),
+      "only the host rules on a spelling or calls a round off unless time is up with a pair untried",
+      only_host_decides(before, after, tx.user_id, tx.now),
     )
     proved require kept_only_host_decides
 

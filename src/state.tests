@@ -396,6 +396,51 @@ test "a guesser can't pass off their own first guess as skipped by the host" {
   expect rule_against("bo", four, skipped).contains("only the host skips")
 }
 
+// The time is up for the first of these, and very nearly for the second.
+const ran_out = Timer { length: 2m, ends_at: noon }
+const nearly_out = Timer { length: 2m, ends_at: noon + 1us }
+
+test "any player skips a guesser once their time is up, but can't guess for them" {
+  halfway = with_guesses(["harp", "kite", "car"])
+  var skipped = copy halfway, guessed = copy halfway
+  skipped.lock("cy", :second, :skipped, noon)
+  guessed.lock("cy", :second, :passed, noon)
+  expect rule_against("bo", with_timer(halfway, ran_out), with_timer(skipped, ran_out)) == ""
+  expect rule_against("bo", with_timer(halfway, nearly_out), with_timer(skipped, nearly_out))
+    .contains("until their time is up")
+  expect rule_against("bo", with_timer(halfway, ran_out), with_timer(guessed, ran_out))
+    .contains("nobody guesses for")
+}
+
+test "any player calls a round off once its time is up, but only if a pair is untried" {
+  (late, early) = (dealt(timer: ran_out), dealt(timer: nearly_out))
+  expect rule_against("bo", late, with_called_off(late, true)) == ""
+  expect rule_against("bo", early, with_called_off(early, true)).contains("unless time is up")
+
+  var tried = dealt(["ann", "bo", "cy", "di"], timer: ran_out)
+  lock_all(edit tried, :first, ["harp", "", "car"])
+  expect rule_against("bo", tried, with_called_off(tried, true)).contains("a pair untried")
+}
+
+fn rule_against_sitting_out(user_id: Str, player_id: Text, current: Round) -> Text {
+  game = friday().with_sitting_out([player_id])
+  broken_rule(sample_state(current), user_id, edited => edited.games.put("g", game))
+}
+
+test "any player sits out a guesser who has run out of time, and nobody else" {
+  late = with_timer(with_guesses(["harp"]), ran_out)
+  expect rule_against_sitting_out("bo", "cy", late) == ""
+  expect rule_against_sitting_out("bo", each("ann", "sam"), late).contains("only sat out")
+  expect rule_against_sitting_out("mal", "cy", late).contains("only sat out")
+  for other in [
+    with_timer(late, nearly_out),
+    with_called_off(late, true),
+    with_timer(scored(), ran_out),
+  ] {
+    expect rule_against_sitting_out("bo", "cy", other).contains("only sat out")
+  }
+}
+
 test "only the host rules on a spelling or calls a round off" {
   owed = played(["harp", "kite", "car"], ["piano", "paino", "organ"])
   var ruled = copy owed, called_off = dealt()

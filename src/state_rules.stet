@@ -58,12 +58,20 @@ fn seats_of(game: Game?, player_id: Str) -> Int {
   if game is some(saved) { saved.player_ids.count(id => id == player_id) } else { 0 }
 }
 
-fn only_sat_out_fairly(before: State, after: State, user_id: Str) -> Bool {
-  all_game_edits(before, after, (_, was, now) => {
-    now.sitting_out_ids.all(
-      id => was.sitting_out_ids.has(id) or id == user_id or was.host_id == user_id
-    )
+fn only_sat_out_fairly(before: State, after: State, user_id: Str, time: Moment) -> Bool {
+  all_game_edits(before, after, (game_id, was, now) => {
+    now.sitting_out_ids.all(id => {
+      was.sitting_out_ids.has(id)
+        or id == user_id
+        or was.host_id == user_id
+        or (was.player_ids.has(user_id) and before.is_overdue(game_id, id, time))
+    })
   })
+}
+
+fn State.is_overdue(self, game_id: Str, player_id: Str, time: Moment) -> Bool {
+  last = @rounds.get((game_id, @round_count(game_id))) else return false
+  opened(last).is_out_of_time(time) and opened(last).is_held_up_by(player_id)
 }
 
 fn players_bring_themselves_back(before: State, after: State, user_id: Str) -> Bool {
@@ -176,16 +184,18 @@ fn guesses_come_in_order(before: State, after: State) -> Bool {
   all_moves(before, after, (_, was, now) => now.waited_for_first_guesses(was))
 }
 
-fn only_own_guess(before: State, after: State, user_id: Str) -> Bool {
+fn only_own_guess(before: State, after: State, user_id: Str, time: Moment) -> Bool {
   all_moves(before, after, (game_id, was, now) => {
-    now.has_only_guesses_by(was, user_id)
-      or (before.is_host(game_id, user_id) and now.has_only_skips_since(was))
+    may_skip = before.is_host(game_id, user_id) or was.is_out_of_time(time)
+    now.has_only_guesses_by(was, user_id) or (may_skip and now.has_only_skips_since(was))
   })
 }
 
-fn only_host_decides(before: State, after: State, user_id: Str) -> Bool {
+fn only_host_decides(before: State, after: State, user_id: Str, time: Moment) -> Bool {
   all_moves(before, after, (game_id, was, now) => {
-    before.is_host(game_id, user_id) or now.decides_nothing_since(was)
+    before.is_host(game_id, user_id)
+      or now.decides_nothing_since(was)
+      or (was.is_out_of_time(time) and now.is_called_off_for_untried_pair(was))
   })
 }
 

@@ -57,6 +57,6 @@ view AnswerText(answer: Answer) {
   match answer {
     :word(word) => <span class="said">{word}</span>
     :passed => <em>"Passed"</em>
-    :skipped => <em>"Skipped by the host"</em>
+    :skipped => <em>"Skipped"</em>
   }
 }

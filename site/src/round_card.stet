@@ -29,7 +29,7 @@ pub view RoundCard(round: ShownRound, is_hosting: Bool = false) {
       </ol>
     </div>
     if round.open_attempt is some(attempt) and round.ends_at is some(ends_at) {
-      <RoundClock attempt={attempt} ends_at={ends_at}/>
+      <RoundClock round={round} attempt={attempt} ends_at={ends_at}/>
     }
     <div class="halves">
       <Rings clues={round.clues} word={round.word}/>
@@ -37,7 +37,7 @@ pub view RoundCard(round: ShownRound, is_hosting: Bool = false) {
       if round.stage is :called_off {
         <div class="stack panel verdict" role="status">
           <h2>"Called off"</h2>
-          <p>"The host stopped this round, so nobody scores."</p>
+          <p>"This round was stopped, so nobody scores."</p>
         </div>
       }
       if round.outcome is some(outcome) { <VerdictPanel round={round} outcome={outcome}/> }

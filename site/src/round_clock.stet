@@ -1,11 +1,43 @@
-// The time that's left for a guess.
+// The time that's left for a guess, and the button that any player gets once it's up.
 import icons { Icon }
+import widgets/dialog
+import ../../src/moves
 import ../../src/round { Attempt }
+import ../../src/rounds { ShownRound }
 import ./countdown { Countdown }
+import ./guess_panel { guess_of }
 
-pub view RoundClock(attempt: Attempt, ends_at: Moment) {
+pub view RoundClock(round: ShownRound, attempt: Attempt, ends_at: Moment) {
   <div class="row round-clock">
     <span class="muted"><Icon name={icons.timer}/>" Time for {attempt.name} guesses"</span>
-    <Countdown ends_at={ends_at}></Countdown>
+    <Countdown ends_at={ends_at}>
+      <button class="end" on.click={move_on(round, attempt)}>"Move on"</button>
+      <small class="muted">{effect(round, attempt)}</small>
+    </Countdown>
   </div>
+}
+
+fn effect(round: ShownRound, attempt: Attempt) -> Text {
+  awaited = round.guessers.filter(it => not guess_of(it, attempt).is_locked)
+  names = awaited.map(it => it.name).join(", ")
+  if round.is_every_pair_tried {
+    "Moving on skips {names}, who will then sit out."
+  } else {
+    "A pair hasn't been tried, so moving on calls the round off. {names} will then sit out."
+  }
+}
+
+// A pair that has been tried stays so, so a press that wasn't warned can't call the round off.
+action move_on(round: ShownRound, attempt: Attempt) {
+  skip if running
+
+  if round.is_every_pair_tried
+      or await dialog.confirm(
+        "Call off round {round.number}?",
+        detail: "{effect(round, attempt)} Nobody scores, and the puzzle is spent.",
+        accept: "Call it off",
+        is_destructive: true,
+      ) {
+    await Server.moves.move_on(round.game_id, round.number, attempt)
+  }
 }
