@@ -59,6 +59,13 @@ pub fn host_seat(db: State, user: User, game_id: Str) -> Seat {
   found
 }
 
+// The same, for a move that's for every player but the host.
+pub fn guest_seat(db: State, user: User, game_id: Str) -> Seat {
+  found = open_seat(db, user, game_id)
+  if found.is_host() { fail calls.forbidden("You're the host.") }
+  found
+}
+
 // The same, for a move that a player may make for themselves, and the host for anyone.
 pub fn own_or_host_seat(db: State, user: User, game_id: Str, player_id: Str) -> Seat {
   if player_id == user.id { open_seat(db, user, game_id) } else { host_seat(db, user, game_id) }

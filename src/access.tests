@@ -9,6 +9,7 @@ import ./puzzle { PuzzleText, piano }
 import ./games
 import ./puzzles
 import ./dealing
+import ./hosting
 import ./moves
 import ./overview
 import ./players
@@ -123,9 +124,14 @@ fn host_a_game(host: TestClient, name: Str) -> TestClient {
   host.send(Server.games.set_clock(id, :one_minute))
   friends[0].send(Server.puzzles.write(id, typed))
   host.send(Server.dealing.deal(id, 3))
-  wait(1m)
+  friends[2].send(Server.hosting.ask(id))
+  wait(5m)
   host.send(Server.moves.move_on(id, 3, :first))
-  host.send(Server.players.sit_out(id, host.send(Server.overview.of_game(id)).players[3].id))
+  host_id =
+    host.send(Server.overview.of_game(id)).players.first_where(it => it.is_me)?.id else never
+  friends[2].send(Server.hosting.take_over(id))
+  friends[2].send(Server.players.hand_over(id, host_id))
+  host.send(Server.players.sit_out(id, host_id))
   friends[2].send(Server.players.leave(id))
   copy friends[2]
 }

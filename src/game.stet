@@ -13,6 +13,9 @@ pub data Game {
   is_over: Bool = false,
   sitting_out_ids: List<Text> = [],
   guess_time: GuessTime = :no_clock,  // for the rounds that are dealt from now on
+
+  // While "Is the host there?" is unanswered, this is when its wait is over.
+  takeover_at: Moment? = none,
 } where player_ids.has(host_id) and player_ids.size <= max_players
 
 // The players that a deal would take, in the order in which they joined.
@@ -30,11 +33,11 @@ pub fn Game.with_back_in(self, player_id: Str) -> Game {
   Game { ..self, sitting_out_ids: @sitting_out_ids.filter(id => id != player_id) }
 }
 
-// Whether the only difference is that this player has joined or left. Who is sitting out has rules
-// of its own.
+// Whether the only difference is that this player has joined or left. Who is sitting out, who is
+// hosting and the question to the host have rules of their own.
 pub fn Game.differs_only_by(self, earlier: Game, player_id: Str) -> Bool {
-  (@title, @code, @host_id, @is_over, @guess_time)
-      == (earlier.title, earlier.code, earlier.host_id, earlier.is_over, earlier.guess_time)
+  (@title, @code, @is_over, @guess_time)
+      == (earlier.title, earlier.code, earlier.is_over, earlier.guess_time)
     and @player_ids.all(id => id == player_id or earlier.player_ids.has(id))
     and earlier.player_ids.all(id => id == player_id or @player_ids.has(id))
 }

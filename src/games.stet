@@ -19,6 +19,7 @@ pub data ListedGame {
   rounds_dealt: Int,
   is_over: Bool,
   duty: Duty?,
+  answer_by: Moment?,  // for a host who has been asked if they're there
 }
 
 // Games that have ended come last.
@@ -34,6 +35,7 @@ fn listed(db: State, seat: Seat) -> ListedGame {
     rounds_dealt: db.round_count(seat.game_id),
     is_over: seat.game.is_over,
     duty: overview.duty_of(db, seat),
+    answer_by: if seat.is_host() { seat.game.takeover_at } else { none },
   }
 }
 
@@ -70,5 +72,5 @@ export mutation end(user: User, edit db: State, game_id: Text) {
     fail calls.invalid("Finish this round, or call it off, before ending the game.")
   }
 
-  db.games.put(game_id, Game { ..host.game, is_over: true })
+  db.games.put(game_id, Game { ..host.game, is_over: true, takeover_at: none })
 }

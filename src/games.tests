@@ -3,6 +3,7 @@ import test_tabs { css, open_tab }
 import server/scenarios { kill, wait }
 import ./account { join_by_form, joined }
 import ./dealing
+import ./hosting
 import ./main { play }
 import ./moves
 import ./overview
@@ -51,6 +52,9 @@ test "the host ends a game between rounds, and its result is then final" with sc
       Server.players.come_back(id),
       Server.games.set_clock(id, :one_hour),
       Server.moves.move_on(id, 2, :second),
+      Server.hosting.ask(id),
+      Server.hosting.answer(id),
+      Server.hosting.take_over(id),
     ] {
       expect ann.send(move) fails e and e.message == "This game has ended."
     }

@@ -28,6 +28,7 @@ pub data Overview {
   is_host: Bool,
   is_over: Bool,
   guess_time: GuessTime,
+  takeover_at: Moment?,
   players: List<Player>,  // in the order of the standings
   standings: List<Standing>,
   rounds_dealt: Int,
@@ -54,6 +55,7 @@ export query of_game(user: User, db: State, game_id: Text) -> Overview {
     is_host: seat.is_host(),
     is_over: seat.game.is_over,
     guess_time: seat.game.guess_time,
+    takeover_at: seat.game.takeover_at,
     players: ranked.map(standing => player(db, seat, standing)),
     standings: ranked,
     rounds_dealt: db.round_count(game_id),

@@ -69,10 +69,11 @@ export mutation change_code(user: User, edit db: State, game_id: Text) {
   db.games.put(game_id, Game { ..host.game, code: invite_code.random() })
 }
 
+// This also answers any question of whether the host is there.
 export mutation hand_over(user: User, edit db: State, game_id: Text, player_id: Text) {
   host = access.host_seat(db, user, game_id)
   check_is_playing(host, player_id)
-  db.games.put(game_id, Game { ..host.game, host_id: player_id })
+  db.games.put(game_id, Game { ..host.game, host_id: player_id, takeover_at: none })
 }
 
 // This forgets that they were sitting out, so they're in if they join again.

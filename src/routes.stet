@@ -5,6 +5,7 @@ import ./account
 import ./account_mail
 import ./dealing
 import ./games
+import ./hosting
 import ./moves
 import ./overview
 import ./people
@@ -29,6 +30,7 @@ pub fn add(edit router: backend.Router) {
   account.add_routes(edit router)
   dealing.add_routes(edit router)
   games.add_routes(edit router)
+  hosting.add_routes(edit router)
   moves.add_routes(edit router)
   overview.add_routes(edit router)
   people.add_routes(edit router)

@@ -6,6 +6,7 @@ import server/members
 import server/private_rows { Private }
 import server/saved_state
 import server/store
+import ../share/guess_time { GuessTime }
 import ../share/limits { max_daily_starts, max_rounds }
 import ./game { Game }
 import ./game_names
@@ -123,10 +124,28 @@ pub State is saved_state.Stored {
     proved require kept_games_stay_over
 
     kept_only_host_runs_game = tx.keeps_rule(
-      "only the host changes a game, apart from someone joining or leaving",
+      "only the host ends a game, or changes its name, its code, its clock or another's seat",
       only_host_runs_game(before, after, tx.user_id),
     )
     proved require kept_only_host_runs_game
+
+    kept_takeovers_wait = tx.keeps_rule(
+      "nobody takes over from a host until a question's wait is over",
+      takeovers_wait(before, after, tx.user_id, tx.now),
+    )
+    proved require kept_takeovers_wait
+
+    kept_questions_get_whole_wait = tx.keeps_rule(
+      "another player asks for the host, and the whole wait is fixed then",
+      questions_get_whole_wait(before, after, tx.user_id, tx.now),
+    )
+    proved require kept_questions_get_whole_wait
+
+    kept_questions_end_with_host = tx.keeps_rule(
+      "a question ends when the host changes, and otherwise only the host ends it",
+      questions_end_with_host(before, after, tx.user_id),
+    )
+    proved require kept_questions_end_with_host
 
     kept_games_are_kept = tx.keeps_rule("a game is never deleted", games_are_kept(before, after))
     proved require kept_games_are_kept
@@ -142,7 +161,7 @@ pub State is saved_state.Stored {
     proved require kept_one_seat_each
 
     kept_only_sat_out_fairly = tx.keeps_rule(
-      "a player is only sat out by themselves or the host, or for running out of time",
+      "a player is only sat out by themselves or the host, for running out of time, or in a takeover",
       only_sat_out_fairly(before, after, tx.user_id, tx.now),
     )
     proved require kept_only_sat_out_fairly

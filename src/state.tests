@@ -151,6 +151,36 @@ test "only someone who is sitting out can bring themselves back" {
   expect rule_against_game(each("ann", "bo"), cy_out, friday()).contains("themselves back")
 }
 
+fn asked(due: Moment) -> Game { Game { ..friday(), takeover_at: due } }
+
+test "nobody takes over from a host until a question's wait is over" {
+  taken = Game { ..friday().with_sitting_out(["ann"]), host_id: "bo" }
+  expect rule_against_game("bo", asked(noon), taken) == ""
+  expect rule_against_game("bo", each(friday(), asked(noon + 1us)), taken).contains("takes over")
+  expect rule_against_game("cy", asked(noon), taken).contains("takes over")
+  expect rule_against_game("bo", asked(noon), taken.with_sitting_out(["cy"]))
+    .contains("only sat out")
+
+  seized = Game { ..friday(), host_id: "mal", player_ids: friday().player_ids + ["mal"] }
+  expect rule_against_game("mal", asked(noon), seized).contains("takes over")
+}
+
+test "another player asks for the host, and the whole wait is fixed then" {
+  fair = asked(noon + 24h)
+  expect rule_against_game("bo", friday(), fair) == ""
+  expect rule_against_game(each("ann", "mal"), friday(), fair).contains("whole wait")
+  expect rule_against_game("bo", friday(), asked(noon + 23h)).contains("whole wait")
+  expect rule_against_game("bo", asked(noon + 1h), fair).contains("whole wait")
+  expect rule_against_start([Game { ..alone, takeover_at: noon + 24h }]).contains("whole wait")
+}
+
+test "a question ends when the host changes, and otherwise only the host ends it" {
+  expect rule_against_game("ann", asked(noon), friday()) == ""
+  expect rule_against_game("bo", asked(noon), friday()).contains("only the host ends it")
+  expect rule_against_game(each("ann", "bo"), asked(noon), Game { ..asked(noon), host_id: "bo" })
+    .contains("ends when the host changes")
+}
+
 test "whoever takes a seat has a name in that game" {
   with_ed = Game { ..friday(), player_ids: friday().player_ids + ["ed"] }
   expect broken_rule(sample_state(), "ed", current => current.games.put("g", with_ed))

@@ -35,6 +35,42 @@ fn only_host_runs_game(before: State, after: State, user_id: Str) -> Bool {
   })
 }
 
+fn takeovers_wait(before: State, after: State, user_id: Str, time: Moment) -> Bool {
+  all_game_edits(before, after, (_, was, now) => {
+    if now.host_id == was.host_id or was.host_id == user_id { return true }
+    now.host_id == user_id
+      and was.player_ids.has(user_id)
+      and was.takeover_at is some(due)
+      and time >= due
+  })
+}
+
+fn questions_get_whole_wait(before: State, after: State, user_id: Str, time: Moment) -> Bool {
+  after.games.all_changes(before.games, (_, old_game, new_game) => {
+    due = new_game?.takeover_at else return true
+    was = old_game else return false
+    if was.takeover_at is some(fixed) { return due == fixed }
+    was.player_ids.has(user_id)
+      and was.host_id != user_id
+      and due == time + host_wait(was.guess_time)
+  })
+}
+
+// This is written out, so that a slip in working it out in hosting.stet is caught here.
+table host_wait(guess_time: GuessTime) -> Duration {
+  :one_minute or :two_minutes or :five_minutes => 5m
+  :one_hour                                    => 1h
+  :one_day or :no_clock                        => 24h
+}
+
+// A new host would otherwise be taken over from with no wait of their own.
+fn questions_end_with_host(before: State, after: State, user_id: Str) -> Bool {
+  all_game_edits(before, after, (_, was, now) => {
+    if now.host_id != was.host_id { return now.takeover_at is none }
+    was.takeover_at is none or now.takeover_at is not none or was.host_id == user_id
+  })
+}
+
 // A host could otherwise get rid of a round in play, or of a result.
 fn games_are_kept(before: State, after: State) -> Bool {
   after.games.all_changes(before.games, (_, _, now) => now is not none)
@@ -64,6 +100,7 @@ fn only_sat_out_fairly(before: State, after: State, user_id: Str, time: Moment) 
       was.sitting_out_ids.has(id)
         or id == user_id
         or was.host_id == user_id
+        or (id == was.host_id and now.host_id == user_id)
         or (was.player_ids.has(user_id) and before.is_overdue(game_id, id, time))
     })
   })

@@ -5,6 +5,7 @@ import tab
 import ../../src/overview
 import ./clock_card { ClockCard }
 import ./duty_text
+import ./host_question { QuestionNotice }
 import ./invite_card { InviteCard }
 import ./layout { Shell }
 import ./player_list { PlayerList }
@@ -13,7 +14,13 @@ import ./sitting_out { SittingOutNotice }
 pub view GameLayout(game_id: Text, children: view()) at "/games/{game_id}" in Shell {
   live game = await Server.overview.of_game(game_id)
   live section = router.segments().get(2)
-  live alert = if @game.duty is some(duty) { "{duty_text.describe(duty)} · " } else { "" }
+  live alert = if @game.is_host and @game.takeover_at is not none {
+    "{host_question.question} · "
+  } else if @game.duty is some(duty) {
+    "{duty_text.describe(duty)} · "
+  } else {
+    ""
+  }
 
   // A hidden tab stops following changes, and its title should still say when it's your move.
   task keep_title_fresh {
@@ -46,6 +53,7 @@ pub view GameLayout(game_id: Text, children: view()) at "/games/{game_id}" in Sh
         </a>
       </nav>
     </header>
+    if @game.takeover_at is some(due) { <QuestionNotice game={@game} takeover_at={due}/> }
     if not @game.is_over and @game.players.any(it => it.is_me and it.is_sitting_out) {
       <SittingOutNotice game_id={game_id}/>
     }

@@ -1,7 +1,9 @@
 // A player's games, and the forms that start or join another.
 import router
 import ../../src/games { ListedGame }
+import ./countdown { Countdown }
 import ./duty_text
+import ./host_question
 import ./join_screen { join_game }
 import ./layout { Field, Shell }
 import ./rings { RingsIcon }
@@ -28,6 +30,11 @@ view GameCard(listed: ListedGame) {
     <RingsIcon/>
     <h2><a href="/games/{listed.id}">{listed.title}</a></h2>
     <p class="muted">{listed.players.join(", ")}</p>
+    if listed.answer_by is some(due) {
+      <span class="badge warning">
+        "{host_question.question} " <Countdown ends_at={due}></Countdown>
+      </span>
+    }
     if listed.duty is some(duty) {
       <span class="badge primary">{duty_text.describe(duty)}</span>
     } else if listed.is_over {

@@ -1,6 +1,7 @@
 // Who is in a game.
 import avatar { Avatar }
 import ../../src/overview { Overview, Player }
+import ./host_question { AskButton }
 import ./player_menu { EndButton, LeaveButton, PlayerMenu }
 import ./sitting_out { SitOutButton }
 
@@ -15,6 +16,7 @@ pub view PlayerList(game: Overview) {
         <SitOutButton game_id={game.id} player_id={me.id}/>
       }
       if not game.is_host {
+        if game.takeover_at is none { <AskButton game_id={game.id}/> }
         <LeaveButton game_id={game.id}/>
       } else if not game.is_mid_round {
         <EndButton game_id={game.id}/>
