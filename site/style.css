@@ -86,9 +86,9 @@ h3 { font-family: var(--font-sans); font-size: 0.95rem }
 .game-nav { display: flex; gap: 0.15rem; padding: 0.2rem; border-radius: var(--radius); background: var(--well) }
 .game-nav a { display: flex; gap: 0.4rem; align-items: center; padding: 0.4rem 0.8rem; border-radius: calc(var(--radius) - 0.2rem); color: var(--muted-foreground); font-weight: 600; text-decoration: none; white-space: nowrap }
 .game-nav a[aria-current] { background: var(--card); color: var(--foreground); box-shadow: 0 1px 3px rgb(0 0 0 / 0.15) }
-.notice { display: flex; flex-wrap: wrap; gap: 0.5rem 1rem; align-items: center }
-.notice > * { margin: 0 }
-.notice > :first-child { flex: 1 1 14rem; overflow-wrap: anywhere }
+.game-notice { display: flex; flex-wrap: wrap; gap: 0.5rem 1rem; align-items: center }
+.game-notice > * { margin: 0 }
+.game-notice > :first-child { flex: 1 1 14rem; max-width: none; overflow-wrap: anywhere }
 .game-columns { display: grid; grid-template-columns: minmax(0, 1fr) 18rem; gap: 1.25rem; align-items: start }
 @media (max-width: 56rem) { .game-columns { grid-template-columns: minmax(0, 1fr) } }
 .game-columns aside h2 { font-size: 1.2rem }

@@ -63,7 +63,7 @@ test "everyone sees each guess's time counting down, even if their device's cloc
     wait(1m)
     party.all_guess(:first, ["harp", "kite", "car"])
     settle()
-    expect bo.texts(css(".round-clock")) == ["Time for second guesses 1:58 left"]
+    expect bo.texts(css(".round-clock")) == ["Second guesses 1:58 left"]
     party.all_guess(:second, ["piano", "paino", "organ"])
     settle()
     expect bo.is_visible("That's close…") and countdowns(bo).is_empty()

@@ -44,7 +44,7 @@ test "a player takes over from a host who doesn't answer, and makes the ruling t
     wait(1m)
     tab.click("Take over")
     expect bo.send(take_over) fails e and e.message == nobody_asked
-    expect party.overview().host == "Cy" and tab.count(css(".notice")) == 0
+    expect party.overview().host == "Cy" and tab.count(css(".game-notice")) == 0
 
     settle()
     tab.click("Counts")
@@ -98,7 +98,7 @@ test "everyone sees the question on each screen, and the host in their list of g
     party.bo.send(Server.hosting.ask(party.id))
     wait(10s)
     expect host.texts(css(".tiles .badge")) == ["Is the host there? {left}", "Your guess is needed"]
-    expect cy.texts(css(".notice"))
+    expect cy.texts(css(".game-notice"))
       == ["Is the host there? Unless Ann answers in time, any other player can take over. {left}"]
 
     for screen in ["", "/puzzle", "/scores", "/rounds/1"] {
@@ -120,7 +120,7 @@ test "handing over or ending the game ends the question" {
 
     party.bo.send(Server.hosting.ask(party.id))
     party.di.send(Server.games.end(party.id))
-    expect tab_of(party.bo, party).count(css(".notice")) == 0
+    expect tab_of(party.bo, party).count(css(".game-notice")) == 0
   })
 }
 

@@ -14,7 +14,7 @@ pub view AskButton(game_id: Text) {
 }
 
 pub view QuestionNotice(game: Overview, takeover_at: Moment) {
-  <div class="alert warning notice">
+  <div class="alert warning game-notice">
     <p role="status">
       <strong>"{question} "</strong>
       if game.is_host {
@@ -25,7 +25,7 @@ pub view QuestionNotice(game: Overview, takeover_at: Moment) {
     </p>
     <Countdown ends_at={takeover_at}>
       if not game.is_host {
-        <button on.click={await Server.hosting.take_over(game.id)}>"Take over"</button>
+        <button class="primary" on.click={await Server.hosting.take_over(game.id)}>"Take over"</button>
       }
     </Countdown>
     if game.is_host {

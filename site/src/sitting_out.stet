@@ -10,8 +10,8 @@ pub view SitOutButton(game_id: Text, player_id: Text) {
 }
 
 pub view SittingOutNotice(game_id: Text) {
-  <div class="alert notice">
+  <div class="alert primary game-notice">
     <p role="status">"You're sitting out, so new rounds are dealt without you."</p>
-    <button on.click={await Server.players.come_back(game_id)}>"I'm back"</button>
+    <button class="primary" on.click={await Server.players.come_back(game_id)}>"I'm back"</button>
   </div>
 }
