@@ -1,10 +1,13 @@
 // Plays random games on the server and on a plain model of NOTES.md, which shares no code with it.
-// They have to agree on which moves are allowed, whose turn it is and what everyone has scored.
+// They have to agree on which moves are allowed, whose turn it is, who hosts, who is sitting out
+// and what everyone has scored.
 import random
-import server/scenarios { TestClient }
+import server/scenarios { TestClient, move_clock }
+import ../share/guess_time { GuessTime }
 import ./account { joined }
 import ./dealing
 import ./games
+import ./hosting
 import ./main { play }
 import ./moves
 import ./overview
@@ -22,6 +25,18 @@ const names: List<Text> = ["Ann", "Sam", "sam (2)", "Di", "Sam (3)", "ANN (2)"]
 const answers: List<Text> = ["leaf", "laef", "leaves", "tree", "book", ""]
 const near_answers: List<Text> = ["laef", "leaves"]
 
+// The model counts in minutes. A game takes a few seconds more on the server, which can't matter.
+table minutes_in(guess_time: GuessTime) -> Int? {
+  :no_clock     => none
+  :one_minute   => 1
+  :two_minutes  => 2
+  :five_minutes => 5
+  :one_hour     => 60
+  :one_day      => 1440
+}
+
+const pauses: List<Int> = [1, 1, 1, 2, 4, 5, 59, 60, 1439, 1440]
+
 type Move =
   | join
   | join_by_old_code(Text)
@@ -36,6 +51,13 @@ type Move =
   | rule(Text, Bool)
   | call_off
   | end
+  | sit_out(Int)
+  | come_back
+  | set_clock(GuessTime)
+  | move_on(Attempt)
+  | ask
+  | answer
+  | take_over
 
 data ModelRound {
   setter: Int,
@@ -43,6 +65,8 @@ data ModelRound {
   guesses: Map<(Int, Attempt), Text> = Map(),  // A skip is "skipped".
   rulings: Map<Text, Bool> = Map(),
   is_called_off: Bool = false,
+  minutes: Int?,
+  minutes_used: Int = 0,
 }
 
 fn ModelRound.has_all(self, attempt: Attempt) -> Bool {
@@ -76,7 +100,23 @@ fn ModelRound.lock(edit self, guesser: Int, attempt: Attempt, word: Text) -> Boo
     @pairs.count((other, held) => held == pair and @guesses.get((other, :first)) != "skipped")
   if word == "skipped" and attempt is :first and holders == 1 { return false }
   @guesses[(guesser, attempt)] = word
+  if attempt is :first and @has_all(:first) { @minutes_used = 0 }
   true
+}
+
+// Returns those who were awaited, or none if it's refused.
+fn ModelRound.move_on(edit self, attempt: Attempt) -> List<Int>? {
+  if @is_called_off or @minutes_used < try @minutes { return none }
+  if @has_all(attempt) or (attempt is :second and not @has_all(:first)) { return none }
+  awaited = @pairs.keys().filter(it => not @guesses.has((it, attempt)))
+  triers = @pairs.keys().filter(it => (@guesses.get((it, :first)) else "skipped") != "skipped")
+  if Set.of(triers.filter_map(it => @pairs.get(it))).size < 3 {
+    @is_called_off = true
+  } else {
+    for guesser in awaited { expect @lock(guesser, attempt, "skipped") }
+  }
+
+  awaited
 }
 
 data Model {
@@ -86,6 +126,16 @@ data Model {
   played: List<ModelRound> = [],
   old_codes: List<Text> = [],
   is_over: Bool = false,
+  out: Set<Int> = Set(),
+  minutes: Int? = none,
+  host_minutes_left: Int? = none,
+}
+
+fn Model.players_in(self) -> List<Int> { @seated.filter(it => not @out.has(it)) }
+
+fn Model.pause(edit self, minutes: Int) {
+  if not @played.is_empty() { @played[@played.size - 1].minutes_used += minutes }
+  @host_minutes_left = @host_minutes_left.map(left => left - minutes)
 }
 
 fn Model.is_mid_round(self) -> Bool {
@@ -94,7 +144,7 @@ fn Model.is_mid_round(self) -> Bool {
 
 fn Model.next_setter(self) -> Int? {
   for turns in 0..=@played.size {
-    for player in @seated {
+    for player in @players_in() {
       had = @played.count(it => it.setter == player and not it.is_called_off)
       if @ready.has(player) and had == turns { return player }
     }
@@ -114,18 +164,36 @@ fn Model.unseat(edit self, player: Int) -> Bool {
 fn Model.make(edit self, player: Int, move: Move) -> Bool {
   if move is :join_by_old_code(_) { return false }
   if @is_over or (move is not :join and not @seated.has(player)) { return false }
-  if move is not :join | :leave | :write | :guess(_, _) and player != @host { return false }
+  is_for_anyone = move is :join | :leave | :write | :guess(_, _) | :come_back | :move_on(_)
+    or move == :sit_out(player)
+  if not is_for_anyone and (player == @host) == (move is :ask | :take_over) { return false }
   match move {
-    :join => if not @seated.has(player) { @seated.push(player) }
+    :join => if not @seated.has(player) {
+      @seated.push(player)
+      _ = @out.swap_remove(player)
+    }
     :change_code => {}
     :leave => return @unseat(player)
     :remove(other) => return @unseat(other)
-    :hand_over(other) if @seated.has(other) => @host = other
+    :hand_over(other) if @seated.has(other) => (@host, @host_minutes_left) = (other, none)
+    :sit_out(other) if @seated.has(other) => _ = @out.add(other)
+    :come_back => _ = @out.swap_remove(player)
+    :set_clock(choice) => @minutes = minutes_in(choice)
+    :move_on(attempt) if not @played.is_empty() => {
+      awaited = @played[@played.size - 1].move_on(attempt) else return false
+      for guesser in awaited { _ = @out.add(guesser) }
+    }
+    :ask => @host_minutes_left = @host_minutes_left else max(5, @minutes else 1440)
+    :answer => @host_minutes_left = none
+    :take_over if @host_minutes_left is some(left) and left <= 0 => {
+      _ = @out.add(@host)
+      (@host, @host_minutes_left) = (player, none)
+    }
     :write => return @ready.add(player)
-    :deal if not @is_mid_round() and @seated.size >= 4 => {
+    :deal if not @is_mid_round() and @players_in().size >= 4 => {
       setter = @next_setter() else return false
       _ = @ready.swap_remove(setter)
-      @played.push(ModelRound { setter, pairs: Map() })
+      @played.push(ModelRound { setter, pairs: Map(), minutes: @minutes })
     }
     :end if not @is_mid_round() => @is_over = true
     else => return not @played.is_empty() and @played[@played.size - 1].make(player, move)
@@ -164,6 +232,7 @@ fn Model.random_move(self, edit rng: random.Rng) -> (Int, Move) {
   is_second = @played.last()?.has_all(:first) == true
   attempt: Attempt = if is_second != (rng.below(8) == 0) { :second } else { :first }
   word = answers[if attempt is :second and rng.below(2) == 0 { 0 } else { rng.below(answers.size) }]
+  if rng.below(3) == 0 { return @random_absence(edit rng, player, attempt) }
   match rng.below(if @is_mid_round() { 100 } else { 50 }) {
     0 => (player, if @played.size > 2 { :end } else { :call_off })
     1 => (player, :call_off)
@@ -179,6 +248,20 @@ fn Model.random_move(self, edit rng: random.Rng) -> (Int, Move) {
     34..=43 => (player, :rule(answers[rng.below(4)], rng.below(2) == 0))
     44..=53 => (player, :skip(attempt, other))
     else => (anyone, :guess(attempt, word))
+  }
+}
+
+fn Model.random_absence(self, edit rng: random.Rng, host: Int, attempt: Attempt) -> (Int, Move) {
+  (anyone, other) = (rng.below(names.size), rng.below(names.size))
+  match rng.below(24) {
+    0 => (host, :sit_out(other))
+    1 => (anyone, :sit_out(anyone))
+    2..=4 => (host, :set_clock(GuessTime.all[rng.below(6)]))
+    5..=8 => (anyone, :move_on(attempt))
+    9..=10 => (anyone, :ask)
+    11 => (host, :answer)
+    12..=14 => (anyone, :take_over)
+    else => (@seated.first_where(it => @out.has(it)) else anyone, :come_back)
   }
 }
 
@@ -203,6 +286,13 @@ fn Table.make(self, player: Int, move: Move, code: Text, number: Int) -> Bool {
     :rule(word, counts) => client.post_call(Server.moves.rule_on(@id, number, word, counts))
     :call_off => client.post_call(Server.moves.call_off(@id, number))
     :end => client.post_call(Server.games.end(@id))
+    :sit_out(other) => client.post_call(Server.players.sit_out(@id, @user_ids[other]))
+    :come_back => client.post_call(Server.players.come_back(@id))
+    :set_clock(choice) => client.post_call(Server.games.set_clock(@id, choice))
+    :move_on(attempt) => client.post_call(Server.moves.move_on(@id, number, attempt))
+    :ask => client.post_call(Server.hosting.ask(@id))
+    :answer => client.post_call(Server.hosting.answer(@id))
+    :take_over => client.post_call(Server.hosting.take_over(@id))
   }
 
   expect reply.status() is 200 | 400 | 403 | 404
@@ -225,7 +315,13 @@ test "a random game goes as a plain model of the rules says" (seed: u64) with sc
     friends = full_table()
     var model = Model { seated: [0, 1, 2, 3, 4, 5] }, rng = random.new(seed)
     var shown = friends.clients[0].send(Server.overview.of_game(friends.id))
-    for _ in 0..300 {
+    for _ in 0..450 {
+      if rng.below(15) == 0 {
+        minutes = pauses[rng.below(pauses.size)]
+        move_clock(1m * minutes)
+        model.pause(minutes)
+      }
+
       (player, move) = model.random_move(edit rng)
       is_accepted = friends.make(player, move, shown.code, model.played.size)
       expect (move, is_accepted) == (move, model.make(player, move))
@@ -234,17 +330,20 @@ test "a random game goes as a plain model of the rules says" (seed: u64) with sc
       host = friends.clients[model.host]
       if is_accepted and move is :deal {
         dealt = host.send(Server.rounds.numbered(friends.id, model.played.size))
+        players_in = model.players_in()
         edit last = model.played[model.played.size - 1]
         last.pairs =
           Map.of(dealt.guessers, it => (names.find(it.name) else never, Int(it.seen.missing)))
         expect dealt.setter == names[last.setter]
-        expect last.pairs.keys().sorted() == model.seated.filter(it => it != last.setter).sorted()
+        expect last.pairs.keys().sorted() == players_in.filter(it => it != last.setter).sorted()
       }
 
       shown = host.send(Server.overview.of_game(friends.id))
       expect shown.standings.map(it => (it.place, it.name, it.points)) == model.scores()
       expect shown.next_setter == model.next_setter().map(setter => copy names[setter])
       expect shown.is_host and shown.is_mid_round == model.is_mid_round()
+      expect shown.players.filter(it => not it.is_sitting_out).map(it => it.name).sorted()
+        == model.players_in().map(it => copy names[it]).sorted()
     }
   })
 }
