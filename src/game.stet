@@ -19,10 +19,22 @@ pub data Game {
 } where player_ids.has(host_id) and player_ids.size <= max_players
 
 // The players that a deal would take, in the order in which they joined.
-pub fn Game.in_ids(self) -> List<Text> { @player_ids.filter(id => not @sitting_out_ids.has(id)) }
+pub fn Game.in_ids(self) -> List<Text> {
+  claim every id: Text {
+    result.has(id) == (@player_ids.has(id) and not @sitting_out_ids.has(id))
+  }
+
+  @player_ids.filter(id => not @sitting_out_ids.has(id))
+}
 
 // Any of these who have left the game are passed over.
 pub fn Game.with_sitting_out(self, ids: [Text]) -> Game {
+  claim identical(result, Game { ..self, sitting_out_ids: result.sitting_out_ids })
+  claim every id: Text {
+    result.sitting_out_ids.has(id)
+      == (@player_ids.has(id) and (@sitting_out_ids.has(id) or ids.has(id)))
+  }
+
   Game {
     ..self,
     sitting_out_ids: @player_ids.filter(id => @sitting_out_ids.has(id) or ids.has(id)),

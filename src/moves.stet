@@ -87,6 +87,7 @@ export mutation call_off(user: User, edit db: State, game_id: Text, number: Int)
   db.rounds.put((game_id, number), Private(game_id, current))
 }
 
+// Whoever is still awaited sits out. If the round refuses the press, that isn't saved either.
 export mutation move_on(
   user: User,
   now: Now,
@@ -95,11 +96,17 @@ export mutation move_on(
   number: Int,
   attempt: Attempt,
 ) {
+  claim if succeeds {
+    (old db).round_at(game_id, number) is some(was)
+      and db.round_at(game_id, number) is some(moved)
+      and moved.is_moved_on_from(was, now)
+  }
+
   seat = access.open_seat(db, user, game_id)
   var current = round_in_play(db, seat, number)
-  absent_ids = current.move_on(attempt, now)
+  db.games.put(game_id, seat.game.with_sitting_out(current.progress().awaited_ids))
+  current.move_on(attempt, now)
   db.rounds.put((game_id, number), Private(game_id, current))
-  db.games.put(game_id, seat.game.with_sitting_out(absent_ids))
 }
 
 fn round_in_play(db: State, seat: Seat, number: Int) -> Round {

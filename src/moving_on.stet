@@ -2,35 +2,22 @@
 part of round
 
 // Skips everyone who is still awaited, or calls the round off if that would leave a pair untried.
-// Returns their ids. The caller says which guess it means, so a late press can't land on the next.
-pub fn Round.move_on(edit self, attempt: Attempt, now: Moment) -> List<Text> {
-  spec was = old self
-  spec is_open = if attempt is :first {
-    was.awaits_a_first_guess()
-  } else {
-    was.awaits_a_second_guess() and not was.awaits_a_first_guess()
-  }
-
-  claim succeeds == (is_open and was.is_out_of_time(now))
-  claim if succeeds {
-    every id: Text { result.has(id) == was.is_held_up_by(id) }
-  }
-
-  claim if succeeds { @is_called_off == was.has_untried_pair() }
+// The caller says which guess it means, so a late press can't land on the next.
+pub fn Round.move_on(edit self, attempt: Attempt, now: Moment) {
+  claim succeeds == (old self).may_move_on(attempt, now)
+  claim if succeeds { @is_called_off == (old self).has_untried_pair() }
   claim if succeeds and not @is_called_off { @are_locked(attempt) }
   claim if succeeds and @are_locked(:second) { @are_the_near_guesses(@rulings) }
-  claim @keeps_deal_of(was) and @keeps_guesses_of(was) and @has_only_skips_since(was)
-  claim @waited_for_first_guesses(was) and @keeps_time_of(was, now)
+  claim if succeeds { @is_moved_on_from(old self, now) }
 
   @check_not_called_off()
   if @open_attempt() != attempt { fail calls.invalid("The round has already moved on.") }
   timer = @timer else fail calls.invalid("This round has no clock, so only the host can skip.")
   if now < timer.ends_at { fail calls.invalid("The time isn't up yet.") }
 
-  awaited_ids = @guesser_ids().filter(id => @awaits(id))
   if not @is_every_pair_tried() {
     @is_called_off = true
-    return awaited_ids
+    return
   }
 
   @guessers = @guessers.map(it => match attempt {
@@ -39,7 +26,23 @@ pub fn Round.move_on(edit self, attempt: Attempt, now: Moment) -> List<Text> {
   })
 
   @begin_step_after(attempt, now)
-  awaited_ids
+}
+
+spec fn Round.may_move_on(self, attempt: Attempt, now: Moment) -> Bool {
+  @is_out_of_time(now) and (attempt is :first) == @awaits_a_first_guess()
+}
+
+// What `State.rules` needs to know of it.
+pub spec fn Round.is_moved_on_from(self, was: Round, now: Moment) -> Bool {
+  was.is_out_of_time(now)
+    and @keeps_deal_of(was)
+    and @keeps_guesses_of(was)
+    and @keeps_time_of(was, now)
+    and @has_only_skips_since(was)
+    and @waited_for_first_guesses(was)
+    and @waited_to_rule(was)
+    and @was_called_off_in_time(was)
+    and (@decides_nothing_since(was) or @is_called_off_for_untried_pair(was))
 }
 
 fn Round.is_every_pair_tried(self) -> Bool {

@@ -148,6 +148,7 @@ pub fn move_on_keeps_secrets(
 ) -> ProofOnly<Bool> fails nothing {
   claim result
 
+  proof round.secrets_change_no_progress(worlds.one, worlds.other, worlds.user.id)
   goes_alike(
     db,
     worlds,

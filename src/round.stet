@@ -184,15 +184,18 @@ pub fn Round.lock(edit self, guesser_id: Str, attempt: Attempt, answer: Answer, 
     :second => @guessers[at].second = answer
   }
 
-  if @are_locked(attempt) { @begin_step_after(attempt, now) }
+  @begin_step_after(attempt, now)
 }
 
 // The last first guess starts the time for the second, and the last second guess asks for rulings.
 fn Round.begin_step_after(edit self, attempt: Attempt, now: Moment) {
-  match attempt {
-    :first => @timer = @timer.map(it => Timer(it.length, now))
-    :second => @rulings = @rulings_to_ask_for()
+  claim identical(self, Round { ..old self, timer: @timer, rulings: @rulings })
+
+  if attempt is :first and @are_locked(:first) and @timer is some(timer) {
+    @timer = Timer(timer.length, now)
   }
+
+  if @are_locked(:second) { @rulings = @rulings_to_ask_for() }
 }
 
 // Refusing every guess would keep all the other rules.

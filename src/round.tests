@@ -134,12 +134,13 @@ test "moving on is refused until the very moment that time is up, and for any ot
   lock_all(edit round, :first, ["harp", "", "paino"])
   expect round.move_on(:first, noon + 2m - 1us) fails e and e.message == "The time isn't up yet."
   expect round.move_on(:second, noon + 1h) fails e and e.message.contains("moved on")
-  expect round.move_on(:first, noon + 2m) == ["di"]
+  round.move_on(:first, noon + 2m)
+  expect round.guessers.map(it => it.first == :skipped) == [false, false, false, true]
   expect round.move_on(each(Attempt.all), noon + 4m - 1us) fails _
   expect round.move_on(:first, noon + 1h) fails e and e.message.contains("moved on")
 
-  expect round.move_on(:second, noon + 4m) == ["ann", "bo", "cy", "di"]
-  expect round.stage() is :rulings
+  round.move_on(:second, noon + 4m)
+  expect round.stage() is :rulings and round.guessers.all(it => it.second == :skipped)
   expect round.move_on(:second, noon + 1h) fails e and e.message.contains("moved on")
 }
 
@@ -147,7 +148,8 @@ test "a skip isn't a try, so moving on calls the round off if the other with tha
   var round = dealt(["ann", "bo", "cy", "di"], timer: Timer(2m, noon))
   round.lock("di", :first, :skipped, noon)
   for id in ["bo", "cy"] { round.lock(id, :first, :passed, noon) }
-  expect round.move_on(:first, noon + 2m) == ["ann"] and round.stage() is :called_off
+  round.move_on(:first, noon + 2m)
+  expect round.stage() is :called_off
   expect round.move_on(:first, noon + 1h) fails e and e.message.contains("called this round off")
 }
 

@@ -21,7 +21,7 @@ pub fn Round.is_out_of_time(self, now: Moment) -> Bool {
 }
 
 pub fn Round.is_held_up_by(self, player_id: Str) -> Bool {
-  are_firsts_in = @guessers.all(it => it.first is not none)
+  are_firsts_in = @has_every_first_guess()
   @guessers.any(
     it => it.id == player_id and (it.first is none or (are_firsts_in and it.second is none))
   )
@@ -44,8 +44,7 @@ pub fn Round.keeps_deal_of(self, earlier: Round) -> Bool {
 // The time starts again, in full, as the first guesses are shown. Nothing else moves it.
 pub fn Round.keeps_time_of(self, earlier: Round, now: Moment) -> Bool {
   was = earlier.timer else return @timer is none
-  are_just_shown =
-    earlier.guessers.any(it => it.first is none) and @guessers.all(it => it.first is not none)
+  are_just_shown = not earlier.has_every_first_guess() and @has_every_first_guess()
   @timer == Timer { ..was, ends_at: if are_just_shown { now + was.length } else { was.ends_at } }
 }
 
@@ -108,7 +107,7 @@ pub fn Round.only_settles_rulings_of(self, earlier: Round) -> Bool {
 }
 
 pub fn Round.was_called_off_in_time(self, earlier: Round) -> Bool {
-  not @is_called_off or earlier.is_called_off or @guessers.any(it => it.first is none)
+  not @is_called_off or earlier.is_called_off or not @has_every_first_guess()
 }
 
 // The harm would be a host who cancels a result that they can see coming. So whenever the rule
@@ -124,7 +123,15 @@ pub proof fn calling_off_is_blind(round: Round, earlier: Round, viewer_id: Text)
 
 // The word is out once this is true.
 fn Round.has_every_guess(self) -> Bool {
+  claim result == (not @awaits_a_first_guess() and not @awaits_a_second_guess())
+
   @guessers.all(it => it.first is not none and it.second is not none)
+}
+
+fn Round.has_every_first_guess(self) -> Bool {
+  claim result != @awaits_a_first_guess()
+
+  @guessers.all(it => it.first is not none)
 }
 
 fn Round.all_guessers_since(self, earlier: Round, rule: fn(Guesser, Guesser) -> Bool) -> Bool {

@@ -16,6 +16,9 @@ pub fn Progress.is_finished(self) -> Bool { @stage is :scored | :called_off }
 
 pub fn Round.progress(self) -> Progress {
   claim result.is_finished() == @waits_for_nobody()
+  claim every id: Text {
+    result.awaited_ids.has(id) == (not @is_called_off and @is_held_up_by(id))
+  }
 
   ids = @guesser_ids()
   Progress {

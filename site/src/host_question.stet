@@ -25,7 +25,9 @@ pub view QuestionNotice(game: Overview, takeover_at: Moment) {
     </p>
     <Countdown ends_at={takeover_at}>
       if not game.is_host {
-        <button class="primary" on.click={await Server.hosting.take_over(game.id)}>"Take over"</button>
+        <button class="primary" on.click={await Server.hosting.take_over(game.id)}>
+          "Take over"
+        </button>
       }
     </Countdown>
     if game.is_host {

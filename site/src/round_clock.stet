@@ -9,7 +9,9 @@ import ./guess_panel { guess_of }
 
 pub view RoundClock(round: ShownRound, attempt: Attempt, ends_at: Moment) {
   <div class="row round-clock">
-    <span class="muted"><Icon name={icons.timer}/>if attempt is :first { " First guesses" } else { " Second guesses" }</span>
+    <span class="muted">
+      <Icon name={icons.timer}/>if attempt is :first { " First guesses" } else { " Second guesses" }
+    </span>
     <Countdown ends_at={ends_at}>
       <button class="end" on.click={move_on(round, attempt)}>"Move on"</button>
       <small class="muted">{effect(round, attempt)}</small>
