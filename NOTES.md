@@ -1,7 +1,7 @@
 # Notes
 
 ## Open questions about the spec
-There are none.
+- Should a word count as used while it's still a secret? The ticket on used words says that any round's word does. But a refusal, a notice or a gap in "Give me a word" would then tell a guesser the word of the round in play, or of one that was called off, and only its setter may see that. The secret wins: such a word is used for its setter alone. So someone else can repeat the word of a round that was called off, with no warning.
 
 ## Rules that must always hold
 Who may see what:
@@ -9,7 +9,8 @@ Who may see what:
 - Nobody sees a puzzle before it's dealt, except the player who wrote it.
 - No guesser sees their missing clue until all first guesses are locked, even if they're the host. A player who isn't in the round, having joined late or sat out, sees no clue until then.
 - Nobody sees another's first guess until all first guesses are locked, or another's second guess until all second guesses are.
-- Only the setter sees the word until all second guesses are locked.
+- Only the setter sees the word until all second guesses are locked. Nobody else can find it out by trying it in a puzzle, or from what they're told of used words.
+- Only its writer is told that a waiting puzzle's word is used.
 - No two people in a game are ever shown under the same name. Each keeps their name there for good, whoever leaves or comes back.
 
 Who may do what:
@@ -23,6 +24,8 @@ Who may do what:
 
 How a round goes:
 - A puzzle is one word and three one-word clues, and no two of those are the same.
+- A word is only refused or flagged as used if the round that's named, in that same game, had it.
+- A refused save leaves the waiting puzzle as it was, and a repeat never holds up a deal.
 - A round is dealt only when the one before it has finished, from the puzzle that its setter had waiting.
 - No round is dealt after a game's 500th, counting those that were called off. The game can still be ended and read.
 - A round's setter and guessers are exactly the players who were in when it was dealt, each once, and there are at least three guessers.
@@ -63,6 +66,13 @@ How a round goes:
 - The host has to hand over hosting before leaving.
 - A game that was saved with no record of its start doesn't count toward the 50.
 - A game goes on until the host ends it, between rounds. Players with equal points share a place. An ended game can be read, and not joined or played.
+
+Used words:
+- A word is used once a round of this game has had it as its secret word, whoever set it and whenever it was saved. For its setter that's from the deal. For everyone else, even a latecomer, it's from when all second guesses are locked, which is never if the round is called off.
+- Words are the same as they are for a guess, so plurals, other accents and near spellings are different words. Clues and guesses don't use a word up, and a used word can still be either.
+- A new or edited puzzle with a used word is refused, even if only its clues changed. The message is beside the secret word, comes before any about a clue, and names the latest round whose word that player may see. What was typed stays in the form.
+- If a waiting puzzle's word becomes used, its writer is told the round on "My puzzle", and between rounds on "Play", where there's a link to edit it. If they leave it, it's dealt as usual.
+- "Give me a word" doesn't offer a used word. If all of its words are used, it says so and leaves the field alone.
 
 Sitting out:
 - A player can sit out and come back until the game has ended, and the host can sit anyone out. Everyone sees who is sitting out, and each of the game's screens tells a player that they are.
