@@ -123,6 +123,16 @@ pub fn sight(db: State, seat: Seat, number: Int) -> Sight {
   saved_round(db, seat, number).seen_by(seat.player_id)
 }
 
+// Just the word from that sight, which is far quicker to look up in every round of a long game.
+pub fn seen_word(db: State, seat: Seat, number: Int) -> Text? {
+  claim if succeeds {
+    db.round_at(seat.game_id, number) is some(saved)
+      and result == saved.seen_by(seat.player_id).word
+  }
+
+  saved_round(db, seat, number).word_for(seat.player_id)
+}
+
 pub fn progress(db: State, seat: Seat, number: Int) -> Progress {
   saved_round(db, seat, number).progress()
 }

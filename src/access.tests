@@ -111,7 +111,7 @@ fn host_a_game(host: TestClient, name: Str) -> TestClient {
   host.send(Server.dealing.deal(id, 1))
   host.send(Server.moves.call_off(id, 1))
 
-  friends[0].send(Server.puzzles.write(id, typed))
+  friends[0].send(Server.puzzles.write(id, PuzzleText { ..typed, word: "two-{name}" }))
   host.send(Server.dealing.deal(id, 2))
   for guesser in [copy host] + friends[1..] { guesser.send(Server.moves.pass(id, 2, :first)) }
   for guesser in [copy host, copy friends[1]] {
@@ -122,7 +122,7 @@ fn host_a_game(host: TestClient, name: Str) -> TestClient {
   host.send(Server.moves.rule_on(id, 2, "guess-{name}", true))
 
   host.send(Server.games.set_clock(id, :one_minute))
-  friends[0].send(Server.puzzles.write(id, typed))
+  friends[0].send(Server.puzzles.write(id, PuzzleText { ..typed, word: "three-{name}" }))
   host.send(Server.dealing.deal(id, 3))
   friends[2].send(Server.hosting.ask(id))
   wait(5m)

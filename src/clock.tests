@@ -7,7 +7,7 @@ import ./games
 import ./main { play }
 import ./moves
 import ./party { gathered }
-import ./puzzle { piano }
+import ./puzzle { leaf }
 import ./puzzles
 import ./rounds { settle, tab_of }
 
@@ -39,7 +39,7 @@ test "the host sets the clock, everyone sees it, and a round keeps the one it wa
     party.ann.send(Server.moves.call_off(party.id, 1))
     expect party.round_for(party.bo).ends_at is none
 
-    party.di.send(Server.puzzles.write(party.id, piano))
+    party.di.send(Server.puzzles.write(party.id, leaf))
     party.ann.send(Server.dealing.deal(party.id, 2))
     expect party.round_for(party.bo).ends_at is none
   })

@@ -4,7 +4,7 @@ import server/scenarios
 import ./account { joined }
 import ./main { play }
 import ./party { Party, gathered, seated }
-import ./puzzle { piano }
+import ./puzzle { leaf, piano, with_word }
 import ./puzzles
 import ./games
 import ./rounds { tab_of }
@@ -72,15 +72,15 @@ test "whoever has set fewest goes next, and a round that was called off isn't a 
     party.deal_piano()
     party.all_guess(:first, ["", "", ""])
     party.all_guess(:second, ["", "", ""])
-    seated("Ed", party.ann, party.id).send(Server.puzzles.write(party.id, piano))
-    party.di.send(Server.puzzles.write(party.id, piano))
+    seated("Ed", party.ann, party.id).send(Server.puzzles.write(party.id, leaf))
+    party.di.send(Server.puzzles.write(party.id, leaf))
     expect party.overview().next_setter == "Ed"
 
-    party.cy.send(Server.puzzles.write(party.id, piano))
+    party.cy.send(Server.puzzles.write(party.id, leaf))
     party.ann.send(Server.dealing.deal(party.id, 2))
     expect party.round_for(party.cy).is_setter
     party.ann.send(Server.moves.call_off(party.id, 2))
-    party.cy.send(Server.puzzles.write(party.id, piano))
+    party.cy.send(Server.puzzles.write(party.id, with_word("shark")))
     expect party.overview().next_setter == "Cy"
   })
 }
@@ -90,7 +90,7 @@ test "the pairs aren't dealt in any order that a setter could count on" {
     party = gathered()
     var deals = Set<List<Ring>>()
     for number in 1..=40 {
-      party.di.send(Server.puzzles.write(party.id, piano))
+      party.di.send(Server.puzzles.write(party.id, with_word("word{number}")))
       party.ann.send(Server.dealing.deal(party.id, number))
       _ = deals.add(party.round_for(party.di).guessers.map(it => it.seen.missing))
       party.ann.send(Server.moves.call_off(party.id, number))
@@ -105,7 +105,7 @@ test "the 500th round is the last, counting those that were called off" with tes
   play(() => {
     party = gathered()
     for number in 1..=500 {
-      party.di.send(Server.puzzles.write(party.id, piano))
+      party.di.send(Server.puzzles.write(party.id, with_word("word{number}")))
       if number < 500 {
         party.ann.send(Server.dealing.deal(party.id, number))
       } else {
@@ -115,7 +115,7 @@ test "the 500th round is the last, counting those that were called off" with tes
       if number is 1 | 500 {
         for it in party.guessers() { it.send(Server.moves.pass(party.id, number, :first)) }
         for it in party.guessers() {
-          it.send(Server.moves.guess(party.id, number, :second, "piano"))
+          it.send(Server.moves.guess(party.id, number, :second, "word{number}"))
         }
       } else {
         party.ann.send(Server.moves.call_off(party.id, number))

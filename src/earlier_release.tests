@@ -12,7 +12,7 @@ import ./games
 import ./main
 import ./moves
 import ./party { Party }
-import ./puzzle { Puzzle, piano }
+import ./puzzle { Puzzle, leaf, piano }
 import ./puzzles
 import ./round { Answer }
 import ./state
@@ -84,7 +84,7 @@ test "an earlier game has no clock until its next round, whose time runs on thro
     expect bo.send(Server.moves.move_on(id, 1, :first)) fails e and e.message.contains("no clock")
 
     ann.send(Server.moves.call_off(id, 1))
-    ann.send(Server.puzzles.write(id, piano))
+    ann.send(Server.puzzles.write(id, leaf))
     ann.send(Server.dealing.deal(id, 2))
     kill()
     wait(2m)

@@ -33,10 +33,12 @@ claim never uses private_rows.read_as except [
 
 // No export can look at a round as another player would.
 claim never uses round.Round.seen_by except [access.sight]
+claim never uses round.Round.word_for except [access.sight, access.seen_word]
 
 // So a query only learns of a round through a Sight or its Progress, which keep its secrets.
 claim never uses access.saved_round except [
   access.sight,
+  access.seen_word,
   access.progress,
   moves.guess,
   moves.pass,

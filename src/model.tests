@@ -1,6 +1,7 @@
 // Plays random games on the server and on a plain model of NOTES.md, which shares no code with it.
-// They have to agree on which moves are allowed, whose turn it is, who hosts, who is sitting out
-// and what everyone has scored.
+// They have to agree on which moves are allowed, whose turn it is, who hosts, who is sitting out,
+// which words are used and what everyone has scored.
+import calls
 import random
 import server/scenarios { TestClient, move_clock }
 import ../share/guess_time { GuessTime }
@@ -12,7 +13,7 @@ import ./main { play }
 import ./moves
 import ./overview
 import ./players
-import ./puzzle { leaf }
+import ./puzzle { PuzzleText, leaf }
 import ./puzzles
 import ./round { Attempt }
 import ./rounds
@@ -21,7 +22,10 @@ import ./rounds
 const account_names: List<Text> = ["Ann", "Sam", "sam", "Di", "Sam", "ANN"]
 const names: List<Text> = ["Ann", "Sam", "sam (2)", "Di", "Sam (3)", "ANN (2)"]
 
-// The word is always LEAF, and only a typo and its plural are near it. An empty text is a pass.
+// The model knows each secret word by a number, and on the server word 7 is "7leaf". Guesses get
+// their round's number too, and only a typo and the plural are near. An empty text is a pass.
+fn puzzle_with(word: Int) -> PuzzleText { PuzzleText { ..leaf, word: "{word}leaf" } }
+
 const answers: List<Text> = ["leaf", "laef", "leaves", "tree", "book", ""]
 const near_answers: List<Text> = ["laef", "leaves"]
 
@@ -44,7 +48,8 @@ type Move =
   | leave
   | remove(Int)
   | hand_over(Int)
-  | write
+  | write(Int)
+  | revise(Int)
   | deal
   | guess(Attempt, Text)
   | skip(Attempt, Int)
@@ -61,6 +66,7 @@ type Move =
 
 data ModelRound {
   setter: Int,
+  word: Int,
   pairs: Map<Int, Int>,                        // by guesser
   guesses: Map<(Int, Attempt), Text> = Map(),  // A skip is "skipped".
   rulings: Map<Text, Bool> = Map(),
@@ -122,7 +128,7 @@ fn ModelRound.move_on(edit self, attempt: Attempt) -> List<Int>? {
 data Model {
   host: Int = 0,
   seated: List<Int> = [0],
-  ready: Set<Int> = Set(),
+  ready: Map<Int, Int> = Map(),  // each waiting word, by its writer
   played: List<ModelRound> = [],
   old_codes: List<Text> = [],
   is_over: Bool = false,
@@ -153,6 +159,13 @@ fn Model.next_setter(self) -> Int? {
   none
 }
 
+// The latest round that this player knows to have had this word.
+fn Model.used_in(self, player: Int, word: Int) -> Int? {
+  @played
+    .find_last_where(it => it.word == word and (it.setter == player or it.has_all(:second)))
+    .map(at => at + 1)
+}
+
 fn Model.unseat(edit self, player: Int) -> Bool {
   if player == @host or not @seated.has(player) { return false }
   @seated.retain(other => other != player)
@@ -164,7 +177,13 @@ fn Model.unseat(edit self, player: Int) -> Bool {
 fn Model.make(edit self, player: Int, move: Move) -> Bool {
   if move is :join_by_old_code(_) { return false }
   if @is_over or (move is not :join and not @seated.has(player)) { return false }
-  is_for_anyone = move is :join | :leave | :write | :guess(_, _) | :come_back | :move_on(_)
+  is_for_anyone = move is :join
+      | :leave
+      | :write(_)
+      | :revise(_)
+      | :guess(_, _)
+      | :come_back
+      | :move_on(_)
     or move == :sit_out(player)
   if not is_for_anyone and (player == @host) == (move is :ask | :take_over) { return false }
   match move {
@@ -189,11 +208,15 @@ fn Model.make(edit self, player: Int, move: Move) -> Bool {
       _ = @out.add(@host)
       (@host, @host_minutes_left) = (player, none)
     }
-    :write => return @ready.add(player)
+    :write(word) | :revise(word) => {
+      if @ready.has(player) != (move is :revise(_)) { return false }
+      if @used_in(player, word) is not none { return false }
+      @ready[player] = word
+    }
     :deal if not @is_mid_round() and @players_in().size >= 4 => {
       setter = @next_setter() else return false
-      _ = @ready.swap_remove(setter)
-      @played.push(ModelRound { setter, pairs: Map(), minutes: @minutes })
+      word = @ready.swap_remove(setter) else never
+      @played.push(ModelRound { setter, word, pairs: Map(), minutes: @minutes })
     }
     :end if not @is_mid_round() => @is_over = true
     else => return not @played.is_empty() and @played[@played.size - 1].make(player, move)
@@ -243,7 +266,8 @@ fn Model.random_move(self, edit rng: random.Rng) -> (Int, Move) {
     7 if not @old_codes.is_empty() =>
       (anyone, :join_by_old_code(@old_codes[rng.below(@old_codes.size)]))
     7..=15 => (anyone, :join)
-    16..=23 => (anyone, :write)
+    16..=21 => (anyone, :write(rng.below(@played.size + 2)))
+    22..=23 => (anyone, :revise(rng.below(@played.size + 2)))
     24..=33 => (player, :deal)
     34..=43 => (player, :rule(answers[rng.below(4)], rng.below(2) == 0))
     44..=53 => (player, :skip(attempt, other))
@@ -268,8 +292,9 @@ fn Model.random_absence(self, edit rng: random.Rng, host: Int, attempt: Attempt)
 data Table { id: Text, clients: List<TestClient>, user_ids: List<Text> }
 
 // Returns whether the server accepted the move. Anything but a plain refusal fails the test.
-fn Table.make(self, player: Int, move: Move, code: Text, number: Int) -> Bool {
-  client = @clients[player]
+fn Table.make(self, player: Int, move: Move, code: Text, model: Model) -> Bool {
+  (client, number) = (copy @clients[player], model.played.size)
+  prefix = model.played.last()?.word else 0
   reply = match move {
     :join => client.post_call(Server.players.join(code))
     :join_by_old_code(old_code) => client.post_call(Server.players.join(old_code))
@@ -277,13 +302,19 @@ fn Table.make(self, player: Int, move: Move, code: Text, number: Int) -> Bool {
     :leave => client.post_call(Server.players.leave(@id))
     :remove(other) => client.post_call(Server.players.remove(@id, @user_ids[other]))
     :hand_over(other) => client.post_call(Server.players.hand_over(@id, @user_ids[other]))
-    :write => client.post_call(Server.puzzles.write(@id, leaf))
+    :write(word) => client.post_call(Server.puzzles.write(@id, puzzle_with(word)))
+    :revise(word) => {
+      change = calls.Edit.of(puzzle_with(model.ready.get(player) else 0), puzzle_with(word))
+      client.post_call(Server.puzzles.revise(@id, change))
+    }
     :deal => client.post_call(Server.dealing.deal(@id, number + 1))
     :guess(attempt, "") => client.post_call(Server.moves.pass(@id, number, attempt))
-    :guess(attempt, word) => client.post_call(Server.moves.guess(@id, number, attempt, word))
+    :guess(attempt, word) =>
+      client.post_call(Server.moves.guess(@id, number, attempt, "{prefix}{word}"))
     :skip(attempt, other) =>
       client.post_call(Server.moves.skip(@id, number, attempt, @user_ids[other]))
-    :rule(word, counts) => client.post_call(Server.moves.rule_on(@id, number, word, counts))
+    :rule(word, counts) =>
+      client.post_call(Server.moves.rule_on(@id, number, "{prefix}{word}", counts))
     :call_off => client.post_call(Server.moves.call_off(@id, number))
     :end => client.post_call(Server.games.end(@id))
     :sit_out(other) => client.post_call(Server.players.sit_out(@id, @user_ids[other]))
@@ -323,7 +354,7 @@ test "a random game goes as a plain model of the rules says" (seed: u64) with sc
       }
 
       (player, move) = model.random_move(edit rng)
-      is_accepted = friends.make(player, move, shown.code, model.played.size)
+      is_accepted = friends.make(player, move, shown.code, model)
       expect (move, is_accepted) == (move, model.make(player, move))
       if is_accepted and move is :change_code | :remove(_) { model.old_codes.push(shown.code) }
 

@@ -68,7 +68,7 @@ test "only the host rules, and only until the next deal" {
     party.deal_piano()
     party.all_guess(:first, ["harp", "kite", "car"])
     party.all_guess(:second, ["piano", "paino", "organ"])
-    party.bo.send(Server.puzzles.write(party.id, piano))
+    party.bo.send(Server.puzzles.write(party.id, leaf))
     (count_it, deal) =
       (Server.moves.rule_on(party.id, 1, "paino", true), Server.dealing.deal(party.id, 2))
     expect party.ann.send(deal) fails e and e.message.contains("Finish this round")

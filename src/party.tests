@@ -6,7 +6,7 @@ import ./games
 import ./moves
 import ./overview { Overview }
 import ./players
-import ./puzzle { piano }
+import ./puzzle { piano, with_word }
 import ./puzzles
 import ./round { Attempt }
 import ./rounds { ShownRound }
@@ -63,6 +63,26 @@ pub fn Party.all_guess(self, attempt: Attempt, answers: [Str]) {
       guessers[i].send(Server.moves.pass(@id, 1, attempt))
     } else {
       guessers[i].send(Server.moves.guess(@id, 1, attempt, word))
+    }
+  }
+}
+
+// Plays a round with this word until it's scored. It has to be the setter's turn.
+pub fn Party.play_round(self, setter: TestClient, word: Str) {
+  setter.send(Server.puzzles.write(@id, with_word(word)))
+  @ann.send(Server.dealing.deal(@id, @overview().rounds_dealt + 1))
+  expect @round_for(setter).is_setter
+  @pass_to_the_end()
+}
+
+// Each of the four passes on every guess that they have left in the latest round.
+pub fn Party.pass_to_the_end(self) {
+  for attempt in Attempt.all {
+    for player in @guessers() + [copy @di] {
+      shown = @round_for(player)
+      mine = shown.guessers.first_where(it => it.is_me)?.seen else continue
+      guess = if attempt is :first { mine.first } else { mine.second }
+      if not guess.is_locked { player.send(Server.moves.pass(@id, shown.number, attempt)) }
     }
   }
 }

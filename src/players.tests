@@ -7,7 +7,7 @@ import ./games
 import ./moves
 import ./overview
 import ./party { gathered, seated }
-import ./puzzle { piano }
+import ./puzzle { leaf, piano }
 import ./puzzles
 import ./rounds { settle, tab_of }
 import ./standings { two_rounds_in }
@@ -81,7 +81,7 @@ test "a player who leaves loses their puzzle, and gets their points back if they
     with test_tabs {
   play(() => {
     party = two_rounds_in()
-    party.di.send(Server.puzzles.write(party.id, piano))
+    party.di.send(Server.puzzles.write(party.id, leaf))
     tab = tab_of(party.di, party)
     tab.click("Leave the game")
     tab.click("Leave")

@@ -3,9 +3,11 @@
 import calls { Edit, Seen }
 import server/backend { User }
 import server/private_rows { Private }
-import ./access
-import ./puzzle
+import ./access { Seat }
+import ./puzzle { Puzzle }
 import ./state { State }
+import ./used_words
+import ./words
 
 pub type PuzzleText = puzzle.PuzzleText
 
@@ -19,7 +21,8 @@ export mutation write(user: User, edit db: State, game_id: Text, typed: PuzzleTe
     fail calls.invalid("You already have a puzzle waiting. Edit that one, or take it back.")
   }
 
-  db.puzzles.insert((game_id, user.id), Private(seat.player_id, puzzle.read(typed)))
+  written = read_unused(db, seat, typed)
+  db.puzzles.insert((game_id, user.id), Private(seat.player_id, written))
 }
 
 // An edit that arrives after the deal is refused, or a puzzle that's been played would wait again.
@@ -29,19 +32,28 @@ export mutation revise(
   game_id: Text,
   change: Edit<PuzzleText>,
 ) -> PuzzleText {
-  saved = waiting_puzzle(db, user, game_id)
-  revised = puzzle.read(change.over(saved))
+  seat = access.open_seat(db, user, game_id)
+  revised = read_unused(db, seat, change.over(waiting_puzzle(db, seat)))
   db.puzzles.put((game_id, user.id), Private(user.id, copy revised))
   revised.text()
 }
 
 export mutation take_back(user: User, edit db: State, game_id: Text, seen: Seen<PuzzleText>) {
-  seen.check_unchanged(waiting_puzzle(db, user, game_id))
+  seen.check_unchanged(waiting_puzzle(db, access.open_seat(db, user, game_id)))
   db.puzzles.remove((game_id, user.id))
 }
 
-fn waiting_puzzle(db: State, user: User, game_id: Str) -> PuzzleText {
-  saved = access.own_puzzle(db, access.open_seat(db, user, game_id))
+// The word is checked first, so that nobody mends the clues for one that they can't have.
+fn read_unused(db: State, seat: Seat, typed: PuzzleText) -> Puzzle {
+  if used_words.latest_round(db, seat, words.read(typed.word, "word")) is some(number) {
+    fail calls.invalid("That was the word in round {number}. Pick another.", field: "word")
+  }
+
+  puzzle.read(typed)
+}
+
+fn waiting_puzzle(db: State, seat: Seat) -> PuzzleText {
+  saved = access.own_puzzle(db, seat)
     else fail calls.invalid("That puzzle isn't waiting any more. It has been dealt or taken back.")
   saved.text()
 }

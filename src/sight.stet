@@ -61,7 +61,7 @@ pub fn Round.seen_by(self, viewer_id: Str) -> Sight {
   is_revealed = @are_locked(:second)
   Sight {
     progress: @progress(),
-    word: if is_revealed or viewer_id == @setter_id { @puzzle.word } else { none },
+    word: @word_for(viewer_id),
     clues: Clues {
       red: @clue_for(viewer_id, :red),
       gold: @clue_for(viewer_id, :gold),
@@ -76,6 +76,10 @@ pub fn Round.seen_by(self, viewer_id: Str) -> Sight {
     }),
     outcome: if is_revealed { @outcome() } else { none },
   }
+}
+
+pub fn Round.word_for(self, viewer_id: Str) -> Text? {
+  if viewer_id == @setter_id or @are_locked(:second) { @puzzle.word } else { none }
 }
 
 fn Round.clue_for(self, viewer_id: Str, ring: Ring) -> Text? {

@@ -10,7 +10,7 @@ import ./main { play }
 import ./moves
 import ./party { Party, gathered, seated }
 import ./players
-import ./puzzle { piano }
+import ./puzzle { PuzzleText, piano }
 import ./puzzles
 import ./round
 import ./rounds { guesses, rings, settle, tab_of }
@@ -18,9 +18,10 @@ import ./sitting_out { notice }
 
 with scenarios, test_tabs
 
+// The word has the round's number in it, since none can be set twice.
 fn ann_sets_piano(party: Party, guess_time: GuessTime, number: Int = 1) {
   party.ann.send(Server.games.set_clock(party.id, guess_time))
-  party.ann.send(Server.puzzles.write(party.id, piano))
+  party.ann.send(Server.puzzles.write(party.id, PuzzleText { ..piano, word: "piano{number}" }))
   party.ann.send(Server.dealing.deal(party.id, number))
 }
 
@@ -60,7 +61,10 @@ test "once time is up, any player skips whoever is awaited, who then sits out" {
     shown = party.round_for(di)
     expect di.send(move_on) fails e and e.message == "The round has already moved on."
     expect party.round_for(di) == shown
-    for it in present { it.send(Server.moves.guess(id, number, :second, "piano")) }
+    for it in present {
+      it.send(Server.moves.guess(id, number, :second, "piano{number}"))
+    }
+
     wait(2m)
     expect di.send(move_on) fails e and e.message == "The round has already moved on."
     bo.send(Server.moves.move_on(id, number, :second))
@@ -71,7 +75,7 @@ test "once time is up, any player skips whoever is awaited, who then sits out" {
 fn only_di_is_late() -> Party {
   party = gathered()
   ann_sets_piano(party, :one_minute)
-  party.bo.send(Server.moves.guess(party.id, 1, :first, "piano"))
+  party.bo.send(Server.moves.guess(party.id, 1, :first, "piano1"))
   party.cy.send(Server.moves.guess(party.id, 1, :first, "kite"))
   wait(90s)
   party

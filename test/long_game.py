@@ -53,12 +53,12 @@ class Player:
 
 def play_round(game_id, number, host, setter, guessers):
     """Every first guess misses and every second guess is right."""
-    puzzle = {"word": "piano", "red": "keys", "gold": "pedals", "blue": "strings"}
+    puzzle = {"word": f"piano{number}", "red": "keys", "gold": "pedals", "blue": "strings"}
     setter.call("puzzles/write", game_id=game_id, typed=puzzle)
     host.call("dealing/deal", game_id=game_id, number=number)
 
     def guess(player, attempt):
-        word = player.name if attempt == "first" else "Piano"
+        word = player.name if attempt == "first" else f"Piano{number}"
         player.call("moves/guess", game_id=game_id, number=number, attempt=attempt, word=word)
 
     for attempt in ["first", "second"]:

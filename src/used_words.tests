@@ -1,0 +1,157 @@
+import test_tabs
+import server/scenarios { TestClient }
+import ./dealing
+import ./games
+import ./main { play }
+import ./moves
+import ./party { Party, gathered, seated }
+import ./players
+import ./puzzle { PuzzleText, piano, with_word }
+import ./puzzles
+
+with scenarios
+
+// Returns why a new puzzle with this word is refused, or "taken" if it's now waiting.
+pub fn save(party: Party, writer: TestClient, word: Str) -> Text {
+  writer.send(Server.puzzles.write(party.id, with_word(word))) catch e {
+    expect e.field == "word" and writer.send(Server.puzzles.mine(party.id)) is none
+    return e.message
+  }
+
+  "taken"
+}
+
+pub fn refusal(number: Int) -> Text { "That was the word in round {number}. Pick another." }
+
+test "a used word is refused beside its field, and what was typed stays" with test_tabs {
+  play(() => {
+    party = gathered()
+    party.play_round(party.ann, "piano")
+    tab = party.bo.open_tab("/games/{party.id}/puzzle")
+    fields = ["Secret word", "Red clue", "Gold clue", "Blue clue"]
+    typed: List<Text> = ["PIANO", "grand", "bar", "stool"]
+    for i, field in fields { tab.type(field, typed[i]) }
+    tab.click("It's ready")
+    expect tab.is_visible("That was the word in round 1. Pick another.")
+    expect tab.is_focused("Secret word") and fields.map(it => tab.value(it)) == typed
+    expect party.bo.send(Server.puzzles.mine(party.id)) is none
+
+    tab.type("Secret word", "hotel")
+    tab.click("It's ready")
+    expect party.bo.send(Server.puzzles.mine(party.id))?.word == "hotel"
+  })
+}
+
+test "a word is used for its setter and for a latecomer too, but not in another game" {
+  play(() => {
+    party = gathered()
+    party.play_round(party.ann, "piano")
+    expect save(party, party.ann, "piano") == refusal(1)
+    expect save(party, seated("Ed", party.ann, party.id), "piano") == refusal(1)
+
+    other = Party { ..party, id: party.ann.send(Server.games.start("Saturday")) }
+    _ = party.bo.send(Server.players.join(other.overview().code))
+    expect save(other, party.bo, "piano") == "taken"
+  })
+}
+
+test "words are the same as they are for a guess" {
+  play(() => {
+    party = gathered()
+    party.play_round(party.ann, "ice-cream")
+    party.play_round(party.ann, "café")
+    for word in ["icecream", " Ice’Cream "] { expect save(party, party.bo, word) == refusal(1) }
+    for word in ["CAFÉ", "cafe\u{301}"] { expect save(party, party.bo, word) == refusal(2) }
+    expect save(party, party.bo, "ice-creams") == "taken"
+    expect save(party, party.cy, "cafe") == "taken"
+    expect save(party, party.di, "ice-craem") == "taken"
+  })
+}
+
+test "clues and guesses don't use a word up, and a used word can be either" {
+  play(() => {
+    party = gathered()
+    Party { id, ann, bo, cy, di } = copy party
+    ann.send(Server.puzzles.write(id, piano))
+    ann.send(Server.dealing.deal(id, 1))
+    cy.send(Server.moves.guess(id, 1, :first, "harp"))
+    party.pass_to_the_end()
+    expect save(party, bo, "keys") == "taken"
+    cy.send(Server.puzzles.write(id, PuzzleText { ..piano, word: "harp", red: "piano" }))
+
+    ann.send(Server.dealing.deal(id, 2))
+    di.send(Server.moves.guess(id, 2, :first, "piano"))
+    party.pass_to_the_end()
+    shown = party.round_for(di)
+    guess = shown.guessers.first_where(it => it.is_me)?.seen.first else never
+    expect shown.setter == "Bo" and guess.answer == :word("piano") and guess.mark == :wrong
+  })
+}
+
+test "an edit to a used word is refused, and the waiting puzzle is as it was" with test_tabs {
+  play(() => {
+    party = gathered()
+    party.play_round(party.ann, "piano")
+    bank = PuzzleText { word: "bank", red: "river", gold: "piggy", blue: "vault" }
+    party.bo.send(Server.puzzles.write(party.id, bank))
+    tab = party.bo.open_tab("/games/{party.id}/puzzle")
+    tab.type("Secret word", "piano")
+    tab.type("Red clue", "keys")
+    tab.click("Save changes")
+    expect tab.is_visible(refusal(1)) and tab.is_focused("Secret word")
+    expect tab.value("Secret word") == "piano" and tab.value("Red clue") == "keys"
+    expect party.bo.send(Server.puzzles.mine(party.id)) == bank
+  })
+}
+
+test "a used word is refused before a clue is" {
+  play(() => {
+    party = gathered()
+    party.play_round(party.ann, "piano")
+    typed = PuzzleText { ..piano, red: "two words" }
+    expect party.bo.send(Server.puzzles.write(party.id, typed)) fails e and e.message == refusal(1)
+  })
+}
+
+// ## Words that are still secret
+
+test "the word in play is only used for its setter, until the last second guess" {
+  play(() => {
+    party = gathered()
+    party.deal_piano()
+    expect save(party, party.di, "piano") == refusal(1)
+    expect save(party, party.ann, "piano") == "taken"
+    party.all_guess(:first, ["piano", "kite", "car"])
+    party.all_guess(:second, ["piano", "paino"])
+    expect save(party, party.bo, "piano") == "taken"
+    expect save(party, seated("Ed", party.ann, party.id), "piano") == "taken"
+
+    party.cy.send(Server.moves.pass(party.id, 1, :second))
+    expect party.round_for(party.cy).stage is :rulings
+    expect save(party, party.cy, "piano") == refusal(1)
+  })
+}
+
+test "the word of a round that was called off is only ever used for its setter" {
+  play(() => {
+    party = gathered()
+    party.deal_piano()
+    party.ann.send(Server.moves.call_off(party.id, 1))
+    party.play_round(party.ann, "shark")
+    expect save(party, party.di, "piano") == refusal(1)
+    expect save(party, party.bo, "piano") == "taken"
+  })
+}
+
+test "a refusal names an earlier round, rather than give away that the word is in play again" {
+  play(() => {
+    party = gathered()
+    party.bo.send(Server.puzzles.write(party.id, piano))
+    party.play_round(party.ann, "piano")
+    party.ann.send(Server.dealing.deal(party.id, 2))
+    expect save(party, party.cy, "piano") == refusal(1)
+    expect save(party, party.bo, "piano") == refusal(2)
+    party.pass_to_the_end()
+    expect save(party, party.cy, "piano") == refusal(2)
+  })
+}
