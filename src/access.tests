@@ -124,9 +124,11 @@ fn host_a_game(host: TestClient, name: Str) -> TestClient {
   host.send(Server.games.set_clock(id, :one_minute))
   friends[0].send(Server.puzzles.write(id, PuzzleText { ..typed, word: "three-{name}" }))
   host.send(Server.dealing.deal(id, 3))
+  host.send(Server.puzzles.write(id, PuzzleText { ..typed, word: "three-{name}" }))
+  for guesser in [copy host] + friends[1..] { guesser.send(Server.moves.pass(id, 3, :first)) }
   friends[2].send(Server.hosting.ask(id))
   wait(5m)
-  host.send(Server.moves.move_on(id, 3, :first))
+  host.send(Server.moves.move_on(id, 3, :second))
   host_id =
     host.send(Server.overview.of_game(id)).players.first_where(it => it.is_me)?.id else never
   friends[2].send(Server.hosting.take_over(id))

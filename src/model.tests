@@ -166,6 +166,8 @@ fn Model.used_in(self, player: Int, word: Int) -> Int? {
     .map(at => at + 1)
 }
 
+fn Model.repeated_round(self, player: Int) -> Int? { @used_in(player, try @ready.get(player)) }
+
 fn Model.unseat(edit self, player: Int) -> Bool {
   if player == @host or not @seated.has(player) { return false }
   @seated.retain(other => other != player)
@@ -367,6 +369,11 @@ test "a random game goes as a plain model of the rules says" (seed: u64) with sc
           Map.of(dealt.guessers, it => (names.find(it.name) else never, Int(it.seen.missing)))
         expect dealt.setter == names[last.setter]
         expect last.pairs.keys().sorted() == players_in.filter(it => it != last.setter).sorted()
+      }
+
+      if model.seated.has(player) {
+        flagged = friends.clients[player].send(Server.puzzles.repeated_round(friends.id))
+        expect flagged == model.repeated_round(player)
       }
 
       shown = host.send(Server.overview.of_game(friends.id))

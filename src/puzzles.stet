@@ -15,6 +15,13 @@ export query mine(user: User, db: State, game_id: Text) -> PuzzleText? {
   access.own_puzzle(db, access.seat(db, user, game_id)).map(saved => saved.text())
 }
 
+// The latest round that had the word of the user's waiting puzzle, if any did.
+export query repeated_round(user: User, db: State, game_id: Text) -> Int? {
+  seat = access.seat(db, user, game_id)
+  waiting = try access.own_puzzle(db, seat)
+  used_words.latest_round(db, seat, waiting.word)
+}
+
 export mutation write(user: User, edit db: State, game_id: Text, typed: PuzzleText) {
   seat = access.open_seat(db, user, game_id)
   if db.puzzles.has((game_id, user.id)) {

@@ -1,4 +1,5 @@
-import test_tabs
+import tasks
+import test_tabs { BrowserTab, css }
 import server/scenarios { TestClient }
 import ./dealing
 import ./games
@@ -8,6 +9,7 @@ import ./party { Party, gathered, seated }
 import ./players
 import ./puzzle { PuzzleText, piano, with_word }
 import ./puzzles
+import ./rounds { settle, tab_of }
 
 with scenarios
 
@@ -110,6 +112,111 @@ test "a used word is refused before a clue is" {
     party.play_round(party.ann, "piano")
     typed = PuzzleText { ..piano, red: "two words" }
     expect party.bo.send(Server.puzzles.write(party.id, typed)) fails e and e.message == refusal(1)
+  })
+}
+
+// ## A waiting puzzle whose word becomes used
+
+const notice = "Your word was the word in round 1."
+
+// Ann and Bo both save "spring" before the first deal, and Ann's is dealt.
+fn two_springs() -> Party {
+  party = gathered()
+  for writer in [copy party.ann, copy party.bo] { expect save(party, writer, "spring") == "taken" }
+  party.ann.send(Server.dealing.deal(party.id, 1))
+  party
+}
+
+// "Play" and "My puzzle".
+fn both_screens(party: Party, player: TestClient) -> List<BrowserTab> {
+  [tab_of(player, party), player.open_tab("/games/{party.id}/puzzle")]
+}
+
+fn is_flagged(tab: BrowserTab) -> Bool { tab.has_text(css("main"), "Your word was") }
+
+test "only its writer is told, once the word is out, and a new word ends the notice"
+    with test_tabs {
+  play(() => {
+    party = two_springs()
+    expect save(party, party.cy, "harp") == "taken"
+    bos = both_screens(party, party.bo)
+    expect not bos.any(is_flagged)
+    party.pass_to_the_end()
+    settle()
+    expect bos.all(tab => tab.is_visible(notice))
+    for other in [copy party.ann, copy party.cy, copy party.di] {
+      expect not both_screens(party, other).any(is_flagged)
+    }
+
+    tab = copy bos[0]
+    tab.click("Edit your puzzle")
+    tab.type("Red clue", "coil")
+    tab.click("Save changes")
+    expect tab.is_visible(refusal(1)) and tab.is_visible(notice)
+    expect party.bo.send(Server.puzzles.mine(party.id)) == with_word("spring")
+
+    tab.type("Secret word", "bank")
+    tab.click("Save changes")
+    settle()
+    expect tab.is_visible("Next: round 2") and not bos.any(is_flagged)
+  })
+}
+
+test "a repeat that's left is dealt as usual, and is then the latest round with it" with test_tabs {
+  play(() => {
+    party = two_springs()
+    party.pass_to_the_end()
+    expect party.overview().next_setter == "Bo"
+    party.ann.send(Server.dealing.deal(party.id, 2))
+    dealt = party.round_for(party.bo)
+    expect dealt.is_setter and dealt.word == "spring"
+    party.pass_to_the_end()
+    expect not both_screens(party, party.bo).any(is_flagged)
+    expect save(party, party.cy, "spring") == refusal(2)
+  })
+}
+
+test "the notice is off Play during a round, and once the game has ended" with test_tabs {
+  play(() => {
+    party = two_springs()
+    party.pass_to_the_end()
+    expect save(party, party.cy, "harp") == "taken"
+    party.bo.send(Server.players.sit_out(party.id, party.id_of("Bo")))
+    _ = seated("Ed", party.ann, party.id)
+    party.ann.send(Server.dealing.deal(party.id, 2))
+    bos = both_screens(party, party.bo)
+    expect bos.map(is_flagged) == [false, true]
+
+    party.ann.send(Server.moves.call_off(party.id, 2))
+    settle()
+    expect bos.all(tab => tab.is_visible(notice))
+    party.ann.send(Server.games.end(party.id))
+    settle()
+    expect not is_flagged(bos[0])
+  })
+}
+
+test "a save that races the last guess is either refused or flagged" {
+  play(() => {
+    party = gathered()
+    party.deal_piano()
+    party.all_guess(:first, ["", "", ""])
+    party.all_guess(:second, ["", ""])
+    at_once = [
+      (copy party.ann, Server.puzzles.write(party.id, piano)),
+      (copy party.cy, Server.moves.pass(party.id, 1, :second)),
+      (copy party.bo, Server.puzzles.write(party.id, piano)),
+    ]
+    replies = tasks.map_index(3, i => at_once[i].0.post_call(at_once[i].1))
+    expect replies[1].status() == 200
+    for i in [0, 2] {
+      flagged = at_once[i].0.send(Server.puzzles.repeated_round(party.id))
+      expect if replies[i].status() == 200 {
+        flagged == 1
+      } else {
+        flagged is none and replies[i].contains(refusal(1))
+      }
+    }
   })
 }
 

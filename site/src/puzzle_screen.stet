@@ -8,12 +8,15 @@ import ../../share/ring { Clues, Ring }
 import ../../src/puzzles { PuzzleText }
 import ./game_layout { GameLayout }
 import ./layout { Field }
+import ./repeat_notice { RepeatNotice }
 import ./rings { Pair, Rings }
 import ./word_ideas
 
 view PuzzleScreen(game_id: Text) at "/games/{game_id}/puzzle" in GameLayout {
   live waiting = await Server.puzzles.mine(game_id)
+  live repeated = await Server.puzzles.repeated_round(game_id)
 
+  if @repeated is some(number) { <RepeatNotice game_id={game_id} number={number}/> }
   <section class="card stack">
     <hgroup>
       <h2>"Your puzzle"</h2>
