@@ -1,4 +1,4 @@
-// A game that was saved before there was a clock, or anyone could sit out.
+// A game that was saved before there was a clock, anyone could sit out, or a word could be used up.
 import server/members
 import server/private_rows { Private }
 import server/rules
@@ -12,14 +12,16 @@ import ./games
 import ./main
 import ./moves
 import ./party { Party }
-import ./puzzle { Puzzle, leaf, piano }
+import ./puzzle { Puzzle, PuzzleText, leaf, piano, with_word }
 import ./puzzles
 import ./round { Answer }
 import ./state
+import ./used_words { refusal, save }
+import ./word_ideas
 
 // That release's rows, without the fields that it didn't have.
 data EarlierGame { title: Text, code: Text, host_id: Text, player_ids: List<Text> }
-data EarlierGuesser { id: Text, missing: Ring, first: Answer? = none }
+data EarlierGuesser { id: Text, missing: Ring, first: Answer?, second: Answer? }
 data EarlierRound { setter_id: Text, puzzle: Puzzle, guessers: List<EarlierGuesser> }
 
 EarlierRound is store.Row
@@ -41,8 +43,8 @@ EarlierState is saved_state.Stored {
 
 const names: List<Text> = ["Ann", "Bo", "Cy", "Di", "Mal"]
 
-// Ann hosts, and has set the round that's in play. Mal only has an account.
-fn save_earlier_game() {
+// Ann hosts, and has set the only round, where each guess is `answer`. Mal only has an account.
+fn save_earlier_game(typed: PuzzleText, answer: Answer?) {
   earlier = saved_state.Database<EarlierState>.new()
   with saved_state.Store = earlier.open_in("data", state.store_options) {
     password = members.hash_password("a-password", earlier)
@@ -58,23 +60,29 @@ fn save_earlier_game() {
       db.games.put("g", EarlierGame { title: "Friday", code: "A", host_id, player_ids })
       db.rounds.put(("g", 1), Private("g", EarlierRound {
         setter_id: host_id,
-        puzzle: puzzle.read(piano),
+        puzzle: puzzle.read(typed),
         guessers: List.filled_by(3, i => EarlierGuesser {
           id: player_ids[i + 1],
           missing: Ring.all[i],
+          first: answer,
+          second: answer,
         }),
       }))
     })
   }
 }
 
+fn start_with_earlier_game(typed: PuzzleText, answer: Answer?) -> Party {
+  scenarios.main_host().run_function(() => save_earlier_game(typed, answer))
+  start([])
+  users = names.map(name => signed_in(name))
+  Party { id: "g", ann: users[0], bo: users[1], cy: users[2], di: users[3] }
+}
+
 test "an earlier game has no clock until its next round, whose time runs on through a stop"
     with scenarios {
   scenarios.run(main.main, autostart: false, () => {
-    scenarios.main_host().run_function(() => save_earlier_game())
-    start([])
-    users = names.map(name => signed_in(name))
-    party = Party { id: "g", ann: users[0], bo: users[1], cy: users[2], di: users[3] }
+    party = start_with_earlier_game(piano, none)
     Party { id, ann, bo, .. } = copy party
     expect party.overview().guess_time is :no_clock and party.sitting_out().is_empty()
 
@@ -93,5 +101,14 @@ test "an earlier game has no clock until its next round, whose time runs on thro
     expect signed_in("Mal").send(move_on) fails e and e.kind is :not_found
     bo.send(move_on)
     expect party.round_for(bo).stage is :called_off and party.sitting_out() == ["Bo", "Cy", "Di"]
+  })
+}
+
+test "an earlier game's word is refused, and isn't offered" with scenarios {
+  scenarios.run(main.main, autostart: false, () => {
+    party = start_with_earlier_game(with_word("anchor"), :passed)
+    expect save(party, party.bo, "anchor") == refusal(1)
+    offered = party.bo.send(Server.word_ideas.unused(party.id))
+    expect offered == word_ideas.all_ideas().filter(it => it != "anchor")
   })
 }

@@ -15,6 +15,7 @@ import ./reset
 import ./rounds
 import ./server_time
 import ./state { database }
+import ./word_ideas
 
 // To keep one user from filling the server, add `calls_per_tenant` (`stet doc OVERLOAD`).
 pub fn config() -> http.Config {
@@ -39,6 +40,7 @@ pub fn add(edit router: backend.Router) {
   reset.add_routes(edit router)
   rounds.add_routes(edit router)
   server_time.add_routes(edit router)
+  word_ideas.add_routes(edit router)
   backend.add_sign_out(edit router, database)
   router.background(() => account_mail.send_codes(database))
   router.background(() => account_mail.send_links(database))

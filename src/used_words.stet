@@ -13,3 +13,13 @@ pub fn latest_round(db: State, seat: Seat, word: Str) -> Int? {
 
   none
 }
+
+// The `words.key` of each used word.
+pub fn keys(db: State, seat: Seat) -> Set<Text> {
+  var used = Set<Text>()
+  for number in 1..=db.round_count(seat.game_id) {
+    if access.seen_word(db, seat, number) is some(seen) { _ = used.add(words.key(seen)) }
+  }
+
+  used
+}

@@ -6,11 +6,11 @@ import router
 import widgets/dialog
 import ../../share/ring { Clues, Ring }
 import ../../src/puzzles { PuzzleText }
+import ../../src/word_ideas
 import ./game_layout { GameLayout }
 import ./layout { Field }
 import ./repeat_notice { RepeatNotice }
 import ./rings { Pair, Rings }
-import ./word_ideas
 
 view PuzzleScreen(game_id: Text) at "/games/{game_id}/puzzle" in GameLayout {
   live waiting = await Server.puzzles.mine(game_id)
@@ -43,7 +43,7 @@ view NewPuzzleForm(game_id: Text) {
       router.push("/games/{game_id}")
     }
   >
-    <PuzzleFields puzzle={edit @draft}/>
+    <PuzzleFields game_id={game_id} puzzle={edit @draft}/>
     <footer><button class="primary">"It's ready"</button></footer>
   </form>
 }
@@ -60,7 +60,7 @@ view PuzzleEditor(game_id: Text, saved: PuzzleText) {
       router.push("/games/{game_id}")
     }
   >
-    <PuzzleFields puzzle={edit @draft}/>
+    <PuzzleFields game_id={game_id} puzzle={edit @draft}/>
     <footer>
       <button class="primary">"Save changes"</button>
       <button
@@ -83,24 +83,35 @@ view PuzzleEditor(game_id: Text, saved: PuzzleText) {
   </form>
 }
 
-view PuzzleFields(edit puzzle: Draft<PuzzleText>) {
+view PuzzleFields(game_id: Text, edit puzzle: Draft<PuzzleText>) {
+  var is_out_of_ideas = false
   live clues = Clues {
     red: unless_blank(@puzzle.red.text()),
     gold: unless_blank(@puzzle.gold.text()),
     blue: unless_blank(@puzzle.blue.text()),
   }
 
+  // This asks at each press, since the screen may be behind.
+  fn give_word() {
+    typed = Text(@puzzle.word.text())
+    ideas = await Server.word_ideas.unused(game_id)
+    @is_out_of_ideas = ideas.is_empty()
+
+    // A slow reply mustn't replace a word that was typed in the meantime.
+    if ideas.is_empty() or @puzzle.word.text() != typed { return }
+    @puzzle.word.set(ideas[Random.below(ideas.size)])
+  }
+
   <div class="halves">
     <div class="stack">
       <Field label="Secret word" value={edit @puzzle.word} required autocomplete="off"/>
-      <button
-        type="button"
-        class="ghost small idea"
-        on.click={@puzzle.word.set(word_ideas.random())}
-      >
+      <button type="button" class="ghost small idea" on.click={await give_word()}>
         <Icon name={icons.dices}/>
         "Give me a word"
       </button>
+      if @is_out_of_ideas {
+        <p class="muted" role="alert">"This game has used all of my words, so none is left. Type one of your own."</p>
+      }
       <Field
         label="Red clue"
         class="red-clue"

@@ -1,5 +1,11 @@
 // Words for a setter who can't think of one. Each has several sides to it, which makes for clues
 // that can be read in more than one way.
+import server/backend { User }
+import ./access
+import ./state { State }
+import ./used_words
+import ./words
+
 const ideas = """
   anchor apple arrow badge balloon bank bark bat battery beach bell belt board boot bridge brush
   button cable camel candle canvas castle chain chess circus clock cloud coach comet compass crane
@@ -11,7 +17,7 @@ const ideas = """
   window wizard wolf
   """
 
-pub fn random() -> Text {
-  all = ideas.words().list()
-  all[Random.below(all.size)]
+export query unused(user: User, db: State, game_id: Text) -> List<Text> {
+  used = used_words.keys(db, access.seat(db, user, game_id))
+  ideas.words().list().map(it => Text(it)).filter(it => not used.has(words.key(it)))
 }
