@@ -123,14 +123,20 @@ pub fn sight(db: State, seat: Seat, number: Int) -> Sight {
   saved_round(db, seat, number).seen_by(seat.player_id)
 }
 
-// Just the word from that sight, which is far quicker to look up in every round of a long game.
-pub fn seen_word(db: State, seat: Seat, number: Int) -> Text? {
-  claim if succeeds {
-    db.round_at(seat.game_id, number) is some(saved)
-      and result == saved.seen_by(seat.player_id).word
+// Just the word from each round's sight, in order. In a long game that's far quicker to get.
+pub fn seen_words(db: State, seat: Seat) -> List<Text?> {
+  claim result.size == db.round_count(seat.game_id)
+  claim every i, word in result {
+    db.round_at(seat.game_id, i + 1) is some(saved) and word == saved.word_known_to(seat.player_id)
   }
 
-  saved_round(db, seat, number).word_for(seat.player_id)
+  List.filled_by(db.round_count(seat.game_id), i => {
+    saved = saved_round(db, seat, i + 1) catch _ {
+      panic("rounds are numbered from 1, with no gaps")
+    }
+
+    saved.word_for(seat.player_id)
+  })
 }
 
 pub fn progress(db: State, seat: Seat, number: Int) -> Progress {

@@ -19,9 +19,11 @@ import ./game_names
 import ./moves
 import ./people
 import ./privacy
+import ./puzzles
 import ./round
 import ./routes
 import ./state { database }
+import ./word_ideas
 
 // Only these can look inside a private row.
 claim never uses private_rows.read_as except [
@@ -33,12 +35,12 @@ claim never uses private_rows.read_as except [
 
 // No export can look at a round as another player would.
 claim never uses round.Round.seen_by except [access.sight]
-claim never uses round.Round.word_for except [access.sight, access.seen_word]
+claim never uses round.Round.word_for except [access.sight, access.seen_words]
 
 // So a query only learns of a round through a Sight or its Progress, which keep its secrets.
 claim never uses access.saved_round except [
   access.sight,
-  access.seen_word,
+  access.seen_words,
   access.progress,
   moves.guess,
   moves.pass,
@@ -46,6 +48,14 @@ claim never uses access.saved_round except [
   moves.skip,
   moves.call_off,
   moves.move_on,
+]
+
+// Nothing else asks whether a word is used, so a deal can't be held up by one.
+claim never uses access.seen_words except [
+  puzzles.write,
+  puzzles.revise,
+  puzzles.repeated_round,
+  word_ideas.unused,
 ]
 
 claim never uses access.deal_puzzle except [dealing.deal]

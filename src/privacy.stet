@@ -1,11 +1,14 @@
 // Proves that a round's secrets make no difference to a player at any of the ways into a saved
 // round, which main.stet lists. Nothing calls this code.
+import calls { Edit }
 import server/backend { Now, User }
 import server/private_rows { Private }
 import ./access { Seat }
 import ./moves
+import ./puzzles { PuzzleText }
 import ./round { Attempt, Round }
 import ./state { State }
+import ./word_ideas
 
 // Two versions of one saved round, which this user mustn't be able to tell apart.
 pub type Worlds { user: User, game_id: Text, number: Int, one: Round, other: Round }
@@ -40,7 +43,7 @@ fn outcome<T, E>(call: fn() -> T fails E) -> Outcome<T, E> {
   :replied(call() catch refusal { return :refused(refusal) })
 }
 
-// A query gets the same Sight and Progress in both worlds, or the same refusal.
+// A query gets the same Sight, Progress and words in both worlds, or the same refusal.
 pub fn reads_keep_secrets(db: State, worlds: Worlds, seat: Seat, number: Int) -> ProofOnly<Bool>
     fails nothing {
   claim result
@@ -53,7 +56,13 @@ pub fn reads_keep_secrets(db: State, worlds: Worlds, seat: Seat, number: Int) ->
   sight_b = outcome(() => access.sight(b, seat, number))
   progress_a = outcome(() => access.progress(a, seat, number))
   progress_b = outcome(() => access.progress(b, seat, number))
-  proof_only(identical(sight_a, sight_b) and identical(progress_a, progress_b))
+  words_a = access.seen_words(a, seat)
+  words_b = access.seen_words(b, seat)
+  proof_only(
+    identical(sight_a, sight_b)
+      and identical(progress_a, progress_b)
+      and identical(words_a, words_b)
+  )
 }
 
 // ## Moves
@@ -154,4 +163,62 @@ pub fn move_on_keeps_secrets(
     worlds,
     world => moves.move_on(worlds.user, at.now, edit world, at.game_id, at.number, attempt),
   )
+}
+
+// ## Used words
+// Trying a word in a puzzle mustn't be a way to test a guess.
+
+// The words that the user sees in each world, which are all that those exports read of a round.
+fn Worlds.seen_words(self, db: State, game_id: Str) -> (List<Text?>, List<Text?>) {
+  claim identical(result.0, result.1)
+
+  (a, b) = @saved_in(db)
+  seat = access.seat(db, @user, game_id) catch _ { return ([], []) }
+  (access.seen_words(a, seat), access.seen_words(b, seat))
+}
+
+pub fn write_keeps_secrets(
+  db: State,
+  worlds: Worlds,
+  game_id: Text,
+  typed: PuzzleText,
+) -> ProofOnly<Bool> fails nothing {
+  claim result
+
+  _ = worlds.seen_words(db, game_id)
+  goes_alike(db, worlds, world => puzzles.write(worlds.user, edit world, game_id, typed))
+}
+
+pub fn revise_keeps_secrets(
+  db: State,
+  worlds: Worlds,
+  game_id: Text,
+  change: Edit<PuzzleText>,
+) -> ProofOnly<Bool> fails nothing {
+  claim result
+
+  _ = worlds.seen_words(db, game_id)
+  goes_alike(db, worlds, world => { _ = puzzles.revise(worlds.user, edit world, game_id, change) })
+}
+
+pub fn notice_keeps_secrets(db: State, worlds: Worlds, game_id: Text) -> ProofOnly<Bool>
+    fails nothing {
+  claim result
+
+  _ = worlds.seen_words(db, game_id)
+  (a, b) = worlds.saved_in(db)
+  in_a = outcome(() => puzzles.repeated_round(worlds.user, a, game_id))
+  in_b = outcome(() => puzzles.repeated_round(worlds.user, b, game_id))
+  proof_only(identical(in_a, in_b))
+}
+
+pub fn ideas_keep_secrets(db: State, worlds: Worlds, game_id: Text) -> ProofOnly<Bool>
+    fails nothing {
+  claim result
+
+  _ = worlds.seen_words(db, game_id)
+  (a, b) = worlds.saved_in(db)
+  in_a = outcome(() => word_ideas.unused(worlds.user, a, game_id))
+  in_b = outcome(() => word_ideas.unused(worlds.user, b, game_id))
+  proof_only(identical(in_a, in_b))
 }

@@ -10,6 +10,8 @@ pub fn Round.is_unplayed(self) -> Bool {
 
 pub fn Round.is_dealt_from(self, waiting: Puzzle) -> Bool { @puzzle == waiting }
 
+pub spec fn Round.has_word(self, word: Str) -> Bool { words.is_same(@puzzle.word, word) }
+
 pub fn Round.guesser_ids(self) -> List<Text> { @guessers.map(it => it.id) }
 
 pub fn Round.waits_for_nobody(self) -> Bool {

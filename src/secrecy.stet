@@ -10,6 +10,12 @@ spec fn Round.awaits_a_second_guess(self) -> Bool {
   any guesser in @guessers { guesser.second is none }
 }
 
+// The word, if this player set it or no guess is left to make.
+pub spec fn Round.word_known_to(self, viewer_id: Str) -> Text? {
+  is_out = not @awaits_a_first_guess() and not @awaits_a_second_guess()
+  if is_out or viewer_id == @setter_id { @puzzle.word } else { none }
+}
+
 pub proof fn missing_clue_stays_hidden(round: Round, guesser: Guesser) {
   require round.awaits_a_first_guess() and round.guessers.has(guesser)
   claim round.seen_by(guesser.id).clues.get(guesser.missing) is none

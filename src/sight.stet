@@ -79,6 +79,8 @@ pub fn Round.seen_by(self, viewer_id: Str) -> Sight {
 }
 
 pub fn Round.word_for(self, viewer_id: Str) -> Text? {
+  claim result == @word_known_to(viewer_id)
+
   if viewer_id == @setter_id or @are_locked(:second) { @puzzle.word } else { none }
 }
 

@@ -74,6 +74,12 @@ pub spec fn State.round_at(self, game_id: Str, number: Int) -> Round? {
   stored.read(private_rows.read_as(game_id))
 }
 
+// The puzzle that this player has waiting, for claims.
+pub spec fn State.puzzle_of(self, game_id: Str, writer_id: Str) -> Puzzle? {
+  stored = try @puzzles.row((game_id, writer_id))
+  stored.read(private_rows.read_as(writer_id))
+}
+
 pub const database = saved_state.Database<State>.new()
 
 // Users sign in with an email address that they've shown is theirs. Their session is in a cookie.

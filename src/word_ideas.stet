@@ -4,7 +4,6 @@ import server/backend { User }
 import ./access
 import ./state { State }
 import ./used_words
-import ./words
 
 const ideas = """
   anchor apple arrow badge balloon bank bark bat battery beach bell belt board boot bridge brush
@@ -18,6 +17,9 @@ const ideas = """
   """
 
 export query unused(user: User, db: State, game_id: Text) -> List<Text> {
-  used = used_words.keys(db, access.seat(db, user, game_id))
-  ideas.words().list().map(it => Text(it)).filter(it => not used.has(words.key(it)))
+  claim if succeeds {
+    every word in result { used_words.is_unused(db, game_id, user.id, word) }
+  }
+
+  used_words.unused(db, access.seat(db, user, game_id), ideas.words().list().map(it => Text(it)))
 }

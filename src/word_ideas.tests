@@ -7,6 +7,7 @@ import ./moves
 import ./party { Party, gathered }
 import ./puzzle { with_word }
 import ./puzzles
+import ./words
 
 with scenarios
 

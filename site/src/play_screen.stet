@@ -18,7 +18,9 @@ view PlayScreen(game_id: Text) at "/games/{game_id}" in GameLayout {
   if @game.is_over {
     <FinalCard game={@game}/>
   } else if not @game.is_mid_round {
-    if @repeated is some(number) { <RepeatNotice game_id={game_id} number={number} has_link/> }
+    if @repeated is some(number) {
+      <RepeatNotice game_id={game_id} number={number} has_link/>
+    }
     if @game.rounds_dealt < max_rounds { <NextRound game={@game}/> } else { <NoMoreRounds/> }
   }
   if @latest is some(round) {

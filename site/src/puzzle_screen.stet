@@ -110,7 +110,9 @@ view PuzzleFields(game_id: Text, edit puzzle: Draft<PuzzleText>) {
         "Give me a word"
       </button>
       if @is_out_of_ideas {
-        <p class="muted" role="alert">"This game has used all of my words, so none is left. Type one of your own."</p>
+        <p class="muted" role="alert">
+          "This game has used all of my words, so none is left. Type one of your own."
+        </p>
       }
       <Field
         label="Red clue"
