@@ -231,6 +231,8 @@ test "a host who is guessing can't tell what the word is, or whether they've got
     party.all_guess(:first, ["piano", "paino", "car"])
     party.ann.send(Server.moves.guess(party.id, 1, :second, "piano"))
     party.bo.send(Server.moves.pass(party.id, 1, :second))
+    party.ann.send(Server.puzzles.write(party.id, piano))
+    expect party.ann.send(Server.puzzles.repeated_round(party.id)) is none
     for spelling in ["piano", "paino"] {
       expect party.ann.send(Server.moves.rule_on(party.id, 1, spelling, true)) fails _
     }

@@ -7,6 +7,7 @@ import ./moves
 import ./party { Party, gathered }
 import ./puzzle { with_word }
 import ./puzzles
+import ./used_words { refusal }
 import ./words
 
 with scenarios
@@ -63,6 +64,23 @@ test "a word is still offered while it's secret or only waiting, and in another 
     ann.send(Server.moves.call_off(id, 2))
     expect bo.send(unused) == rest and not cy.send(unused).has("wolf")
     expect bo.send(Server.word_ideas.unused(bo.send(Server.games.start("Sunday")))) == all_ideas()
+  })
+}
+
+test "the button's word can replace one that was refused" with test_tabs {
+  play(() => {
+    party = gathered()
+    party.play_round(party.ann, "piano")
+    party.bo.send(Server.puzzles.write(party.id, with_word("tuba")))
+    tab = party.bo.open_tab("/games/{party.id}/puzzle")
+    tab.type("Secret word", "piano")
+    tab.click("Save changes")
+    expect tab.is_visible(refusal(1))
+    tab.click("Give me a word")
+    given = tab.value("Secret word")
+    expect all_ideas().has(given) and not tab.is_visible(refusal(1))
+    tab.click("Save changes")
+    expect party.bo.send(Server.puzzles.mine(party.id)) == with_word(given)
   })
 }
 

@@ -1,11 +1,13 @@
 #!/usr/bin/env python3
 """Plays a long game with a full table against the built server, with all the guessers answering at
-once. It then kills the server, and checks that the scores come back as they were worked out here."""
+once. It then kills the server, and checks that the scores come back as they were worked out here,
+and that the first round's word is still used."""
 import json
 import os
 import re
 import subprocess
 import time
+import urllib.error
 import urllib.request
 import uuid
 from concurrent.futures import ThreadPoolExecutor
@@ -78,6 +80,15 @@ def play_game(players):
     return game_id
 
 
+def refusal_of(player, game_id, word):
+    puzzle = {"word": word, "red": "keys", "gold": "pedals", "blue": "strings"}
+    try:
+        player.call("puzzles/write", game_id=game_id, typed=puzzle)
+    except urllib.error.HTTPError as refusal:
+        return json.load(refusal)["message"]
+    raise AssertionError(f"{word} was taken")
+
+
 server = start_server()
 try:
     wait_for_log("ready")
@@ -94,6 +105,7 @@ try:
         for seat, player in enumerate(players)
     }
     assert len(players[0].call("rounds/finished", game_id=game_id)) == ROUNDS
+    assert "round 1." in refusal_of(players[0], game_id, "PIANO-1")
 finally:
     server.kill()
     server.wait()
