@@ -72,7 +72,7 @@ Used words:
 - Words are the same as they are for a guess, so plurals, other accents and near spellings are different words. Clues and guesses don't use a word up, and a used word can still be either.
 - A new or edited puzzle with a used word is refused, even if only its clues changed. The message is beside the secret word, comes before any about a clue, and names the latest round whose word that player may see. What was typed stays in the form.
 - If a waiting puzzle's word becomes used, its writer is told the round on "My puzzle", and between rounds on "Play", where there's a link to edit it. If they leave it, it's dealt as usual.
-- "Give me a word" doesn't offer a used word. If all of its words are used, it says so and leaves the field alone.
+- "Give me a word" doesn't offer a used word. If all of its words are used, it says so and leaves the field alone. It also leaves a word that was typed while its reply was on the way.
 
 Sitting out:
 - A player can sit out and come back until the game has ended, and the host can sit anyone out. Everyone sees who is sitting out, and each of the game's screens tells a player that they are.

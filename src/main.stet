@@ -37,7 +37,7 @@ claim never uses private_rows.read_as except [
 claim never uses round.Round.seen_by except [access.sight]
 claim never uses round.Round.word_for except [access.sight, access.seen_words]
 
-// So a query only learns of a round through a Sight or its Progress, which keep its secrets.
+// So a query only learns of a round through a Sight or a part of one, which keep its secrets.
 claim never uses access.saved_round except [
   access.sight,
   access.seen_words,

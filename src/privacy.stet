@@ -168,7 +168,7 @@ pub fn move_on_keeps_secrets(
 // ## Used words
 // Trying a word in a puzzle mustn't be a way to test a guess.
 
-// The words that the user sees in each world, which are all that those exports read of a round.
+// The words that the user sees in each world, which are all that these exports read of a round.
 fn Worlds.seen_words(self, db: State, game_id: Str) -> (List<Text?>, List<Text?>) {
   claim identical(result.0, result.1)
 
