@@ -1,9 +1,13 @@
 // What a player has typed on "My puzzle", and not saved.
+import calls { Seen }
+import random
 import test_tabs { BrowserTab, css }
 import server/scenarios
 import ./account { sign_in_by_form }
+import ./dealing
 import ./games
 import ./main { play }
+import ./moves
 import ./party { Party, gathered }
 import ./puzzle { PuzzleText }
 import ./puzzles
@@ -86,5 +90,111 @@ test "unsaved changes are kept until the puzzle is taken back" {
     expect form_in(tab) == blank and not tells_of_lost_text(tab)
     tab.reload()
     expect form_in(tab) == blank and not tells_of_lost_text(tab)
+  })
+}
+
+// ## Any presses, in any order
+
+type Step =
+  | type_a_field
+  | fill_in
+  | ask_for_a_word
+  | copy_the_link
+  | set_the_clock
+  | decline_a_question
+  | look_away
+  | reload
+  | save
+  | take_back
+  | lose_it_while_away
+
+// Ann, who is the host, and what she should find on "My puzzle".
+data Writer { party: Party, tab: BrowserTab, form: PuzzleText = blank, waiting: PuzzleText? = none }
+
+// Each step has a number, so that no text is typed twice.
+fn Writer.make(edit self, step: Step, number: Int, edit rng: random.Rng) {
+  match step {
+    :type_a_field => @type_in(rng.below(4), number)
+    :fill_in => for field in 0..4 { @type_in(field, number) }
+    :ask_for_a_word => {
+      @tab.click("Give me a word")
+      @form.word = @tab.value("Secret word")
+    }
+    :copy_the_link => @tab.click("Copy the link")
+    :set_the_clock => for label in ["Set the clock", "1 hour"] { @tab.click(label) }
+    :decline_a_question => for label in ["Change the code", "Cancel"] { @tab.click(label) }
+    :look_away => {
+      @tab.click(["Play", "Scores", "How to play", "Only All Three"][rng.below(4)])
+      if rng.below(2) == 0 { @tab.reload() }
+      if rng.below(2) == 0 { @tab.back() } else { @follow_links_back() }
+    }
+    :reload => @tab.reload()
+    :save => @save()
+    :take_back if @waiting is not none => {
+      for label in ["Take it back", "Erase it"] { @tab.click(label) }
+      (@form, @waiting) = (blank, none)
+    }
+    :lose_it_while_away if @waiting is some(saved) => {
+      @tab.click("Play")
+      if rng.below(2) == 0 { @deal_and_call_off() } else { @take_back_elsewhere(saved) }
+      settle()
+      @follow_links_back()
+      (@form, @waiting) = (blank, none)
+    }
+    :take_back | :lose_it_while_away => {}
+  }
+}
+
+fn Writer.type_in(edit self, field: Int, number: Int) {
+  text: Text = "{["w", "r", "g", "b"][field]}{number}"
+  @tab.type(["Secret word", "Red clue", "Gold clue", "Blue clue"][field], text)
+  match field {
+    0 => @form.word = text
+    1 => @form.red = text
+    2 => @form.gold = text
+    else => @form.blue = text
+  }
+}
+
+// A form with an empty field is refused.
+fn Writer.save(edit self) {
+  @tab.click(if @waiting is none { "It's ready" } else { "Save changes" })
+  if [@form.word, @form.red, @form.gold, @form.blue].has("") { return }
+  @waiting = copy @form
+  @follow_links_back()
+}
+
+fn Writer.follow_links_back(self) {
+  if not @tab.is_visible("My puzzle") {
+    for label in ["Only All Three", "Friday night"] { @tab.click(label) }
+  }
+
+  @tab.click("My puzzle")
+}
+
+fn Writer.deal_and_call_off(self) {
+  number = @party.overview().rounds_dealt + 1
+  @party.ann.send(Server.dealing.deal(@party.id, number))
+  @party.ann.send(Server.moves.call_off(@party.id, number))
+}
+
+fn Writer.take_back_elsewhere(self, saved: PuzzleText) {
+  @party.ann.send(Server.puzzles.take_back(@party.id, Seen.of(saved)))
+}
+
+test "the form is as its writer left it, until the puzzle is saved or gone" {
+  set_time_limit(5m)
+  seed = u64(each(0..8))
+  play(() => {
+    party = gathered()
+    tab = party.ann.open_tab("/games/{party.id}/puzzle")
+    var ann = Writer { party: copy party, tab }, rng = random.new(seed)
+    for number in 0..40 {
+      step = Step.all[rng.below(Step.all.size)]
+      ann.make(step, number, edit rng)
+      settle()
+      expect (step, form_in(tab)) == (step, ann.form) and not tells_of_lost_text(tab)
+      expect party.ann.send(Server.puzzles.mine(party.id)) == ann.waiting
+    }
   })
 }
