@@ -6,7 +6,7 @@
 ## Rules that must always hold
 Who may see what:
 - Only a game's players see anything of it. Someone with its invitation code sees its name, its host and how many are playing. The site's staff and admins look after accounts, and see no more of a game than anyone else.
-- Nobody sees a puzzle before it's dealt, except the player who wrote it.
+- Nobody sees a puzzle before it's dealt, except the player who wrote it. That goes for a half-written one too, even for whoever signs in next on the same device.
 - No guesser sees their missing clue until all first guesses are locked, even if they're the host. A player who isn't in the round, having joined late or sat out, sees no clue until then.
 - Nobody sees another's first guess until all first guesses are locked, or another's second guess until all second guesses are.
 - Only the setter sees the word until all second guesses are locked. Nobody else can find it out by trying it in a puzzle, or from what they're told of used words.
@@ -52,6 +52,7 @@ How a round goes:
 - Capitals, hyphens and apostrophes count as neither typos nor letters. A guess is near too if it would be with no accents on it or the word, as "eleve" is for "élève".
 - Which guesses are near is settled when a round's last second guess is locked, so a later change to these rules leaves its rulings and scores alone.
 - Each player can have one puzzle waiting, and can edit it or take it back until it's dealt.
+- "My puzzle" keeps what a player has typed and not saved, for each game, through a visit to another screen or a reload, whatever else they press. That text doesn't return once the puzzle is saved, taken back or dealt.
 - The next setter is whoever has set the fewest rounds, of those who are in and have a puzzle waiting. In a tie, it's whoever joined first.
 - Three guessers all get different pairs. With more, the pairs are shared out as evenly as they can be.
 - A right first guess earns 3 points and a right second guess 2, which add up. The setter gets 5 or nothing. "Most" means more than half, so two of four isn't enough.

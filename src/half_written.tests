@@ -1,15 +1,15 @@
 // What a player has typed on "My puzzle", and not saved.
-import calls { Seen }
+import calls { Edit, Seen }
 import random
-import test_tabs { BrowserTab, css }
-import server/scenarios
+import test_tabs { BrowserTab, TabStorageArea, css }
+import server/scenarios { move_clock }
 import ./account { sign_in_by_form }
 import ./dealing
 import ./games
 import ./main { play }
 import ./moves
 import ./party { Party, gathered }
-import ./puzzle { PuzzleText }
+import ./puzzle { PuzzleText, leaf }
 import ./puzzles
 import ./rounds { settle }
 
@@ -62,15 +62,44 @@ test "a puzzle with the button's word is still there after a guess, and after a 
   })
 }
 
+fn is_on_device(tab: BrowserTab, text: Str) -> Bool {
+  TabStorageArea.all.any(area => {
+    tab.stored_keys(area).any(key => tab.stored(area, key) is some(kept) and kept.contains(text))
+  })
+}
+
 test "whoever signs in next on that tab sees none of it" {
+  signs_out = each(true, false)
   play(() => {
     party = gathered()
     (tab, typed) = half_written(party)
-    tab.click("Sign out")
+    expect is_on_device(tab, "loan")
+    if signs_out {
+      tab.click("Sign out")
+      expect not is_on_device(tab, "loan")
+    } else {
+      move_clock(24h * 31)  // Bo's session ends.
+      tab.click("Give me a word")
+    }
+
     sign_in_by_form(tab, "Cy", "a-password")
     tab.visit("/games/{party.id}/puzzle")
     expect form_in(tab) == blank
     expect not [copy typed.word, "loan", "fin"].any(it => tab.screen().contains(it))
+  })
+}
+
+test "a second tab carries on with a form that was left, and the first can take it back" {
+  play(() => {
+    party = gathered()
+    (tab, typed) = half_written(party)
+    tab.click("Play")
+    other = party.bo.open_tab("/games/{party.id}/puzzle")
+    expect form_in(other) == typed
+    other.type("Gold clue", "tank")
+    tab.click("My puzzle")
+    tab.click("Continue here")
+    expect form_in(tab) == PuzzleText { ..typed, gold: "tank" }
   })
 }
 
@@ -90,6 +119,24 @@ test "unsaved changes are kept until the puzzle is taken back" {
     expect form_in(tab) == blank and not tells_of_lost_text(tab)
     tab.reload()
     expect form_in(tab) == blank and not tells_of_lost_text(tab)
+  })
+}
+
+test "unsaved changes join another device's, but don't go into another puzzle" {
+  play(() => {
+    Party { id, bo, .. } = gathered()
+    bo.send(Server.puzzles.write(id, bank))
+    tab = bo.open_tab("/games/{id}/puzzle")
+    tab.type("Red clue", "money")
+    safe = bo.send(Server.puzzles.revise(id, Edit.of(bank, PuzzleText { ..bank, word: "safe" })))
+    settle()
+    expect form_in(tab) == PuzzleText { ..safe, red: "money" }
+
+    tab.click("Only All Three")
+    bo.send(Server.puzzles.take_back(id, Seen.of(safe)))
+    bo.send(Server.puzzles.write(id, leaf))
+    tab.visit("/games/{id}/puzzle")
+    expect form_in(tab) == leaf
   })
 }
 

@@ -15,8 +15,8 @@ import ./rings { RingsIcon }
 import ./scores_screen
 import ./welcome { Welcome }
 
-// The page's settings, which an ordinary app leaves as they are.
-const config = site.Config {}
+// A half-written puzzle is a secret, so it isn't left on a device for the next person.
+const config = site.Config { erase_unsent_at_sign_out: true }
 
 // This takes a screen's place if there's no such address, or if a query that the screen awaits is
 // refused.

@@ -9,6 +9,7 @@ import ./host_question { QuestionNotice }
 import ./invite_card { InviteCard }
 import ./layout { Shell }
 import ./player_list { PlayerList }
+import ./puzzle_drafts
 import ./sitting_out { SittingOutNotice }
 
 pub view GameLayout(game_id: Text, children: view()) at "/games/{game_id}" in Shell {
@@ -33,6 +34,10 @@ pub view GameLayout(game_id: Text, children: view()) at "/games/{game_id}" in Sh
   }
 
   <title>"{@alert}{@game.title}"</title>
+  <puzzle_drafts.DiscardOutdated
+    game_id={game_id}
+    has_puzzle={@game.players.any(it => it.is_me and it.has_puzzle)}
+  />
   <main class="flow game">
     <header>
       <h1>{@game.title}</h1>

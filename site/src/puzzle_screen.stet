@@ -1,5 +1,6 @@
 // Where a player writes the puzzle for their turn, and sees it take shape.
 import calls
+import drafts
 import editing { Draft }
 import icons { Icon }
 import router
@@ -9,6 +10,7 @@ import ../../src/puzzles { PuzzleText }
 import ../../src/word_ideas
 import ./game_layout { GameLayout }
 import ./layout { Field }
+import ./puzzle_drafts
 import ./repeat_notice { RepeatNotice }
 import ./rings { Pair, Rings }
 
@@ -44,6 +46,7 @@ view NewPuzzleForm(game_id: Text) {
     }
   >
     <PuzzleFields game_id={game_id} puzzle={edit @draft}/>
+    <drafts.Autosave name={puzzle_drafts.name(game_id, false)}/>
     <footer><button class="primary">"It's ready"</button></footer>
   </form>
 }
@@ -52,15 +55,19 @@ view PuzzleEditor(game_id: Text, saved: PuzzleText) {
   var draft = Draft.of(saved)
   live decision = calls.deciding_on(saved)
 
+  // With this as the key, kept changes aren't put into another puzzle, written on another device.
+  var opened_word = saved.word
+
   <form
     edits={edit @draft}
-    key={game_id}
+    key={@opened_word}
     on.submit={
       await Server.puzzles.revise(game_id, form)
       router.push("/games/{game_id}")
     }
   >
     <PuzzleFields game_id={game_id} puzzle={edit @draft}/>
+    <drafts.Autosave name={puzzle_drafts.name(game_id, true)}/>
     <footer>
       <button class="primary">"Save changes"</button>
       <button
