@@ -2,6 +2,9 @@
 // import that file here.
 import calls { CallError }
 import site
+import widgets/dialog
+import ../../src/moves
+import ../../src/round { Attempt }
 import ./layout { Layout }
 import ./account_screen
 import ./home_screen
@@ -17,6 +20,15 @@ import ./welcome { Welcome }
 
 // A half-written puzzle is a secret, so it isn't left on a device for the next person.
 const config = site.Config { erase_unsent_at_sign_out: true }
+
+// A pass can't be undone, so the page only sends one after a yes to a question about that guess.
+claim before Server.moves.pass(_, _, attempt) {
+  any dialog.confirm(title: question) returned is_yes { is_yes and asks_about(question, attempt) }
+}
+
+spec fn asks_about(question: Str, attempt: Attempt) -> Bool {
+  question == "Pass on your {attempt.name} guess?"
+}
 
 // This takes a screen's place if there's no such address, or if a query that the screen awaits is
 // refused.
