@@ -32,6 +32,7 @@ How a round goes:
 - Every possible pair of clues goes to someone, and still has someone after a skip. Moving on never shows a third clue unless every pair was tried.
 - Once a round is dealt, its word, its clues, its clock and who has which pair never change.
 - A guess that's locked never changes, and nobody makes a second guess until all first guesses are locked.
+- A press that's meant for one guess never locks another.
 - Rulings wait until all second guesses are locked, and none is then dropped or owed again.
 - A round can't be called off once the first guesses are shown, since the host could then tell how it was going. One that's called off stays as it was.
 - The setter scores only if all first guesses miss and more than half of the second guesses are right.
@@ -57,7 +58,7 @@ How a round goes:
 - Three guessers all get different pairs. With more, the pairs are shared out as evenly as they can be.
 - A right first guess earns 3 points and a right second guess 2, which add up. The setter gets 5 or nothing. "Most" means more than half, so two of four isn't enough.
 - Nobody is told whether a guess was right until all second guesses are locked, so everyone guesses twice.
-- A guesser may pass, which is a miss.
+- A guesser may pass, which is a miss. "Pass" asks first, saying which guess it's for. A no locks nothing and leaves what they had typed, and the question is withdrawn if the round moves on meanwhile.
 - The host may skip a guesser at any time. That's a miss too, and counts among the second guesses even if that player has left. Every pair has to be tried, so the last guesser with a pair can't be skipped on the first guess. The host can call the round off instead.
 - A round that's called off shows no more than it did at that moment. Its puzzle is spent, but it doesn't count as the setter's turn.
 - The host may count any wrong guess, even their own or one that isn't near, and everyone sees that.

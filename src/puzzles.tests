@@ -102,6 +102,7 @@ test "a player who is called away to guess finds their puzzle as they left it" w
     expect tab.title() == "Your guess is needed · Friday night"
     tab.click("Go to the round")
     tab.click("Pass")
+    tab.click("Yes, pass")
     tab.click("My puzzle")
     expect tab.value("Secret word") == "shark" and tab.value("Red clue") == "loan"
     expect not tab.is_visible("Go to the round")

@@ -76,6 +76,7 @@ test "guesses stay face down until the last is locked, and then the third clue s
     lock_in(ann, :first, "harp")
     expect ann.is_visible("Waiting for Bo, Cy")
     bo.click("Pass")
+    bo.click("Yes, pass")
     settle()
     expect guesses(ann) == ["Ann (you) 1st harp", "Bo 1st Locked", "Cy 1st No guess yet"]
 

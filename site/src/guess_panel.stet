@@ -1,5 +1,6 @@
 // What a player is asked to do while the guessing goes on.
 import icons { Icon }
+import widgets/dialog
 import ../../share/points
 import ../../src/moves
 import ../../src/round { Attempt, SeenGuess }
@@ -88,10 +89,22 @@ view GuessForm(round: ShownRound, attempt: Attempt) {
       <button
         type="button"
         class="ghost"
-        on.click={await Server.moves.pass(round.game_id, round.number, attempt)}
+        on.click={await pass(round.game_id, round.number, attempt)}
       >
         "Pass"
       </button>
     </div>
   </form>
+}
+
+// This asks first, since the second guess's button appears just where the first one's was.
+fn pass(game_id: Text, number: Int, attempt: Attempt) {
+  if await dialog.confirm(
+    "Pass on your {attempt.name} guess?",
+    detail: "It counts as a miss, and can't be undone.",
+    accept: "Yes, pass",
+    is_destructive: true,
+  ) {
+    await Server.moves.pass(game_id, number, attempt)
+  }
 }
