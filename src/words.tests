@@ -201,3 +201,60 @@ test "the host is asked about any plural or singular, however it's typed" (stem:
     }
   }
 }
+
+// ## Apostrophes and accents, wherever they are
+
+const apostrophes: List<Text> = ["'", "’", "\u{2bc}"]
+
+// Each is a letter or a digit, an accent, a hyphen, or one of the three apostrophes.
+type Piece = letter(Row, Form) | digit | accent | hyphen | apostrophe(Kind)
+type Kind = Int where 0 <= it < 3
+type Pieces = List<Piece> where it.size <= 6
+
+fn typed_as(pieces: [Piece]) -> Text {
+  pieces
+    .map(piece => match piece {
+      :letter(row, form) => copy forms[row][form]
+      :digit => "7"
+      :accent => "\u{301}"
+      :hyphen => "-"
+      :apostrophe(kind) => copy apostrophes[kind]
+    })
+    .join("")
+}
+
+fn is_taken(typed: Str) -> Bool {
+  _ = read(typed, "word") catch _ { return false }
+  true
+}
+
+test "a word is parts that begin with a letter or a digit, and are joined" (pieces: Pieces) {
+  shape = pieces
+    .map(piece => match piece {
+      :letter(_, _) | :digit => "L"
+      :accent => "^"
+      :hyphen | :apostrophe(_) => "-"
+    })
+    .join("")
+
+  expect is_taken(typed_as(pieces)) == shape.split('-').list().all(it => it.starts_with("L"))
+}
+
+test "no apostrophe changes whether a guess is right or near" (guess: Pieces, word: Pieces) {
+  (typed, meant) = (typed_as(guess), typed_as(word))
+  bare = [guess, word].map(pieces => typed_as(pieces.filter(it => it is not :apostrophe(_))))
+  if not is_taken(typed) or not is_taken(meant) { return }
+  expect is_same(typed, bare[0]) and is_same(typed, meant) == is_same(bare[0], bare[1])
+  expect is_near(typed, meant) == is_near(bare[0], bare[1])
+}
+
+test "no combining mark in any script starts a word, and each visible one can follow a letter" {
+  ranges = unicode.category_ranges("M") else never
+  for range in ranges.chunks(2) {
+    for code in range[0]..=range[1] {
+      mark = Char.of(code) else never
+      expect not is_taken("{mark}") and not is_taken("{mark}a")
+      expect is_taken("a{mark}") != unicode.is_default_ignorable(mark)
+    }
+  }
+}
