@@ -1,4 +1,5 @@
-// A game that was saved before there was a clock, anyone could sit out, or a word could be used up.
+// A game that was saved before there was a clock, anyone could sit out or a word could be used up,
+// and while ʼ (U+02BC) and a lone accent were letters.
 import server/members
 import server/private_rows { Private }
 import server/rules
@@ -12,9 +13,9 @@ import ./games
 import ./main
 import ./moves
 import ./party { Party }
-import ./puzzle { Puzzle, PuzzleText, leaf, piano, with_word }
+import ./puzzle { PuzzleText, leaf, piano, with_word }
 import ./puzzles
-import ./round { Answer }
+import ./round { Answer, Attempt, Verdict }
 import ./state
 import ./used_words { refusal, save }
 import ./word_ideas
@@ -22,13 +23,20 @@ import ./word_ideas
 // That release's rows, without the fields that it didn't have.
 data EarlierGame { title: Text, code: Text, host_id: Text, player_ids: List<Text> }
 data EarlierGuesser { id: Text, missing: Ring, first: Answer?, second: Answer? }
-data EarlierRound { setter_id: Text, puzzle: Puzzle, guessers: List<EarlierGuesser> }
+
+data EarlierRound {
+  setter_id: Text,
+  puzzle: PuzzleText,
+  guessers: List<EarlierGuesser>,
+  rulings: Map<Text, Verdict>,
+}
 
 EarlierRound is store.Row
 
 type EarlierState {
   names: store.Table<Text, Text> = store.Table(),
   games: store.Table<Text, EarlierGame> = store.Table(),
+  puzzles: store.Table<(Text, Text), Private<PuzzleText>> = store.Table(),
   rounds: store.Table<(Text, Int), Private<EarlierRound>> = store.Table(),
 }
 
@@ -43,8 +51,20 @@ EarlierState is saved_state.Stored {
 
 const names: List<Text> = ["Ann", "Bo", "Cy", "Di", "Mal"]
 
-// Ann hosts, and has set the only round, where each guess is `answer`. Mal only has an account.
-fn save_earlier_game(typed: PuzzleText, answer: Answer?) {
+// A round that Ann set, with Bo's, Cy's and Di's guesses so far. An empty text is a pass.
+data Played {
+  puzzle: PuzzleText,
+  first: List<Text> = [],
+  second: List<Text> = [],
+  rulings: List<(Text, Verdict)> = [],
+}
+
+fn as_answer(text: Str) -> Answer {
+  if text.is_empty() { :passed } else { :word(text) }
+}
+
+// Ann hosts, and Bo may have a puzzle waiting. Mal only has an account.
+fn save_earlier_game(rounds: [Played], waiting: PuzzleText?) {
   earlier = saved_state.Database<EarlierState>.new()
   with saved_state.Store = earlier.open_in("data", state.store_options) {
     password = members.hash_password("a-password", earlier)
@@ -58,22 +78,29 @@ fn save_earlier_game(typed: PuzzleText, answer: Answer?) {
 
       host_id = player_ids[0]
       db.games.put("g", EarlierGame { title: "Friday", code: "A", host_id, player_ids })
-      db.rounds.put(("g", 1), Private("g", EarlierRound {
-        setter_id: host_id,
-        puzzle: puzzle.read(typed),
-        guessers: List.filled_by(3, i => EarlierGuesser {
-          id: player_ids[i + 1],
-          missing: Ring.all[i],
-          first: answer,
-          second: answer,
-        }),
-      }))
+      if waiting is some(typed) {
+        db.puzzles.put(("g", player_ids[1]), Private(player_ids[1], copy typed))
+      }
+
+      for at, played in rounds {
+        db.rounds.put(("g", at + 1), Private("g", EarlierRound {
+          setter_id: host_id,
+          puzzle: played.puzzle,
+          guessers: List.filled_by(3, i => EarlierGuesser {
+            id: player_ids[i + 1],
+            missing: Ring.all[i],
+            first: played.first.get(i).map(it => as_answer(it)),
+            second: played.second.get(i).map(it => as_answer(it)),
+          }),
+          rulings: Map.of(played.rulings, it => copy it),
+        }))
+      }
     })
   }
 }
 
-fn start_with_earlier_game(typed: PuzzleText, answer: Answer?) -> Party {
-  scenarios.main_host().run_function(() => save_earlier_game(typed, answer))
+fn start_with_earlier_game(rounds: [Played], waiting: PuzzleText? = none) -> Party {
+  scenarios.main_host().run_function(() => save_earlier_game(rounds, waiting))
   start([])
   users = names.map(name => signed_in(name))
   Party { id: "g", ann: users[0], bo: users[1], cy: users[2], di: users[3] }
@@ -82,7 +109,7 @@ fn start_with_earlier_game(typed: PuzzleText, answer: Answer?) -> Party {
 test "an earlier game has no clock until its next round, whose time runs on through a stop"
     with scenarios {
   scenarios.run(main.main, autostart: false, () => {
-    party = start_with_earlier_game(piano, none)
+    party = start_with_earlier_game([Played { puzzle: piano }])
     Party { id, ann, bo, .. } = copy party
     expect party.overview().guess_time is :no_clock and party.sitting_out().is_empty()
 
@@ -106,9 +133,85 @@ test "an earlier game has no clock until its next round, whose time runs on thro
 
 test "an earlier game's word is refused, and isn't offered" with scenarios {
   scenarios.run(main.main, autostart: false, () => {
-    party = start_with_earlier_game(with_word("anchor"), :passed)
+    passes: List<Text> = ["", "", ""]
+    party = start_with_earlier_game([
+      Played { puzzle: with_word("anchor"), first: passes, second: passes },
+    ])
     expect save(party, party.bo, "anchor") == refusal(1)
     offered = party.bo.send(Server.word_ideas.unused(party.id))
     expect offered == word_ideas.all_ideas().filter(it => it != "anchor")
+  })
+}
+
+// ## While ʼ and a lone accent were letters
+
+// Only Bo has made a first guess that isn't a pass, and all the second guesses are the word.
+fn guessed_early(word: Text, guess: Text, verdict: Verdict?) -> Played {
+  Played {
+    puzzle: with_word(word),
+    first: [copy guess, "", ""],
+    second: [copy word, copy word, copy word],
+    rulings: if verdict is some(given) { [(guess.replace("'", ""), given)] } else { [] },
+  }
+}
+
+test "a finished round keeps its scores, and one with a lone accent can be played out"
+    with scenarios {
+  scenarios.run(main.main, autostart: false, () => {
+    party = start_with_earlier_game([
+      guessed_early("o'clock", "o\u{2bc}clock", :misses),
+      Played { puzzle: PuzzleText { ..piano, red: "\u{301}" } },
+    ])
+
+    expect party.points() == [5, 2, 2, 2] and party.round_for(party.ann).clues.red == "\u{301}"
+    party.bo.send(Server.moves.guess("g", 2, :first, "piano"))
+    party.pass_to_the_end()
+    expect party.round_for(party.ann).stage is :scored and party.points() == [5, 5, 2, 2]
+  })
+}
+
+test "a finished round keeps its scores, whatever was or wasn't ruled on" with scenarios {
+  (played, points) = each(
+    (guessed_early("м'яч", "м\u{2bc}ячі", none), [5, 2, 2, 2]),
+    (guessed_early("a'b'c", "a\u{2bc}b\u{2bc}c", none), [5, 2, 2, 2]),
+    (guessed_early("o\u{2bc}clock", "o'clock", :misses), [5, 2, 2, 2]),
+    (guessed_early("o'clock", "o\u{2bc}clock", :counts), [0, 5, 2, 2]),
+    (guessed_early("o'clock", "o\u{2bc}clok", :counts), [0, 5, 2, 2]),
+    (guessed_early("\u{301}", "\u{2bc}", :misses), [5, 2, 2, 2]),
+    (
+      Played {
+        ..guessed_early("o'clock", "", none),
+        first: ["o\u{2bc}clok", "o'clok", ""],
+        rulings: [("o\u{2bc}clok", :misses), ("oclok", :counts)],
+      },
+      [0, 2, 5, 2],
+    ),
+  )
+
+  scenarios.run(main.main, autostart: false, () => {
+    expect start_with_earlier_game([copy played]).points() == points
+  })
+}
+
+test "a ruling that was owed can still be made, and changed" with scenarios {
+  scenarios.run(main.main, autostart: false, () => {
+    party = start_with_earlier_game([guessed_early("o'clock", "o\u{2bc}clock", :owed)])
+    expect party.round_for(party.ann).stage is :rulings
+    for (does_count, points) in [(true, [0, 5, 2, 2]), (false, [5, 2, 2, 2])] {
+      party.ann.send(Server.moves.rule_on("g", 1, "o\u{2bc}clock", does_count))
+      expect party.points() == points
+    }
+  })
+}
+
+test "a waiting puzzle is still dealt, whatever its clues" with scenarios {
+  odd = PuzzleText { word: "o'clock", red: "o\u{2bc}clock", gold: "\u{2bc}", blue: "\u{301}a" }
+  scenarios.run(main.main, autostart: false, () => {
+    party = start_with_earlier_game([], waiting: odd)
+    expect party.bo.send(Server.puzzles.mine("g")) == odd
+    party.ann.send(Server.dealing.deal("g", 1))
+    party.ann.send(Server.moves.guess("g", 1, :first, "oclock"))
+    party.pass_to_the_end()
+    expect party.points() == [3, 0, 0, 0]
   })
 }
