@@ -41,17 +41,19 @@ How a round goes:
 - Nobody scores while a ruling is owed, or for a round that was called off.
 - A player's total is the sum of what the game's rounds earned them.
 - Once the next round is dealt or the game is ended, a round's result never changes.
+- Every saved game still opens after an upgrade, and its finished rounds keep their scores.
 
 ## Other rules that a player would notice
 - A game has up to 12 players, and needs 4 who are in for a round. Someone who joins during a round plays from the next one.
 - Whoever joins a game under a name that someone else has had in it, ignoring capitals, is shown with a number, as in "Sam (2)". It's the lowest from 2 that gives a name that nobody has had in that game. Extra spaces and invisible characters don't make a name different, but accents and other alphabets do.
 - That name is used wherever the game names them, including its past rounds, its invitation and the list of games. Their account's name and their other games don't change.
 - In a game that was saved without such names, people are numbered in the order of their first round, and then of their seats. Among those with the same first round, anyone who has left comes last. Someone who left without being in a round isn't known.
-- A word has letters or digits, with hyphens or apostrophes inside it if need be, and up to 20 characters in all. Capitals, hyphens and apostrophes make no difference to a guess. Accents do, and are left to the host, as are the capitals of Turkish ı and i.
+- A word has letters or digits, with hyphens or apostrophes inside it if need be, and up to 20 characters in all. The apostrophes are ', ’ and ʼ (U+02BC). A combining accent needs a letter or a digit to sit on, so it can't start a word or follow a hyphen or an apostrophe. Capitals, hyphens and apostrophes make no difference to a guess. Accents do, and are left to the host, as are the capitals of Turkish ı and i.
 - A wrong guess is near if it's within one typo of the word, or within one for every three letters of the longer of the two. So up to 5 letters allow one typo, 6 to 8 allow two, 9 to 11 three, and so on. A typo is a letter that's added, dropped or changed, or two neighbors that are swapped and otherwise left alone.
 - It's also near if either it or the word is the other with "es" added, a last "y" turned into "ies", or a last "f" or "fe" turned into "ves".
 - Capitals, hyphens and apostrophes count as neither typos nor letters. A guess is near too if it would be with no accents on it or the word, as "eleve" is for "élève".
-- Which guesses are near is settled when a round's last second guess is locked, so a later change to these rules leaves its rulings and scores alone.
+- Which guesses are the same or near is settled when a round's last second guess is locked, so a later change to these rules leaves its rulings and scores alone. ʼ is still a letter in a round that got that far while it was one.
+- A puzzle that was saved while ʼ and a lone accent were letters is dealt and played as it is. An edit has to meet today's rules.
 - Each player can have one puzzle waiting, and can edit it or take it back until it's dealt.
 - "My puzzle" keeps what a player has typed and not saved, for each game, through a visit to another screen or a reload, whatever else they press. That text doesn't return once the puzzle is saved, taken back or dealt.
 - The next setter is whoever has set the fewest rounds, of those who are in and have a puzzle waiting. In a tie, it's whoever joined first.

@@ -215,3 +215,16 @@ test "a waiting puzzle is still dealt, whatever its clues" with scenarios {
     expect party.points() == [3, 0, 0, 0]
   })
 }
+
+test "a round that was still being guessed is judged by today's rules, and so are used words"
+    with scenarios {
+  scenarios.run(main.main, autostart: false, () => {
+    party = start_with_earlier_game([
+      guessed_early("м\u{2bc}яч", "", none),
+      Played { puzzle: with_word("o'clock"), first: ["o\u{2bc}clock"] },
+    ])
+
+    party.pass_to_the_end()
+    expect party.points() == [5, 5, 2, 2] and save(party, party.bo, "м'яч") == refusal(1)
+  })
+}

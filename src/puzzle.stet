@@ -1,12 +1,15 @@
 // A secret word and its three clues.
 import calls
 import ../share/ring { Ring }
-import ./words { Word }
+import ./words { SavedWord, Word }
 
-pub data Puzzle { word: Word, red: Word, gold: Word, blue: Word }
+// This has to hold the puzzles of every edition. `read` holds a new one to the latest.
+pub data Puzzle { word: SavedWord, red: SavedWord, gold: SavedWord, blue: SavedWord }
   where are_all_different([word, red, gold, blue])
 
-fn are_all_different(all: [Str]) -> Bool { Set.of(all.map(it => words.key(it))).size == all.size }
+fn are_all_different(all: [Str]) -> Bool {
+  Set.of(all.map(it => words.key(it, edition: :first))).size == all.size
+}
 
 pub fn Puzzle.clue(self, ring: Ring) -> Str {
   match ring {

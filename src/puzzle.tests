@@ -14,6 +14,7 @@ test "a clue can't be the word, however it's written" {
   expect read(PuzzleText { ..piano, red: "PIANO" }) fails e and e.field == "red"
   expect read(PuzzleText { ..piano, gold: "pi-ano" }) fails e and e.field == "gold"
   expect read(PuzzleText { ..piano, blue: "Piano " }) fails e and e.field == "blue"
+  expect read(PuzzleText { ..piano, red: "pi\u{2bc}ano" }) fails e and e.field == "red"
 }
 
 test "no clue is given twice" {

@@ -35,9 +35,12 @@ pub type Round {
   pub readonly setter_id: Text,
   puzzle: Puzzle,
   guessers: List<Guesser>,
-  rulings: Map<Text, Verdict> = Map(),  // by the spelling's `words.key`
+  rulings: Map<Text, Verdict> = Map(),  // by the spelling's `Round.key`
   pub readonly is_called_off: Bool = false,
   pub readonly timer: Timer? = none,  // none if it was dealt with no clock
+
+  // The rules that its guesses are judged by, which the last second guess settles for good.
+  edition: words.Edition = :first,
 }
   // Every function that makes or changes a Round has to prove these, so a skip does too.
   claim has_every_pair(@guessers)
@@ -189,13 +192,16 @@ pub fn Round.lock(edit self, guesser_id: Str, attempt: Attempt, answer: Answer, 
 
 // The last first guess starts the time for the second, and the last second guess asks for rulings.
 fn Round.begin_step_after(edit self, attempt: Attempt, now: Moment) {
-  claim identical(self, Round { ..old self, timer: @timer, rulings: @rulings })
+  claim identical(self, Round { ..old self, timer: @timer, rulings: @rulings, edition: @edition })
 
   if attempt is :first and @are_locked(:first) and @timer is some(timer) {
     @timer = Timer(timer.length, now)
   }
 
-  if @are_locked(:second) { @rulings = @rulings_to_ask_for() }
+  if @are_locked(:second) {
+    @edition = words.latest
+    @rulings = @rulings_to_ask_for()
+  }
 }
 
 // Refusing every guess would keep all the other rules.

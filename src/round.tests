@@ -32,6 +32,8 @@ pub fn with_called_off(round: Round, is_called_off: Bool) -> Round {
   Round { ..round, is_called_off }
 }
 
+pub fn with_edition(round: Round, edition: words.Edition) -> Round { Round { ..round, edition } }
+
 pub fn with_timer(round: Round, timer: Timer?) -> Round { Round { ..round, timer } }
 
 test "every pair goes to someone, and they're shared out evenly" {

@@ -99,10 +99,11 @@ fn Round.only_asks_for_rulings_since(self, earlier: Round) -> Bool {
 }
 
 // Dropping a ruling that's owed would score the round without it, and asking for one again would
-// take back points that had been shown.
+// take back points that had been shown. So could judging its guesses by another edition.
 pub fn Round.only_settles_rulings_of(self, earlier: Round) -> Bool {
   not earlier.has_every_guess()
-    or (earlier.rulings.all((spelling, _) => @rulings.has(spelling))
+    or (@edition == earlier.edition
+      and earlier.rulings.all((spelling, _) => @rulings.has(spelling))
       and @rulings.all((spelling, verdict) => {
         verdict is not :owed or earlier.rulings.get(spelling) == :owed
       }))

@@ -4,14 +4,16 @@ part of round
 // The host owes a ruling on each near spelling, and then it counts or it misses.
 pub type Verdict = owed | counts | misses
 
+// What's compared of a spelling in this round.
+fn Round.key(self, spelling: Str) -> Text { words.key(spelling, edition: @edition) }
+
 fn Round.is_right(self, answer: Answer?) -> Bool {
   claim result
     == (answer is some(:word(guess))
-      and (words.key(guess) == words.key(@puzzle.word)
-        or @rulings.get(words.key(guess)) == :counts))
+      and (@key(guess) == @key(@puzzle.word) or @rulings.get(@key(guess)) == :counts))
 
   some(:word(guess)) = answer else return false
-  words.is_same(guess, @puzzle.word) or @rulings.get(words.key(guess)) == :counts
+  @key(guess) == @key(@puzzle.word) or @rulings.get(@key(guess)) == :counts
 }
 
 fn Round.right_count(self, attempt: Attempt) -> Int {
@@ -63,21 +65,21 @@ pub proof fn no_unearned_win(round: Round, viewer_id: Text) {
 // The spellings that were guessed and aren't the word, each once, in the order they first come.
 fn Round.other_spellings(self) -> List<Text> {
   claim every key: Text {
-    has_key(result, key) == (@was_guessed(key) and key != words.key(@puzzle.word))
+    @has_key(result, key) == (@was_guessed(key) and key != @key(@puzzle.word))
   }
 
-  var seen = Set.of([words.key(@puzzle.word)]), spellings = List<Text>()
+  var seen = Set.of([@key(@puzzle.word)]), spellings = List<Text>()
   guesses = @guessed_words(:first) + @guessed_words(:second)
   for at, guess in guesses {
     invariant every key: Text {
-      seen.has(key) == (key == words.key(@puzzle.word) or has_key(guesses[..at], key))
+      seen.has(key) == (key == @key(@puzzle.word) or @has_key(guesses[..at], key))
     }
 
     invariant every key: Text {
-      has_key(spellings, key) == (key != words.key(@puzzle.word) and seen.has(key))
+      @has_key(spellings, key) == (key != @key(@puzzle.word) and seen.has(key))
     }
 
-    if seen.add(words.key(guess)) { spellings.push(guess) }
+    if seen.add(@key(guess)) { spellings.push(guess) }
   }
 
   spellings
@@ -94,46 +96,48 @@ fn Round.guessed_words(self, attempt: Attempt) -> List<Text> {
   })
 }
 
-spec fn has_key(spellings: [Text], key: Str) -> Bool {
-  any spelling in spellings { words.key(spelling) == key }
+spec fn Round.has_key(self, spellings: [Text], key: Str) -> Bool {
+  any spelling in spellings { @key(spelling) == key }
 }
 
-// Whether either of anyone's guesses has this `words.key`.
+// Whether either of anyone's guesses has this key.
 spec fn Round.was_guessed(self, key: Str) -> Bool {
   any guesser in @guessers {
-    (guesser.first is some(:word(guess)) and words.key(guess) == key)
-      or (guesser.second is some(:word(guess)) and words.key(guess) == key)
+    (guesser.first is some(:word(guess)) and @key(guess) == key)
+      or (guesser.second is some(:word(guess)) and @key(guess) == key)
   }
 }
 
-// The host is asked about each guess that's near, and about nothing else.
+// The host is asked about each guess that's near by the latest rules, and about nothing else.
 spec fn Round.are_the_near_guesses(self, asked: Map<Text, Verdict>) -> Bool {
-  (every key, verdict in asked { verdict is :owed and @was_guessed(key) })
+  @edition == words.latest
+    and (every key, verdict in asked { verdict is :owed and @was_guessed(key) })
     and every guesser in @guessers {
       every attempt: Attempt {
         if guesser.answer(attempt) is some(:word(guess)) {
-          asked.has(words.key(guess)) == words.is_near(guess, @puzzle.word)
+          asked.has(@key(guess)) == words.is_near(guess, @puzzle.word)
         }
       }
     }
 }
 
 fn Round.rulings_to_ask_for(self) -> Map<Text, Verdict> {
+  proved require @edition == words.latest
   claim @are_the_near_guesses(result)
 
   var asked = Map<Text, Verdict>()
   guesses = @guessed_words(:first) + @guessed_words(:second)
   for at, guess in guesses {
-    invariant every key, verdict in asked { verdict is :owed and has_key(guesses, key) }
+    invariant every key, verdict in asked { verdict is :owed and @has_key(guesses, key) }
     invariant every i in 0..at {
-      if words.is_near(guesses[i], @puzzle.word) { asked.has(words.key(guesses[i])) }
+      if words.is_near(guesses[i], @puzzle.word) { asked.has(@key(guesses[i])) }
     }
 
     invariant every other in guesses {
-      if asked.has(words.key(other)) { words.is_near(other, @puzzle.word) }
+      if asked.has(@key(other)) { words.is_near(other, @puzzle.word) }
     }
 
-    if words.is_near(guess, @puzzle.word) { asked[words.key(guess)] = :owed }
+    if words.is_near(guess, @puzzle.word) { asked[@key(guess)] = :owed }
   }
 
   asked
@@ -141,9 +145,9 @@ fn Round.rulings_to_ask_for(self) -> Map<Text, Verdict> {
 
 // Decides whether a spelling counts, for everyone who used it.
 pub fn Round.rule_on(edit self, spelling: Str, does_count: Bool) {
-  spec key = words.key(spelling)
+  spec key = (old self).key(spelling)
   spec is_open = not (old @is_called_off) and (old self).are_locked(:second)
-  claim succeeds == (is_open and (old self).was_guessed(key) and key != words.key(@puzzle.word))
+  claim succeeds == (is_open and (old self).was_guessed(key) and key != @key(@puzzle.word))
   claim if succeeds {
     @rulings.get(key) == if does_count { Verdict.counts } else { :misses }
   }
@@ -160,8 +164,8 @@ pub fn Round.rule_on(edit self, spelling: Str, does_count: Bool) {
     fail calls.invalid("Rulings have to wait until all the second guesses are locked.")
   }
 
-  ruled_key = words.key(spelling)
-  if not @other_spellings().any(guess => words.key(guess) == ruled_key) {
+  ruled_key = @key(spelling)
+  if not @other_spellings().any(guess => @key(guess) == ruled_key) {
     fail calls.invalid("There's nothing to rule on. That's the word itself, or nobody guessed it.")
   }
 

@@ -102,7 +102,7 @@ fn Round.guess_for(self, viewer_id: Str, guesser: Guesser, attempt: Attempt) -> 
 
 fn Round.mark(self, answer: Answer?) -> Mark {
   if @is_right(answer) { return :right }
-  is_near = answer is some(:word(guess)) and @rulings.get(words.key(guess)) == :owed
+  is_near = answer is some(:word(guess)) and @rulings.get(@key(guess)) == :owed
   if is_near { :near } else { :wrong }
 }
 
@@ -111,7 +111,6 @@ fn Round.outcome(self) -> Outcome {
     first_right: @right_count(:first),
     second_right: @right_count(:second),
     setter_points: @setter_points(),
-    spellings: @other_spellings()
-      .map(text => Spelling { text, verdict: @rulings.get(words.key(text)) }),
+    spellings: @other_spellings().map(text => Spelling { text, verdict: @rulings.get(@key(text)) }),
   }
 }

@@ -281,7 +281,7 @@ pub State is saved_state.Stored {
     proved require kept_rulings_wait
 
     kept_rulings_are_only_settled = tx.keeps_rule(
-      "a ruling is never dropped, or owed again",
+      "a ruling is never dropped, or owed again, and a round is judged by one edition",
       rulings_are_only_settled(before, after),
     )
     proved require kept_rulings_are_only_settled

@@ -2,7 +2,8 @@
 // would notice if a rule were weakened or removed.
 import ./puzzle { PuzzleText, piano }
 import ./round {
-  Timer, Verdict, dealt, lock_all, noon, played, said, with_called_off, with_ruling, with_timer,
+  Timer, Verdict, dealt, lock_all, noon, played, said, with_called_off, with_edition, with_ruling,
+  with_timer,
 }
 
 // Ann hosts a game, in which Sam sets for her, Bo and Cy. Bo has a puzzle waiting.
@@ -509,6 +510,10 @@ test "a ruling can be changed, but is never dropped, or owed again" {
   for spelling in ["paino", "organ"] {
     expect rule_against("ann", ruled, with_ruling(ruled, spelling, :owed)).contains("owed again")
   }
+}
+
+test "a round's guesses are never judged again by another edition" {
+  expect rule_against("ann", scored(), with_edition(scored(), :first)).contains("one edition")
 }
 
 test "a round can be called off until the first guesses are shown" {

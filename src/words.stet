@@ -4,18 +4,32 @@ import text_search
 import unicode
 import ../share/limits { max_letters }
 
-pub type Word = Text where is_one_word(it)
+// The editions of these rules. In the first, ʼ (U+02BC) and an accent with no letter were letters.
+// Saved puzzles and scores still depend on it, so a change to the rules needs a new one.
+pub type Edition = first | second
 
-// Phones type a curly apostrophe.
-fn is_joiner(c: Char) -> Bool { c is '-' | '\'' | '’' }
+pub const latest = Edition.second
 
-fn is_one_word(text: Str) -> Bool {
+pub type Word = Text where is_one_word(it, latest)
+
+// A word that any edition took.
+pub type SavedWord = Text where is_one_word(it, :first)
+
+// Phones type a curly apostrophe, and Ukrainian has its own.
+fn is_joiner(c: Char, edition: Edition) -> Bool {
+  c is '-' | '\'' | '’' or (c == '\u{2bc}' and edition is not :first)
+}
+
+fn is_one_word(text: Str, edition: Edition) -> Bool {
   var is_after_letter = false
   for c in text.chars {
-    if unicode.is_word_char(c) and not unicode.is_default_ignorable(c) {
-      is_after_letter = true
-    } else if is_joiner(c) and is_after_letter {
+    if is_joiner(c, edition) {
+      if not is_after_letter { return false }
       is_after_letter = false
+    } else if unicode.is_word_char(c) and not unicode.is_default_ignorable(c) {
+      is_lone_accent = not is_after_letter and unicode.mark_category(c) is not none
+      if is_lone_accent and edition is not :first { return false }
+      is_after_letter = true
     } else {
       return false
     }
@@ -31,10 +45,10 @@ pub fn read(typed: Str, field: Str) -> Word {
 }
 
 // Returns what's compared, so that capitals, hyphens and apostrophes make no difference.
-pub fn key(word: Str) -> Text {
+pub fn key(word: Str, edition: Edition = latest) -> Text {
   var letters = ""
   for c in unicode.name_key(word).chars {
-    if not is_joiner(c) { letters.push_char(c) }
+    if not is_joiner(c, edition) { letters.push_char(c) }
   }
 
   letters

@@ -25,6 +25,8 @@ test "anything but one short word is refused at its field" {
     "-a",
     "a-",
     "a--b",
+    "a\u{2bc}",
+    "a-\u{301}",
     "🎹",
     "\u{3164}",
     "ice\u{3164}cream",
@@ -35,6 +37,7 @@ test "anything but one short word is refused at its field" {
 
 test "capitals, hyphens and apostrophes make no difference, and accents do" {
   expect is_same("PIANO", "piano") and is_same("yoyo", "Yo-Yo") and is_same("o’clock", "o'clock")
+  expect is_same("o\u{2bc}clock", "o'clock")
   expect is_same("cafe\u{301}", "CAFÉ")
   expect not is_same("cafe", "café") and not is_same("pianos", "piano")
 }
