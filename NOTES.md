@@ -49,6 +49,7 @@ How a round goes:
 - That name is used wherever the game names them, including its past rounds, its invitation and the list of games. Their account's name and their other games don't change.
 - In a game that was saved without such names, people are numbered in the order of their first round, and then of their seats. Among those with the same first round, anyone who has left comes last. Someone who left without being in a round isn't known.
 - A word has letters or digits, with hyphens or apostrophes inside it if need be, and up to 20 characters in all. The apostrophes are ', ’ and ʼ (U+02BC). A combining accent needs a letter or a digit to sit on, so it can't start a word or follow a hyphen or an apostrophe. Capitals, hyphens and apostrophes make no difference to a guess. Accents do, and are left to the host, as are the capitals of Turkish ı and i.
+- Every screen shows a secret word or a clue with the letters and capitals that its writer typed.
 - A wrong guess is near if it's within one typo of the word, or within one for every three letters of the longer of the two. So up to 5 letters allow one typo, 6 to 8 allow two, 9 to 11 three, and so on. A typo is a letter that's added, dropped or changed, or two neighbors that are swapped and otherwise left alone.
 - It's also near if either it or the word is the other with "es" added, a last "y" turned into "ies", or a last "f" or "fe" turned into "ves".
 - Capitals, hyphens and apostrophes count as neither typos nor letters. A guess is near too if it would be with no accents on it or the word, as "eleve" is for "élève".

@@ -24,7 +24,6 @@
   font-weight: 700;
   line-height: 1.3;
   text-align: center;
-  text-transform: uppercase;
   overflow-wrap: anywhere;
   animation: appear 0.5s;
 }
@@ -43,7 +42,7 @@
 .rings-icon .band.absent { stroke: var(--muted-foreground); stroke-width: 10; stroke-dasharray: none; opacity: 0.3 }
 
 .pair { color: var(--muted-foreground); line-height: 1.9 }
-.clue { padding: 0.15em 0.5em; border-radius: 0.7em; background: var(--ring-tint); color: var(--ring-text); font-size: 0.85em; font-weight: 700; text-transform: uppercase; overflow-wrap: anywhere }
+.clue { padding: 0.15em 0.5em; border-radius: 0.7em; background: var(--ring-tint); color: var(--ring-text); font-size: 0.85em; font-weight: 700; overflow-wrap: anywhere }
 
 @keyframes appear { from { opacity: 0; scale: 0.6 } }
 @media (prefers-reduced-motion: reduce) { .ring-label { animation: none } }
