@@ -17,6 +17,15 @@ pub fn joined(name: Str, tag: Str = "") -> TestClient {
   as_user(name + tag).with_login(post_join(name, mailed_code(name + tag, since), tag))
 }
 
+// The same, for a name that couldn't be in an email address.
+pub fn joined_as(name: Str, login: Str) -> TestClient {
+  since = checkpoint()
+  _ = anonymous().post_call(Server.account.join(name, "{login}@example.com", "a-password", none))
+  code = mailed_code(login, since)
+  joining = Server.account.join(name, "{login}@example.com", "a-password", code)
+  as_user(login).with_login(anonymous().post_call(joining))
+}
+
 fn post_join(name: Str, code: Text?, tag: Str = "") -> Reply {
   anonymous().post_call(Server.account.join(name, "{name}{tag}@example.com", "a-password", code))
 }

@@ -4,7 +4,7 @@ import server/private_rows { Private }
 import server/saved_state
 import server/scenarios { TestClient }
 import server/store
-import ./account { joined }
+import ./account { joined, joined_as }
 import ./dealing
 import ./game { Game }
 import ./games
@@ -107,6 +107,20 @@ test "each screen that names a namesake has their number" with scenarios, test_t
     for guesser in [first, copy others[0]] { guesser.send(Server.moves.pass(id, 1, :first)) }
     settle()
     expect tab.is_visible("Round 1 · Sam (3)'s puzzle") and tab.is_visible("Waiting for Sam (4)")
+  })
+}
+
+test "blanks don't make a name different, and nothing turns one round" with scenarios, test_tabs {
+  play(() => {
+    host = joined("Sam")
+    id = host.send(Server.games.start("Friday"))
+    code = host.send(Server.overview.of_game(id)).code
+    for i, name in ["Sam\u{2800}", "Sam\u{fffc}", "\u{202e}maS", "maS", "שרה"] {
+      _ = joined_as(name, "guest{i}").send(Server.players.join(code))
+    }
+
+    expect host.open_tab("/games/{id}").texts(css(".player-name"))
+      == ["Sam (you)", "Sam (2)", "Sam (3)", "maS", "maS (2)", "שרה"]
   })
 }
 
