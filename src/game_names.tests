@@ -51,6 +51,43 @@ test "everyone gets the lowest number that tells them from those before them" (p
   }
 }
 
+// The two blanks, and all that Unicode says control the direction of text.
+fn hidden_chars() -> List<Char> {
+  var all: List<Char> = ['\u{2800}', '\u{fffc}']
+  for range in (unicode.property_ranges("Bidi_Control") else never).chunks(2) {
+    for code in range[0]..=range[1] { all.push(Char.of(code) else never) }
+  }
+
+  all
+}
+
+// Each pair of numbers picks a place in the name, and a character to hide there.
+fn disguised(name: Str, places: [(u8, u8)]) -> Text {
+  hidden = hidden_chars()
+  var pieces = List.filled_by(name.size, i => Text(name[i..i + 1]))
+  for (at, which) in places {
+    pieces.insert(Int(at) % (pieces.size + 1), "{hidden[Int(which) % hidden.size]}")
+  }
+
+  pieces.join("")
+}
+
+type Joiners = List<(Pick, List<(u8, u8)>)>
+
+test "blanks and direction controls have no effect on the names that are given" (joiners: Joiners) {
+  expect names_given(joiners.map(((pick, places)) => disguised(alike[pick], places)))
+    == names_given(joiners.map(((pick, _)) => alike[pick]))
+}
+
+test "a name that was given with one of those is kept, and is taken" {
+  had: Text = "Sam{each(hidden_chars())}"
+  var db = State {}
+  db.game_names.put(("g", "earlier"), had)
+  db.names.put("newcomer", "Sam")
+  for id in ["earlier", "newcomer"] { give(edit db, "g", id) }
+  expect name_of(db, "g", "earlier") == had and name_of(db, "g", "newcomer") == "Sam (2)"
+}
+
 fn names_for(player: TestClient, game_id: Str) -> List<Text> {
   player.send(Server.overview.of_game(game_id)).players.map(it => it.name)
 }
