@@ -45,7 +45,8 @@ How a round goes:
 
 ## Other rules that a player would notice
 - A game has up to 12 players, and needs 4 who are in for a round. Someone who joins during a round plays from the next one.
-- Whoever joins a game under a name that someone else has had in it, ignoring capitals, is shown with a number, as in "Sam (2)". It's the lowest from 2 that gives a name that nobody has had in that game. Extra spaces and invisible characters don't make a name different, but accents and other alphabets do.
+- Whoever joins a game under a name that someone else has had in it, ignoring capitals, is shown with a number, as in "Sam (2)". It's the lowest from 2 that gives a name that nobody has had in that game. Extra spaces and invisible characters don't make a name different, but accents and other alphabets do. The blanks U+2800 and U+FFFC count as invisible.
+- A newcomer's name is shown without those two blanks, and without any character that controls the direction of text. A name that a game gave before that rule stays as it is.
 - That name is used wherever the game names them, including its past rounds, its invitation and the list of games. Their account's name and their other games don't change.
 - In a game that was saved without such names, people are numbered in the order of their first round, and then of their seats. Among those with the same first round, anyone who has left comes last. Someone who left without being in a round isn't known.
 - A word has letters or digits, with hyphens or apostrophes inside it if need be, and up to 20 characters in all. The apostrophes are ', ’ and ʼ (U+02BC). A combining accent needs a letter or a digit to sit on, so it can't start a word or follow a hyphen or an apostrophe. Capitals, hyphens and apostrophes make no difference to a guess. Accents do, and are left to the host, as are the capitals of Turkish ı and i.

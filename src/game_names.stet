@@ -12,12 +12,30 @@ pub fn name_of(db: State, game_id: Str, user_id: Str) -> Text {
 // Returns what's compared. A page doesn't show extra spaces or invisible characters, so like
 // capitals, they make no difference.
 pub fn key(name: Str) -> Text {
-  var visible = ""
-  for c in name.chars {
-    if not unicode.is_default_ignorable(c) { visible.push_char(c) }
+  visible = without(name, c => unicode.is_default_ignorable(c) or is_blank_symbol(c))
+  unicode.name_key(unicode.words(visible).join(" "))
+}
+
+// A direction control would reorder the name, and a blank could pass for a space in it. Other
+// invisible characters stay, since some scripts and emoji need them.
+fn as_shown(own: Str) -> Text {
+  without(own, c => controls_direction(c) or is_blank_symbol(c))
+}
+
+// The empty braille cell and the object placeholder, which Unicode doesn't list as invisible.
+fn is_blank_symbol(c: Char) -> Bool { c is '\u{2800}' | '\u{fffc}' }
+
+fn controls_direction(c: Char) -> Bool {
+  c is '\u{61c}' | '\u{200e}' | '\u{200f}' | '\u{202a}'..='\u{202e}' | '\u{2066}'..='\u{2069}'
+}
+
+fn without(text: Str, is_dropped: fn(Char) -> Bool) -> Text {
+  var kept = ""
+  for c in text.chars {
+    if not is_dropped(c) { kept.push_char(c) }
   }
 
-  unicode.name_key(unicode.words(visible).join(" "))
+  kept
 }
 
 // Someone who has been in the game before keeps the name that they had.
@@ -30,7 +48,7 @@ pub fn give(edit db: State, game_id: Str, user_id: Str) {
   claim gave_only_free_names(old db, db)
 
   if db.game_names.has((game_id, user_id)) { return }
-  own = account.name_of(db, user_id)
+  own = as_shown(account.name_of(db, user_id))
   var name = own, number = 1
   while db.game_names.count_by(it => it.name, (game_id, key(name))) > 0 {
     number += 1

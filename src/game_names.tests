@@ -72,7 +72,9 @@ fn disguised(name: Str, places: [(u8, u8)]) -> Text {
   pieces.join("")
 }
 
-type Joiners = List<(Pick, List<(u8, u8)>)>
+// An account's name has up to 100 characters, and the longest of `alike` has 11.
+type Places = List<(u8, u8)> where it.size <= 89
+type Joiners = List<(Pick, Places)>
 
 test "blanks and direction controls have no effect on the names that are given" (joiners: Joiners) {
   expect names_given(joiners.map(((pick, places)) => disguised(alike[pick], places)))
@@ -152,12 +154,12 @@ test "blanks don't make a name different, and nothing turns one round" with scen
     host = joined("Sam")
     id = host.send(Server.games.start("Friday"))
     code = host.send(Server.overview.of_game(id)).code
-    for i, name in ["Sam\u{2800}", "Sam\u{fffc}", "\u{202e}maS", "maS", "שרה"] {
+    for i, name in ["Sam\u{2800}", "Sam\u{fffc}", "\u{202e}maS", "maS", "שרה", "\u{202e}"] {
       _ = joined_as(name, "guest{i}").send(Server.players.join(code))
     }
 
     expect host.open_tab("/games/{id}").texts(css(".player-name"))
-      == ["Sam (you)", "Sam (2)", "Sam (3)", "maS", "maS (2)", "שרה"]
+      == ["Sam (you)", "Sam (2)", "Sam (3)", "maS", "maS (2)", "שרה", ""]
   })
 }
 
