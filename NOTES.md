@@ -1,7 +1,7 @@
 # Notes
 
 ## Open questions about the spec
-- Should a word count as used while it's still a secret? The ticket on used words says that any round's word does. But a refusal, a notice or a gap in "Give me a word" would then tell a guesser the word of the round in play, or of one that was called off, and only its setter may see that. The secret wins: such a word is used for its setter alone. So someone else can repeat the word of a round that was called off, with no warning.
+None.
 
 ## Rules that must always hold
 Who may see what:

@@ -1,5 +1,7 @@
 # Reviews
 
+The five bugs below have been fixed. The owner has settled the ten questions: each rule stands, and README.md gives it under Limits.
+
 ## 2027-01-09, at e7ae562
 I ran the built server, by its calls and in Chromium at phone and desktop sizes. I tried strangers and an admin, double clicks, a deal racing a leave and an ending, a 45-second outage during a guess, a dialog left open while the round moved on, a takeover across a restart, two accounts on one device, and half-written puzzles and guesses. I also tried odd words and names, data from the first release, and 499 rounds with 12 players in three languages, where the slowest read took 74 ms. I found three bugs. None of my tries gave away a secret or lost saved data.
 
