@@ -62,6 +62,17 @@ test "a puzzle with the button's word is still there after a guess, and after a 
   })
 }
 
+test "a puzzle that the server refused is still there after a reload" {
+  play(() => {
+    (tab, typed) = half_written(gathered())
+    tab.type("Gold clue", "fish tank")
+    tab.click("It's ready")
+    expect tab.is_visible("Use one word, of up to 20 letters.")
+    tab.reload()
+    expect form_in(tab) == PuzzleText { ..typed, gold: "fish tank" }
+  })
+}
+
 fn is_on_device(tab: BrowserTab, text: Str) -> Bool {
   TabStorageArea.all.any(area => {
     tab.stored_keys(area).any(key => tab.stored(area, key) is some(kept) and kept.contains(text))
