@@ -2,17 +2,18 @@ import server/access_test { Customer }
 import server/scenarios { TestClient, anonymous, wait }
 import server/two_worlds
 import ./account { joined, signed_in }
-import ./main { play }
-import ./party { gathered, seated }
-import ./people { invited }
-import ./puzzle { PuzzleText, piano }
-import ./games
-import ./puzzles
 import ./dealing
+import ./games
 import ./hosting
+import ./main { play }
 import ./moves
 import ./overview
+import ./party { gathered, seated }
+import ./people { invited }
 import ./players
+import ./puzzle { PuzzleText }
+import ./puzzles
+import ./sample_puzzles { piano }
 
 // This fails if a user can see or change what's another's, or use what's only for staff. It finds
 // each export by itself, and what's meant to be shared is listed here.

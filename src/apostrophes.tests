@@ -3,11 +3,11 @@ import server/scenarios
 import ./dealing
 import ./main { play }
 import ./moves
-import ./party { Party, gathered }
-import ./puzzle { PuzzleText, piano, with_word }
+import ./party { Party, gathered, used_in_round }
+import ./puzzle { PuzzleText }
 import ./puzzles
 import ./round { Spelling }
-import ./used_words { refusal, save }
+import ./sample_puzzles { piano, with_word }
 
 with scenarios
 
@@ -29,7 +29,7 @@ test "a plural with another apostrophe goes to the host, and the word is then us
     expect party.points() == [0, 0, 0, 0]
     ann.send(Server.moves.rule_on(id, 1, "м\u{2bc}ячі", does_count))
     expect party.points() == points
-    expect save(party, bo, "м\u{2bc}яч") == refusal(1)
+    expect party.try_word(bo, "м\u{2bc}яч") == used_in_round(1)
   })
 }
 

@@ -9,7 +9,7 @@ import ./moves
 import ./party { Party, gathered }
 import ./players
 import ./puzzles { PuzzleText }
-import ./rounds { rings, settle }
+import ./screens { rings, settle }
 
 with scenarios, test_tabs
 

@@ -7,13 +7,11 @@ import ./games
 import ./main { play }
 import ./moves
 import ./party { gathered }
-import ./puzzle { leaf }
 import ./puzzles
-import ./rounds { settle, tab_of }
+import ./sample_puzzles { leaf }
+import ./screens { countdowns, settle, tab_of }
 
 with scenarios, test_tabs
-
-pub fn countdowns(tab: BrowserTab) -> List<Text> { tab.texts(css("[role=timer]")) }
 
 expect GuessTime.all.filter_map(it => it.length) == [1m, 2m, 5m, 1h, 24h]
 

@@ -2,13 +2,15 @@ import tasks
 import test_tabs
 import server/scenarios
 import ./account { joined }
-import ./main { play }
-import ./party { Party, gathered, seated }
-import ./puzzle { leaf, piano, with_word }
-import ./puzzles
 import ./games
-import ./rounds { tab_of }
+import ./main { play }
 import ./moves
+import ./party { Party, gathered, seated }
+import ./puzzle
+import ./puzzles
+import ./rounds
+import ./sample_puzzles { leaf, piano, with_word }
+import ./screens { tab_of }
 
 with scenarios
 

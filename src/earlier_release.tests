@@ -12,12 +12,12 @@ import ./dealing
 import ./games
 import ./main
 import ./moves
-import ./party { Party }
-import ./puzzle { PuzzleText, leaf, piano, with_word }
+import ./party { Party, used_in_round }
+import ./puzzle { PuzzleText }
 import ./puzzles
 import ./round { Answer, Attempt, Verdict }
+import ./sample_puzzles { leaf, piano, with_word }
 import ./state
-import ./used_words { refusal, save }
 import ./word_ideas
 
 // That release's rows, without the fields that it didn't have.
@@ -137,7 +137,7 @@ test "an earlier game's word is refused, and isn't offered" with scenarios {
     party = start_with_earlier_game([
       Played { puzzle: with_word("anchor"), first: passes, second: passes },
     ])
-    expect save(party, party.bo, "anchor") == refusal(1)
+    expect party.try_word(party.bo, "anchor") == used_in_round(1)
     offered = party.bo.send(Server.word_ideas.unused(party.id))
     expect offered == word_ideas.all_ideas().filter(it => it != "anchor")
   })
@@ -225,6 +225,6 @@ test "a round that was still being guessed is judged by today's rules, and so ar
     ])
 
     party.pass_to_the_end()
-    expect party.points() == [5, 5, 2, 2] and save(party, party.bo, "м'яч") == refusal(1)
+    expect party.points() == [5, 5, 2, 2] and party.try_word(party.bo, "м'яч") == used_in_round(1)
   })
 }

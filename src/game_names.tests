@@ -13,10 +13,11 @@ import ./moves
 import ./overview
 import ./party { seated }
 import ./players
-import ./puzzle { piano }
 import ./puzzles
-import ./rounds { settle }
 import ./round { Attempt, Round, dealt }
+import ./rounds
+import ./sample_puzzles { piano }
+import ./screens { settle }
 
 // What accounts with these names are called, once they've joined one game in this order.
 fn names_given(own_names: List<Text>) -> List<Text> {

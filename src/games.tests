@@ -7,12 +7,11 @@ import ./hosting
 import ./main { play }
 import ./moves
 import ./overview
-import ./party { gathered, seated }
+import ./party { gathered, seated, two_rounds_in }
 import ./players
-import ./puzzle { piano }
 import ./puzzles
-import ./rounds { tab_of }
-import ./standings { two_rounds_in }
+import ./sample_puzzles { piano }
+import ./screens { tab_of }
 
 test "a newcomer starts games, and sees only their own, newest first" with scenarios, test_tabs {
   play(() => {

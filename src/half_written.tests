@@ -9,14 +9,14 @@ import ./games
 import ./main { play }
 import ./moves
 import ./party { Party, gathered }
-import ./puzzle { PuzzleText, leaf }
+import ./puzzle { PuzzleText }
 import ./puzzles
-import ./rounds { settle }
+import ./sample_puzzles { bank, leaf }
+import ./screens { settle }
 
 with scenarios, test_tabs
 
 const blank = PuzzleText { word: "", red: "", gold: "", blue: "" }
-const bank = PuzzleText { word: "bank", red: "river", gold: "piggy", blue: "vault" }
 
 fn form_in(tab: BrowserTab) -> PuzzleText {
   PuzzleText {

@@ -2,17 +2,16 @@ import tasks
 import test_tabs { css }
 import server/scenarios { kill, start, wait }
 import ../share/guess_time { GuessTime }
-import ./clock { countdowns }
 import ./dealing
 import ./games
 import ./main { play }
 import ./moves
 import ./party { Party, gathered }
 import ./players
-import ./puzzle { leaf }
 import ./puzzles
 import ./round
-import ./rounds { settle, tab_of }
+import ./sample_puzzles { leaf }
+import ./screens { countdowns, settle, tab_of }
 
 with scenarios, test_tabs
 

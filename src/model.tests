@@ -13,10 +13,11 @@ import ./main { play }
 import ./moves
 import ./overview
 import ./players
-import ./puzzle { PuzzleText, leaf }
+import ./puzzle { PuzzleText }
 import ./puzzles
 import ./round { Attempt }
 import ./rounds
+import ./sample_puzzles { leaf }
 
 // Players are numbered by their place here, and first join in this order.
 const account_names: List<Text> = ["Ann", "Sam", "sam", "Di", "Sam", "ANN"]

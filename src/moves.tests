@@ -4,13 +4,14 @@ import server/two_worlds
 import ./account { joined, signed_in }
 import ./dealing
 import ./main { play }
+import ./overview
 import ./party { Party, gathered, seated }
-import ./puzzle { PuzzleText, leaf, piano }
+import ./players
+import ./puzzle { PuzzleText }
 import ./puzzles
 import ./round { said }
 import ./rounds
-import ./players
-import ./overview
+import ./sample_puzzles { leaf, piano }
 
 with scenarios
 

@@ -1,4 +1,4 @@
-// The friends who play in most scenes.
+// The friends who play in most scenes, and the moves that they make. This file has no tests.
 import server/scenarios { TestClient }
 import ./account { joined }
 import ./dealing
@@ -6,10 +6,10 @@ import ./games
 import ./moves
 import ./overview { Overview }
 import ./players
-import ./puzzle { piano, with_word }
 import ./puzzles
 import ./round { Attempt }
 import ./rounds { ShownRound }
+import ./sample_puzzles { piano, shark, with_word }
 
 // Ann is the host, and the others joined in this order.
 pub data Party { id: Text, ann: TestClient, bo: TestClient, cy: TestClient, di: TestClient }
@@ -86,3 +86,37 @@ pub fn Party.pass_to_the_end(self) {
     }
   }
 }
+
+// Di wins round 1 for 5 points, and Ann and Cy get 2. In round 2, Di's first guess gives Bo's word
+// away for 3, Ann gets it both times for 5, and Cy's near spelling is still waiting for a ruling.
+pub fn two_rounds_in() -> Party {
+  party = gathered()
+  party.deal_piano()
+  party.all_guess(:first, ["harp", "kite", "car"])
+  party.all_guess(:second, ["piano", "organ", "piano"])
+
+  party.bo.send(Server.puzzles.write(party.id, shark))
+  party.ann.send(Server.dealing.deal(party.id, 2))
+  guessers = [copy party.ann, copy party.cy, copy party.di]
+  for i, word in ["shark", "bank", "shark"] {
+    guessers[i].send(Server.moves.guess(party.id, 2, :first, word))
+  }
+
+  for i, word in ["shark", "sharks", "fish"] {
+    guessers[i].send(Server.moves.guess(party.id, 2, :second, word))
+  }
+
+  party
+}
+
+// Returns why a new puzzle with this word is refused, or "taken" if it's now waiting.
+pub fn Party.try_word(self, writer: TestClient, word: Str) -> Text {
+  writer.send(Server.puzzles.write(@id, with_word(word))) catch e {
+    expect e.field == "word" and writer.send(Server.puzzles.mine(@id)) is none
+    return e.message
+  }
+
+  "taken"
+}
+
+pub fn used_in_round(number: Int) -> Text { "That was the word in round {number}. Pick another." }

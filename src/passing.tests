@@ -5,10 +5,10 @@ import ./dealing
 import ./main { play }
 import ./moves
 import ./party { Party, gathered, seated }
-import ./puzzle { leaf }
 import ./puzzles
 import ./round { Answer, Attempt }
-import ./rounds { settle, tab_of }
+import ./sample_puzzles { leaf }
+import ./screens { settle, tab_of }
 
 with scenarios, test_tabs
 

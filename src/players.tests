@@ -2,15 +2,14 @@ import tasks
 import test_tabs { css, open_tab }
 import server/scenarios { becomes_true }
 import ./account { join_by_form, joined, signed_in }
-import ./main { play }
 import ./games
+import ./main { play }
 import ./moves
 import ./overview
-import ./party { gathered, seated }
-import ./puzzle { leaf, piano }
+import ./party { gathered, seated, two_rounds_in }
 import ./puzzles
-import ./rounds { settle, tab_of }
-import ./standings { two_rounds_in }
+import ./sample_puzzles { leaf, piano }
+import ./screens { settle, tab_of }
 
 with scenarios
 

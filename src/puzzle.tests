@@ -1,8 +1,4 @@
-pub const piano = PuzzleText { word: "piano", red: "keys", gold: "pedals", blue: "strings" }
-pub const leaf = PuzzleText { word: "leaf", red: "gold", gold: "tea", blue: "table" }
-
-// For a test where only the word matters.
-pub fn with_word(word: Str) -> PuzzleText { PuzzleText { word, red: "r", gold: "g", blue: "b" } }
+import ./sample_puzzles { piano }
 
 test "each clue goes in its own ring, without the spaces around it" {
   puzzle = read(PuzzleText { ..piano, gold: " pedals " })

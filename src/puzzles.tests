@@ -4,8 +4,8 @@ import server/two_worlds
 import ./account { joined, signed_in }
 import ./main { play }
 import ./party { Party, gathered }
-import ./puzzle { piano }
-import ./rounds
+import ./sample_puzzles { piano, shark }
+import ./screens { settle }
 
 with scenarios
 
@@ -39,7 +39,6 @@ test "nobody else can tell what's in a waiting puzzle, even the host or the site
   set_time_limit(5m)
   two_worlds.run(play, worlds => {
     Party { id, ann, bo, cy, .. } = gathered()
-    shark = PuzzleText { word: "shark", red: "loan", gold: "tank", blue: "fin" }
     _ = worlds.secretly_either(
       owner: bo,
       outsiders: [ann, cy, signed_in("admin"), anonymous()],
@@ -98,7 +97,7 @@ test "a player who is called away to guess finds their puzzle as they left it" w
     tab.type("Secret word", "shark")
     tab.type("Red clue", "loan")
     party.deal_piano()
-    rounds.settle()
+    settle()
     expect tab.title() == "Your guess is needed · Friday night"
     tab.click("Go to the round")
     tab.click("Pass")

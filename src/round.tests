@@ -1,4 +1,5 @@
-import ./puzzle { PuzzleText, leaf, piano }
+import ./puzzle { PuzzleText }
+import ./sample_puzzles { leaf, piano }
 
 // When a move is made, unless a test is about the clock.
 pub const noon = Moment.epoch()

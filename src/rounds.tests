@@ -3,25 +3,13 @@ import test_tabs { BrowserTab, css }
 import server/scenarios { TestClient, becomes_true, wait }
 import ../share/ring { Ring }
 import ./main { play }
-import ./party { Party, gathered, seated }
-import ./puzzle { piano }
-import ./puzzles
 import ./moves
+import ./party { Party, gathered, seated }
+import ./puzzles
+import ./sample_puzzles { piano }
+import ./screens { guesses, rings, settle, tab_of }
 
 with scenarios, test_tabs
-
-pub fn tab_of(player: TestClient, party: Party) -> BrowserTab {
-  player.open_tab("/games/{party.id}")
-}
-
-// Waits for other people's moves to show, and then for the page to take clicks again.
-pub fn settle() { wait(2s) }
-
-// What's in the red, gold and blue rings, and then in the middle.
-pub fn rings(tab: BrowserTab) -> List<Text> { tab.texts(css(".round .ring-label")) }
-
-// Each guesser's name and guesses, by name, since the pairs are dealt at random.
-pub fn guesses(tab: BrowserTab) -> List<Text> { tab.texts(css(".guesser")).sorted() }
 
 fn lock_in(tab: BrowserTab, attempt: Attempt, word: Str) {
   tab.type("Your {attempt.name} guess", word)

@@ -9,14 +9,12 @@ import ./main { play }
 import ./moves
 import ./party { Party, gathered, seated }
 import ./players
-import ./puzzle { leaf, piano }
 import ./puzzles
 import ./round
-import ./rounds { rings, settle, tab_of }
+import ./sample_puzzles { leaf, piano }
+import ./screens { rings, settle, sitting_out_notice, tab_of }
 
 with scenarios, test_tabs
-
-pub const notice = "You're sitting out, so new rounds are dealt without you."
 
 test "someone sitting out gets no pair, and their puzzle waits until they're back" {
   play(() => {
@@ -27,7 +25,7 @@ test "someone sitting out gets no pair, and their puzzle waits until they're bac
     cy.send(Server.puzzles.write(id, piano))
     tab = tab_of(bo, party)
     tab.click("Sit out")
-    expect tab.is_visible(notice) and not tab.is_visible("Sit out")
+    expect tab.is_visible(sitting_out_notice) and not tab.is_visible("Sit out")
 
     ann.send(Server.dealing.deal(id, 1))
     dealt = party.round_for(cy)
@@ -37,7 +35,8 @@ test "someone sitting out gets no pair, and their puzzle waits until they're bac
     settle()
     expect tab.is_visible("You're watching")
     tab.click("I'm back")
-    expect tab.is_visible("You're in from the next round") and not tab.is_visible(notice)
+    expect tab.is_visible("You're in from the next round")
+      and not tab.is_visible(sitting_out_notice)
     expect bo.send(Server.moves.guess(id, 1, :first, "piano")) fails e and e.kind is :forbidden
     for guesser in guessers {
       expect rings(tab) == ["?", "?", "?"]

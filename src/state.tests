@@ -1,10 +1,11 @@
 // These tests break each rule in `State.rules` on purpose. The mutations never do, so nothing else
 // would notice if a rule were weakened or removed.
-import ./puzzle { PuzzleText, piano }
+import ./puzzle { PuzzleText }
 import ./round {
   Timer, Verdict, dealt, lock_all, noon, played, said, with_called_off, with_edition, with_ruling,
   with_timer,
 }
+import ./sample_puzzles { piano }
 
 // Ann hosts a game, in which Sam sets for her, Bo and Cy. Bo has a puzzle waiting.
 fn friday() -> Game {

@@ -3,18 +3,17 @@ import tasks
 import test_tabs { css }
 import server/scenarios { wait }
 import ../share/guess_time { GuessTime }
-import ./clock { countdowns }
 import ./dealing
 import ./games
 import ./main { play }
 import ./moves
 import ./party { Party, gathered, seated }
 import ./players
-import ./puzzle { PuzzleText, piano }
+import ./puzzle { PuzzleText }
 import ./puzzles
 import ./round
-import ./rounds { guesses, rings, settle, tab_of }
-import ./sitting_out { notice }
+import ./sample_puzzles { piano }
+import ./screens { countdowns, guesses, rings, settle, sitting_out_notice, tab_of }
 
 with scenarios, test_tabs
 
@@ -55,7 +54,8 @@ test "once time is up, any player skips whoever is awaited, who then sits out" {
     cys.click("Move on")
     expect countdowns(cys) == ["2:00 left"] and not cys.is_visible("Move on")
     settle()
-    expect eds.is_visible(notice) and guesses(eds)[3] == "Ed (you) 1st Skipped 2nd No guess yet"
+    expect eds.is_visible(sitting_out_notice)
+      and guesses(eds)[3] == "Ed (you) 1st Skipped 2nd No guess yet"
     expect [rings(cys), rings(eds)].all(it => it == ["keys", "pedals", "strings"])
 
     shown = party.round_for(di)

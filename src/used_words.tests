@@ -5,25 +5,14 @@ import ./dealing
 import ./games
 import ./main { play }
 import ./moves
-import ./party { Party, gathered, seated }
+import ./party { Party, gathered, seated, used_in_round }
 import ./players
-import ./puzzle { PuzzleText, piano, with_word }
+import ./puzzle { PuzzleText }
 import ./puzzles
-import ./rounds { settle, tab_of }
+import ./sample_puzzles { bank, piano, with_word }
+import ./screens { settle, tab_of }
 
 with scenarios
-
-// Returns why a new puzzle with this word is refused, or "taken" if it's now waiting.
-pub fn save(party: Party, writer: TestClient, word: Str) -> Text {
-  writer.send(Server.puzzles.write(party.id, with_word(word))) catch e {
-    expect e.field == "word" and writer.send(Server.puzzles.mine(party.id)) is none
-    return e.message
-  }
-
-  "taken"
-}
-
-pub fn refusal(number: Int) -> Text { "That was the word in round {number}. Pick another." }
 
 test "a used word is refused beside its field, and what was typed stays" with test_tabs {
   play(() => {
@@ -48,12 +37,12 @@ test "a word is used for its setter and for a latecomer too, but not in another 
   play(() => {
     party = gathered()
     party.play_round(party.ann, "piano")
-    expect save(party, party.ann, "piano") == refusal(1)
-    expect save(party, seated("Ed", party.ann, party.id), "piano") == refusal(1)
+    expect party.try_word(party.ann, "piano") == used_in_round(1)
+    expect party.try_word(seated("Ed", party.ann, party.id), "piano") == used_in_round(1)
 
     other = Party { ..party, id: party.ann.send(Server.games.start("Saturday")) }
     _ = party.bo.send(Server.players.join(other.overview().code))
-    expect save(other, party.bo, "piano") == "taken"
+    expect other.try_word(party.bo, "piano") == "taken"
   })
 }
 
@@ -62,11 +51,17 @@ test "words are the same as they are for a guess" {
     party = gathered()
     party.play_round(party.ann, "ice-cream")
     party.play_round(party.ann, "café")
-    for word in ["icecream", " Ice’Cream "] { expect save(party, party.bo, word) == refusal(1) }
-    for word in ["CAFÉ", "cafe\u{301}"] { expect save(party, party.bo, word) == refusal(2) }
-    expect save(party, party.bo, "ice-creams") == "taken"
-    expect save(party, party.cy, "cafe") == "taken"
-    expect save(party, party.di, "ice-craem") == "taken"
+    for word in ["icecream", " Ice’Cream "] {
+      expect party.try_word(party.bo, word) == used_in_round(1)
+    }
+
+    for word in ["CAFÉ", "cafe\u{301}"] {
+      expect party.try_word(party.bo, word) == used_in_round(2)
+    }
+
+    expect party.try_word(party.bo, "ice-creams") == "taken"
+    expect party.try_word(party.cy, "cafe") == "taken"
+    expect party.try_word(party.di, "ice-craem") == "taken"
   })
 }
 
@@ -78,7 +73,7 @@ test "clues and guesses don't use a word up, and a used word can be either" {
     ann.send(Server.dealing.deal(id, 1))
     cy.send(Server.moves.guess(id, 1, :first, "harp"))
     party.pass_to_the_end()
-    expect save(party, bo, "keys") == "taken"
+    expect party.try_word(bo, "keys") == "taken"
     cy.send(Server.puzzles.write(id, PuzzleText { ..piano, word: "harp", red: "piano" }))
 
     ann.send(Server.dealing.deal(id, 2))
@@ -94,13 +89,12 @@ test "an edit to a used word is refused, and the waiting puzzle is as it was" wi
   play(() => {
     party = gathered()
     party.play_round(party.ann, "piano")
-    bank = PuzzleText { word: "bank", red: "river", gold: "piggy", blue: "vault" }
     party.bo.send(Server.puzzles.write(party.id, bank))
     tab = party.bo.open_tab("/games/{party.id}/puzzle")
     tab.type("Secret word", "piano")
     tab.type("Red clue", "keys")
     tab.click("Save changes")
-    expect tab.is_visible(refusal(1)) and tab.is_focused("Secret word")
+    expect tab.is_visible(used_in_round(1)) and tab.is_focused("Secret word")
     expect tab.value("Secret word") == "piano" and tab.value("Red clue") == "keys"
     expect party.bo.send(Server.puzzles.mine(party.id)) == bank
   })
@@ -111,7 +105,8 @@ test "a used word is refused before a clue is" {
     party = gathered()
     party.play_round(party.ann, "piano")
     typed = PuzzleText { ..piano, red: "two words" }
-    expect party.bo.send(Server.puzzles.write(party.id, typed)) fails e and e.message == refusal(1)
+    expect party.bo.send(Server.puzzles.write(party.id, typed)) fails e
+      and e.message == used_in_round(1)
   })
 }
 
@@ -122,7 +117,10 @@ const notice = "Your word was the word in round 1."
 // Ann and Bo both save "spring" before the first deal, and Ann's is dealt.
 fn two_springs() -> Party {
   party = gathered()
-  for writer in [copy party.ann, copy party.bo] { expect save(party, writer, "spring") == "taken" }
+  for writer in [copy party.ann, copy party.bo] {
+    expect party.try_word(writer, "spring") == "taken"
+  }
+
   party.ann.send(Server.dealing.deal(party.id, 1))
   party
 }
@@ -138,7 +136,7 @@ test "only its writer is told, once the word is out, and a new word ends the not
     with test_tabs {
   play(() => {
     party = two_springs()
-    expect save(party, party.cy, "harp") == "taken"
+    expect party.try_word(party.cy, "harp") == "taken"
     bos = both_screens(party, party.bo)
     expect not bos.any(is_flagged)
     party.pass_to_the_end()
@@ -152,7 +150,7 @@ test "only its writer is told, once the word is out, and a new word ends the not
     tab.click("Edit your puzzle")
     tab.type("Red clue", "coil")
     tab.click("Save changes")
-    expect tab.is_visible(refusal(1)) and tab.is_visible(notice)
+    expect tab.is_visible(used_in_round(1)) and tab.is_visible(notice)
     expect party.bo.send(Server.puzzles.mine(party.id)) == with_word("spring")
 
     tab.type("Secret word", "bank")
@@ -172,7 +170,7 @@ test "a repeat that's left is dealt as usual, and is then the latest round with 
     expect dealt.is_setter and dealt.word == "spring"
     party.pass_to_the_end()
     expect not both_screens(party, party.bo).any(is_flagged)
-    expect save(party, party.cy, "spring") == refusal(2)
+    expect party.try_word(party.cy, "spring") == used_in_round(2)
   })
 }
 
@@ -180,7 +178,7 @@ test "the notice is off Play during a round, and once the game has ended" with t
   play(() => {
     party = two_springs()
     party.pass_to_the_end()
-    expect save(party, party.cy, "harp") == "taken"
+    expect party.try_word(party.cy, "harp") == "taken"
     party.bo.send(Server.players.sit_out(party.id, party.id_of("Bo")))
     _ = seated("Ed", party.ann, party.id)
     party.ann.send(Server.dealing.deal(party.id, 2))
@@ -214,7 +212,7 @@ test "a save that races the last guess is either refused or flagged" {
       expect if replies[i].status() == 200 {
         flagged == 1
       } else {
-        flagged is none and replies[i].contains(refusal(1))
+        flagged is none and replies[i].contains(used_in_round(1))
       }
     }
   })
@@ -226,16 +224,16 @@ test "the word in play is only used for its setter, until the last second guess"
   play(() => {
     party = gathered()
     party.deal_piano()
-    expect save(party, party.di, "piano") == refusal(1)
-    expect save(party, party.ann, "piano") == "taken"
+    expect party.try_word(party.di, "piano") == used_in_round(1)
+    expect party.try_word(party.ann, "piano") == "taken"
     party.all_guess(:first, ["piano", "kite", "car"])
     party.all_guess(:second, ["piano", "paino"])
-    expect save(party, party.bo, "piano") == "taken"
-    expect save(party, seated("Ed", party.ann, party.id), "piano") == "taken"
+    expect party.try_word(party.bo, "piano") == "taken"
+    expect party.try_word(seated("Ed", party.ann, party.id), "piano") == "taken"
 
     party.cy.send(Server.moves.pass(party.id, 1, :second))
     expect party.round_for(party.cy).stage is :rulings
-    expect save(party, party.cy, "piano") == refusal(1)
+    expect party.try_word(party.cy, "piano") == used_in_round(1)
   })
 }
 
@@ -245,8 +243,8 @@ test "the word of a round that was called off is only ever used for its setter" 
     party.deal_piano()
     party.ann.send(Server.moves.call_off(party.id, 1))
     party.play_round(party.ann, "shark")
-    expect save(party, party.di, "piano") == refusal(1)
-    expect save(party, party.bo, "piano") == "taken"
+    expect party.try_word(party.di, "piano") == used_in_round(1)
+    expect party.try_word(party.bo, "piano") == "taken"
   })
 }
 
@@ -256,9 +254,9 @@ test "a refusal names an earlier round, rather than give away that the word is i
     party.bo.send(Server.puzzles.write(party.id, piano))
     party.play_round(party.ann, "piano")
     party.ann.send(Server.dealing.deal(party.id, 2))
-    expect save(party, party.cy, "piano") == refusal(1)
-    expect save(party, party.bo, "piano") == refusal(2)
+    expect party.try_word(party.cy, "piano") == used_in_round(1)
+    expect party.try_word(party.bo, "piano") == used_in_round(2)
     party.pass_to_the_end()
-    expect save(party, party.cy, "piano") == refusal(2)
+    expect party.try_word(party.cy, "piano") == used_in_round(2)
   })
 }

@@ -4,10 +4,9 @@ import ./dealing
 import ./games
 import ./main { play }
 import ./moves
-import ./party { Party, gathered }
-import ./puzzle { with_word }
+import ./party { Party, gathered, used_in_round }
 import ./puzzles
-import ./used_words { refusal }
+import ./sample_puzzles { with_word }
 import ./words
 
 with scenarios
@@ -75,10 +74,10 @@ test "the button's word can replace one that was refused" with test_tabs {
     tab = party.bo.open_tab("/games/{party.id}/puzzle")
     tab.type("Secret word", "piano")
     tab.click("Save changes")
-    expect tab.is_visible(refusal(1))
+    expect tab.is_visible(used_in_round(1))
     tab.click("Give me a word")
     given = tab.value("Secret word")
-    expect all_ideas().has(given) and not tab.is_visible(refusal(1))
+    expect all_ideas().has(given) and not tab.is_visible(used_in_round(1))
     tab.click("Save changes")
     expect party.bo.send(Server.puzzles.mine(party.id)) == with_word(given)
   })
