@@ -1,6 +1,5 @@
 // The apostrophe ʼ (U+02BC), and accents with no letter to sit on, in whole games.
 import server/scenarios
-import ./dealing
 import ./main { play }
 import ./moves
 import ./party { Party, gathered, used_in_round }
@@ -15,15 +14,10 @@ test "a plural with another apostrophe goes to the host, and the word is then us
   (does_count, points) = each((false, [5, 2, 2, 2]), (true, [0, 5, 2, 2]))
   play(() => {
     party = gathered()
-    Party { id, ann, bo, cy, di } = copy party
-    ann.send(Server.puzzles.write(id, with_word("м'яч")))
-    ann.send(Server.dealing.deal(id, 1))
-    bo.send(Server.moves.guess(id, 1, :first, "м\u{2bc}ячі"))
-    for guesser in [copy cy, copy di] { guesser.send(Server.moves.pass(id, 1, :first)) }
-    for guesser in [copy bo, cy, di] {
-      guesser.send(Server.moves.guess(id, 1, :second, "м\u{2bc}яч"))
-    }
-
+    Party { id, ann, bo, .. } = copy party
+    party.deal(ann, with_word("м'яч"))
+    party.all_guess(:first, ["м\u{2bc}ячі", "", ""])
+    party.all_guess(:second, ["м\u{2bc}яч", "м\u{2bc}яч", "м\u{2bc}яч"])
     expect party.round_for(ann).outcome?.spellings
       == [Spelling { text: "м\u{2bc}ячі", verdict: :owed }]
     expect party.points() == [0, 0, 0, 0]

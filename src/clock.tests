@@ -2,12 +2,10 @@
 import test_tabs { BrowserTab, css }
 import server/scenarios { move_clock, wait }
 import ../share/guess_time { GuessTime }
-import ./dealing
 import ./games
 import ./main { play }
 import ./moves
 import ./party { gathered }
-import ./puzzles
 import ./sample_puzzles { leaf }
 import ./screens { countdowns, settle, tab_of }
 
@@ -37,8 +35,7 @@ test "the host sets the clock, everyone sees it, and a round keeps the one it wa
     party.ann.send(Server.moves.call_off(party.id, 1))
     expect party.round_for(party.bo).ends_at is none
 
-    party.di.send(Server.puzzles.write(party.id, leaf))
-    party.ann.send(Server.dealing.deal(party.id, 2))
+    party.deal(party.di, leaf)
     expect party.round_for(party.bo).ends_at is none
   })
 }

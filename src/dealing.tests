@@ -18,7 +18,7 @@ test "the deal gives three guessers three different pairs, and uses the puzzle u
   play(() => {
     party = gathered()
     party.deal_piano()
-    seen = [copy party.ann, copy party.bo, copy party.cy].map(it => party.round_for(it))
+    seen = party.guessers().map(it => party.round_for(it))
     expect seen.all(round => round.word is none and round.setter == "Di")
     expect seen.map(round => Ring.all.filter_map(ring => round.clues.get(ring)).join("+")).sorted()
       == ["keys+pedals", "keys+strings", "pedals+strings"]
@@ -92,8 +92,7 @@ test "the pairs aren't dealt in any order that a setter could count on" {
     party = gathered()
     var deals = Set<List<Ring>>()
     for number in 1..=40 {
-      party.di.send(Server.puzzles.write(party.id, with_word("word{number}")))
-      party.ann.send(Server.dealing.deal(party.id, number))
+      party.deal(party.di, with_word("word{number}"))
       _ = deals.add(party.round_for(party.di).guessers.map(it => it.seen.missing))
       party.ann.send(Server.moves.call_off(party.id, number))
     }
@@ -115,10 +114,8 @@ test "the 500th round is the last, counting those that were called off" with tes
       }
 
       if number is 1 | 500 {
-        for it in party.guessers() { it.send(Server.moves.pass(party.id, number, :first)) }
-        for it in party.guessers() {
-          it.send(Server.moves.guess(party.id, number, :second, "word{number}"))
-        }
+        party.all_guess(:first, ["", "", ""])
+        party.all_guess(:second, List.filled(3, "word{number}"))
       } else {
         party.ann.send(Server.moves.call_off(party.id, number))
       }

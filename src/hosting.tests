@@ -147,7 +147,7 @@ test "of two takeovers and the host's answer at once, just one is taken" {
     party = gathered()
     party.bo.send(Server.hosting.ask(party.id))
     wait(24h)
-    rivals = party.guessers()
+    rivals = [copy party.ann, copy party.bo, copy party.cy]
     replies = tasks.map_index(
       3,
       i => rivals[i].post_call(

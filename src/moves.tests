@@ -89,23 +89,15 @@ test "a plural waits for the host's ruling, which decides who scores" {
   (does_count, points) = each((true, [0, 5, 2, 2]), (false, [5, 2, 2, 2]))
   play(() => {
     party = gathered()
-    party.ann.send(Server.puzzles.write(party.id, leaf))
-    party.ann.send(Server.dealing.deal(party.id, 1))
-    guessers = [copy party.bo, copy party.cy, copy party.di]
-    for i, word in ["leaves", "tree", "book"] {
-      guessers[i].send(Server.moves.guess(party.id, 1, :first, word))
-    }
-
-    for guesser in guessers {
-      guesser.send(Server.moves.guess(party.id, 1, :second, "leaf"))
-    }
-
+    party.deal(party.ann, leaf)
+    party.all_guess(:first, ["leaves", "tree", "book"])
+    party.all_guess(:second, ["leaf", "leaf", "leaf"])
     outcome = party.round_for(party.ann).outcome else never
     expect outcome.spellings.filter(it => it.verdict == :owed).map(it => it.text) == ["leaves"]
     expect party.overview().players.all(it => it.points == 0)
 
     party.ann.send(Server.moves.rule_on(party.id, 1, "leaves", does_count))
-    expect party.overview().players.sorted_by(it => it.name).map(it => it.points) == points
+    expect party.points() == points
   })
 }
 
@@ -126,11 +118,10 @@ test "only the host skips or calls off, and a guess that beats the skip stands" 
 
 test "a host who set the puzzle can't call it off on seeing that someone solved it early" {
   play(() => {
-    Party { id, ann, bo, cy, di } = gathered()
-    ann.send(Server.puzzles.write(id, piano))
-    ann.send(Server.dealing.deal(id, 1))
-    bo.send(Server.moves.guess(id, 1, :first, "piano"))
-    for guesser in [cy, di] { guesser.send(Server.moves.pass(id, 1, :first)) }
+    party = gathered()
+    Party { id, ann, .. } = copy party
+    party.deal(ann, piano)
+    party.all_guess(:first, ["piano", "", ""])
     expect ann.send(Server.moves.call_off(id, 1)) fails e and e.message.contains("round stands")
 
     // She can still finish the round if they all go quiet.
@@ -253,7 +244,7 @@ test "neither a latecomer nor a host who is guessing can tell what the missing c
     ed = joined("Ed")
     _ = worlds.secretly_either(
       owner: di,
-      outsiders: party.guessers() + [copy ed],
+      outsiders: [copy party.ann, copy party.bo, copy party.cy, copy ed],
       () => di.post_call(Server.puzzles.write(id, piano)),
       () => di.post_call(Server.puzzles.write(id, PuzzleText { ..piano, red: "concerto" })),
     )
@@ -268,7 +259,7 @@ test "neither a latecomer nor a host who is guessing can tell what the missing c
 
     di.send(Server.players.hand_over(id, guessers[at].seen.id))
     _ = ed.send(Server.players.join(di.send(Server.overview.of_game(id)).code))
-    host = copy party.guessers()[at]
+    host = party.player(guessers[at].name)
     host.send(Server.moves.guess(id, 1, :first, "keys"))
     expect party.round_for(host).clues.gold == "pedals"
     expect host.send(Server.moves.rule_on(id, 1, "keys", true)) fails _

@@ -6,13 +6,22 @@ import ./games
 import ./moves
 import ./overview { Overview }
 import ./players
-import ./puzzles
+import ./puzzles { PuzzleText }
 import ./round { Attempt }
 import ./rounds { ShownRound }
 import ./sample_puzzles { piano, shark, with_word }
 
 // Ann is the host, and the others joined in this order.
-pub data Party { id: Text, ann: TestClient, bo: TestClient, cy: TestClient, di: TestClient }
+pub data Party {
+  id: Text,
+  ann: TestClient,
+  bo: TestClient,
+  cy: TestClient,
+  di: TestClient,
+  latecomers: Map<Text, TestClient> = Map(),  // by name
+}
+
+// ## Who is playing
 
 pub fn gathered() -> Party {
   ann = joined("Ann")
@@ -26,6 +35,23 @@ pub fn seated(name: Str, host: TestClient, game_id: Str, tag: Str = "") -> TestC
   newcomer = joined(name, tag)
   _ = newcomer.send(Server.players.join(host.send(Server.overview.of_game(game_id)).code))
   newcomer
+}
+
+// The same, for someone who then guesses along with the rest.
+pub fn Party.seat(edit self, name: Str) -> TestClient {
+  newcomer = seated(name, @ann, @id)
+  @latecomers[name] = copy newcomer
+  newcomer
+}
+
+pub fn Party.player(self, name: Str) -> TestClient {
+  match name {
+    "Ann" => @ann
+    "Bo" => @bo
+    "Cy" => @cy
+    "Di" => @di
+    else => @latecomers.get(name) else panic("they didn't join by `Party.seat`")
+  }
 }
 
 pub fn Party.overview(self) -> Overview { @ann.send(Server.overview.of_game(@id)) }
@@ -43,48 +69,56 @@ pub fn Party.points(self) -> List<Int> {
   @overview().players.sorted_by(it => it.name).map(it => it.points)
 }
 
-// Di sets PIANO as the first round, so Ann, Bo and Cy guess.
-pub fn Party.deal_piano(self) {
-  @di.send(Server.puzzles.write(@id, piano))
-  @ann.send(Server.dealing.deal(@id, 1))
+// ## Rounds
+
+// The setter writes this puzzle, and Ann deals it. It has to be their turn.
+pub fn Party.deal(self, setter: TestClient, typed: PuzzleText) {
+  setter.send(Server.puzzles.write(@id, typed))
+  @ann.send(Server.dealing.deal(@id, @overview().rounds_dealt + 1))
+  expect @round_for(setter).is_setter
 }
+
+// Di sets PIANO, so Ann, Bo and Cy guess.
+pub fn Party.deal_piano(self) { @deal(@di, piano) }
 
 pub fn Party.round_for(self, player: TestClient) -> ShownRound {
   player.send(Server.rounds.latest(@id)) else panic("no round has been dealt")
 }
 
-pub fn Party.guessers(self) -> List<TestClient> { [copy @ann, copy @bo, copy @cy] }
+// The latest round's guessers, in the order of their names.
+pub fn Party.guessers(self) -> List<TestClient> {
+  @round_for(@ann).guessers.map(it => @player(it.name))
+}
 
-// Ann, Bo and Cy answer in turn, in the first round. An empty text is a pass.
+// They answer in that order, until the answers run out. An empty text is a pass.
 pub fn Party.all_guess(self, attempt: Attempt, answers: [Str]) {
-  guessers = @guessers()
+  shown = @round_for(@ann)
   for i, word in answers {
+    guesser = @player(shown.guessers[i].name)
     if word.is_empty() {
-      guessers[i].send(Server.moves.pass(@id, 1, attempt))
+      guesser.send(Server.moves.pass(@id, shown.number, attempt))
     } else {
-      guessers[i].send(Server.moves.guess(@id, 1, attempt, word))
+      guesser.send(Server.moves.guess(@id, shown.number, attempt, word))
     }
   }
 }
 
-// Plays a round with this word until it's scored. It has to be the setter's turn.
-pub fn Party.play_round(self, setter: TestClient, word: Str) {
-  setter.send(Server.puzzles.write(@id, with_word(word)))
-  @ann.send(Server.dealing.deal(@id, @overview().rounds_dealt + 1))
-  expect @round_for(setter).is_setter
-  @pass_to_the_end()
-}
-
-// Each of the four passes on every guess that they have left in the latest round.
+// Each guesser passes on every guess that they have left in the latest round.
 pub fn Party.pass_to_the_end(self) {
+  shown = @round_for(@ann)
   for attempt in Attempt.all {
-    for player in @guessers() + [copy @di] {
-      shown = @round_for(player)
-      mine = shown.guessers.first_where(it => it.is_me)?.seen else continue
-      guess = if attempt is :first { mine.first } else { mine.second }
-      if not guess.is_locked { player.send(Server.moves.pass(@id, shown.number, attempt)) }
+    for guesser in shown.guessers {
+      guess = if attempt is :first { guesser.seen.first } else { guesser.seen.second }
+      if guess.is_locked { continue }
+      @player(guesser.name).send(Server.moves.pass(@id, shown.number, attempt))
     }
   }
+}
+
+// Plays a round with this word until it's scored.
+pub fn Party.play_round(self, setter: TestClient, word: Str) {
+  @deal(setter, with_word(word))
+  @pass_to_the_end()
 }
 
 // Di wins round 1 for 5 points, and Ann and Cy get 2. In round 2, Di's first guess gives Bo's word
@@ -94,20 +128,13 @@ pub fn two_rounds_in() -> Party {
   party.deal_piano()
   party.all_guess(:first, ["harp", "kite", "car"])
   party.all_guess(:second, ["piano", "organ", "piano"])
-
-  party.bo.send(Server.puzzles.write(party.id, shark))
-  party.ann.send(Server.dealing.deal(party.id, 2))
-  guessers = [copy party.ann, copy party.cy, copy party.di]
-  for i, word in ["shark", "bank", "shark"] {
-    guessers[i].send(Server.moves.guess(party.id, 2, :first, word))
-  }
-
-  for i, word in ["shark", "sharks", "fish"] {
-    guessers[i].send(Server.moves.guess(party.id, 2, :second, word))
-  }
-
+  party.deal(party.bo, shark)
+  party.all_guess(:first, ["shark", "bank", "shark"])
+  party.all_guess(:second, ["shark", "sharks", "fish"])
   party
 }
+
+// ## Used words
 
 // Returns why a new puzzle with this word is refused, or "taken" if it's now waiting.
 pub fn Party.try_word(self, writer: TestClient, word: Str) -> Text {

@@ -1,11 +1,9 @@
 // "Pass", which can't be undone.
 import test_tabs { BrowserTab, css }
 import server/scenarios { TestClient, wait }
-import ./dealing
 import ./main { play }
 import ./moves
-import ./party { Party, gathered, seated }
-import ./puzzles
+import ./party { Party, gathered }
 import ./round { Answer, Attempt }
 import ./sample_puzzles { leaf }
 import ./screens { settle, tab_of }
@@ -80,12 +78,12 @@ const withdrawn = "This page changed before you could answer “Pass on your fir
 
 test "the question goes if that guess is skipped meanwhile, and the second is still awaited" {
   play(() => {
-    party = gathered()
-    ed = seated("Ed", party.ann, party.id)
+    var party = gathered()
+    _ = party.seat("Ed")
     party.deal_piano()
 
     // The pairs are dealt at random, and only someone who shares theirs can be skipped.
-    guessers = party.guessers() + [ed]
+    guessers = party.guessers()
     at = ["Ann", "Bo", "Cy", "Ed"].find_last_where(name => {
       party.round_for(party.ann).guessers.any(it => it.name == name and it.may_be_skipped)
     }) else never
@@ -111,8 +109,7 @@ test "the question goes if its round is called off, and nothing is locked in the
     tab = tab_of(party.bo, party)
     tab.click("Pass")
     party.ann.send(Server.moves.call_off(party.id, 1))
-    party.cy.send(Server.puzzles.write(party.id, leaf))
-    party.ann.send(Server.dealing.deal(party.id, 2))
+    party.deal(party.cy, leaf)
     settle()
     expect tab.is_visible(withdrawn) and not tab.is_visible("Yes, pass")
     expect answers_of(party, party.bo) == (none, none) and tab.is_visible("Your first guess")

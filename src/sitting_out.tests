@@ -19,7 +19,7 @@ with scenarios, test_tabs
 test "someone sitting out gets no pair, and their puzzle waits until they're back" {
   play(() => {
     party = gathered()
-    Party { id, ann, bo, cy, di } = copy party
+    Party { id, ann, bo, cy, di, .. } = copy party
     guessers = [copy ann, di, seated("Ed", ann, id)]
     bo.send(Server.puzzles.write(id, leaf))
     cy.send(Server.puzzles.write(id, piano))
@@ -55,7 +55,7 @@ test "someone sitting out gets no pair, and their puzzle waits until they're bac
 test "the host sits someone out, only they come back, and the round in play isn't changed" {
   play(() => {
     party = gathered()
-    Party { id, ann, bo, cy, di } = copy party
+    Party { id, ann, bo, cy, di, .. } = copy party
     bo.send(Server.puzzles.write(id, piano))
     expect bo.send(Server.players.sit_out(id, party.id_of("Cy"))) fails e and e.kind is :forbidden
     host = tab_of(ann, party)

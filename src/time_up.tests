@@ -3,14 +3,12 @@ import tasks
 import test_tabs { css }
 import server/scenarios { wait }
 import ../share/guess_time { GuessTime }
-import ./dealing
 import ./games
 import ./main { play }
 import ./moves
 import ./party { Party, gathered, seated }
 import ./players
 import ./puzzle { PuzzleText }
-import ./puzzles
 import ./round
 import ./sample_puzzles { piano }
 import ./screens { countdowns, guesses, rings, settle, sitting_out_notice, tab_of }
@@ -20,8 +18,7 @@ with scenarios, test_tabs
 // The word has the round's number in it, since none can be set twice.
 fn ann_sets_piano(party: Party, guess_time: GuessTime, number: Int = 1) {
   party.ann.send(Server.games.set_clock(party.id, guess_time))
-  party.ann.send(Server.puzzles.write(party.id, PuzzleText { ..piano, word: "piano{number}" }))
-  party.ann.send(Server.dealing.deal(party.id, number))
+  party.deal(party.ann, PuzzleText { ..piano, word: "piano{number}" })
 }
 
 // The deal is random, so this calls rounds off until Ed has Bo's pair. Returns that round's number.
@@ -39,11 +36,11 @@ fn deal_ed_bos_pair(party: Party) -> Int {
 test "once time is up, any player skips whoever is awaited, who then sits out" {
   play(() => {
     party = gathered()
-    Party { id, ann, bo, cy, di } = copy party
+    Party { id, ann, bo, cy, di, .. } = copy party
     ed = seated("Ed", ann, id)
     number = deal_ed_bos_pair(party)
-    (present, move_on) = ([copy bo, copy cy, copy di], Server.moves.move_on(id, number, :first))
-    for it in present { it.send(Server.moves.guess(id, number, :first, "harp")) }
+    move_on = Server.moves.move_on(id, number, :first)
+    party.all_guess(:first, ["harp", "harp", "harp"])
     (cys, eds) = (tab_of(cy, party), tab_of(ed, party))
     wait(119s)
     expect cy.send(move_on) fails e and e.message == "The time isn't up yet."
@@ -61,9 +58,7 @@ test "once time is up, any player skips whoever is awaited, who then sits out" {
     shown = party.round_for(di)
     expect di.send(move_on) fails e and e.message == "The round has already moved on."
     expect party.round_for(di) == shown
-    for it in present {
-      it.send(Server.moves.guess(id, number, :second, "piano{number}"))
-    }
+    party.all_guess(:second, List.filled(3, "piano{number}"))
 
     wait(2m)
     expect di.send(move_on) fails e and e.message == "The round has already moved on."
@@ -75,8 +70,7 @@ test "once time is up, any player skips whoever is awaited, who then sits out" {
 fn only_di_is_late() -> Party {
   party = gathered()
   ann_sets_piano(party, :one_minute)
-  party.bo.send(Server.moves.guess(party.id, 1, :first, "piano1"))
-  party.cy.send(Server.moves.guess(party.id, 1, :first, "kite"))
+  party.all_guess(:first, ["piano1", "kite"])
   wait(90s)
   party
 }
@@ -102,7 +96,7 @@ test "if a pair is untried, the page asks first, and the round is called off wit
     tab.click("Call it off")
     expect tab.is_visible("Called off") and countdowns(tab).is_empty()
     expect party.points() == [0, 0, 0, 0] and party.sitting_out() == ["Di"]
-    for guesser in [copy party.bo, copy party.cy, copy party.di] {
+    for guesser in party.guessers() {
       expect rings(tab_of(guesser, party)).count(label => label == "?") == 1
       expect party.round_for(guesser).guessers.all(it => it.is_me or it.seen.first.answer is none)
     }

@@ -68,9 +68,8 @@ test "words are the same as they are for a guess" {
 test "clues and guesses don't use a word up, and a used word can be either" {
   play(() => {
     party = gathered()
-    Party { id, ann, bo, cy, di } = copy party
-    ann.send(Server.puzzles.write(id, piano))
-    ann.send(Server.dealing.deal(id, 1))
+    Party { id, ann, bo, cy, di, .. } = copy party
+    party.deal(ann, piano)
     cy.send(Server.moves.guess(id, 1, :first, "harp"))
     party.pass_to_the_end()
     expect party.try_word(bo, "keys") == "taken"

@@ -47,7 +47,7 @@ test "the button gives the one word that's left, and then says that none is" wit
 test "a word is still offered while it's secret or only waiting, and in another game" {
   play(() => {
     party = gathered()
-    Party { id, ann, bo, cy, di } = copy party
+    Party { id, ann, bo, cy, di, .. } = copy party
     unused = Server.word_ideas.unused(id)
     di.send(Server.puzzles.write(id, with_word("Light-house")))
     expect bo.send(unused) == all_ideas()
@@ -58,8 +58,7 @@ test "a word is still offered while it's secret or only waiting, and in another 
     party.pass_to_the_end()
     expect bo.send(unused) == rest
 
-    cy.send(Server.puzzles.write(id, with_word("wolf")))
-    ann.send(Server.dealing.deal(id, 2))
+    party.deal(cy, with_word("wolf"))
     ann.send(Server.moves.call_off(id, 2))
     expect bo.send(unused) == rest and not cy.send(unused).has("wolf")
     expect bo.send(Server.word_ideas.unused(bo.send(Server.games.start("Sunday")))) == all_ideas()
