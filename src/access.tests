@@ -7,8 +7,7 @@ import ./games
 import ./hosting
 import ./main { play }
 import ./moves
-import ./overview
-import ./party { gathered, seated }
+import ./party { gathered, id_in_game, seated }
 import ./people { invited }
 import ./players
 import ./puzzle { PuzzleText }
@@ -119,7 +118,7 @@ fn host_a_game(host: TestClient, name: Str) -> TestClient {
     guesser.send(Server.moves.guess(id, 2, :second, "guess-{name}"))
   }
 
-  host.send(Server.moves.skip(id, 2, :second, host.send(Server.overview.of_game(id)).players[3].id))
+  host.send(Server.moves.skip(id, 2, :second, id_in_game("c-{name}", host, id)))
   host.send(Server.moves.rule_on(id, 2, "guess-{name}", true))
 
   host.send(Server.games.set_clock(id, :one_minute))
@@ -130,8 +129,7 @@ fn host_a_game(host: TestClient, name: Str) -> TestClient {
   friends[2].send(Server.hosting.ask(id))
   wait(5m)
   host.send(Server.moves.move_on(id, 3, :second))
-  host_id =
-    host.send(Server.overview.of_game(id)).players.first_where(it => it.is_me)?.id else never
+  host_id = id_in_game(name, host, id)
   friends[2].send(Server.hosting.take_over(id))
   friends[2].send(Server.players.hand_over(id, host_id))
   host.send(Server.players.sit_out(id, host_id))

@@ -9,25 +9,17 @@ import ./people { invited }
 // `Server.FILE.NAME(…)` makes the call that the page would. A client's `send` sends it and returns
 // the result, or fails as it would on the page. `post_call` returns the whole reply.
 //
-// A `tag` goes in the email address, so that namesakes can have an account each.
-pub fn joined(name: Str, tag: Str = "") -> TestClient {
-  if not anyone_may_join { return invited(name, tag: tag).0 }
-  since = checkpoint()
-  _ = post_join(name, none, tag)
-  as_user(name + tag).with_login(post_join(name, mailed_code(name + tag, since), tag))
+// Their email address starts with their name. Give a `login` in its place for a namesake, or for a
+// name that couldn't be in an address.
+pub fn joined(name: Str, login: Str? = none) -> TestClient {
+  if not anyone_may_join { return invited(name, login: login).0 }
+  (since, mailbox) = (checkpoint(), login else name)
+  _ = post_join(name, mailbox, none)
+  as_user(mailbox).with_login(post_join(name, mailbox, mailed_code(mailbox, since)))
 }
 
-// The same, for a name that couldn't be in an email address.
-pub fn joined_as(name: Str, login: Str) -> TestClient {
-  since = checkpoint()
-  _ = anonymous().post_call(Server.account.join(name, "{login}@example.com", "a-password", none))
-  code = mailed_code(login, since)
-  joining = Server.account.join(name, "{login}@example.com", "a-password", code)
-  as_user(login).with_login(anonymous().post_call(joining))
-}
-
-fn post_join(name: Str, code: Text?, tag: Str = "") -> Reply {
-  anonymous().post_call(Server.account.join(name, "{name}{tag}@example.com", "a-password", code))
+fn post_join(name: Str, mailbox: Str, code: Text?) -> Reply {
+  anonymous().post_call(Server.account.join(name, "{mailbox}@example.com", "a-password", code))
 }
 
 // Returns the code in the newest mail to them, which starts with that or with a link that ends in
@@ -84,10 +76,10 @@ test "signing in takes the right password, which its owner can change" with scen
 test "nobody joins without the code that was mailed to their address" with scenarios {
   play(() => {
     since = checkpoint()
-    _ = post_join("ann", none)
+    _ = post_join("ann", "ann", none)
     code = if anyone_may_join { mailed_code("ann", since) } else { "" }
     refusal = if anyone_may_join { "That code is wrong" } else { "You need an invitation" }
-    expect post_join("bo", code).contains(refusal)
+    expect post_join("bo", "bo", code).contains(refusal)
     expect anonymous().send(Server.account.sign_in("bo@example.com", "a-password")) fails _
   })
 }

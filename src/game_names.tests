@@ -4,14 +4,14 @@ import server/private_rows { Private }
 import server/saved_state
 import server/scenarios { TestClient }
 import server/store
-import ./account { joined, joined_as }
+import ./account { joined }
 import ./dealing
 import ./game { Game }
 import ./games
 import ./main { play }
 import ./moves
 import ./overview
-import ./party { seated }
+import ./party { id_in_game, seated }
 import ./players
 import ./puzzles
 import ./round { Attempt, Round, dealt }
@@ -100,7 +100,8 @@ test "namesakes keep their numbers, whoever leaves or comes back" with scenarios
     host = joined("Sam")
     id = host.send(Server.games.start("Friday"))
     ann = seated("Ann", host, id)
-    (second, third) = (seated("sam", host, id, tag: "2"), seated("Sam", host, id, tag: "3"))
+    (second, third) =
+      (seated("sam", host, id, login: "sam2"), seated("Sam", host, id, login: "sam3"))
     expect names_for(ann, id) == ["Sam", "Ann", "sam (2)", "Sam (3)"]
 
     ann.send(Server.puzzles.write(id, piano))
@@ -113,7 +114,7 @@ test "namesakes keep their numbers, whoever leaves or comes back" with scenarios
     second.send(Server.players.leave(id))
     expect ann.send(Server.rounds.numbered(id, 1)).guessers.map(it => (it.name, it.seen.points))
       == [("Sam", 0), ("Sam (3)", 0), ("sam (2)", 5)]
-    _ = seated("Sam", host, id, tag: "4")
+    _ = seated("Sam", host, id, login: "sam4")
     expect names_for(ann, id) == ["Sam", "Ann", "Sam (3)", "Sam (4)"]
 
     _ = second.send(Server.players.join(ann.send(Server.overview.of_game(id)).code))
@@ -128,14 +129,14 @@ test "each screen that names a namesake has their number" with scenarios, test_t
   play(() => {
     first = joined("Sam")
     id = first.send(Server.games.start("Friday"))
-    others = ["2", "3", "4"].map(tag => seated("Sam", first, id, tag: tag))
-    game = first.send(Server.overview.of_game(id))
-    first.send(Server.players.hand_over(id, game.players[1].id))
+    others = ["sam2", "sam3", "sam4"].map(login => seated("Sam", first, id, login: login))
+    code = first.send(Server.overview.of_game(id)).code
+    first.send(Server.players.hand_over(id, id_in_game("Sam (2)", first, id)))
     others[1].send(Server.puzzles.write(id, piano))
 
     tab = first.open_tab("/")
     expect tab.is_visible("Sam, Sam (2), Sam (3), Sam (4)")
-    tab.visit("/join/{game.code}")
+    tab.visit("/join/{code}")
     expect tab.is_visible("Sam (2) invites you to")
     tab.visit("/games/{id}/scores")
     expect tab.texts(css(".player-name")) == ["Sam (you)", "Sam (2)", "Sam (3)", "Sam (4)"]
@@ -156,7 +157,7 @@ test "blanks don't make a name different, and nothing turns one round" with scen
     id = host.send(Server.games.start("Friday"))
     code = host.send(Server.overview.of_game(id)).code
     for i, name in ["Sam\u{2800}", "Sam\u{fffc}", "\u{202e}maS", "maS", "שרה", "\u{202e}"] {
-      _ = joined_as(name, "guest{i}").send(Server.players.join(code))
+      _ = joined(name, login: "guest{i}").send(Server.players.join(code))
     }
 
     expect host.open_tab("/games/{id}").texts(css(".player-name"))
@@ -169,7 +170,7 @@ test "namesakes who join at once get different numbers" with scenarios {
     ann = joined("Ann")
     id = ann.send(Server.games.start("Friday"))
     code = ann.send(Server.overview.of_game(id)).code
-    sams = ["1", "2", "3"].map(tag => joined("Sam", tag: tag))
+    sams = ["sam1", "sam2", "sam3"].map(login => joined("Sam", login: login))
     _ = tasks.map_index(3, i => sams[i].post_call(Server.players.join(code)))
     expect names_for(ann, id) == ["Ann", "Sam", "Sam (2)", "Sam (3)"]
   })

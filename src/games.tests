@@ -7,7 +7,7 @@ import ./hosting
 import ./main { play }
 import ./moves
 import ./overview
-import ./party { gathered, seated, two_rounds_in }
+import ./party { gathered, id_in_game, seated, two_rounds_in }
 import ./players
 import ./puzzles
 import ./sample_puzzles { piano }
@@ -94,7 +94,7 @@ test "an account starts at most 50 games in any 24 hours, whatever becomes of th
     (ann, another) = (joined("Ann"), Server.games.start("Another"))
     first = ann.send(another)
     bo = seated("Bo", ann, first)
-    ann.send(Server.players.hand_over(first, bo.send(Server.overview.of_game(first)).players[1].id))
+    ann.send(Server.players.hand_over(first, id_in_game("Bo", bo, first)))
     ann.send(Server.players.leave(first))
     wait(1h)
     for _ in 2..=50 { ann.send(Server.games.end(ann.send(another))) }

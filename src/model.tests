@@ -12,6 +12,7 @@ import ./hosting
 import ./main { play }
 import ./moves
 import ./overview
+import ./party { id_in_game }
 import ./players
 import ./puzzle { PuzzleText }
 import ./puzzles
@@ -335,11 +336,11 @@ fn Table.make(self, player: Int, move: Move, code: Text, model: Model) -> Bool {
 
 // Everyone joins, which shows their ids.
 fn full_table() -> Table {
-  clients = List.filled_by(names.size, i => joined(account_names[i], tag: "{i}"))
+  clients = List.filled_by(names.size, i => joined(account_names[i], login: "player{i}"))
   id = clients[0].send(Server.games.start("Friday"))
   code = clients[0].send(Server.overview.of_game(id)).code
   for client in clients { _ = client.send(Server.players.join(code)) }
-  user_ids = clients[0].send(Server.overview.of_game(id)).players.map(it => it.id)
+  user_ids = names.map(name => id_in_game(name, clients[0], id))
   Table { id, clients, user_ids }
 }
 

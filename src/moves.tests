@@ -106,7 +106,7 @@ test "only the host skips or calls off, and a guess that beats the skip stands" 
     party = gathered()
     party.deal_piano()
     party.all_guess(:first, ["harp", "kite", "car"])
-    skip_bo = Server.moves.skip(party.id, 1, :second, party.overview().players[1].id)
+    skip_bo = Server.moves.skip(party.id, 1, :second, party.id_of("Bo"))
     for move in [copy skip_bo, Server.moves.call_off(party.id, 1)] {
       expect party.di.send(move) fails e and e.message == "Only the host can do that."
     }
@@ -240,7 +240,7 @@ test "neither a latecomer nor a host who is guessing can tell what the missing c
   two_worlds.run(play, except: ["POST /_calls/players/join"], worlds => {
     party = gathered()
     (id, di) = (party.id, copy party.di)
-    party.ann.send(Server.players.hand_over(id, party.overview().players[3].id))
+    party.ann.send(Server.players.hand_over(id, party.id_of("Di")))
     ed = joined("Ed")
     _ = worlds.secretly_either(
       owner: di,

@@ -31,8 +31,8 @@ pub fn gathered() -> Party {
 }
 
 // Returns someone new, who has joined the host's game.
-pub fn seated(name: Str, host: TestClient, game_id: Str, tag: Str = "") -> TestClient {
-  newcomer = joined(name, tag)
+pub fn seated(name: Str, host: TestClient, game_id: Str, login: Str? = none) -> TestClient {
+  newcomer = joined(name, login)
   _ = newcomer.send(Server.players.join(host.send(Server.overview.of_game(game_id)).code))
   newcomer
 }
@@ -56,8 +56,12 @@ pub fn Party.player(self, name: Str) -> TestClient {
 
 pub fn Party.overview(self) -> Overview { @ann.send(Server.overview.of_game(@id)) }
 
-pub fn Party.id_of(self, name: Str) -> Text {
-  @overview().players.first_where(it => it.name == name)?.id else panic("they aren't playing")
+pub fn Party.id_of(self, name: Str) -> Text { id_in_game(name, @ann, @id) }
+
+// The same, in a game that isn't a Party's. `asker` is any of its players.
+pub fn id_in_game(name: Str, asker: TestClient, game_id: Str) -> Text {
+  asker.send(Server.overview.of_game(game_id)).players.first_where(it => it.name == name)?.id
+    else panic("they aren't playing")
 }
 
 pub fn Party.sitting_out(self) -> List<Text> {

@@ -7,8 +7,8 @@ import ./reset
 import ./roles { Role }
 
 // Returns someone whom the admin has invited, and their account's id.
-pub fn invited(name: Str, role: Role = :member, tag: Str = "") -> (TestClient, Text) {
-  (admin, since, mailbox) = (signed_in("admin"), checkpoint(), name + tag)
+pub fn invited(name: Str, role: Role = :member, login: Str? = none) -> (TestClient, Text) {
+  (admin, since, mailbox) = (signed_in("admin"), checkpoint(), login else name)
   admin.send(Server.people.invite(name, "{mailbox}@example.com", role))
   anonymous().send(Server.reset.set_password(mailed_code(mailbox, since), "a-password"))
   (signed_in(mailbox), id_of(admin, mailbox))

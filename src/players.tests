@@ -114,7 +114,7 @@ test "someone who is removed loses their puzzle, even if they're let back in" {
   play(() => {
     party = gathered()
     party.cy.send(Server.puzzles.write(party.id, piano))
-    party.ann.send(Server.players.remove(party.id, party.overview().players[2].id))
+    party.ann.send(Server.players.remove(party.id, party.id_of("Cy")))
     _ = party.cy.send(Server.players.join(party.overview().code))
     expect party.cy.send(Server.puzzles.mine(party.id)) is none
   })
@@ -137,7 +137,7 @@ test "the host hands over, and only then can leave" with test_tabs {
 test "only the host removes or hands over, and only among the players" {
   play(() => {
     party = gathered()
-    cy_id = copy party.overview().players[2].id
+    cy_id = party.id_of("Cy")
     moves = [Server.players.remove(party.id, cy_id), Server.players.hand_over(party.id, cy_id)]
     for move in moves { expect party.bo.send(move) fails e and e.kind is :forbidden }
     party.cy.send(Server.players.leave(party.id))
