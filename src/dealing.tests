@@ -87,6 +87,33 @@ test "whoever has set fewest goes next, and a round that was called off isn't a 
   })
 }
 
+// Everyone who is playing has a puzzle waiting at each deal. Returns who set each round.
+fn setters_of_next(party: Party, count: Int) -> List<Text> {
+  var setters = List<Text>()
+  for _ in 0..count {
+    game = party.overview()
+    for player in game.players.filter(it => not it.has_puzzle) {
+      typed = with_word("{player.name}{game.rounds_dealt}")
+      party.player(player.name).send(Server.puzzles.write(party.id, typed))
+    }
+
+    party.ann.send(Server.dealing.deal(party.id, game.rounds_dealt + 1))
+    setters.push(party.round_for(party.ann).setter)
+    party.pass_to_the_end()
+  }
+
+  setters
+}
+
+test "players set in the order they joined, and a latecomer sets until they've caught up" {
+  play(() => {
+    var party = gathered()
+    expect setters_of_next(party, 8) == ["Ann", "Bo", "Cy", "Di", "Ann", "Bo", "Cy", "Di"]
+    _ = party.seat("Ed")
+    expect setters_of_next(party, 3) == ["Ed", "Ed", "Ann"]
+  })
+}
+
 test "the pairs aren't dealt in any order that a setter could count on" {
   play(() => {
     party = gathered()

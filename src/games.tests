@@ -29,6 +29,25 @@ test "a newcomer starts games, and sees only their own, newest first" with scena
   })
 }
 
+test "a game's name has up to 40 characters, and isn't blank" with scenarios, test_tabs {
+  play(() => {
+    ann = gathered().ann
+    tab = ann.open_tab("/")
+    refusal = "Enter a name of up to 40 characters."
+    for refused in ["a".repeat(41), "   "] {
+      tab.type("Name of the game", refused)
+      expect not tab.is_visible(refusal)
+      tab.click("Start a game")
+      expect tab.is_visible(refusal)
+    }
+
+    longest = "\u{e9}".repeat(40)
+    tab.type("Name of the game", longest)
+    tab.click("Start a game")
+    expect ann.send(Server.games.mine()).map(it => it.title) == [longest, "Friday night"]
+  })
+}
+
 test "the host ends a game between rounds, and its result is then final" with scenarios, test_tabs {
   play(() => {
     party = two_rounds_in()
@@ -71,6 +90,27 @@ test "players with equal points share the win, unless nobody scored" with scenar
     party.all_guess(:second, ["", "", ""])
     party.ann.send(Server.games.end(party.id))
     expect tab_of(party.bo, party).is_visible(ending)
+  })
+}
+
+test "a leader who is out when the game ends has no place, and can't open it"
+    with scenarios, test_tabs {
+  play(() => {
+    party = gathered()
+    party.deal_piano()
+    party.all_guess(:first, ["harp", "kite", "car"])
+    party.all_guess(:second, ["piano", "piano", "organ"])
+    expect party.points() == [2, 2, 0, 5]
+    party.di.send(Server.players.leave(party.id))
+    party.ann.send(Server.games.end(party.id))
+
+    tab = tab_of(party.bo, party)
+    expect tab.is_visible("Ann and Bo tie with 2 points")
+    tab.click("See all the scores and puzzles")
+    expect tab.texts(css("tbody tr")) == ["Ann 1 2 0 1 0", "Bo 1 2 0 1 0", "Cy 3 0 0 0 0"]
+    expect tab.texts(css(".past-rounds h3")) == ["Round 1, by Di"]
+    expect tab_of(party.di, party)
+      .is_visible("There's no such game, or you aren't one of its players.")
   })
 }
 

@@ -11,7 +11,7 @@ import ./moves
 import ./party { Party, gathered }
 import ./puzzle { PuzzleText }
 import ./puzzles
-import ./sample_puzzles { bank, leaf }
+import ./sample_puzzles { bank, leaf, piano }
 import ./screens { settle }
 
 with scenarios, test_tabs
@@ -130,6 +130,36 @@ test "unsaved changes are kept until the puzzle is taken back" {
     expect form_in(tab) == blank and not tells_of_lost_text(tab)
     tab.reload()
     expect form_in(tab) == blank and not tells_of_lost_text(tab)
+  })
+}
+
+const typed_earlier = "You typed this earlier, and it hasn't been saved."
+
+test "Discard empties a new puzzle's form for good" {
+  play(() => {
+    Party { id, bo, .. } = gathered()
+    tab = bo.open_tab("/games/{id}/puzzle")
+    tab.type("Secret word", "bell")
+    tab.reload()
+    expect tab.is_visible(typed_earlier)
+    tab.click("Discard")
+    expect form_in(tab) == blank
+    tab.reload()
+    expect form_in(tab) == blank
+  })
+}
+
+test "Discard puts a waiting puzzle's form back as it was saved, for good" {
+  play(() => {
+    Party { id, bo, .. } = gathered()
+    bo.send(Server.puzzles.write(id, piano))
+    tab = bo.open_tab("/games/{id}/puzzle")
+    tab.type("Red clue", "money")
+    tab.reload()
+    tab.click("Discard")
+    expect form_in(tab) == piano
+    tab.reload()
+    expect form_in(tab) == piano
   })
 }
 

@@ -55,6 +55,17 @@ test "joining twice takes one seat" {
   })
 }
 
+test "the link leads a player back to the game" with test_tabs {
+  play(() => {
+    party = gathered()
+    tab = party.bo.open_tab("/join/{party.overview().code}")
+    expect tab.is_visible("4 players so far") and not tab.is_visible("Join the game")
+    tab.click("Back to the game")
+    expect tab.address() == "/games/{party.id}"
+    expect tab.texts(css(".player-name")) == ["Ann", "Bo (you)", "Cy", "Di"]
+  })
+}
+
 test "three people race for the last seat, and one gets it" {
   play(() => {
     party = gathered()

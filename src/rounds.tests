@@ -5,6 +5,7 @@ import ../share/ring { Ring }
 import ./main { play }
 import ./moves
 import ./party { Party, gathered, seated }
+import ./players
 import ./puzzles
 import ./sample_puzzles { piano }
 import ./screens { guesses, rings, settle, tab_of }
@@ -202,6 +203,28 @@ test "the setter is told why they didn't score" {
   })
 }
 
+test "guessers who have left are awaited until they're skipped, and count against the setter" {
+  play(() => {
+    var party = gathered()
+    ed = party.seat("Ed")
+    party.deal(party.ann, piano)
+    party.all_guess(:first, ["harp", "harp", "harp", "harp"])
+    for leaver in [copy party.di, ed] { leaver.send(Server.players.leave(party.id)) }
+    party.all_guess(:second, ["piano", "piano"])
+
+    host = tab_of(party.ann, party)
+    expect host.is_visible("Waiting for Di, Ed")
+    for name in ["Di", "Ed"] {
+      for label in ["Someone gone quiet?", "Skip {name}", "Skip"] { host.click(label) }
+      settle()
+    }
+
+    expect verdict(host)[1]
+      == "Every pair led people astray, but 2 of 4 got it from all three clues. It takes more than half."
+    expect party.points() == [0, 2, 2]
+  })
+}
+
 test "the host rules on a near spelling while the others watch, and can change their mind" {
   play(() => {
     party = after_guesses(["harp", "kite", "car"], ["piano", "paino", "organ"])
@@ -220,6 +243,18 @@ test "the host rules on a near spelling while the others watch, and can change t
     settle()
     expect verdict(bo)[0] == "Three weren't enough"
       and bo.texts(css(".rulings li")) == ["paino The host didn't count it"]
+  })
+}
+
+test "only the host's tab says that a ruling is needed, and only until it's made" {
+  play(() => {
+    party = after_guesses(["harp", "kite", "car"], ["piano", "paino", "organ"])
+    scores: Text = "/games/{party.id}/scores"
+    (host, bo) = (party.ann.open_tab(scores), party.bo.open_tab(scores))
+    expect host.title() == "Your ruling is needed · Friday night" and bo.title() == "Friday night"
+    host.click("Go to the round")
+    host.click("Counts")
+    expect host.title() == "Friday night" and party.points() == [2, 2, 0, 5]
   })
 }
 

@@ -65,6 +65,17 @@ test "words are the same as they are for a guess" {
   })
 }
 
+test "ß and ss are the same, in a guess and in a used word" {
+  play(() => {
+    party = gathered()
+    party.deal(party.di, with_word("Maße"))
+    party.all_guess(:first, ["", "Masse", ""])
+    party.all_guess(:second, ["MASSE", "MASSE", "MASSE"])
+    expect party.round_for(party.ann).stage is :scored and party.points() == [2, 5, 2, 0]
+    expect party.try_word(party.cy, "masse") == "That was the word in round 1. Pick another."
+  })
+}
+
 test "clues and guesses don't use a word up, and a used word can be either" {
   play(() => {
     party = gathered()
