@@ -28,8 +28,9 @@ fn broken_rule(before: State, user_id: Str, role: Int = 0, make_edit: fn(edit St
   if tx.broken_rule is some(broken) { "{broken.text()}" } else { "" }
 }
 
-fn is_allowed(user_id: Str, role: Int = 0, make_edit: fn(edit State)) -> Bool {
-  broken_rule(sample_state(scored()), user_id, role, make_edit) == ""
+// The same, once the first round has been scored.
+fn rule_against_edit(user_id: Str, role: Int = 0, make_edit: fn(edit State)) -> Text {
+  broken_rule(sample_state(scored()), user_id, role, make_edit)
 }
 
 fn rule_against(user_id: Str, was: Round, now: Round) -> Text {
@@ -48,9 +49,10 @@ fn with_guesses(first: [Str], second: [Str] = []) -> Round {
 }
 
 test "only staff can set someone else's name" {
-  expect is_allowed("ann", current => current.names.put("ann", "Ann"))
-  expect not is_allowed("bo", current => current.names.put("ann", "Ann"))
-  expect is_allowed("bo", Role.staff.rank(), current => current.names.put("ann", "Ann"))
+  expect rule_against_edit("ann", current => current.names.put("ann", "Ann")) == ""
+  expect rule_against_edit("bo", current => current.names.put("ann", "Ann")).contains("only staff")
+  expect rule_against_edit("bo", Role.staff.rank(), current => current.names.put("ann", "Ann"))
+    == ""
 }
 
 const alone = Game { title: "New", code: "B", host_id: "bo", player_ids: ["bo"] }
@@ -98,17 +100,19 @@ test "nothing frees a place within 24 hours" {
 }
 
 test "only the host changes a game, apart from someone joining or leaving" {
-  changed = each(
-    Game { ..friday(), host_id: "bo" },
-    Game { ..friday(), code: "B" },
-    Game { ..friday(), is_over: true },
-    Game { ..friday(), guess_time: :one_minute },
-    Game { ..friday(), player_ids: ["ann", "bo", "sam"] },
+  (changed, rule) = each(
+    (Game { ..friday(), host_id: "bo" }, "takes over"),
+    (Game { ..friday(), title: "Sunday" }, "only the host ends a game"),
+    (Game { ..friday(), code: "B" }, "only the host ends a game"),
+    (Game { ..friday(), is_over: true }, "only the host ends a game"),
+    (Game { ..friday(), guess_time: :one_minute }, "only the host ends a game"),
+    (Game { ..friday(), player_ids: ["ann", "bo", "sam"] }, "only the host ends a game"),
   )
 
-  expect is_allowed("ann", current => current.games.put("g", changed))
-  expect not is_allowed("bo", current => current.games.put("g", changed))
-  expect not is_allowed("bo", current => current.games.remove("g"))
+  expect rule_against_edit("ann", current => current.games.put("g", changed)) == ""
+  expect rule_against_edit("bo", current => current.games.put("g", changed)).contains(rule)
+  expect rule_against_edit("bo", current => current.games.remove("g"))
+    .contains("only the host ends a game")
 }
 
 test "not even its host can delete a game" {
@@ -118,17 +122,18 @@ test "not even its host can delete a game" {
 
 test "nobody is put in a game by someone else, even by its host" {
   with_ed = Game { ..friday(), player_ids: friday().player_ids + ["ed"] }
-  expect not is_allowed("bo", current => current.games.put("g", with_ed))
+  expect rule_against_edit("bo", current => current.games.put("g", with_ed))
+    .contains("another's seat")
   expect broken_rule(sample_state(), "ann", current => current.games.put("g", with_ed))
     .contains("by someone else")
 }
 
 test "nobody takes a second seat in a game" {
   with_ed = Game { ..friday(), player_ids: friday().player_ids + ["ed"] }
-  expect is_allowed("ed", current => {
+  expect rule_against_edit("ed", current => {
     current.games.put("g", with_ed)
     current.game_names.put(("g", "ed"), "Ed")
-  })
+  }) == ""
 
   bo_twice = Game { ..friday(), player_ids: friday().player_ids + ["bo"] }
   expect broken_rule(sample_state(), each("ann", "bo"), current => current.games.put("g", bo_twice))
@@ -247,10 +252,12 @@ test "a round is final once the next is dealt" {
 
 test "only its writer changes a puzzle, and only they or the host take it away" {
   cys = Private("cy", puzzle.read(piano))
-  expect is_allowed("cy", current => current.puzzles.put(("g", "cy"), cys))
-  expect not is_allowed("ann", current => current.puzzles.put(("g", each("ann", "cy")), cys))
-  expect is_allowed(each("ann", "bo"), current => current.puzzles.remove(("g", "bo")))
-  expect not is_allowed("cy", current => current.puzzles.remove(("g", "bo")))
+  expect rule_against_edit("cy", current => current.puzzles.put(("g", "cy"), cys)) == ""
+  expect rule_against_edit("ann", current => current.puzzles.put(("g", each("ann", "cy")), cys))
+    .contains("only its writer")
+  expect rule_against_edit(each("ann", "bo"), current => current.puzzles.remove(("g", "bo"))) == ""
+  expect rule_against_edit("cy", current => current.puzzles.remove(("g", "bo")))
+    .contains("only its writer")
 }
 
 fn scored() -> Round { played(["harp", "kite", "car"], ["piano", "piano", "organ"]) }
@@ -392,7 +399,8 @@ test "a round keeps its word, its clues and who has which pair" {
   )
 
   expect rule_against("ann", dealt(), changed).contains("keeps its word")
-  expect not is_allowed("ann", current => current.rounds.remove(("g", 1)))
+  expect rule_against_edit("ann", current => current.rounds.remove(("g", 1)))
+    .contains("keeps its word")
 }
 
 test "a locked guess never changes" {
