@@ -40,7 +40,7 @@ fn Round.has_tried(self, missing: Ring) -> Bool {
 pub fn Round.keeps_deal_of(self, earlier: Round) -> Bool {
   @setter_id == earlier.setter_id
     and @puzzle == earlier.puzzle
-    and @all_guessers_since(earlier, (was, now) => now.id == was.id and now.missing == was.missing)
+    and @all_guessers_since(earlier, (was, changed) => changed.id == was.id and changed.missing == was.missing)
 }
 
 // The time starts again, in full, as the first guesses are shown. Nothing else moves it.
@@ -51,30 +51,30 @@ pub fn Round.keeps_time_of(self, earlier: Round, now: Moment) -> Bool {
 }
 
 pub fn Round.keeps_guesses_of(self, earlier: Round) -> Bool {
-  @all_guessers_since(earlier, (was, now) => {
-    (was.first is none or now.first == was.first)
-      and (was.second is none or now.second == was.second)
+  @all_guessers_since(earlier, (was, changed) => {
+    (was.first is none or changed.first == was.first)
+      and (was.second is none or changed.second == was.second)
   })
 }
 
 pub fn Round.waited_for_first_guesses(self, earlier: Round) -> Bool {
   earlier.guessers.all(it => it.first is not none)
-    or @all_guessers_since(earlier, (was, now) => now.second == was.second)
+    or @all_guessers_since(earlier, (was, changed) => changed.second == was.second)
 }
 
 // A skip isn't a guess, even if it's the user's own.
 pub fn Round.has_only_guesses_by(self, earlier: Round, user_id: Str) -> Bool {
-  @all_guessers_since(earlier, (was, now) => {
-    (now.first == was.first or (now.id == user_id and now.first != :skipped))
-      and (now.second == was.second or (now.id == user_id and now.second != :skipped))
+  @all_guessers_since(earlier, (was, changed) => {
+    (changed.first == was.first or (changed.id == user_id and changed.first != :skipped))
+      and (changed.second == was.second or (changed.id == user_id and changed.second != :skipped))
   })
 }
 
 // Whoever skips someone can't put words in their mouth.
 pub fn Round.has_only_skips_since(self, earlier: Round) -> Bool {
-  @all_guessers_since(earlier, (was, now) => {
-    (now.first == was.first or now.first == :skipped)
-      and (now.second == was.second or now.second == :skipped)
+  @all_guessers_since(earlier, (was, changed) => {
+    (changed.first == was.first or changed.first == :skipped)
+      and (changed.second == was.second or changed.second == :skipped)
   })
 }
 
@@ -139,8 +139,8 @@ fn Round.has_every_first_guess(self) -> Bool {
 
 fn Round.all_guessers_since(self, earlier: Round, rule: fn(Guesser, Guesser) -> Bool) -> Bool {
   if @guessers.size != earlier.guessers.size { return false }
-  for i, now in @guessers {
-    if not rule(earlier.guessers[i], now) { return false }
+  for i, changed in @guessers {
+    if not rule(earlier.guessers[i], changed) { return false }
   }
 
   true

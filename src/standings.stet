@@ -130,8 +130,8 @@ spec fn Standing.is_one_round_on_from(self, was: Standing, played: Round) -> Boo
     and @points == was.points + 3 * early + 2 * late + 5 * won
 }
 
-proof fn one_more_round_adds_up(now: Standing, was: Standing, db: State, game_id: Str, done: Int) {
-  require 0 <= done < Int.max_value() and now.id == was.id and was.adds_up(db, game_id, done)
-  require db.round_at(game_id, done + 1) is some(played) and now.is_one_round_on_from(was, played)
-  claim now.adds_up(db, game_id, done + 1)
+proof fn one_more_round_adds_up(next: Standing, was: Standing, db: State, game_id: Str, done: Int) {
+  require 0 <= done < Int.max_value() and next.id == was.id and was.adds_up(db, game_id, done)
+  require db.round_at(game_id, done + 1) is some(played) and next.is_one_round_on_from(was, played)
+  claim next.adds_up(db, game_id, done + 1)
 }

@@ -33,11 +33,11 @@ fn rule_against_edit(user_id: Str, role: Int = 0, make_edit: fn(edit State)) -> 
   broken_rule(sample_state(scored()), user_id, role, make_edit)
 }
 
-fn rule_against(user_id: Str, was: Round, now: Round) -> Text {
+fn rule_against(user_id: Str, was: Round, changed: Round) -> Text {
   broken_rule(
     sample_state(was),
     user_id,
-    current => current.rounds.put(("g", 1), Private("g", copy now)),
+    current => current.rounds.put(("g", 1), Private("g", copy changed)),
   )
 }
 
@@ -62,7 +62,7 @@ fn rule_against_start(
   added: [Game],
   user_id: Str = "bo",
   was: [Duration] = [],
-  now: [Duration] = [0s],
+  saved: [Duration] = [0s],
 ) -> Text {
   var before = sample_state()
   before.starts.put(user_id, was.map(age => Moment.epoch() - age))
@@ -72,7 +72,7 @@ fn rule_against_start(
       current.game_names.put((game.code, user_id), "Host")
     }
 
-    current.starts.put(user_id, now.map(age => Moment.epoch() - age))
+    current.starts.put(user_id, saved.map(age => Moment.epoch() - age))
   })
 }
 
@@ -86,17 +86,17 @@ test "whoever starts a game is its host and its only player" {
 
 test "each new game takes one of its starter's places for the day" {
   (nearly, full) = (List.filled(49, 24h), List.filled(50, 24h))
-  expect rule_against_start([alone], was: nearly, now: nearly + [0s]) == ""
-  expect rule_against_start([alone], was: full, now: full + [0s]).contains("places")
-  expect rule_against_start([alone], now: []).contains("places")
-  expect rule_against_start([alone], now: [23h]).contains("places")
+  expect rule_against_start([alone], was: nearly, saved: nearly + [0s]) == ""
+  expect rule_against_start([alone], was: full, saved: full + [0s]).contains("places")
+  expect rule_against_start([alone], saved: []).contains("places")
+  expect rule_against_start([alone], saved: [23h]).contains("places")
   expect rule_against_start([alone], was: [0s]).contains("places")
   expect rule_against_start([alone, Game { ..alone, code: "C" }]).contains("places")
 }
 
 test "nothing frees a place within 24 hours" {
-  expect rule_against_start([], was: [24h + 1ms, 1h], now: [1h]) == ""
-  expect rule_against_start([], was: [each(24h, 1h), 1h], now: [1h]).contains("frees a place")
+  expect rule_against_start([], was: [24h + 1ms, 1h], saved: [1h]) == ""
+  expect rule_against_start([], was: [each(24h, 1h), 1h], saved: [1h]).contains("frees a place")
 }
 
 test "only the host changes a game, apart from someone joining or leaving" {
@@ -140,10 +140,10 @@ test "nobody takes a second seat in a game" {
     .contains("second seat")
 }
 
-fn rule_against_game(user_id: Str, was: Game, now: Game) -> Text {
+fn rule_against_game(user_id: Str, was: Game, changed: Game) -> Text {
   var before = sample_state()
   before.games.put("g", was)
-  broken_rule(before, user_id, current => current.games.put("g", now))
+  broken_rule(before, user_id, current => current.games.put("g", changed))
 }
 
 test "a player is only sat out by themselves or the host" {
@@ -417,9 +417,9 @@ test "second guesses wait for all the first ones" {
 }
 
 test "nobody guesses for someone else, and only the host skips them" {
-  (was, now) = (with_guesses(["harp"]), with_guesses(["harp", "kite"]))
-  expect rule_against("bo", was, now) == ""
-  expect rule_against(each("ann", "sam"), was, now).contains("nobody guesses for")
+  (was, changed) = (with_guesses(["harp"]), with_guesses(["harp", "kite"]))
+  expect rule_against("bo", was, changed) == ""
+  expect rule_against(each("ann", "sam"), was, changed).contains("nobody guesses for")
 
   halfway = with_guesses(["harp", "kite", "car"])
   var skipped = copy halfway
@@ -502,10 +502,10 @@ test "rulings wait for all the second guesses, even the host's" {
 test "the last guess may ask for rulings, but can't bring one with it" {
   var was = with_guesses(["harp", "kite", "car"])
   for id in ["bo", "cy"] { was.lock(id, :second, :passed, noon) }
-  var now = copy was
-  now.lock("ann", :second, said("paino"), noon)
-  expect now.progress().stage is :rulings and rule_against("ann", was, now) == ""
-  expect rule_against("ann", was, with_ruling(now, "paino", :counts)).contains("rulings wait")
+  var changed = copy was
+  changed.lock("ann", :second, said("paino"), noon)
+  expect changed.progress().stage is :rulings and rule_against("ann", was, changed) == ""
+  expect rule_against("ann", was, with_ruling(changed, "paino", :counts)).contains("rulings wait")
 }
 
 test "a ruling can be changed, but is never dropped, or owed again" {

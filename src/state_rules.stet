@@ -2,8 +2,8 @@
 part of state
 
 fn games_start_alone(before: State, after: State, user_id: Str) -> Bool {
-  after.games.all_changes(before.games, (_, was, now) => {
-    was is not none or now?.player_ids == [user_id]
+  after.games.all_changes(before.games, (_, was, changed) => {
+    was is not none or changed?.player_ids == [user_id]
   })
 }
 
@@ -31,28 +31,28 @@ fn games_stay_over(before: State, after: State) -> Bool {
 fn only_host_runs_game(before: State, after: State, user_id: Str) -> Bool {
   after.games.all_changes(before.games, (_, old_game, new_game) => {
     was = old_game else return true
-    was.host_id == user_id or (new_game is some(now) and now.differs_only_by(was, user_id))
+    was.host_id == user_id or (new_game is some(changed) and changed.differs_only_by(was, user_id))
   })
 }
 
-fn takeovers_wait(before: State, after: State, user_id: Str, time: Moment) -> Bool {
-  all_game_edits(before, after, (_, was, now) => {
-    if now.host_id == was.host_id or was.host_id == user_id { return true }
-    now.host_id == user_id
+fn takeovers_wait(before: State, after: State, user_id: Str, now: Moment) -> Bool {
+  all_game_edits(before, after, (_, was, changed) => {
+    if changed.host_id == was.host_id or was.host_id == user_id { return true }
+    changed.host_id == user_id
       and was.player_ids.has(user_id)
       and was.takeover_at is some(due)
-      and time >= due
+      and now >= due
   })
 }
 
-fn questions_get_whole_wait(before: State, after: State, user_id: Str, time: Moment) -> Bool {
+fn questions_get_whole_wait(before: State, after: State, user_id: Str, now: Moment) -> Bool {
   after.games.all_changes(before.games, (_, old_game, new_game) => {
     due = new_game?.takeover_at else return true
     was = old_game else return false
     if was.takeover_at is some(fixed) { return due == fixed }
     was.player_ids.has(user_id)
       and was.host_id != user_id
-      and due == time + host_wait(was.guess_time)
+      and due == now + host_wait(was.guess_time)
   })
 }
 
@@ -65,28 +65,28 @@ table host_wait(guess_time: GuessTime) -> Duration {
 
 // A new host would otherwise be taken over from with no wait of their own.
 fn questions_end_with_host(before: State, after: State, user_id: Str) -> Bool {
-  all_game_edits(before, after, (_, was, now) => {
-    if now.host_id != was.host_id { return now.takeover_at is none }
-    was.takeover_at is none or now.takeover_at is not none or was.host_id == user_id
+  all_game_edits(before, after, (_, was, changed) => {
+    if changed.host_id != was.host_id { return changed.takeover_at is none }
+    was.takeover_at is none or changed.takeover_at is not none or was.host_id == user_id
   })
 }
 
 // A host could otherwise get rid of a round in play, or of a result.
 fn games_are_kept(before: State, after: State) -> Bool {
-  after.games.all_changes(before.games, (_, _, now) => now is not none)
+  after.games.all_changes(before.games, (_, _, changed) => changed is not none)
 }
 
 fn players_seat_themselves(before: State, after: State, user_id: Str) -> Bool {
-  after.games.all_changes(before.games, (game_id, _, now) => {
-    seats = now?.player_ids else return true
+  after.games.all_changes(before.games, (game_id, _, changed) => {
+    seats = changed?.player_ids else return true
     seats.all(id => id == user_id or before.is_player(game_id, id))
   })
 }
 
 fn one_seat_each(before: State, after: State) -> Bool {
-  after.games.all_changes(before.games, (_, was, now) => {
-    seats = now?.player_ids else return true
-    seats.all(id => seats_of(now, id) <= max(1, seats_of(was, id)))
+  after.games.all_changes(before.games, (_, was, changed) => {
+    seats = changed?.player_ids else return true
+    seats.all(id => seats_of(changed, id) <= max(1, seats_of(was, id)))
   })
 }
 
@@ -94,26 +94,26 @@ fn seats_of(game: Game?, player_id: Str) -> Int {
   if game is some(saved) { saved.player_ids.count(id => id == player_id) } else { 0 }
 }
 
-fn only_sat_out_fairly(before: State, after: State, user_id: Str, time: Moment) -> Bool {
-  all_game_edits(before, after, (game_id, was, now) => {
-    now.sitting_out_ids.all(id => {
+fn only_sat_out_fairly(before: State, after: State, user_id: Str, now: Moment) -> Bool {
+  all_game_edits(before, after, (game_id, was, changed) => {
+    changed.sitting_out_ids.all(id => {
       was.sitting_out_ids.has(id)
         or id == user_id
         or was.host_id == user_id
-        or (id == was.host_id and now.host_id == user_id)
-        or (was.player_ids.has(user_id) and before.is_overdue(game_id, id, time))
+        or (id == was.host_id and changed.host_id == user_id)
+        or (was.player_ids.has(user_id) and before.is_overdue(game_id, id, now))
     })
   })
 }
 
-fn State.is_overdue(self, game_id: Str, player_id: Str, time: Moment) -> Bool {
+fn State.is_overdue(self, game_id: Str, player_id: Str, now: Moment) -> Bool {
   last = @rounds.get((game_id, @round_count(game_id))) else return false
-  opened(last).is_out_of_time(time) and opened(last).is_held_up_by(player_id)
+  opened(last).is_out_of_time(now) and opened(last).is_held_up_by(player_id)
 }
 
 fn players_bring_themselves_back(before: State, after: State, user_id: Str) -> Bool {
-  all_game_edits(before, after, (_, was, now) => {
-    was.sitting_out_ids.all(id => id == user_id or not is_in(now, id))
+  all_game_edits(before, after, (_, was, changed) => {
+    was.sitting_out_ids.all(id => id == user_id or not is_in(changed, id))
   })
 }
 
@@ -122,8 +122,8 @@ fn is_in(game: Game, player_id: Str) -> Bool {
 }
 
 fn players_are_named(before: State, after: State) -> Bool {
-  after.games.all_changes(before.games, (game_id, _, now) => {
-    seats = now?.player_ids else return true
+  after.games.all_changes(before.games, (game_id, _, changed) => {
+    seats = changed?.player_ids else return true
     seats.all(id => before.is_player(game_id, id) or after.game_names.has((game_id, id)))
   })
 }
@@ -133,15 +133,15 @@ fn game_names_stay(before: State, after: State) -> Bool {
 }
 
 fn game_names_differ(before: State, after: State) -> Bool {
-  after.game_names.all_changes(before.game_names, ((game_id, _), _, now) => {
-    name = now else return true
+  after.game_names.all_changes(before.game_names, ((game_id, _), _, changed) => {
+    name = changed else return true
     after.game_names.count_by(it => it.name, (game_id, game_names.key(name))) <= 1
   })
 }
 
 fn only_own_puzzle(before: State, after: State, user_id: Str) -> Bool {
-  after.puzzles.all_changes(before.puzzles, ((game_id, writer_id), _, now) => {
-    if now is some(stored) {
+  after.puzzles.all_changes(before.puzzles, ((game_id, writer_id), _, changed) => {
+    if changed is some(stored) {
       writer_id == user_id and stored.owner == writer_id
     } else {
       writer_id == user_id or before.is_host(game_id, user_id)
@@ -175,11 +175,11 @@ fn deals_take_everyone(before: State, after: State) -> Bool {
   })
 }
 
-fn deals_start_the_clock(before: State, after: State, time: Moment) -> Bool {
+fn deals_start_the_clock(before: State, after: State, now: Moment) -> Bool {
   all_deals(before, after, (game_id, _, dealt) => {
     game = before.games.get(game_id) else return false
     length = game.guess_time.length else return dealt.timer is none
-    dealt.timer is some(timer) and timer.length == length and timer.ends_at == time + length
+    dealt.timer is some(timer) and timer.length == length and timer.ends_at == now + length
   })
 }
 
@@ -194,17 +194,17 @@ fn deals_are_limited(before: State, after: State) -> Bool {
 }
 
 fn games_end_between_rounds(before: State, after: State) -> Bool {
-  after.games.all_changes(before.games, (game_id, _, now) => {
-    now?.is_over != true or after.is_between_rounds(game_id)
+  after.games.all_changes(before.games, (game_id, _, changed) => {
+    changed?.is_over != true or after.is_between_rounds(game_id)
   })
 }
 
 fn deals_stand(before: State, after: State) -> Bool {
-  all_moves(before, after, (_, was, now) => now.keeps_deal_of(was))
+  all_moves(before, after, (_, was, changed) => changed.keeps_deal_of(was))
 }
 
-fn clocks_stand(before: State, after: State, time: Moment) -> Bool {
-  all_moves(before, after, (_, was, now) => now.keeps_time_of(was, time))
+fn clocks_stand(before: State, after: State, now: Moment) -> Bool {
+  all_moves(before, after, (_, was, changed) => changed.keeps_time_of(was, now))
 }
 
 fn only_latest_changes(before: State, after: State) -> Bool {
@@ -214,42 +214,42 @@ fn only_latest_changes(before: State, after: State) -> Bool {
 }
 
 fn guesses_stay_locked(before: State, after: State) -> Bool {
-  all_moves(before, after, (_, was, now) => now.keeps_guesses_of(was))
+  all_moves(before, after, (_, was, changed) => changed.keeps_guesses_of(was))
 }
 
 fn guesses_come_in_order(before: State, after: State) -> Bool {
-  all_moves(before, after, (_, was, now) => now.waited_for_first_guesses(was))
+  all_moves(before, after, (_, was, changed) => changed.waited_for_first_guesses(was))
 }
 
-fn only_own_guess(before: State, after: State, user_id: Str, time: Moment) -> Bool {
-  all_moves(before, after, (game_id, was, now) => {
-    may_skip = before.is_host(game_id, user_id) or was.is_out_of_time(time)
-    now.has_only_guesses_by(was, user_id) or (may_skip and now.has_only_skips_since(was))
+fn only_own_guess(before: State, after: State, user_id: Str, now: Moment) -> Bool {
+  all_moves(before, after, (game_id, was, changed) => {
+    may_skip = before.is_host(game_id, user_id) or was.is_out_of_time(now)
+    changed.has_only_guesses_by(was, user_id) or (may_skip and changed.has_only_skips_since(was))
   })
 }
 
-fn only_host_decides(before: State, after: State, user_id: Str, time: Moment) -> Bool {
-  all_moves(before, after, (game_id, was, now) => {
+fn only_host_decides(before: State, after: State, user_id: Str, now: Moment) -> Bool {
+  all_moves(before, after, (game_id, was, changed) => {
     before.is_host(game_id, user_id)
-      or now.decides_nothing_since(was)
-      or (was.is_out_of_time(time) and now.is_called_off_for_untried_pair(was))
+      or changed.decides_nothing_since(was)
+      or (was.is_out_of_time(now) and changed.is_called_off_for_untried_pair(was))
   })
 }
 
 fn rulings_wait(before: State, after: State) -> Bool {
-  all_moves(before, after, (_, was, now) => now.waited_to_rule(was))
+  all_moves(before, after, (_, was, changed) => changed.waited_to_rule(was))
 }
 
 fn rulings_are_only_settled(before: State, after: State) -> Bool {
-  all_moves(before, after, (_, was, now) => now.only_settles_rulings_of(was))
+  all_moves(before, after, (_, was, changed) => changed.only_settles_rulings_of(was))
 }
 
 fn called_off_in_time(before: State, after: State) -> Bool {
-  all_moves(before, after, (_, was, now) => now.was_called_off_in_time(was))
+  all_moves(before, after, (_, was, changed) => changed.was_called_off_in_time(was))
 }
 
 fn called_off_rounds_stay(before: State, after: State) -> Bool {
-  all_moves(before, after, (_, was, now) => not was.is_called_off or now == was)
+  all_moves(before, after, (_, was, changed) => not was.is_called_off or changed == was)
 }
 
 // Someone who has left or been removed is still among their last round's guessers.
@@ -265,15 +265,15 @@ fn only_players_play(before: State, after: State, user_id: Str) -> Bool {
 }
 
 fn rounds_belong_to_game(before: State, after: State) -> Bool {
-  after.rounds.all_changes(before.rounds, ((game_id, _), _, now) => now?.owner == game_id)
+  after.rounds.all_changes(before.rounds, ((game_id, _), _, changed) => changed?.owner == game_id)
 }
 
 // Tests each game that was edited, with its id.
 fn all_game_edits(before: State, after: State, rule: fn(Str, Game, Game) -> Bool) -> Bool {
   after.games.all_changes(before.games, (game_id, old_game, new_game) => {
     was = old_game else return true
-    now = new_game else return true
-    rule(game_id, was, now)
+    changed = new_game else return true
+    rule(game_id, was, changed)
   })
 }
 
@@ -281,15 +281,15 @@ fn all_game_edits(before: State, after: State, rule: fn(Str, Game, Game) -> Bool
 fn all_moves(before: State, after: State, rule: fn(Str, Round, Round) -> Bool) -> Bool {
   after.rounds.all_changes(before.rounds, ((game_id, _), old_row, new_row) => {
     was = old_row else return true
-    now = new_row else return false
-    rule(game_id, opened(was), opened(now))
+    changed = new_row else return false
+    rule(game_id, opened(was), opened(changed))
   })
 }
 
 // Tests each round that was added, with its game's id and its number.
 fn all_deals(before: State, after: State, rule: fn(Str, Int, Round) -> Bool) -> Bool {
-  after.rounds.all_changes(before.rounds, ((game_id, number), was, now) => {
-    was is not none or (now is some(stored) and rule(game_id, number, opened(stored)))
+  after.rounds.all_changes(before.rounds, ((game_id, number), was, changed) => {
+    was is not none or (changed is some(stored) and rule(game_id, number, opened(stored)))
   })
 }
 
