@@ -44,12 +44,3 @@ pub fn Game.with_sitting_out(self, ids: [Text]) -> Game {
 pub fn Game.with_back_in(self, player_id: Str) -> Game {
   Game { ..self, sitting_out_ids: @sitting_out_ids.filter(id => id != player_id) }
 }
-
-// Whether the only difference is that this player has joined or left. Who is sitting out, who is
-// hosting and the question to the host have rules of their own.
-pub fn Game.differs_only_by(self, earlier: Game, player_id: Str) -> Bool {
-  (@title, @code, @is_over, @guess_time)
-      == (earlier.title, earlier.code, earlier.is_over, earlier.guess_time)
-    and @player_ids.all(id => id == player_id or earlier.player_ids.has(id))
-    and earlier.player_ids.all(id => id == player_id or @player_ids.has(id))
-}

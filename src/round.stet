@@ -156,7 +156,7 @@ pub fn Round.lock(edit self, guesser_id: Str, attempt: Attempt, answer: Answer, 
   claim @keeps_deal_of(old self) and @keeps_guesses_of(old self)
   claim @waited_for_first_guesses(old self) and @decides_nothing_since(old self)
   claim @waited_to_rule(old self) and @only_settles_rulings_of(old self)
-  claim @keeps_time_of(old self, now)
+  claim @keeps_time_of(old self, now) and @keeps_edition_of(old self)
   claim if answer is not :skipped { @has_only_guesses_by(old self, guesser_id) }
   claim if answer is :skipped { @has_only_skips_since(old self) }
   claim if succeeds {

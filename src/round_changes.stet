@@ -99,14 +99,18 @@ fn Round.only_asks_for_rulings_since(self, earlier: Round) -> Bool {
 }
 
 // Dropping a ruling that's owed would score the round without it, and asking for one again would
-// take back points that had been shown. So could judging its guesses by another edition.
+// take back points that had been shown.
 pub fn Round.only_settles_rulings_of(self, earlier: Round) -> Bool {
   not earlier.has_every_guess()
-    or (@edition == earlier.edition
-      and earlier.rulings.all((spelling, _) => @rulings.has(spelling))
+    or (earlier.rulings.all((spelling, _) => @rulings.has(spelling))
       and @rulings.all((spelling, verdict) => {
         verdict is not :owed or earlier.rulings.get(spelling) == :owed
       }))
+}
+
+// Judging its guesses again by other spelling rules could take back points that had been shown.
+pub fn Round.keeps_edition_of(self, earlier: Round) -> Bool {
+  not earlier.has_every_guess() or @edition == earlier.edition
 }
 
 pub fn Round.was_called_off_in_time(self, earlier: Round) -> Bool {

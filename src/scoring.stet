@@ -152,7 +152,7 @@ pub fn Round.rule_on(edit self, spelling: Str, does_count: Bool) {
     @rulings.get(key) == if does_count { Verdict.counts } else { :misses }
   }
 
-  claim @only_settles_rulings_of(old self)
+  claim @only_settles_rulings_of(old self) and @keeps_edition_of(old self)
   claim every other: Text {
     other == key or @rulings.get(other) == (old @rulings).get(other)
   }

@@ -281,10 +281,16 @@ pub State is saved_state.Stored {
     proved require kept_rulings_wait
 
     kept_rulings_are_only_settled = tx.keeps_rule(
-      "a ruling is never dropped, or owed again, and a round is judged by one edition",
+      "a ruling is never dropped, or owed again",
       rulings_are_only_settled(before, after),
     )
     proved require kept_rulings_are_only_settled
+
+    kept_editions_stand = tx.keeps_rule(
+      "a round is judged by one edition of the spelling rules",
+      editions_stand(before, after),
+    )
+    proved require kept_editions_stand
 
     kept_called_off_in_time = tx.keeps_rule(
       "a round can't be called off once the first guesses are shown",

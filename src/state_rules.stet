@@ -28,11 +28,23 @@ fn games_stay_over(before: State, after: State) -> Bool {
   after.games.all_old_rows(before.games, was => not was.is_over)
 }
 
+// Who is sitting out, who is hosting and the question to the host have rules of their own.
 fn only_host_runs_game(before: State, after: State, user_id: Str) -> Bool {
   after.games.all_changes(before.games, (_, old_game, new_game) => {
     was = old_game else return true
-    was.host_id == user_id or (new_game is some(changed) and changed.differs_only_by(was, user_id))
+    if was.host_id == user_id { return true }
+    changed = new_game else return false
+    have_same_settings(was, changed) and have_same_other_players(was, changed, user_id)
   })
+}
+
+fn have_same_settings(a: Game, b: Game) -> Bool {
+  (a.title, a.code, a.is_over, a.guess_time) == (b.title, b.code, b.is_over, b.guess_time)
+}
+
+fn have_same_other_players(a: Game, b: Game, user_id: Str) -> Bool {
+  a.player_ids.all(id => id == user_id or b.player_ids.has(id))
+    and b.player_ids.all(id => id == user_id or a.player_ids.has(id))
 }
 
 fn takeovers_wait(before: State, after: State, user_id: Str, now: Moment) -> Bool {
@@ -242,6 +254,10 @@ fn rulings_wait(before: State, after: State) -> Bool {
 
 fn rulings_are_only_settled(before: State, after: State) -> Bool {
   all_moves(before, after, (_, was, changed) => changed.only_settles_rulings_of(was))
+}
+
+fn editions_stand(before: State, after: State) -> Bool {
+  all_moves(before, after, (_, was, changed) => changed.keeps_edition_of(was))
 }
 
 fn called_off_in_time(before: State, after: State) -> Bool {
