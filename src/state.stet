@@ -103,11 +103,7 @@ pub State is saved_state.Stored {
   fn rules(before: State, after: State, edit tx: saved_state.Tx) {
     State { names, games: _, game_names: _, starts: _, puzzles: _, rounds: _ } = after
 
-    only_own_name = names.all_changes(before.names, (member_id, _, _) => member_id == tx.user_id)
-    tx.guard_rule(
-      "only staff can set someone else's name",
-      only_own_name or tx.role >= Role.staff.rank(),
-    )
+    // ## Starting a game
 
     kept_games_start_alone = tx.keeps_rule(
       "whoever starts a game is its host and its only player",
@@ -125,9 +121,7 @@ pub State is saved_state.Stored {
       tx.keeps_rule("nothing frees a place within 24 hours", starts_are_kept(before, after, tx.now))
     proved require kept_starts_are_kept
 
-    kept_games_stay_over =
-      tx.keeps_rule("a game that has ended never changes", games_stay_over(before, after))
-    proved require kept_games_stay_over
+    // ## Hosting
 
     kept_only_host_runs_game = tx.keeps_rule(
       "only the host ends a game, or changes its name, its code, its clock or another's seat",
@@ -153,8 +147,20 @@ pub State is saved_state.Stored {
     )
     proved require kept_questions_end_with_host
 
+    // ## Ending a game
+
     kept_games_are_kept = tx.keeps_rule("a game is never deleted", games_are_kept(before, after))
     proved require kept_games_are_kept
+
+    kept_games_end_between_rounds =
+      tx.keeps_rule("a game only ends between rounds", games_end_between_rounds(before, after))
+    proved require kept_games_end_between_rounds
+
+    kept_games_stay_over =
+      tx.keeps_rule("a game that has ended never changes", games_stay_over(before, after))
+    proved require kept_games_stay_over
+
+    // ## Seats and sitting out
 
     kept_players_seat_themselves = tx.keeps_rule(
       "nobody is put in a game by someone else",
@@ -178,6 +184,14 @@ pub State is saved_state.Stored {
     )
     proved require kept_players_bring_themselves_back
 
+    // ## Names
+
+    only_own_name = names.all_changes(before.names, (member_id, _, _) => member_id == tx.user_id)
+    tx.guard_rule(
+      "only staff can set someone else's name",
+      only_own_name or tx.role >= Role.staff.rank(),
+    )
+
     kept_players_are_named = tx.keeps_rule(
       "whoever takes a seat has a name in that game",
       players_are_named(before, after),
@@ -192,11 +206,15 @@ pub State is saved_state.Stored {
       tx.keeps_rule("no two people in a game have the same name", game_names_differ(before, after))
     proved require kept_game_names_differ
 
+    // ## Puzzles
+
     kept_only_own_puzzle = tx.keeps_rule(
       "only its writer changes a puzzle, and only they or the host take it away",
       only_own_puzzle(before, after, tx.user_id),
     )
     proved require kept_only_own_puzzle
+
+    // ## Deals
 
     kept_only_host_deals = tx.keeps_rule(
       "only the host deals, and a round begins with no guesses",
@@ -216,12 +234,6 @@ pub State is saved_state.Stored {
     )
     proved require kept_deals_take_everyone
 
-    kept_deals_start_the_clock = tx.keeps_rule(
-      "a round is dealt with its game's clock, which starts then",
-      deals_start_the_clock(before, after, tx.now),
-    )
-    proved require kept_deals_start_the_clock
-
     kept_deals_come_in_order = tx.keeps_rule(
       "a round has the next number, and waits for the one before it to finish",
       deals_come_in_order(before, after),
@@ -232,15 +244,19 @@ pub State is saved_state.Stored {
       tx.keeps_rule("no round is dealt past a game's limit", deals_are_limited(before, after))
     proved require kept_deals_are_limited
 
-    kept_games_end_between_rounds =
-      tx.keeps_rule("a game only ends between rounds", games_end_between_rounds(before, after))
-    proved require kept_games_end_between_rounds
-
     kept_deals_stand = tx.keeps_rule(
       "a round keeps its word, its clues and who has which pair",
       deals_stand(before, after),
     )
     proved require kept_deals_stand
+
+    // ## The clock
+
+    kept_deals_start_the_clock = tx.keeps_rule(
+      "a round is dealt with its game's clock, which starts then",
+      deals_start_the_clock(before, after, tx.now),
+    )
+    proved require kept_deals_start_the_clock
 
     kept_clocks_stand = tx.keeps_rule(
       "a round keeps its clock, which only starts again as the first guesses are shown",
@@ -248,11 +264,25 @@ pub State is saved_state.Stored {
     )
     proved require kept_clocks_stand
 
+    // ## Any change to a round
+
     kept_only_latest_changes = tx.keeps_rule(
       "a round is final once the next is dealt or the game has ended",
       only_latest_changes(before, after),
     )
     proved require kept_only_latest_changes
+
+    kept_only_players_play = tx.keeps_rule(
+      "only a game's players write its puzzles or change its rounds",
+      only_players_play(before, after, tx.user_id),
+    )
+    proved require kept_only_players_play
+
+    kept_rounds_belong_to_game =
+      tx.keeps_rule("a round belongs to its own game", rounds_belong_to_game(before, after))
+    proved require kept_rounds_belong_to_game
+
+    // ## Guesses and skips
 
     kept_guesses_stay_locked =
       tx.keeps_rule("a locked guess never changes", guesses_stay_locked(before, after))
@@ -269,6 +299,8 @@ pub State is saved_state.Stored {
       only_own_guess(before, after, tx.user_id, tx.now),
     )
     proved require kept_only_own_guess
+
+    // ## Rulings and calling off
 
     kept_only_host_decides = tx.keeps_rule(
       "only the host rules on a spelling or calls a round off unless time is up with a pair untried",
@@ -303,15 +335,5 @@ pub State is saved_state.Stored {
       called_off_rounds_stay(before, after),
     )
     proved require kept_called_off_rounds_stay
-
-    kept_only_players_play = tx.keeps_rule(
-      "only a game's players write its puzzles or change its rounds",
-      only_players_play(before, after, tx.user_id),
-    )
-    proved require kept_only_players_play
-
-    kept_rounds_belong_to_game =
-      tx.keeps_rule("a round belongs to its own game", rounds_belong_to_game(before, after))
-    proved require kept_rounds_belong_to_game
   }
 }

@@ -1,5 +1,8 @@
-// The tests behind `State.rules`, which says each one in words. state.tests breaks each on purpose.
+// The tests behind `State.rules`, which says each one in words, under the same headings.
+// state.tests breaks each on purpose. `was` is a row before the change, and `changed` is after it.
 part of state
+
+// ## Starting a game
 
 fn games_start_alone(before: State, after: State, user_id: Str) -> Bool {
   after.games.all_changes(before.games, (_, was, changed) => {
@@ -24,9 +27,7 @@ fn starts_are_kept(before: State, after: State, now: Moment) -> Bool {
   })
 }
 
-fn games_stay_over(before: State, after: State) -> Bool {
-  after.games.all_old_rows(before.games, was => not was.is_over)
-}
+// ## Hosting
 
 // Who is sitting out, who is hosting and the question to the host have rules of their own.
 fn only_host_runs_game(before: State, after: State, user_id: Str) -> Bool {
@@ -83,10 +84,24 @@ fn questions_end_with_host(before: State, after: State, user_id: Str) -> Bool {
   })
 }
 
+// ## Ending a game
+
 // A host could otherwise get rid of a round in play, or of a result.
 fn games_are_kept(before: State, after: State) -> Bool {
   after.games.all_changes(before.games, (_, _, changed) => changed is not none)
 }
+
+fn games_end_between_rounds(before: State, after: State) -> Bool {
+  after.games.all_changes(before.games, (game_id, _, changed) => {
+    changed?.is_over != true or after.is_between_rounds(game_id)
+  })
+}
+
+fn games_stay_over(before: State, after: State) -> Bool {
+  after.games.all_old_rows(before.games, was => not was.is_over)
+}
+
+// ## Seats and sitting out
 
 fn players_seat_themselves(before: State, after: State, user_id: Str) -> Bool {
   after.games.all_changes(before.games, (game_id, _, changed) => {
@@ -129,9 +144,7 @@ fn players_bring_themselves_back(before: State, after: State, user_id: Str) -> B
   })
 }
 
-fn is_in(game: Game, player_id: Str) -> Bool {
-  game.player_ids.has(player_id) and not game.sitting_out_ids.has(player_id)
-}
+// ## Names
 
 fn players_are_named(before: State, after: State) -> Bool {
   after.games.all_changes(before.games, (game_id, _, changed) => {
@@ -151,6 +164,8 @@ fn game_names_differ(before: State, after: State) -> Bool {
   })
 }
 
+// ## Puzzles
+
 fn only_own_puzzle(before: State, after: State, user_id: Str) -> Bool {
   after.puzzles.all_changes(before.puzzles, ((game_id, writer_id), _, changed) => {
     if changed is some(stored) {
@@ -160,6 +175,8 @@ fn only_own_puzzle(before: State, after: State, user_id: Str) -> Bool {
     }
   })
 }
+
+// ## Deals
 
 fn only_host_deals(before: State, after: State, user_id: Str) -> Bool {
   all_deals(before, after, (game_id, _, dealt) => {
@@ -187,14 +204,6 @@ fn deals_take_everyone(before: State, after: State) -> Bool {
   })
 }
 
-fn deals_start_the_clock(before: State, after: State, now: Moment) -> Bool {
-  all_deals(before, after, (game_id, _, dealt) => {
-    game = before.games.get(game_id) else return false
-    length = game.guess_time.length else return dealt.timer is none
-    dealt.timer is some(timer) and timer.length == length and timer.ends_at == now + length
-  })
-}
-
 fn deals_come_in_order(before: State, after: State) -> Bool {
   all_deals(before, after, (game_id, number, _) => {
     number == before.round_count(game_id) + 1 and before.is_between_rounds(game_id)
@@ -205,25 +214,49 @@ fn deals_are_limited(before: State, after: State) -> Bool {
   all_deals(before, after, (_, number, _) => number <= max_rounds)
 }
 
-fn games_end_between_rounds(before: State, after: State) -> Bool {
-  after.games.all_changes(before.games, (game_id, _, changed) => {
-    changed?.is_over != true or after.is_between_rounds(game_id)
-  })
-}
-
 fn deals_stand(before: State, after: State) -> Bool {
   all_moves(before, after, (_, was, changed) => changed.keeps_deal_of(was))
+}
+
+// ## The clock
+
+fn deals_start_the_clock(before: State, after: State, now: Moment) -> Bool {
+  all_deals(before, after, (game_id, _, dealt) => {
+    game = before.games.get(game_id) else return false
+    length = game.guess_time.length else return dealt.timer is none
+    dealt.timer is some(timer) and timer.length == length and timer.ends_at == now + length
+  })
 }
 
 fn clocks_stand(before: State, after: State, now: Moment) -> Bool {
   all_moves(before, after, (_, was, changed) => changed.keeps_time_of(was, now))
 }
 
+// ## Any change to a round
+
 fn only_latest_changes(before: State, after: State) -> Bool {
   after.rounds.all_changes(before.rounds, ((game_id, number), _, _) => {
     number >= before.round_count(game_id) and before.games.get(game_id)?.is_over == false
   })
 }
+
+// Someone who has left or been removed is still among their last round's guessers.
+fn only_players_play(before: State, after: State, user_id: Str) -> Bool {
+  after.puzzles.all_changes(
+    before.puzzles,
+    ((game_id, _), _, _) => before.is_player(game_id, user_id),
+  )
+    and after.rounds.all_changes(
+      before.rounds,
+      ((game_id, _), _, _) => before.is_player(game_id, user_id),
+    )
+}
+
+fn rounds_belong_to_game(before: State, after: State) -> Bool {
+  after.rounds.all_changes(before.rounds, ((game_id, _), _, changed) => changed?.owner == game_id)
+}
+
+// ## Guesses and skips
 
 fn guesses_stay_locked(before: State, after: State) -> Bool {
   all_moves(before, after, (_, was, changed) => changed.keeps_guesses_of(was))
@@ -239,6 +272,8 @@ fn only_own_guess(before: State, after: State, user_id: Str, now: Moment) -> Boo
     changed.has_only_guesses_by(was, user_id) or (may_skip and changed.has_only_skips_since(was))
   })
 }
+
+// ## Rulings and calling off
 
 fn only_host_decides(before: State, after: State, user_id: Str, now: Moment) -> Bool {
   all_moves(before, after, (game_id, was, changed) => {
@@ -268,21 +303,7 @@ fn called_off_rounds_stay(before: State, after: State) -> Bool {
   all_moves(before, after, (_, was, changed) => not was.is_called_off or changed == was)
 }
 
-// Someone who has left or been removed is still among their last round's guessers.
-fn only_players_play(before: State, after: State, user_id: Str) -> Bool {
-  after.puzzles.all_changes(
-    before.puzzles,
-    ((game_id, _), _, _) => before.is_player(game_id, user_id),
-  )
-    and after.rounds.all_changes(
-      before.rounds,
-      ((game_id, _), _, _) => before.is_player(game_id, user_id),
-    )
-}
-
-fn rounds_belong_to_game(before: State, after: State) -> Bool {
-  after.rounds.all_changes(before.rounds, ((game_id, _), _, changed) => changed?.owner == game_id)
-}
+// ## What several rules use
 
 // Tests each game that was edited, with its id.
 fn all_game_edits(before: State, after: State, rule: fn(Str, Game, Game) -> Bool) -> Bool {
@@ -316,6 +337,10 @@ fn State.is_between_rounds(self, game_id: Str) -> Bool {
 
 fn opened<T: Copy>(stored: Private<T>) -> T {
   stored.read(private_rows.read_as(stored.owner)) else never
+}
+
+fn is_in(game: Game, player_id: Str) -> Bool {
+  game.player_ids.has(player_id) and not game.sitting_out_ids.has(player_id)
 }
 
 fn State.is_host(self, game_id: Str, user_id: Str) -> Bool {
