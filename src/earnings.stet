@@ -18,8 +18,8 @@ pub spec fn Round.is_won_by(self, player_id: Str) -> Bool {
 
 spec fn Round.is_settled(self) -> Bool {
   not @is_called_off
-    and not @awaits_a_first_guess()
-    and not @awaits_a_second_guess()
+    and not @spec_awaits_a_first_guess()
+    and not @spec_awaits_a_second_guess()
     and every _, verdict in @rulings { verdict is not :owed }
 }
 

@@ -5,7 +5,7 @@ part of round
 // The caller says which guess it means, so a late press can't land on the next.
 pub fn Round.move_on(edit self, attempt: Attempt, now: Moment) {
   claim succeeds == (old self).may_move_on(attempt, now)
-  claim if succeeds { @is_called_off == (old self).has_untried_pair() }
+  claim if succeeds { @is_called_off == (old self).store_has_an_untried_pair() }
   claim if succeeds and not @is_called_off { @are_locked(attempt) }
   claim if succeeds and @are_locked(:second) { @are_the_near_guesses(@rulings) }
   claim if succeeds { @is_moved_on_from(old self, now) }
@@ -29,10 +29,10 @@ pub fn Round.move_on(edit self, attempt: Attempt, now: Moment) {
 }
 
 spec fn Round.may_move_on(self, attempt: Attempt, now: Moment) -> Bool {
-  @is_out_of_time(now) and (attempt is :first) == @awaits_a_first_guess()
+  @is_out_of_time(now) and (attempt is :first) == @spec_awaits_a_first_guess()
 }
 
-// What `State.rules` needs to know of it.
+// All that the proofs of `State.rules` need to know of a "Move on".
 pub spec fn Round.is_moved_on_from(self, was: Round, now: Moment) -> Bool {
   was.is_out_of_time(now)
     and @keeps_deal_of(was)
@@ -45,8 +45,9 @@ pub spec fn Round.is_moved_on_from(self, was: Round, now: Moment) -> Bool {
     and (@decides_nothing_since(was) or @is_called_off_for_untried_pair(was))
 }
 
+// Whether each pair has had a first guess or a pass.
 fn Round.is_every_pair_tried(self) -> Bool {
-  Ring.all.all(ring => @guessers.any(it => it.tries(ring) and it.first is not none))
+  Ring.all.all(ring => @guessers.any(it => it.covers(ring) and it.first is not none))
 }
 
 // The harm would be a third clue that's given away while some pair has had no try. However a round

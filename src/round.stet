@@ -1,8 +1,15 @@
 // One puzzle, from the deal to the last guess. A Round's secrets are private fields, so other
 // modules can move it on, but can only read it as one player sees it.
+//
+// Some questions are answered three times on purpose, so that a slip in one is caught by another:
+// - The game runs on this file, scoring, moving_on and sight, as with `are_locked(:first)`.
+// - The store's rules use round_changes, as with `store_has_every_first_guess`.
+// - The claims use round_specs, as with `spec_awaits_a_first_guess`. The parts secrecy and earnings
+//   are proofs about what a player sees.
 part earnings
 part moving_on
 part round_changes
+part round_specs
 part scoring
 part secrecy
 part sight
@@ -39,11 +46,13 @@ pub type Round {
   pub readonly is_called_off: Bool = false,
   pub readonly timer: Timer? = none,  // none if it was dealt with no clock
 
-  // The rules that its guesses are judged by, which the last second guess settles for good.
+  // The spelling rules that its guesses are judged by. Nothing is judged until the last second
+  // guess, which sets this to the latest for good, so a deal can leave it at its default. That has
+  // to be `:first`, since a round that was saved before there were editions opens with it.
   edition: words.Edition = :first,
 }
   // Every function that makes or changes a Round has to prove these, so a skip does too.
-  claim has_every_pair(@guessers)
+  claim cover_all_pairs(@guessers)
   claim @guessers.all(guesser => guesser.id != @setter_id)
 
   // allow(slow-guard): a round has at most 11 guessers.
@@ -53,16 +62,19 @@ pub type Round {
 
 pub Round is store.Row
 
-// A guesser who was skipped never tried their pair, so they don't count.
-fn has_every_pair(guessers: [Guesser]) -> Bool {
-  guessers.any(it => it.tries(:red))
-    and guessers.any(it => it.tries(:gold))
-    and guessers.any(it => it.tries(:blue))
+pub fn Round.guesser_ids(self) -> List<Text> { @guessers.map(it => it.id) }
+
+// A pair is covered by a guesser who has tried it or still can, so not by one who was skipped. This
+// holds from the deal on, while `is_every_pair_tried` waits for their answers.
+fn cover_all_pairs(guessers: [Guesser]) -> Bool {
+  guessers.any(it => it.covers(:red))
+    and guessers.any(it => it.covers(:gold))
+    and guessers.any(it => it.covers(:blue))
 }
 
-fn Guesser.tries(self, missing: Ring) -> Bool { @missing == missing and @first != :skipped }
+fn Guesser.covers(self, missing: Ring) -> Bool { @missing == missing and @first != :skipped }
 
-// This doesn't use `tries`, since the code that refuses a skip does.
+// This doesn't use `covers`, since the code that refuses a skip does.
 pub proof fn no_pair_goes_untried(round: Round, missing: Ring) {
   claim any guesser in round.guessers { guesser.missing == missing and guesser.first != :skipped }
 }
@@ -94,7 +106,7 @@ pub fn deal(
   })
 
   prove every ring: Ring {
-    guessers[0].tries(ring) or guessers[1].tries(ring) or guessers[2].tries(ring)
+    guessers[0].covers(ring) or guessers[1].covers(ring) or guessers[2].covers(ring)
   }
 
   Round { setter_id, puzzle, guessers, timer }
@@ -212,7 +224,7 @@ spec fn Round.may_lock(self, guesser_id: Str, attempt: Attempt, answer: Answer) 
         and (answer is not :skipped or any other in @guessers {
           other.id != guesser_id and other.missing == guesser.missing and other.first != :skipped
         })
-      :second => guesser.second is none and not @awaits_a_first_guess()
+      :second => guesser.second is none and not @spec_awaits_a_first_guess()
     }
   }
 }
@@ -221,9 +233,9 @@ fn Round.check_not_called_off(self) {
   if @is_called_off { fail calls.invalid("Someone has called this round off.") }
 }
 
-// Whether someone else is trying this guesser's pair.
+// Whether someone else covers this guesser's pair.
 fn Round.shares_pair(self, guesser: Guesser) -> Bool {
-  @guessers.any(other => other.id != guesser.id and other.tries(guesser.missing))
+  @guessers.any(other => other.id != guesser.id and other.covers(guesser.missing))
 }
 
 fn Round.can_skip(self, guesser_id: Str) -> Bool {
@@ -234,7 +246,7 @@ fn Round.can_skip(self, guesser_id: Str) -> Bool {
 // Once the first guesses are shown it's too late, or a host could cancel a result that they didn't
 // like. From then on, any guesser who has gone quiet can be skipped.
 pub fn Round.call_off(edit self) {
-  claim succeeds == (old self).awaits_a_first_guess()
+  claim succeeds == (old self).spec_awaits_a_first_guess()
   claim if succeeds { @is_called_off }
   claim @waited_to_rule(old self)
 

@@ -1,6 +1,8 @@
-// How a saved round may differ from what it was, for `State.rules`. These don't use the code that
-// makes the moves, so that a slip there is caught here.
+// What `State.rules` asks of a saved round. The moves claim these too, which is how the rules are
+// proved. They don't use the code that makes the moves, so that a slip there is caught here.
 part of round
+
+// ## How far a round has got
 
 pub fn Round.is_unplayed(self) -> Bool {
   not @is_called_off
@@ -10,43 +12,65 @@ pub fn Round.is_unplayed(self) -> Bool {
 
 pub fn Round.is_dealt_from(self, waiting: Puzzle) -> Bool { @puzzle == waiting }
 
-pub spec fn Round.has_word(self, word: Str) -> Bool { words.is_same(@puzzle.word, word) }
+// The store's own version of `are_locked(:first)`.
+fn Round.store_has_every_first_guess(self) -> Bool {
+  claim result != @spec_awaits_a_first_guess()
 
-pub fn Round.guesser_ids(self) -> List<Text> { @guessers.map(it => it.id) }
+  @guessers.all(it => it.first is not none)
+}
 
+// The store's own version of `are_locked(:second)`. The word is out once this is true.
+fn Round.store_has_every_guess(self) -> Bool {
+  claim result == (not @spec_awaits_a_first_guess() and not @spec_awaits_a_second_guess())
+
+  @guessers.all(it => it.first is not none and it.second is not none)
+}
+
+// The store's own version of `Progress.is_finished`.
 pub fn Round.waits_for_nobody(self) -> Bool {
-  @is_called_off or (@has_every_guess() and @rulings.all((_, verdict) => verdict is not :owed))
+  @is_called_off
+    or (@store_has_every_guess() and @rulings.all((_, verdict) => verdict is not :owed))
 }
 
 pub fn Round.is_out_of_time(self, now: Moment) -> Bool {
-  not @is_called_off and not @has_every_guess() and @timer is some(timer) and now >= timer.ends_at
+  not @is_called_off
+    and not @store_has_every_guess()
+    and @timer is some(timer)
+    and now >= timer.ends_at
 }
 
+// The store's own version of `awaits`, for a round that isn't called off.
 pub fn Round.is_held_up_by(self, player_id: Str) -> Bool {
-  are_firsts_in = @has_every_first_guess()
+  are_firsts_in = @store_has_every_first_guess()
   @guessers.any(
     it => it.id == player_id and (it.first is none or (are_firsts_in and it.second is none))
   )
 }
 
-fn Round.has_untried_pair(self) -> Bool {
-  not (@has_tried(:red) and @has_tried(:gold) and @has_tried(:blue))
+// The store's own version of `not is_every_pair_tried()`.
+fn Round.store_has_an_untried_pair(self) -> Bool {
+  not (@store_has_a_try_at(:red) and @store_has_a_try_at(:gold) and @store_has_a_try_at(:blue))
 }
 
-fn Round.has_tried(self, missing: Ring) -> Bool {
+fn Round.store_has_a_try_at(self, missing: Ring) -> Bool {
   @guessers.any(it => it.missing == missing and it.first is some(:word(_) | :passed))
 }
+
+// ## How it may differ from what it was
 
 pub fn Round.keeps_deal_of(self, earlier: Round) -> Bool {
   @setter_id == earlier.setter_id
     and @puzzle == earlier.puzzle
-    and @all_guessers_since(earlier, (was, changed) => changed.id == was.id and changed.missing == was.missing)
+    and @all_guessers_since(
+      earlier,
+      (was, changed) => changed.id == was.id and changed.missing == was.missing,
+    )
 }
 
 // The time starts again, in full, as the first guesses are shown. Nothing else moves it.
 pub fn Round.keeps_time_of(self, earlier: Round, now: Moment) -> Bool {
   was = earlier.timer else return @timer is none
-  are_just_shown = not earlier.has_every_first_guess() and @has_every_first_guess()
+  are_just_shown = not earlier.store_has_every_first_guess() and @store_has_every_first_guess()
   @timer == Timer { ..was, ends_at: if are_just_shown { now + was.length } else { was.ends_at } }
 }
 
@@ -85,23 +109,25 @@ pub fn Round.decides_nothing_since(self, earlier: Round) -> Bool {
 }
 
 pub fn Round.is_called_off_for_untried_pair(self, earlier: Round) -> Bool {
-  @is_called_off and earlier.has_untried_pair() and @rulings == earlier.rulings
+  @is_called_off and earlier.store_has_an_untried_pair() and @rulings == earlier.rulings
 }
 
 pub fn Round.waited_to_rule(self, earlier: Round) -> Bool {
-  earlier.has_every_guess() or @rulings == earlier.rulings or @only_asks_for_rulings_since(earlier)
+  earlier.store_has_every_guess()
+    or @rulings == earlier.rulings
+    or @only_asks_for_rulings_since(earlier)
 }
 
 fn Round.only_asks_for_rulings_since(self, earlier: Round) -> Bool {
-  not earlier.has_every_guess()
-    and @has_every_guess()
+  not earlier.store_has_every_guess()
+    and @store_has_every_guess()
     and @rulings.all((_, verdict) => verdict is :owed)
 }
 
 // Dropping a ruling that's owed would score the round without it, and asking for one again would
 // take back points that had been shown.
 pub fn Round.only_settles_rulings_of(self, earlier: Round) -> Bool {
-  not earlier.has_every_guess()
+  not earlier.store_has_every_guess()
     or (earlier.rulings.all((spelling, _) => @rulings.has(spelling))
       and @rulings.all((spelling, verdict) => {
         verdict is not :owed or earlier.rulings.get(spelling) == :owed
@@ -110,11 +136,11 @@ pub fn Round.only_settles_rulings_of(self, earlier: Round) -> Bool {
 
 // Judging its guesses again by other spelling rules could take back points that had been shown.
 pub fn Round.keeps_edition_of(self, earlier: Round) -> Bool {
-  not earlier.has_every_guess() or @edition == earlier.edition
+  not earlier.store_has_every_guess() or @edition == earlier.edition
 }
 
 pub fn Round.was_called_off_in_time(self, earlier: Round) -> Bool {
-  not @is_called_off or earlier.is_called_off or not @has_every_first_guess()
+  not @is_called_off or earlier.is_called_off or not @store_has_every_first_guess()
 }
 
 // The harm would be a host who cancels a result that they can see coming. So whenever the rule
@@ -126,19 +152,6 @@ pub proof fn calling_off_is_blind(round: Round, earlier: Round, viewer_id: Text)
   claim every seen in earlier.seen_by(viewer_id).guessers {
     seen.id == viewer_id or (seen.first.answer is none and seen.second.answer is none)
   }
-}
-
-// The word is out once this is true.
-fn Round.has_every_guess(self) -> Bool {
-  claim result == (not @awaits_a_first_guess() and not @awaits_a_second_guess())
-
-  @guessers.all(it => it.first is not none and it.second is not none)
-}
-
-fn Round.has_every_first_guess(self) -> Bool {
-  claim result != @awaits_a_first_guess()
-
-  @guessers.all(it => it.first is not none)
 }
 
 fn Round.all_guessers_since(self, earlier: Round, rule: fn(Guesser, Guesser) -> Bool) -> Bool {

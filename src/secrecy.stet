@@ -2,27 +2,13 @@
 // a slip there can't change what's claimed here.
 part of round
 
-spec fn Round.awaits_a_first_guess(self) -> Bool {
-  any guesser in @guessers { guesser.first is none }
-}
-
-spec fn Round.awaits_a_second_guess(self) -> Bool {
-  any guesser in @guessers { guesser.second is none }
-}
-
-// The word, if this player set it or no guess is left to make.
-pub spec fn Round.word_known_to(self, viewer_id: Str) -> Text? {
-  is_out = not @awaits_a_first_guess() and not @awaits_a_second_guess()
-  if is_out or viewer_id == @setter_id { @puzzle.word } else { none }
-}
-
 pub proof fn missing_clue_stays_hidden(round: Round, guesser: Guesser) {
-  require round.awaits_a_first_guess() and round.guessers.has(guesser)
+  require round.spec_awaits_a_first_guess() and round.guessers.has(guesser)
   claim round.seen_by(guesser.id).clues.get(guesser.missing) is none
 }
 
 pub proof fn onlooker_sees_no_clue(round: Round, viewer_id: Text) {
-  require round.awaits_a_first_guess() and viewer_id != round.setter_id
+  require round.spec_awaits_a_first_guess() and viewer_id != round.setter_id
   require every guesser in round.guessers { guesser.id != viewer_id }
   claim round.seen_by(viewer_id).clues == Clues { red: none, gold: none, blue: none }
 }
@@ -30,15 +16,15 @@ pub proof fn onlooker_sees_no_clue(round: Round, viewer_id: Text) {
 pub proof fn answers_stay_hidden(round: Round, viewer_id: Text) {
   claim every seen in round.seen_by(viewer_id).guessers {
     seen.id == viewer_id
-      or ((seen.first.answer is none or not round.awaits_a_first_guess())
-        and (seen.second.answer is none or not round.awaits_a_second_guess()))
+      or ((seen.first.answer is none or not round.spec_awaits_a_first_guess())
+        and (seen.second.answer is none or not round.spec_awaits_a_second_guess()))
   }
 }
 
 // Until the last guess, a player would see just the same if the word were any other. So nothing
 // tells them what it is, or whether a guess was right.
 pub proof fn word_stays_hidden(round: Round, other: Round, viewer_id: Text) {
-  require round.awaits_a_second_guess() and viewer_id != round.setter_id
+  require round.spec_awaits_a_second_guess() and viewer_id != round.setter_id
   require other.setter_id == round.setter_id and identical(other.guessers, round.guessers)
   require other.is_called_off == round.is_called_off and other.timer == round.timer
   require every ring: Ring { other.puzzle.clue(ring) == round.puzzle.clue(ring) }
@@ -52,7 +38,7 @@ pub proof fn word_stays_hidden(round: Round, other: Round, viewer_id: Text) {
 // or the clock.
 pub spec fn Round.differs_only_in_secrets(self, other: Round, viewer_id: Str) -> Bool {
   is_setter = viewer_id == @setter_id
-  @awaits_a_second_guess()
+  @spec_awaits_a_second_guess()
     and other.setter_id == @setter_id
     and other.is_called_off == @is_called_off
     and other.timer == @timer
@@ -68,13 +54,13 @@ pub spec fn Round.differs_only_in_secrets(self, other: Round, viewer_id: Str) ->
         and (a.first is none) == (b.first is none)
         and (a.first == :skipped) == (b.first == :skipped)
         and (a.second is none) == (b.second is none)
-        and (a.first == b.first or (a.id != viewer_id and @awaits_a_first_guess()))
+        and (a.first == b.first or (a.id != viewer_id and @spec_awaits_a_first_guess()))
         and (a.second == b.second or a.id != viewer_id)
     }
 }
 
 spec fn Round.hides_clue(self, viewer_id: Str, ring: Ring) -> Bool {
-  @awaits_a_first_guess()
+  @spec_awaits_a_first_guess()
     and viewer_id != @setter_id
     and every guesser in @guessers { guesser.id != viewer_id or guesser.missing == ring }
 }
@@ -121,7 +107,7 @@ pub proof fn own_pair_is_shown(round: Round, guesser: Guesser, ring: Ring) {
 }
 
 pub proof fn all_see_the_third_clue(round: Round, viewer_id: Text) {
-  require not round.awaits_a_first_guess()
+  require not round.spec_awaits_a_first_guess()
   claim round.seen_by(viewer_id).clues
     == Clues { red: round.puzzle.red, gold: round.puzzle.gold, blue: round.puzzle.blue }
 }
