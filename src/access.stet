@@ -71,6 +71,12 @@ pub fn own_or_host_seat(db: State, user: User, game_id: Str, player_id: Str) -> 
   if player_id == user.id { open_seat(db, user, game_id) } else { host_seat(db, user, game_id) }
 }
 
+// The host's seat, for the server to read a game with as it starts. No user is checked, so
+// main.stet keeps this to upgrades.stet.
+pub fn seat_for_upgrade(game_id: Str, game: Game) -> Seat {
+  Seat { game_id, game, player_id: game.host_id }
+}
+
 pub fn Seat.is_host(self) -> Bool { @player_id == @game.host_id }
 
 pub fn Seat.is_sitting_out(self) -> Bool { @game.sitting_out_ids.has(@player_id) }
@@ -141,21 +147,6 @@ pub fn seen_words(db: State, seat: Seat) -> List<Text?> {
 
 pub fn progress(db: State, seat: Seat, number: Int) -> Progress {
   saved_round(db, seat, number).progress()
-}
-
-// Everyone who has been in one of the game's rounds, with the number of their first. This is for
-// the server's own use as it starts, so it reads them as the host would.
-pub fn first_rounds(db: State, game_id: Str, game: Game) -> Map<Text, Int> {
-  host = Seat { game_id, game, player_id: game.host_id }
-  var firsts = Map<Text, Int>()
-  for number in 1..=db.round_count(game_id) {
-    seen = sight(db, host, number)
-    for id in [copy seen.progress.setter_id] + seen.guessers.map(it => it.id) {
-      if not firsts.has(id) { firsts[id] = number }
-    }
-  }
-
-  firsts
 }
 
 pub fn latest_progress(db: State, seat: Seat) -> Progress? {

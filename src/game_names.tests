@@ -1,6 +1,7 @@
 import tasks
 import test_tabs { css }
 import server/private_rows { Private }
+import server/rules
 import server/saved_state
 import server/scenarios { TestClient }
 import server/store

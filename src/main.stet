@@ -23,6 +23,7 @@ import ./puzzles
 import ./round
 import ./routes
 import ./state { database }
+import ./upgrades
 import ./word_ideas
 
 // Only these can look inside a private row.
@@ -59,7 +60,7 @@ claim never uses access.seen_words except [
 ]
 
 claim never uses access.deal_puzzle except [dealing.deal]
-claim never uses access.first_rounds except [game_names.give_in_earlier_games]
+claim never uses access.seat_for_upgrade except [upgrades.name_everyone]
 
 // A game shows the names that people have in it, since two accounts may have the same one.
 claim never uses account.name_of except [account.my_name, game_names.give, people.list]
@@ -74,7 +75,7 @@ fn main() {
     // After a deploy, a returning visitor then downloads only what has changed in the scripts.
     earlier_pages.remember(edit page, database.upload_folder().path)
     people.add_first_admin()
-    game_names.give_in_earlier_games()
+    upgrades.name_everyone()
 
     // Up to four cores serve requests. They share what's provided above, and each has its own
     // copy of anything that's created inside this call (stet doc SERVICE.cores).

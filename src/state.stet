@@ -9,8 +9,8 @@ import server/store
 import ../share/guess_time { GuessTime }
 import ../share/limits { max_daily_starts, max_rounds }
 import ./game { Game }
-import ./game_names
 import ./invite_code
+import ./name_text
 import ./puzzle { Puzzle }
 import ./roles { Role }
 import ./round { Round }
@@ -36,7 +36,7 @@ pub GameIndexes is store.Indexes<Text, Game> {
 pub data GameNameIndexes { name: store.Index<(Text, Text)> }
 
 pub GameNameIndexes is store.Indexes<(Text, Text), Text> {
-  fn add_keys(edit self, ids: (Text, Text), name: Text) { @name.add((ids.0, game_names.key(name))) }
+  fn add_keys(edit self, ids: (Text, Text), name: Text) { @name.add((ids.0, name_text.key(name))) }
 }
 
 pub type State {

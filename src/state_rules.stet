@@ -160,7 +160,7 @@ fn game_names_stay(before: State, after: State) -> Bool {
 fn game_names_differ(before: State, after: State) -> Bool {
   after.game_names.all_changes(before.game_names, ((game_id, _), _, changed) => {
     name = changed else return true
-    after.game_names.count_by(it => it.name, (game_id, game_names.key(name))) <= 1
+    after.game_names.count_by(it => it.name, (game_id, name_text.key(name))) <= 1
   })
 }
 
