@@ -1,13 +1,8 @@
 import tasks
 import test_tabs { css }
-import server/private_rows { Private }
-import server/rules
-import server/saved_state
 import server/scenarios { TestClient }
-import server/store
 import ./account { joined }
 import ./dealing
-import ./game { Game }
 import ./games
 import ./main { play }
 import ./moves
@@ -15,7 +10,7 @@ import ./overview
 import ./party { id_in_game, seated }
 import ./players
 import ./puzzles
-import ./round { Attempt, Round, dealt }
+import ./round { Attempt }
 import ./rounds
 import ./sample_puzzles { piano }
 import ./screens { settle }
@@ -174,65 +169,5 @@ test "namesakes who join at once get different numbers" with scenarios {
     sams = ["sam1", "sam2", "sam3"].map(login => joined("Sam", login: login))
     _ = tasks.map_index(3, i => sams[i].post_call(Server.players.join(code)))
     expect names_for(ann, id) == ["Ann", "Sam", "Sam (2)", "Sam (3)"]
-  })
-}
-
-// ## Games that were saved with no names
-
-// An earlier release's tables. It has no rules, so that a test can save what it likes.
-type EarlierState {
-  names: store.Table<Text, Text> = store.Table(),
-  games: store.Table<Text, Game> = store.Table(),
-  rounds: store.Table<(Text, Int), Private<Round>> = store.Table(),
-}
-
-EarlierState is store.Tables
-
-EarlierState is saved_state.Stored {
-  fn rules(_before: EarlierState, _after: EarlierState, edit _tx: saved_state.Tx) {}
-}
-
-// Everyone here is called Sam, and they joined the open game in this order.
-const sam_ids: List<Text> = ["sam", "stayed", "came back", "left", "round 2", "no round"]
-
-fn save_earlier_games() {
-  earlier = saved_state.Database<EarlierState>.new()
-  with saved_state.Store = earlier.open_in("data") {
-    earlier.change(rules.no_caller(), (db, _) => {
-      for id in sam_ids { db.names.put(id, "Sam") }
-      player_ids: List<Text> = ["sam", "stayed", "round 2", "no round", "came back"]
-      db.games.put("open", Game { title: "Friday", code: "A", host_id: "sam", player_ids })
-      db.games.put("ended", Game {
-        title: "Sunday",
-        code: "B",
-        host_id: "sam",
-        player_ids: ["left", "sam"],
-        is_over: true,
-      })
-
-      db.rounds.put(("open", 1), Private("open", dealt(["left", "came back", "stayed"])))
-      db.rounds.put(("open", 2), Private("open", dealt(["round 2", "left", "stayed"])))
-    })
-  }
-}
-
-test "namesakes in earlier games are numbered in the order that they joined" with scenarios {
-  scenarios.run(main.main, autostart: false, () => {
-    scenarios.main_host().run_function(() => save_earlier_games())
-    for _ in 1..=2 {
-      scenarios.start([])
-      expect scenarios.stored_rows("game_names").map(it => "{it.key}: {it.value}").sorted() == [
-        `"ended", "left": "Sam"`,
-        `"ended", "sam": "Sam (2)"`,
-        `"open", "came back": "Sam (3)"`,
-        `"open", "left": "Sam (4)"`,
-        `"open", "no round": "Sam (6)"`,
-        `"open", "round 2": "Sam (5)"`,
-        `"open", "sam": "Sam"`,
-        `"open", "stayed": "Sam (2)"`,
-      ]
-
-      scenarios.kill()
-    }
   })
 }

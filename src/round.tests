@@ -1,5 +1,5 @@
 import ./puzzle { PuzzleText }
-import ./sample_puzzles { leaf, piano }
+import ./sample_puzzles { piano }
 
 // When a move is made, unless a test is about the clock.
 pub const noon = Moment.epoch()
@@ -208,15 +208,6 @@ test "the host is asked about the word without its accents, before the setter ca
   expect round.stage() is :rulings and scores(round) == [0, 0, 0, 0]
   round.rule_on("eleve", true)
   expect scores(round) == [0, 5, 2, 2]
-}
-
-test "a round that was saved with no ruling on a plural keeps its scores" {
-  var round = deal("sam", puzzle.read(leaf), ["a", "b", "c"], :red)
-  lock_all(edit round, :first, ["leaves", "tree", "book"])
-  lock_all(edit round, :second, ["leaf", "leaf", "leaf"])
-  saved = with_ruling(round, "leaves", none)
-  expect saved.stage() is :scored and scores(saved) == [5, 2, 2, 2]
-  expect saved.seen_by("a").guessers[0].first.mark == :wrong
 }
 
 test "a ruling holds for everyone who used that spelling, in either guess, and can be changed" {

@@ -1,12 +1,14 @@
 // How games from past releases still open. upgrades.tests tries it on what the first release saved.
 //
 // Most changes to a saved type have needed no code, since an old row gets a new field's default.
-// Oldest first, these are the files in saved/ that changed what's stored:
+// Oldest first, these are the files in saved/ that matter to an old game:
 // - 0003 added `State.starts`. A game from before then isn't in it.
 // - 0004 added `State.game_names`, which `name_everyone` fills in.
 // - 0005 added the clock, sitting out and the question to the host, which default to none.
 // - 0006 added `Round.edition`, which defaults to `:first`. A saved puzzle is made of
 //   `words.SavedWord`, which takes what any edition did.
+// - 0007 dropped blanks from a new name. One that was given with them stays, as game_names.tests
+//   shows, since that needs no old store.
 //
 // After changing a saved type, add to this list, run `stet accept` and commit saved/.
 import server/rules

@@ -1,5 +1,5 @@
-// A game that was saved before there was a clock, anyone could sit out or a word could be used up,
-// and while ʼ (U+02BC) and a lone accent were letters.
+// Games as the first release saved them, opened by this one. That release had no names in a game,
+// no clock, no sitting out and no used words, and ʼ (U+02BC) and a lone accent were letters.
 import server/members
 import server/private_rows { Private }
 import server/rules
@@ -15,43 +15,52 @@ import ./moves
 import ./party { Party, used_in_round }
 import ./puzzle { PuzzleText }
 import ./puzzles
-import ./round { Answer, Attempt, Verdict }
+import ./round { Answer, Verdict }
 import ./sample_puzzles { leaf, piano, with_word }
 import ./state
 import ./word_ideas
 
-// That release's rows, without the fields that it didn't have.
-data EarlierGame { title: Text, code: Text, host_id: Text, player_ids: List<Text> }
-data EarlierGuesser { id: Text, missing: Ring, first: Answer?, second: Answer? }
+// ## What the first release saved
 
-data EarlierRound {
+data FirstReleaseGame {
+  title: Text,
+  code: Text,
+  host_id: Text,
+  player_ids: List<Text>,
+  is_over: Bool = false,
+}
+
+data FirstReleaseGuesser { id: Text, missing: Ring, first: Answer?, second: Answer? }
+
+data FirstReleaseRound {
   setter_id: Text,
   puzzle: PuzzleText,
-  guessers: List<EarlierGuesser>,
+  guessers: List<FirstReleaseGuesser>,
   rulings: Map<Text, Verdict>,
 }
 
-EarlierRound is store.Row
+FirstReleaseRound is store.Row
 
-type EarlierState {
+type FirstReleaseState {
   names: store.Table<Text, Text> = store.Table(),
-  games: store.Table<Text, EarlierGame> = store.Table(),
+  games: store.Table<Text, FirstReleaseGame> = store.Table(),
   puzzles: store.Table<(Text, Text), Private<PuzzleText>> = store.Table(),
-  rounds: store.Table<(Text, Int), Private<EarlierRound>> = store.Table(),
+  rounds: store.Table<(Text, Int), Private<FirstReleaseRound>> = store.Table(),
 }
 
-EarlierState is store.Tables
+FirstReleaseState is store.Tables
 
-EarlierState is saved_state.Stored {
+// It has no rules, so that a test can save what it likes.
+FirstReleaseState is saved_state.Stored {
   keeps_members = true
   keeps_jobs = true
 
-  fn rules(_before: EarlierState, _after: EarlierState, edit _tx: saved_state.Tx) {}
+  fn rules(_before: FirstReleaseState, _after: FirstReleaseState, edit _tx: saved_state.Tx) {}
 }
 
-const names: List<Text> = ["Ann", "Bo", "Cy", "Di", "Mal"]
+const first_release = saved_state.Database<FirstReleaseState>.new()
 
-// A round that Ann set, with Bo's, Cy's and Di's guesses so far. An empty text is a pass.
+// A round with its three guessers' answers so far. An empty text is a pass.
 data Played {
   puzzle: PuzzleText,
   first: List<Text> = [],
@@ -59,57 +68,121 @@ data Played {
   rulings: List<(Text, Verdict)> = [],
 }
 
+fn Played.as_saved(self, setter_id: Text, guesser_ids: [Text]) -> FirstReleaseRound {
+  FirstReleaseRound {
+    setter_id,
+    puzzle: @puzzle,
+    guessers: List.filled_by(3, i => FirstReleaseGuesser {
+      id: guesser_ids[i],
+      missing: Ring.all[i],
+      first: @first.get(i).map(it => as_answer(it)),
+      second: @second.get(i).map(it => as_answer(it)),
+    }),
+    rulings: Map.of(@rulings, it => copy it),
+  }
+}
+
 fn as_answer(text: Str) -> Answer {
   if text.is_empty() { :passed } else { :word(text) }
 }
 
-// Ann hosts, and Bo may have a puzzle waiting. Mal only has an account.
-fn save_earlier_game(rounds: [Played], waiting: PuzzleText?) {
-  earlier = saved_state.Database<EarlierState>.new()
-  with saved_state.Store = earlier.open_in("data", state.store_options) {
-    password = members.hash_password("a-password", earlier)
-    earlier.change(rules.no_caller(), (db, tx) => {
+const names: List<Text> = ["Ann", "Bo", "Cy", "Di", "Mal"]
+
+// Ann hosts and set these rounds, and Bo may have a puzzle waiting. Mal only has an account.
+fn save_old_game(rounds: [Played], waiting: PuzzleText?) {
+  with saved_state.Store = first_release.open_in("data", state.store_options) {
+    password = members.hash_password("a-password", first_release)
+    first_release.change(rules.no_caller(), (db, tx) => {
       var player_ids = List<Text>()
       for name in names {
-        id = members.add_account(edit tx, "{name}@example.com", password, earlier).id
+        id = members.add_account(edit tx, "{name}@example.com", password, first_release).id
         db.names.put(id, name)
         if name != "Mal" { player_ids.push(id) }
       }
 
       host_id = player_ids[0]
-      db.games.put("g", EarlierGame { title: "Friday", code: "A", host_id, player_ids })
+      db.games.put("g", FirstReleaseGame { title: "Friday", code: "A", host_id, player_ids })
       if waiting is some(typed) {
         db.puzzles.put(("g", player_ids[1]), Private(player_ids[1], copy typed))
       }
 
       for at, played in rounds {
-        db.rounds.put(("g", at + 1), Private("g", EarlierRound {
-          setter_id: host_id,
-          puzzle: played.puzzle,
-          guessers: List.filled_by(3, i => EarlierGuesser {
-            id: player_ids[i + 1],
-            missing: Ring.all[i],
-            first: played.first.get(i).map(it => as_answer(it)),
-            second: played.second.get(i).map(it => as_answer(it)),
-          }),
-          rulings: Map.of(played.rulings, it => copy it),
-        }))
+        db.rounds.put(("g", at + 1), Private("g", played.as_saved(host_id, player_ids[1..])))
       }
     })
   }
 }
 
-fn start_with_earlier_game(rounds: [Played], waiting: PuzzleText? = none) -> Party {
-  scenarios.main_host().run_function(() => save_earlier_game(rounds, waiting))
+fn start_with_old_game(rounds: [Played], waiting: PuzzleText? = none) -> Party {
+  scenarios.main_host().run_function(() => save_old_game(rounds, waiting))
   start([])
   users = names.map(name => signed_in(name))
   Party { id: "g", ann: users[0], bo: users[1], cy: users[2], di: users[3] }
 }
 
-test "an earlier game has no clock until its next round, whose time runs on through a stop"
+// ## Before a game gave names
+
+// Everyone here is called Sam, and they joined the open game in this order.
+const sam_ids: List<Text> = ["sam", "stayed", "came back", "left", "round 2", "no round"]
+
+fn save_old_namesakes() {
+  with saved_state.Store = first_release.open_in("data", state.store_options) {
+    first_release.change(rules.no_caller(), (db, _) => {
+      for id in sam_ids { db.names.put(id, "Sam") }
+      player_ids: List<Text> = ["sam", "stayed", "round 2", "no round", "came back"]
+      db.games.put("open", FirstReleaseGame {
+        title: "Friday",
+        code: "A",
+        host_id: "sam",
+        player_ids,
+      })
+
+      db.games.put("ended", FirstReleaseGame {
+        title: "Sunday",
+        code: "B",
+        host_id: "sam",
+        player_ids: ["left", "sam"],
+        is_over: true,
+      })
+
+      dealt = Played { puzzle: piano }
+      db.rounds.put(("open", 1), Private("open", dealt.as_saved("sam", [
+        "left", "came back", "stayed",
+      ])))
+      db.rounds.put(("open", 2), Private("open", dealt.as_saved("sam", [
+        "round 2", "left", "stayed",
+      ])))
+    })
+  }
+}
+
+test "namesakes in old games are numbered in the order that they joined" with scenarios {
+  scenarios.run(main.main, autostart: false, () => {
+    scenarios.main_host().run_function(() => save_old_namesakes())
+    for _ in 1..=2 {
+      start([])
+      expect scenarios.stored_rows("game_names").map(it => "{it.key}: {it.value}").sorted() == [
+        `"ended", "left": "Sam"`,
+        `"ended", "sam": "Sam (2)"`,
+        `"open", "came back": "Sam (3)"`,
+        `"open", "left": "Sam (4)"`,
+        `"open", "no round": "Sam (6)"`,
+        `"open", "round 2": "Sam (5)"`,
+        `"open", "sam": "Sam"`,
+        `"open", "stayed": "Sam (2)"`,
+      ]
+
+      kill()
+    }
+  })
+}
+
+// ## Before the clock, used words and rulings on plurals
+
+test "an old game has no clock until its next round, whose time runs on through a stop"
     with scenarios {
   scenarios.run(main.main, autostart: false, () => {
-    party = start_with_earlier_game([Played { puzzle: piano }])
+    party = start_with_old_game([Played { puzzle: piano }])
     Party { id, ann, bo, .. } = copy party
     expect party.overview().guess_time is :no_clock and party.sitting_out().is_empty()
 
@@ -131,15 +204,26 @@ test "an earlier game has no clock until its next round, whose time runs on thro
   })
 }
 
-test "an earlier game's word is refused, and isn't offered" with scenarios {
+test "an old game's word is refused, and isn't offered" with scenarios {
   scenarios.run(main.main, autostart: false, () => {
     passes: List<Text> = ["", "", ""]
-    party = start_with_earlier_game([
-      Played { puzzle: with_word("anchor"), first: passes, second: passes },
-    ])
+    party =
+      start_with_old_game([Played { puzzle: with_word("anchor"), first: passes, second: passes }])
     expect party.try_word(party.bo, "anchor") == used_in_round(1)
     offered = party.bo.send(Server.word_ideas.unused(party.id))
     expect offered == word_ideas.all_ideas().filter(it => it != "anchor")
+  })
+}
+
+test "a round that was saved with no ruling on a plural keeps its scores" with scenarios {
+  scenarios.run(main.main, autostart: false, () => {
+    party = start_with_old_game([
+      Played { puzzle: leaf, first: ["leaves", "tree", "book"], second: ["leaf", "leaf", "leaf"] },
+    ])
+
+    shown = party.round_for(party.bo)
+    expect shown.stage is :scored and party.points() == [5, 2, 2, 2]
+    expect shown.guessers[0].seen.first.mark == :wrong
   })
 }
 
@@ -158,7 +242,7 @@ fn guessed_early(word: Text, guess: Text, verdict: Verdict?) -> Played {
 test "a finished round keeps its scores, and one with a lone accent can be played out"
     with scenarios {
   scenarios.run(main.main, autostart: false, () => {
-    party = start_with_earlier_game([
+    party = start_with_old_game([
       guessed_early("o'clock", "o\u{2bc}clock", :misses),
       Played { puzzle: PuzzleText { ..piano, red: "\u{301}" } },
     ])
@@ -189,13 +273,13 @@ test "a finished round keeps its scores, whatever was or wasn't ruled on" with s
   )
 
   scenarios.run(main.main, autostart: false, () => {
-    expect start_with_earlier_game([copy played]).points() == points
+    expect start_with_old_game([copy played]).points() == points
   })
 }
 
 test "a ruling that was owed can still be made, and changed" with scenarios {
   scenarios.run(main.main, autostart: false, () => {
-    party = start_with_earlier_game([guessed_early("o'clock", "o\u{2bc}clock", :owed)])
+    party = start_with_old_game([guessed_early("o'clock", "o\u{2bc}clock", :owed)])
     expect party.round_for(party.ann).stage is :rulings
     for (does_count, points) in [(true, [0, 5, 2, 2]), (false, [5, 2, 2, 2])] {
       party.ann.send(Server.moves.rule_on("g", 1, "o\u{2bc}clock", does_count))
@@ -207,7 +291,7 @@ test "a ruling that was owed can still be made, and changed" with scenarios {
 test "a waiting puzzle is still dealt, whatever its clues" with scenarios {
   odd = PuzzleText { word: "o'clock", red: "o\u{2bc}clock", gold: "\u{2bc}", blue: "\u{301}a" }
   scenarios.run(main.main, autostart: false, () => {
-    party = start_with_earlier_game([], waiting: odd)
+    party = start_with_old_game([], waiting: odd)
     expect party.bo.send(Server.puzzles.mine("g")) == odd
     party.ann.send(Server.dealing.deal("g", 1))
     party.ann.send(Server.moves.guess("g", 1, :first, "oclock"))
@@ -219,7 +303,7 @@ test "a waiting puzzle is still dealt, whatever its clues" with scenarios {
 test "a round that was still being guessed is judged by today's rules, and so are used words"
     with scenarios {
   scenarios.run(main.main, autostart: false, () => {
-    party = start_with_earlier_game([
+    party = start_with_old_game([
       guessed_early("м\u{2bc}яч", "", none),
       Played { puzzle: with_word("o'clock"), first: ["o\u{2bc}clock"] },
     ])
