@@ -48,7 +48,7 @@ fn lock_own(
 ) {
   var current = round_in_play(db, seat, number)
   current.lock(seat.player_id, attempt, answer, now)
-  db.rounds.put((seat.game_id, number), Private(seat.game_id, current))
+  save(edit db, seat.game_id, number, current)
 }
 
 export mutation rule_on(
@@ -62,7 +62,7 @@ export mutation rule_on(
   host = access.host_seat(db, user, game_id)
   var current = round_in_play(db, host, number)
   current.rule_on(spelling, does_count)
-  db.rounds.put((game_id, number), Private(game_id, current))
+  save(edit db, game_id, number, current)
 }
 
 export mutation skip(
@@ -77,14 +77,14 @@ export mutation skip(
   host = access.host_seat(db, user, game_id)
   var current = round_in_play(db, host, number)
   current.lock(guesser_id, attempt, :skipped, now)
-  db.rounds.put((game_id, number), Private(game_id, current))
+  save(edit db, game_id, number, current)
 }
 
 export mutation call_off(user: User, edit db: State, game_id: Text, number: Int) {
   host = access.host_seat(db, user, game_id)
   var current = round_in_play(db, host, number)
   current.call_off()
-  db.rounds.put((game_id, number), Private(game_id, current))
+  save(edit db, game_id, number, current)
 }
 
 // Whoever is still awaited sits out. If the round refuses the press, that isn't saved either.
@@ -106,7 +106,7 @@ export mutation move_on(
   var current = round_in_play(db, seat, number)
   db.games.put(game_id, seat.game.with_sitting_out(current.progress().awaited_ids))
   current.move_on(attempt, now)
-  db.rounds.put((game_id, number), Private(game_id, current))
+  save(edit db, game_id, number, current)
 }
 
 fn round_in_play(db: State, seat: Seat, number: Int) -> Round {
@@ -116,4 +116,9 @@ fn round_in_play(db: State, seat: Seat, number: Int) -> Round {
   }
 
   saved
+}
+
+// A round is sealed as its game's, so that only access.stet can open it again.
+fn save(edit db: State, game_id: Str, number: Int, take moved: Round) {
+  db.rounds.put((game_id, number), Private(game_id, moved))
 }

@@ -37,9 +37,10 @@ spec fn differ_only_in_rounds(a: State, b: State) -> Bool {
     and identical(a.puzzles, b.puzzles)
 }
 
-type Outcome<T, E> = replied(T) | refused(E)
+// How a call ended.
+type Response<T, E> = replied(T) | refused(E)
 
-fn outcome<T, E>(call: fn() -> T fails E) -> Outcome<T, E> {
+fn response<T, E>(call: fn() -> T fails E) -> Response<T, E> {
   :replied(call() catch refusal { return :refused(refusal) })
 }
 
@@ -52,10 +53,10 @@ pub fn reads_keep_secrets(db: State, worlds: Worlds, seat: Seat, number: Int) ->
   (a, b) = worlds.saved_in(db)
   proof round.secrets_change_no_sight(worlds.one, worlds.other, worlds.user.id)
   proof round.secrets_change_no_progress(worlds.one, worlds.other, worlds.user.id)
-  sight_a = outcome(() => access.sight(a, seat, number))
-  sight_b = outcome(() => access.sight(b, seat, number))
-  progress_a = outcome(() => access.progress(a, seat, number))
-  progress_b = outcome(() => access.progress(b, seat, number))
+  sight_a = response(() => access.sight(a, seat, number))
+  sight_b = response(() => access.sight(b, seat, number))
+  progress_a = response(() => access.progress(a, seat, number))
+  progress_b = response(() => access.progress(b, seat, number))
   words_a = access.seen_words(a, seat)
   words_b = access.seen_words(b, seat)
   proof_only(
@@ -67,12 +68,16 @@ pub fn reads_keep_secrets(db: State, worlds: Worlds, seat: Seat, number: Int) ->
 
 // ## Moves
 
-// Whether a move is accepted in both worlds or refused in the same words, and copies nothing from
-// the round to another table.
-fn goes_alike<E>(db: State, worlds: Worlds, make_move: fn(edit State) fails E) -> ProofOnly<Bool> {
+// Whether a call gets the same reply in both worlds or is refused in the same words, and copies
+// nothing from the round to another table.
+fn goes_alike<T, E>(
+  db: State,
+  worlds: Worlds,
+  call: fn(edit State) -> T fails E,
+) -> ProofOnly<Bool> {
   var (a, b) = worlds.saved_in(db)
-  in_a = outcome(() => make_move(edit a))  // allow(lost-edit): only the proof reads it.
-  in_b = outcome(() => make_move(edit b))  // allow(lost-edit): only the proof reads it.
+  in_a = response(() => call(edit a))  // allow(lost-edit): only the proof reads it.
+  in_b = response(() => call(edit b))  // allow(lost-edit): only the proof reads it.
   proof_only(identical(in_a, in_b) and differ_only_in_rounds(a, b))
 }
 
@@ -177,6 +182,19 @@ fn Worlds.seen_words(self, db: State, game_id: Str) -> (List<Text?>, List<Text?>
   (access.seen_words(a, seat), access.seen_words(b, seat))
 }
 
+// `goes_alike`, for a call that reads those words.
+fn goes_alike_with_words<T, E>(
+  db: State,
+  worlds: Worlds,
+  game_id: Str,
+  call: fn(edit State) -> T fails E,
+) -> ProofOnly<Bool> {
+  // This is called for its claim alone. The prover then knows that the two lists are identical,
+  // which it wouldn't work out in the middle of `call`.
+  _ = worlds.seen_words(db, game_id)
+  goes_alike(db, worlds, call)
+}
+
 pub fn write_keeps_secrets(
   db: State,
   worlds: Worlds,
@@ -185,8 +203,12 @@ pub fn write_keeps_secrets(
 ) -> ProofOnly<Bool> fails nothing {
   claim result
 
-  _ = worlds.seen_words(db, game_id)
-  goes_alike(db, worlds, world => puzzles.write(worlds.user, edit world, game_id, typed))
+  goes_alike_with_words(
+    db,
+    worlds,
+    game_id,
+    world => puzzles.write(worlds.user, edit world, game_id, typed),
+  )
 }
 
 pub fn revise_keeps_secrets(
@@ -197,28 +219,34 @@ pub fn revise_keeps_secrets(
 ) -> ProofOnly<Bool> fails nothing {
   claim result
 
-  _ = worlds.seen_words(db, game_id)
-  goes_alike(db, worlds, world => { _ = puzzles.revise(worlds.user, edit world, game_id, change) })
+  goes_alike_with_words(
+    db,
+    worlds,
+    game_id,
+    world => puzzles.revise(worlds.user, edit world, game_id, change),
+  )
 }
 
 pub fn notice_keeps_secrets(db: State, worlds: Worlds, game_id: Text) -> ProofOnly<Bool>
     fails nothing {
   claim result
 
-  _ = worlds.seen_words(db, game_id)
-  (a, b) = worlds.saved_in(db)
-  in_a = outcome(() => puzzles.repeated_round(worlds.user, a, game_id))
-  in_b = outcome(() => puzzles.repeated_round(worlds.user, b, game_id))
-  proof_only(identical(in_a, in_b))
+  goes_alike_with_words(
+    db,
+    worlds,
+    game_id,
+    world => puzzles.repeated_round(worlds.user, world, game_id),
+  )
 }
 
 pub fn ideas_keep_secrets(db: State, worlds: Worlds, game_id: Text) -> ProofOnly<Bool>
     fails nothing {
   claim result
 
-  _ = worlds.seen_words(db, game_id)
-  (a, b) = worlds.saved_in(db)
-  in_a = outcome(() => word_ideas.unused(worlds.user, a, game_id))
-  in_b = outcome(() => word_ideas.unused(worlds.user, b, game_id))
-  proof_only(identical(in_a, in_b))
+  goes_alike_with_words(
+    db,
+    worlds,
+    game_id,
+    world => word_ideas.unused(worlds.user, world, game_id),
+  )
 }
