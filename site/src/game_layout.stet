@@ -8,12 +8,14 @@ import ./duty_text
 import ./host_question { QuestionNotice }
 import ./invite_card { InviteCard }
 import ./layout { Shell }
+import ./own_row { own_row }
 import ./player_list { PlayerList }
 import ./puzzle_drafts
 import ./sitting_out { SittingOutNotice }
 
 pub view GameLayout(game_id: Text, children: view()) at "/games/{game_id}" in Shell {
   live game = await Server.overview.of_game(game_id)
+  live me = own_row(@game)
   live section = router.segments().get(2)
   live alert = if @game.is_host and @game.takeover_at is not none {
     "{host_question.question} · "
@@ -34,10 +36,7 @@ pub view GameLayout(game_id: Text, children: view()) at "/games/{game_id}" in Sh
   }
 
   <title>"{@alert}{@game.title}"</title>
-  <puzzle_drafts.DiscardOutdated
-    game_id={game_id}
-    has_puzzle={@game.players.any(it => it.is_me and it.has_puzzle)}
-  />
+  <puzzle_drafts.DiscardOutdated game_id={game_id} has_puzzle={@me.has_puzzle}/>
   <main class="flow game">
     <header>
       <h1>{@game.title}</h1>
@@ -59,7 +58,7 @@ pub view GameLayout(game_id: Text, children: view()) at "/games/{game_id}" in Sh
       </nav>
     </header>
     if @game.takeover_at is some(due) { <QuestionNotice game={@game} takeover_at={due}/> }
-    if not @game.is_over and @game.players.any(it => it.is_me and it.is_sitting_out) {
+    if not @game.is_over and @me.is_sitting_out {
       <SittingOutNotice game_id={game_id}/>
     }
     if @section is not none and @game.duty is some(duty) {

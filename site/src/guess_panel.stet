@@ -3,13 +3,13 @@ import icons { Icon }
 import widgets/dialog
 import ../../share/points
 import ../../src/moves
-import ../../src/round { Attempt, SeenGuess }
-import ../../src/rounds { NamedGuesser, ShownRound }
+import ../../src/round { Attempt }
+import ../../src/rounds { ShownRound }
+import ./guessers { awaited_names, guess_of }
 import ./layout { Field }
 
 pub view GuessPanel(round: ShownRound, attempt: Attempt) {
   live mine = round.guessers.first_where(it => it.is_me).map(me => guess_of(me, attempt))
-  live thinking = round.guessers.filter(it => not guess_of(it, attempt).is_locked)
 
   <div class="stack panel">
     <div class="stack" aria-live="polite">
@@ -22,13 +22,9 @@ pub view GuessPanel(round: ShownRound, attempt: Attempt) {
     if @mine is some(guess) and not guess.is_locked {
       <GuessForm round={round} attempt={attempt} key={attempt}/>
     } else {
-      <p class="status primary">"Waiting for {@thinking.map(it => it.name).join(", ")}"</p>
+      <p class="status primary">"Waiting for {awaited_names(round, attempt)}"</p>
     }
   </div>
-}
-
-pub fn guess_of(guesser: NamedGuesser, attempt: Attempt) -> SeenGuess {
-  if attempt is :first { guesser.seen.first } else { guesser.seen.second }
 }
 
 view Question(attempt: Attempt) {

@@ -4,6 +4,7 @@ import ../../share/limits { max_rounds, min_players }
 import ../../src/dealing
 import ../../src/overview { Overview }
 import ./invite_card { copy_link }
+import ./own_row { own_row }
 
 pub view NextRound(game: Overview) {
   live number = game.rounds_dealt + 1
@@ -34,7 +35,7 @@ pub view NextRound(game: Overview) {
         <Icon name={icons.link}/>"Copy an invitation"
       </button>
     }
-    if not game.players.any(it => it.is_me and it.has_puzzle) {
+    if not own_row(game).has_puzzle {
       <a
         class="button"
         class.primary={@needed <= 0 and not @can_deal}

@@ -2,18 +2,21 @@
 import avatar { Avatar }
 import ../../src/overview { Overview, Player }
 import ./host_question { AskButton }
+import ./own_row { own_row }
 import ./player_menu { EndButton, LeaveButton, PlayerMenu }
 import ./sitting_out { SitOutButton }
 
 pub view PlayerList(game: Overview) {
+  live me = own_row(game)
+
   <section class="card stack" aria-label="Players">
     <h2>"Players"</h2>
     <ul class="players">
       for player in game.players { <PlayerRow game={game} player={player}/> }
     </ul>
     if not game.is_over {
-      if game.players.first_where(it => it.is_me) is some(me) and not me.is_sitting_out {
-        <SitOutButton game_id={game.id} player_id={me.id}/>
+      if not @me.is_sitting_out {
+        <SitOutButton game_id={game.id} player_id={@me.id}/>
       }
       if not game.is_host {
         if game.takeover_at is none { <AskButton game_id={game.id}/> }

@@ -46,7 +46,7 @@ view NewPuzzleForm(game_id: Text) {
     }
   >
     <PuzzleFields game_id={game_id} puzzle={edit @draft}/>
-    <drafts.Autosave name={puzzle_drafts.name(game_id, false)}/>
+    <drafts.Autosave name={puzzle_drafts.name(game_id, :new_puzzle)}/>
     <footer><button class="primary">"It's ready"</button></footer>
   </form>
 }
@@ -67,7 +67,7 @@ view PuzzleEditor(game_id: Text, saved: PuzzleText) {
     }
   >
     <PuzzleFields game_id={game_id} puzzle={edit @draft}/>
-    <drafts.Autosave name={puzzle_drafts.name(game_id, true)}/>
+    <drafts.Autosave name={puzzle_drafts.name(game_id, :changes)}/>
     <footer>
       <button class="primary">"Save changes"</button>
       <button

@@ -5,7 +5,7 @@ import ../../src/moves
 import ../../src/round { Attempt }
 import ../../src/rounds { ShownRound }
 import ./countdown { Countdown }
-import ./guess_panel { guess_of }
+import ./guessers { awaited_names }
 
 pub view RoundClock(round: ShownRound, attempt: Attempt, ends_at: Moment) {
   <div class="row round-clock">
@@ -20,8 +20,7 @@ pub view RoundClock(round: ShownRound, attempt: Attempt, ends_at: Moment) {
 }
 
 fn effect(round: ShownRound, attempt: Attempt) -> Text {
-  awaited = round.guessers.filter(it => not guess_of(it, attempt).is_locked)
-  names = awaited.map(it => it.name).join(", ")
+  names = awaited_names(round, attempt)
   if round.is_every_pair_tried {
     "Moving on skips {names}, who will then sit out."
   } else {
