@@ -147,10 +147,26 @@ test "when a pair would go untried, the host can only call the round off" {
     host.click("Someone gone quiet?")
     expect host.texts(css("[role=menuitem]")) == ["Call off the round"]
     host.click("Call off the round")
+    expect host.texts(css("dialog"))
+      == ["Call off round 1? Nobody scores, and the puzzle is spent. Cancel Call it off"]
     host.click("Call it off")
     settle()
     expect cy.is_visible("Called off") and cy.is_visible("Next: round 2")
     expect rings(cy).count(label => label == "?") == 1 and not cy.is_visible("Lock it in")
+  })
+}
+
+test "a second pick from the menu isn't asked about while the first is on its way" {
+  play(() => {
+    party = gathered()
+    party.deal_piano()
+    host = tab_of(party.ann, party)
+    host.set_network(:late_request(5s))
+    for label in ["Someone gone quiet?", "Call off the round", "Call it off"] { host.click(label) }
+    for label in ["Someone gone quiet?", "Call off the round"] { host.click(label) }
+    expect host.count(css("dialog")) == 0
+    wait(1m)
+    expect host.is_visible("Called off")
   })
 }
 

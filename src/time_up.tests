@@ -88,7 +88,10 @@ test "if a pair is untried, the page asks first, and the round is called off wit
     party = only_di_is_late()
     tab = tab_of(party.bo, party)
     tab.click("Move on")
-    expect tab.has_text(css("dialog"), "moving on calls the round off. Di will then sit out.")
+    expect tab.has_text(
+      css("dialog"),
+      "moving on calls the round off. Di will then sit out. Nobody scores, and the puzzle is spent.",
+    )
     tab.click("Cancel")
     expect party.round_for(party.bo).stage is :first_guesses
 

@@ -15,22 +15,21 @@ pub view InviteCard(game: Overview) {
 }
 
 view ChangeCodeButton(game_id: Text) {
-  <button
-    class="ghost small"
-    on.click={
-      if await dialog.confirm(
-        "Change the code?",
-        detail: "The old code and its link will stop working. Everyone who has joined stays in.",
-        accept: "Change it",
-        is_destructive: true,
-      ) {
-        await Server.players.change_code(game_id)
-      }
-    }
-  >
+  <button class="ghost small" on.click={await change_code(game_id)}>
     <Icon name={icons.refresh_cw}/>
     "Change the code"
   </button>
+}
+
+fn change_code(game_id: Text) {
+  if await dialog.confirm(
+    "Change the code?",
+    detail: "The old code and its link will stop working. Everyone who has joined stays in.",
+    accept: "Change it",
+    is_destructive: true,
+  ) {
+    await Server.players.change_code(game_id)
+  }
 }
 
 pub fn copy_link(code: Text) {

@@ -2,8 +2,9 @@
 import avatar { Avatar }
 import ../../src/overview { Overview, Player }
 import ./host_question { AskButton }
+import ./leave_or_end { EndButton, LeaveButton }
 import ./own_row { own_row }
-import ./player_menu { EndButton, LeaveButton, PlayerMenu }
+import ./player_menu { PlayerMenu }
 import ./sitting_out { SitOutButton }
 
 pub view PlayerList(game: Overview) {

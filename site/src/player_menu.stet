@@ -1,10 +1,7 @@
-// The controls for who is playing: sitting someone out, handing over, removing, leaving and ending
-// the game.
+// The host's menu for another player: sitting them out, handing over to them, or removing them.
 import icons { Icon }
-import router
 import widgets/dialog
 import widgets/menus
-import ../../src/games
 import ../../src/overview { Overview, Player }
 import ../../src/players
 
@@ -21,6 +18,7 @@ pub view PlayerMenu(game: Overview, player: Player) {
   </menus.Menu>
 }
 
+// These are actions so that a second pick is dropped while the first is on its way.
 action sit_out(game_id: Text, player: Player) {
   skip if running
 
@@ -56,43 +54,4 @@ action remove(game_id: Text, player: Player) {
   ) {
     await Server.players.remove(game_id, player.id)
   }
-}
-
-pub view LeaveButton(game_id: Text) {
-  <button
-    class="ghost small"
-    on.click={
-      if await dialog.confirm(
-        "Leave this game?",
-        detail: "If you join again, you'll get your points back.",
-        accept: "Leave",
-        is_destructive: true,
-      ) {
-        await Server.players.leave(game_id)
-        router.push("/")
-      }
-    }
-  >
-    <Icon name={icons.door_open}/>
-    "Leave the game"
-  </button>
-}
-
-pub view EndButton(game_id: Text) {
-  <button
-    class="ghost small"
-    on.click={
-      if await dialog.confirm(
-        "End this game?",
-        detail: "The scores become final, and no more rounds can be played.",
-        accept: "End it",
-        is_destructive: true,
-      ) {
-        await Server.games.end(game_id)
-      }
-    }
-  >
-    <Icon name={icons.flag}/>
-    "End the game"
-  </button>
 }

@@ -58,6 +58,17 @@ view PuzzleEditor(game_id: Text, saved: PuzzleText) {
   // With this as the key, kept changes aren't put into another puzzle, written on another device.
   var opened_word = saved.word
 
+  fn take_back() {
+    if await dialog.confirm(
+      "Take back your puzzle?",
+      detail: "It will be erased, and you can write another.",
+      accept: "Erase it",
+      is_destructive: true,
+    ) {
+      await Server.puzzles.take_back(game_id, @decision.seen)
+    }
+  }
+
   <form
     edits={edit @draft}
     key={@opened_word}
@@ -70,22 +81,7 @@ view PuzzleEditor(game_id: Text, saved: PuzzleText) {
     <drafts.Autosave name={puzzle_drafts.name(game_id, :changes)}/>
     <footer>
       <button class="primary">"Save changes"</button>
-      <button
-        type="button"
-        class="ghost"
-        on.click={
-          if await dialog.confirm(
-            "Take back your puzzle?",
-            detail: "It will be erased, and you can write another.",
-            accept: "Erase it",
-            is_destructive: true,
-          ) {
-            await Server.puzzles.take_back(game_id, @decision.seen)
-          }
-        }
-      >
-        "Take it back"
-      </button>
+      <button type="button" class="ghost" on.click={await take_back()}>"Take it back"</button>
     </footer>
   </form>
 }

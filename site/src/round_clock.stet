@@ -1,9 +1,9 @@
 // The time that's left for a guess, and the button that any player gets once it's up.
 import icons { Icon }
-import widgets/dialog
 import ../../src/moves
 import ../../src/round { Attempt }
 import ../../src/rounds { ShownRound }
+import ./calling_off { confirm_call_off }
 import ./countdown { Countdown }
 import ./guessers { awaited_names }
 
@@ -28,17 +28,12 @@ fn effect(round: ShownRound, attempt: Attempt) -> Text {
   }
 }
 
-// A pair that has been tried stays so, so a press that wasn't warned can't call the round off.
+// This is an action, like the host's skip and calling off. Awaiting it would dim its button.
 action move_on(round: ShownRound, attempt: Attempt) {
   skip if running
 
-  if round.is_every_pair_tried
-      or await dialog.confirm(
-        "Call off round {round.number}?",
-        detail: "{effect(round, attempt)} Nobody scores, and the puzzle is spent.",
-        accept: "Call it off",
-        is_destructive: true,
-      ) {
+  // A pair that has been tried stays so, so a press that wasn't warned can't call the round off.
+  if round.is_every_pair_tried or await confirm_call_off(round, reason: effect(round, attempt)) {
     await Server.moves.move_on(round.game_id, round.number, attempt)
   }
 }

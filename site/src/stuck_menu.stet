@@ -5,6 +5,7 @@ import widgets/menus
 import ../../src/moves
 import ../../src/round { Attempt }
 import ../../src/rounds { NamedGuesser, ShownRound }
+import ./calling_off { confirm_call_off }
 
 pub view StuckMenu(round: ShownRound, attempt: Attempt) {
   live may_call_off = attempt is :first
@@ -29,6 +30,7 @@ pub view StuckMenu(round: ShownRound, attempt: Attempt) {
   }
 }
 
+// These are actions so that a second pick is dropped while the first is on its way.
 action skip_guesser(round: ShownRound, guesser: NamedGuesser, attempt: Attempt) {
   skip if running
 
@@ -44,12 +46,7 @@ action skip_guesser(round: ShownRound, guesser: NamedGuesser, attempt: Attempt) 
 action call_off(round: ShownRound) {
   skip if running
 
-  if await dialog.confirm(
-    "Call off round {round.number}?",
-    detail: "Nobody scores, and the puzzle is spent.",
-    accept: "Call it off",
-    is_destructive: true,
-  ) {
+  if await confirm_call_off(round) {
     await Server.moves.call_off(round.game_id, round.number)
   }
 }
