@@ -190,7 +190,7 @@ fn goes_alike_with_words<T, E>(
   call: fn(edit State) -> T fails E,
 ) -> ProofOnly<Bool> {
   // This is called for its claim alone. The prover then knows that the two lists are identical,
-  // which it wouldn't work out in the middle of `call`.
+  // which it can't always work out in the middle of `call`.
   _ = worlds.seen_words(db, game_id)
   goes_alike(db, worlds, call)
 }
