@@ -34,9 +34,9 @@ How a round goes:
 
 ## Other rules that a player would notice
 Joining and leaving:
-- A game has up to 12 players, and needs 4 who are in for a round. Someone who joins during a round plays from the next one.
+- Someone who joins during a round plays from the next one.
 - The host can change the code, after confirming, at any time until the game has ended, and removing a player changes it too. The old code and its link are then refused like any unknown code.
-- A player who leaves or is removed loses their waiting puzzle and drops out of the standings, and gets their points back if they join again. If they were guessing, they're awaited until they're skipped or the round is called off. The host has to hand over before leaving.
+- A player who leaves or is removed drops out of the standings, and gets their points back if they join again. Being removed erases their waiting puzzle, as leaving does. If they were guessing, they're awaited until they're skipped or the round is called off. The host has to hand over before leaving.
 - A game goes on until the host ends it, between rounds. It can then be read, and not joined or played. Players with equal points share a place.
 
 Names:
@@ -45,13 +45,13 @@ Names:
 
 Words:
 - A word has letters or digits, with hyphens or apostrophes inside it if need be, and up to 20 characters in all. The apostrophes are ', ’ and ʼ (U+02BC). A combining accent can't start a word or follow a hyphen or an apostrophe.
-- Capitals, hyphens and apostrophes make no difference to a guess, and count as neither typos nor letters. Accents do, and are left to the host, as are the capitals of Turkish ı and i. Every screen shows a secret word or a clue as its writer typed it.
+- Capitals, hyphens and apostrophes make no difference to a guess, and count as neither typos nor letters. Accents do make a difference, and are left to the host, as are the capitals of Turkish ı and i. Every screen shows a secret word or a clue as its writer typed it.
 - A wrong guess is near if it's within one typo of the word, or within one for every three letters of the longer of the two. So up to 5 letters allow one typo, 6 to 8 allow two, and so on. A typo is a letter that's added, dropped or changed, or two neighbors that are swapped and otherwise left alone.
 - It's also near if either it or the word is the other with "es" added, a last "y" turned into "ies", or a last "f" or "fe" turned into "ves". And it's near if it would be with no accents on either, as "eleve" is for "élève".
 
 Puzzles:
 - Each player can have one puzzle waiting, and can edit it or take it back until it's dealt.
-- "My puzzle" keeps what a player has typed and not saved, for each game, through a visit to another screen or a reload, until the puzzle is saved, taken back or dealt or they press "Discard". If a second tab opens the form meanwhile, the text moves there, and the first offers "Continue here".
+- "My puzzle" keeps what a player has typed and not saved, for each game, through a visit to another screen or a reload, whatever else they press. That text doesn't return once it's saved or they press "Discard". If a second tab opens the form meanwhile, the text moves there, and the first offers "Continue here".
 - A word is used once a round of this game has had it as its secret word. For its setter that's from the deal. For everyone else, even a latecomer, it's from when all second guesses are locked. Words are the same as they are for a guess, and a used word can still be a clue or a guess.
 - A new or edited puzzle with a used word is refused, even if only its clues changed. The message is beside the secret word, comes before any about a clue, and names the latest round whose word that player may see. What was typed stays in the form.
 - If a waiting puzzle's word becomes used, its writer is told the round on "My puzzle", and between rounds on "Play", where there's a link to edit it.
@@ -60,7 +60,6 @@ Puzzles:
 Playing a round:
 - The next setter is whoever has set the fewest rounds, of those who are in and have a puzzle waiting. In a tie, it's whoever joined first.
 - Three guessers all get different pairs. With more, the pairs are shared out as evenly as they can be.
-- A right first guess earns 3 points and a right second guess 2, which add up. The setter gets 5 or nothing.
 - A guesser may pass, which is a miss. "Pass" asks first, saying which guess it's for. A no leaves what they had typed, and the question is withdrawn if the round moves on meanwhile.
 - The host may skip a guesser at any time, which is a miss too, unless it's the first guess of the last guesser with a pair. Someone whose first guess was skipped is still awaited for their second.
 - The host can call a round off instead. Its puzzle is spent, but it doesn't count as the setter's turn.

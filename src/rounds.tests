@@ -8,15 +8,9 @@ import ./party { Party, gathered, seated }
 import ./players
 import ./puzzles
 import ./sample_puzzles { piano }
-import ./screens { guesses, rings, settle, tab_of }
+import ./screens { guesses, lock_in, rings, settle, tab_of }
 
 with scenarios, test_tabs
-
-fn lock_in(tab: BrowserTab, attempt: Attempt, word: Str) {
-  tab.type("Your {attempt.name} guess", word)
-  tab.click("Lock it in")
-  settle()
-}
 
 test "the host can deal once a puzzle is ready, and nobody else can" {
   play(() => {

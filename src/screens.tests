@@ -1,7 +1,8 @@
-// Helpers that open a game's page and read what it shows. This file has no tests.
+// Helpers that open a game's page, use it and read what it shows. This file has no tests.
 import test_tabs { BrowserTab, css }
 import server/scenarios { TestClient, wait }
 import ./party { Party }
+import ./round { Attempt }
 
 pub fn tab_of(player: TestClient, party: Party) -> BrowserTab {
   player.open_tab("/games/{party.id}")
@@ -9,6 +10,12 @@ pub fn tab_of(player: TestClient, party: Party) -> BrowserTab {
 
 // Waits for other people's moves to show, and then for the page to take clicks again.
 pub fn settle() { wait(2s) }
+
+pub fn lock_in(tab: BrowserTab, attempt: Attempt, word: Str) {
+  tab.type("Your {attempt.name} guess", word)
+  tab.click("Lock it in")
+  settle()
+}
 
 // What's in the red, gold and blue rings, and then in the middle.
 pub fn rings(tab: BrowserTab) -> List<Text> { tab.texts(css(".round .ring-label")) }
