@@ -46,7 +46,5 @@ action skip_guesser(round: ShownRound, guesser: NamedGuesser, attempt: Attempt) 
 action call_off(round: ShownRound) {
   skip if running
 
-  if await confirm_call_off(round) {
-    await Server.moves.call_off(round.game_id, round.number)
-  }
+  if await confirm_call_off(round) { await Server.moves.call_off(round.game_id, round.number) }
 }
